@@ -1,0 +1,73 @@
+// What everyone notices as the siren goes.
+import ./anchor { Anchor, Landmark }
+import ./compass { Sighting, sight }
+import ./spot { Spot }
+
+// A memory has no position in it, only two things and how far away they were.
+pub data Memory { first: Anchor, second: Anchor, sighting: Sighting }
+
+pub fn Memory.relies_on(self, turn: Size) -> Bool {
+  @first == :player(turn) or @second == :player(turn)
+}
+
+// Where the players stood and what each remembers, in the order that they'll go back.
+pub type Web { pub readonly stood: List<Spot>, pub readonly memories: List<Memory> }
+  claim @memories.size == @stood.size
+  claim every turn in 0..@stood.size { is_true(@memories[turn], turn, @stood) }
+
+// A memory is a true sighting of two things in different places, which will both be back first.
+pub spec fn is_true(memory: Memory, turn: Int, stood: [Spot]) -> Bool {
+  memory.first.is_before(turn)
+    and memory.second.is_before(turn)
+    and memory.first.among(stood) != memory.second.among(stood)
+    and memory.sighting == sight(stood[turn], memory.first.among(stood), memory.second.among(stood))
+}
+
+pub fn Web.new(take stood: List<Spot>) -> Web {
+  claim result.stood == stood
+
+  var memories = List<Memory>()
+  for turn, here in stood {
+    (first, second) = choose_anchors(turn, stood)
+    sighting = sight(here, first.among(stood), second.among(stood))
+    memories.push(Memory { first, second, sighting })
+  }
+
+  Web { stood, memories }
+}
+
+fn choose_anchors(turn: Size, stood: [Spot]) -> (Anchor, Anchor) {
+  require turn < stood.size
+  claim result.0.is_before(turn) and result.1.is_before(turn)
+  claim result.0.among(stood) != result.1.among(stood)
+
+  anchors = List.filled_by(turn, other => Anchor.player(other))
+    + Landmark.all.map(landmark => Anchor.landmark(landmark))
+  var best = (Anchor.landmark(:ocean_lamp), Anchor.landmark(:lagoon_lamp))
+  var least = F64.infinity()
+  for at, first in anchors {
+    for second in anchors[at + 1..] {
+      effort = effort_to_remember(stood[turn], first, second, stood)
+      if effort < least and first.among(stood) != second.among(stood) {
+        (best, least) = ((first, second), effort)
+      }
+    }
+  }
+
+  best
+}
+
+// The easiest pair is close by and at right angles, so that its arcs will cross cleanly.
+fn effort_to_remember(here: Spot, first: Anchor, second: Anchor, stood: [Spot]) -> F64 {
+  to_first = first.among(stood).point() - here.point()
+  to_second = second.among(stood).point() - here.point()
+  squareness = to_first.normalize_or_zero().cross(to_second.normalize_or_zero()).abs()
+  (to_first.length() * dullness(first) + to_second.length() * dullness(second))
+    / (squareness * squareness + 0.01)
+}
+
+// People notice a cousin sooner than a patch of tar.
+table dullness(anchor: Anchor) -> F64 {
+  :player(_)   => 1.0
+  :landmark(_) => 1.8
+}
