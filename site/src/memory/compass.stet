@@ -4,7 +4,8 @@ import ./spot { Spot }
 
 // A distance is kept as its square, which is a whole number of square centimetres. The limit has
 // room for the ground's diagonal, remembered half as long again.
-pub type Squared = Int where 0 <= it <= 200_000_000
+pub const max_squared = 200_000_000
+pub type Squared = Int where 0 <= it <= max_squared
 
 // How far away two things are. Two arcs cross twice, and `is_clockwise` says which crossing is
 // meant: whether the first thing, the second and the player go round clockwise, seen from above.

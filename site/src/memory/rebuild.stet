@@ -1,0 +1,91 @@
+// Putting the match back together, one player at a time.
+import ./compass
+import ./recall { Mind, Placement, Quirk, perfect, place }
+import ./spot { Spot }
+import ./web { Memory, Web }
+
+// Each list is in the order of the players' turns.
+pub type Rebuild {
+  pub readonly web: Web,
+  pub readonly quirks: List<Quirk>,
+  pub readonly mind: Mind,
+  pub readonly returned: List<Spot>,
+}
+  claim @returned.size == @web.stood.size and @quirks.size == @web.stood.size
+  // Everyone is where their own memory puts them, measuring from where the others ended up.
+  claim follows(@returned, @web.memories, @quirks, @mind)
+  // With perfect memory and no wishing, everyone returns exactly.
+  claim if @mind.sharpness == 100 and @mind.wishing == 0 { @returned == @web.stood }
+
+spec fn follows(returned: [Spot], memories: [Memory], quirks: [Quirk], mind: Mind) -> Bool {
+  every turn in 0..returned.size {
+    returned[turn] == place(memories[turn], quirks[turn], mind, returned).spot
+  }
+}
+
+pub fn Rebuild.new(take web: Web, take quirks: List<Quirk>, mind: Mind) -> Rebuild {
+  require quirks.size == web.stood.size
+  claim result.web == web and result.quirks == quirks and result.mind == mind
+
+  returned = place_everyone(web.memories, quirks, mind)
+  if mind == perfect {
+    proof all_exact(web, quirks, returned, returned.size)
+  }
+
+  Rebuild { web, quirks, mind, returned }
+}
+
+// This isn't told where anyone stood, so it can't cheat.
+fn place_everyone(memories: [Memory], quirks: [Quirk], mind: Mind) -> List<Spot> {
+  proved require quirks.size == memories.size
+  proved require every turn in 0..memories.size {
+    memories[turn].first.is_before(turn) and memories[turn].second.is_before(turn)
+  }
+
+  claim result.size == memories.size and follows(result, memories, quirks, mind)
+
+  var returned = List<Spot>()
+  for turn, memory in memories {
+    invariant returned.size == turn and follows(returned, memories, quirks, mind)
+
+    returned.push(place(memory, quirks[turn], mind, returned).spot)
+  }
+
+  returned
+}
+
+// The first `count` players are exact, since each measures from things that are exact already.
+proof fn all_exact(web: Web, quirks: [Quirk], returned: [Spot], count: Size) {
+  require count <= returned.size, returned.size == web.stood.size, quirks.size == web.stood.size
+  require follows(returned, web.memories, quirks, perfect)
+  claim every turn in 0..count { returned[turn] == web.stood[turn] }
+
+  if count == 0 { return }
+  last = count - 1
+  all_exact(web, quirks, returned, last)
+  memory = web.memories[last]
+  prove memory.first.among(returned) == memory.first.among(web.stood)
+  prove memory.second.among(returned) == memory.second.among(web.stood)
+  compass.leads_back(web.stood[last], memory.first.among(web.stood), memory.second.among(web.stood))
+  prove returned[last] == web.stood[last]
+}
+
+pub fn Rebuild.size(self) -> Size { @returned.size }
+
+pub fn Rebuild.placement(self, turn: Size) -> Placement {
+  require turn < @returned.size
+
+  // The working that's shown for a player is the working that placed them.
+  claim result.spot == @returned[turn]
+
+  place(@web.memories[turn], @quirks[turn], @mind, @returned)
+}
+
+// How far a player is from where they were standing, in metres.
+pub fn Rebuild.gap(self, turn: Size) -> F64 { @web.stood[turn].metres_to(@returned[turn]) }
+
+// How much nearer a player is to the goal that they attack, in metres.
+pub fn Rebuild.gain(self, turn: Size) -> F64 {
+  goal = @quirks[turn].goal
+  @web.stood[turn].metres_to(goal) - @returned[turn].metres_to(goal)
+}

@@ -1,0 +1,63 @@
+// How one player gets from a memory to a place, with a slip in each distance and a wish on top.
+import ./compass { Sighting, Squared, crossing, max_squared }
+import ./spot { Spot }
+import ./web { Memory }
+
+pub type Percent = Int where 0 <= it <= 100
+
+// The state of mind that the whole crowd shares.
+pub data Mind { sharpness: Percent, wishing: Percent }
+
+pub const perfect = Mind { sharpness: 100, wishing: 0 }
+
+// How much too long a distance seems when memory is at its haziest, in thousandths.
+pub const worst_slip = 500
+pub type Slip = Int where -worst_slip <= it <= worst_slip
+
+// How one player is inclined to go wrong. With all the wishing there is, they go `eagerness` of the
+// way to `goal`.
+pub data Quirk { first_slip: Slip, second_slip: Slip, goal: Spot, eagerness: Percent }
+
+// The steps by which a player was placed: the centres of their two arcs, the distances that they
+// recalled, where the arcs crossed, and where they stood once they had wished.
+pub data Placement { first: Spot, second: Spot, recalled: Sighting, crossed: Spot, spot: Spot }
+
+// `returned` is where the players before this one have gone, whether or not they were right.
+pub fn place(memory: Memory, quirk: Quirk, mind: Mind, returned: [Spot]) -> Placement {
+  (first, second) = (memory.first.among(returned), memory.second.among(returned))
+  recalled = blur(memory.sighting, quirk, mind.sharpness)
+  crossed = crossing(first, second, recalled)
+  Placement { first, second, recalled, crossed, spot: wish(crossed, quirk, mind.wishing) }
+}
+
+fn blur(sighting: Sighting, quirk: Quirk, sharpness: Percent) -> Sighting {
+  claim if sharpness == 100 { result == sighting }
+
+  haze = 100 - sharpness
+  Sighting {
+    ..sighting,
+    to_first: stretch(sighting.to_first, quirk.first_slip * haze / 100),
+    to_second: stretch(sighting.to_second, quirk.second_slip * haze / 100),
+  }
+}
+
+fn stretch(squared: Squared, slip: Slip) -> Squared {
+  claim if slip == 0 { result == squared }
+
+  min(squared * (1000 + slip) * (1000 + slip) / 1_000_000, max_squared)
+}
+
+fn wish(from: Spot, quirk: Quirk, wishing: Percent) -> Spot {
+  claim if wishing == 0 { result == from }
+
+  // Wishing never carries a player away from the goal, or past it.
+  claim is_between(from.x, result.x, quirk.goal.x) and is_between(from.y, result.y, quirk.goal.y)
+
+  share = wishing * quirk.eagerness
+  Spot.nearest(part_way(from.x, quirk.goal.x, share), part_way(from.y, quirk.goal.y, share))
+}
+
+// `share` is in ten-thousandths.
+fn part_way(from: Int, to: Int, share: Int) -> Int { from + (to - from) * share / 10_000 }
+
+spec fn is_between(a: Int, middle: Int, b: Int) -> Bool { a <= middle <= b or b <= middle <= a }
