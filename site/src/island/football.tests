@@ -1,0 +1,31 @@
+import random
+import ./airfield { Figure }
+
+fn pitch_with_ball(at: Point, velocity: Point) -> Airfield {
+  people = List.filled_by(cast.villagers, id => Figure { kind: :person, at: cast.seat_of(id) })
+  Airfield(people + [Figure { kind: :ball, at, velocity }])
+}
+
+fn score_after_shot(from: Point) -> [Int; 2] {
+  var field = pitch_with_ball(from, vec2(from.x, 0.0)), football = Football(), rng = random.new(1)
+  for _ in 0..60 { football.play(edit field, 6, edit rng) }
+  football.score
+}
+
+test "a shot between the posts counts once, for the team that attacks that end" {
+  expect score_after_shot(Team.hibiscus.target() * 0.9) == [1, 0]
+  expect score_after_shot(Team.frangipani.target() * 0.9) == [0, 1]
+  expect score_after_shot(vec2(30.0, 3.0)) == [0, 0]
+}
+
+test "in two minutes there are goals, and nobody leaves the ground" {
+  crowd = each(6, 22, 40)
+  var field = pitch_with_ball(vec2(0.0, 0.0), vec2(0.0, 0.0))
+  var football = Football(), rng = random.new(7)
+  for _ in 0..7200 {
+    football.play(edit field, crowd, edit rng)
+    expect field.figures.all(it => it.at.x.abs() < 40.0 and it.at.y.abs() < 19.5)
+  }
+
+  expect football.score.sum() > 0
+}
