@@ -1,7 +1,7 @@
 // Everything that moves on the ground, and the rule that keeps it apart from the plane. Distances
 // are in metres from the centre of the pitch, and the runway runs the whole length of the island.
 import vectors { vec2 }
-import /site/src/memory/spot { Point }
+import ../memory/spot { Point }
 
 pub const runway_edge = 15.0
 

@@ -1,7 +1,7 @@
 // Who and what is on the island. Each has an id, which is its place among the airfield's figures.
 import vectors { vec2 }
-import /site/src/memory/recall { Percent }
-import /site/src/memory/spot { Point }
+import ../memory/recall { Percent }
+import ../memory/spot { Point }
 
 // The villagers come first. Those whose id is below the size of the crowd play, and the rest watch.
 pub const villagers = 40

@@ -1,7 +1,7 @@
 // The match itself. The nearest player of each team chases the ball, and the rest hold their shape.
 import random { Rng }
 import vectors { vec2 }
-import /site/src/memory/spot { Point }
+import ../memory/spot { Point }
 import ./airfield { Airfield, runway_edge, tick }
 import ./cast { Crowd, Team, ball, goal_half_width, goal_line, role_of, team_of }
 
@@ -23,7 +23,7 @@ pub type Football {
   pub readonly score: [Int; 2] = [0, 0],
   // The team that has just scored, until the ball is back on the centre spot.
   pub readonly scorers: Team? = none,
-  seconds: F64 = 0.0,
+  pub readonly seconds: F64 = 0.0,
   next_kick: F64 = 0.0,
 }
 

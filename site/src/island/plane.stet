@@ -1,7 +1,7 @@
 // The plane's visit. It lands from the left, turns at the far end and takes off the way it came.
 import math { pi }
 import vectors { vec2 }
-import /site/src/memory/spot { Point }
+import ../memory/spot { Point }
 
 const landing_seconds = 4.6
 const turning_seconds = 2.6

@@ -1,0 +1,50 @@
+// One interruption of the match: who was playing, what they remembered, and where they went back.
+import random { Rng }
+import ../memory/rebuild { Rebuild }
+import ../memory/recall { Mind, Quirk, Slip, worst_slip }
+import ../memory/spot { Point, Spot }
+import ../memory/web { Web }
+import ./airfield { Airfield }
+import ./cast { Crowd, role_of, team_of }
+import ./football { outward_from_ball }
+
+// `order` has the id of the player who takes each turn, and `ball` is where the ball was.
+pub data Flight { number: Int, order: List<Size>, rebuild: Rebuild, ball: Point }
+
+// Whoever is nearest the ball goes back first, and the match grows outward from them.
+pub fn Flight.at_siren(
+  number: Int,
+  airfield: Airfield,
+  crowd: Crowd,
+  mind: Mind,
+  edit rng: Rng,
+) -> Flight {
+  order = outward_from_ball(airfield, crowd)
+  web = Web(order.map(id => Spot.under(airfield.at(id))))
+  quirks = order.map(id => draw_quirk(id, edit rng))
+  Flight { number, order, rebuild: Rebuild(web, quirks, mind), ball: airfield.at(cast.ball) }
+}
+
+fn draw_quirk(id: Size, edit rng: Rng) -> Quirk {
+  Quirk {
+    first_slip: draw_slip(edit rng),
+    second_slip: draw_slip(edit rng),
+    goal: Spot.under(team_of(id).target()),
+    eagerness: role_of(id).eagerness,
+  }
+}
+
+// A sum of two throws makes small slips commoner than large ones.
+fn draw_slip(edit rng: Rng) -> Slip {
+  rng.below(worst_slip + 1) + rng.below(worst_slip + 1) - worst_slip
+}
+
+// Works the same memories and the same quirks through again, in another state of mind.
+pub fn Flight.rethink(edit self, mind: Mind) {
+  @rebuild = Rebuild(@rebuild.web, @rebuild.quirks, mind)
+}
+
+// The ball goes back at the feet of the first player, so it's as far out as they are.
+pub fn Flight.ball_returned(self) -> Point {
+  @ball + (@rebuild.returned[0].point() - @rebuild.web.stood[0].point())
+}

@@ -1,0 +1,181 @@
+// The whole day: the match, the siren, the plane and the rebuilding, over and over.
+import random { Rng }
+import vectors { vec2 }
+import ../easing { ease }
+import ../memory/recall { Mind, Placement }
+import ../memory/spot { Point }
+import ./airfield { Airfield, Figure, tick }
+import ./cast { Crowd, Team }
+import ./flight { Flight }
+import ./football { Football, station }
+import ./plane
+import ./roadside
+import ./scatter
+
+const seconds_to_first_siren = 6.0
+const seconds_of_play = 12.0
+pub const seconds_remembering = 4.0
+pub const seconds_admiring = 5.0
+
+// The share of a turn by which its player has reached the crossing. They wish for the rest of it.
+pub const crossing_reached = 0.8
+
+// By this many flights the earliest is buried in ink, so the print lets it go.
+pub const flights_in_print = 40
+
+pub type Phase = playing | remembering | scattering | waiting | returning | rebuilding | admiring
+
+pub type Island {
+  pub readonly airfield: Airfield,
+  pub readonly football: Football = Football(),
+  pub readonly phase: Phase = :playing,
+  // How long this phase has lasted, or this turn while the match is being rebuilt.
+  pub readonly seconds: F64 = 0.0,
+  pub readonly clock: F64 = 0.0,
+  // How many are in the match, and how many will be once play resumes.
+  pub readonly crowd: Crowd,
+  pub readonly invited: Crowd,
+  pub readonly mind: Mind,
+  // The latest flight, from its siren until the next one, and how many of its players are back.
+  pub readonly flight: Flight? = none,
+  pub readonly placed: Size = 0,
+  // The flights that are over, oldest first.
+  pub readonly print: List<Flight> = [],
+  refuges: List<Point> = [],
+  rng: Rng,
+}
+
+pub fn Island.new(seed: Int, crowd: Crowd, mind: Mind) -> Island {
+  Island { airfield: Airfield(kickoff(crowd)), crowd, invited: crowd, mind, rng: random.new(seed) }
+}
+
+// The figures are in the order of their ids in the cast.
+fn kickoff(crowd: Crowd) -> List<Figure> {
+  centre = vec2(0.0, 0.0)
+  people = List.filled_by(cast.villagers, id => {
+    Figure {
+      kind: :person,
+      at: if id < crowd { station(id, centre, 0.0) } else { cast.seat_of(id) },
+    }
+  })
+
+  goals = Team.all.map(team => Figure { kind: :goal, at: team.own_goal() })
+  people + [Figure { kind: :ball, at: centre }] + goals + roadside.figures()
+}
+
+// Nobody joins or leaves between the siren and the restart, since others may be relying on them.
+pub fn Island.invite(edit self, crowd: Crowd) {
+  @invited = crowd
+  if @phase == :playing { @crowd = crowd }
+}
+
+// Until play resumes, a change of mind also moves the players who are back already.
+pub fn Island.change_mind(edit self, mind: Mind) {
+  @mind = mind
+  if @phase == :playing { return }
+  if edit @flight is some(flight) { flight.rethink(mind) }
+  if @phase is :rebuilding | :admiring { @take_places() }
+}
+
+pub fn Island.sound_siren(edit self) {
+  if @phase != :playing { return }
+
+  number = (@flight?.number else 0) + 1
+  flight = Flight.at_siren(number, @airfield, @crowd, @mind, edit @rng)
+  for turn, id in flight.order { @airfield.put(id, flight.rebuild.web.stood[turn].point()) }
+  @refuges = scatter.choose_refuges(@airfield, @crowd)
+  @flight = flight
+  @placed = 0
+  @begin(:remembering)
+}
+
+pub fn Island.seconds_to_siren(self) -> F64 {
+  (if @flight is none { seconds_to_first_siren } else { seconds_of_play }) - @seconds
+}
+
+// Moves everything on by one tick.
+pub fn Island.advance(edit self) {
+  @clock += tick
+  @seconds += tick
+  roadside.seat_onlookers(edit @airfield, @crowd)
+  match @phase {
+    :playing => @play()
+    :remembering => if @seconds >= seconds_remembering { @begin(:scattering) }
+    :scattering => {
+      scatter.stream_off(edit @airfield, @crowd, @refuges, @seconds)
+      if @airfield.admit_plane() { @begin(:waiting) }
+    }
+    :waiting => {
+      scatter.stream_off(edit @airfield, @crowd, @refuges, F64.infinity())
+      @airfield.fly_plane(plane.visit_seconds)
+      if @airfield.plane is none { @begin(:returning) }
+    }
+    :returning => if scatter.bring_goals_back(edit @airfield) { @begin(:rebuilding) }
+    :rebuilding => @rebuild()
+    :admiring => if @seconds >= seconds_admiring { @restart() }
+  }
+}
+
+fn Island.begin(edit self, phase: Phase) {
+  @phase = phase
+  @seconds = 0.0
+}
+
+fn Island.play(edit self) {
+  @football.play(edit @airfield, @crowd, edit @rng)
+  roadside.roam(edit @airfield, @football.seconds)
+  if @seconds_to_siren() <= 0.0 { @sound_siren() }
+}
+
+// How much of the present turn is done, from 0 to 1. The first turns are slow, to show the method.
+pub fn Island.turn_progress(self) -> F64 {
+  brisk = min(22.0 / F64(@crowd), 1.4)
+  @seconds / max(brisk, 3.0 * (0.78).powi(@placed))
+}
+
+fn Island.rebuild(edit self) {
+  if @turn_progress() >= 1.0 {
+    @placed += 1
+    @begin(if @placed < @crowd { :rebuilding } else { :admiring })
+  }
+
+  @take_places()
+}
+
+fn Island.take_places(edit self) {
+  flight = @flight else return
+  for turn in 0..@placed {
+    @airfield.put(flight.order[turn], flight.rebuild.returned[turn].point())
+  }
+
+  if @phase == :rebuilding {
+    id = flight.order[@placed]
+    @airfield.put(
+      id,
+      on_the_way(
+        scatter.waiting_place(id, @refuges),
+        flight.rebuild.placement(@placed),
+        @turn_progress(),
+      ),
+    )
+  }
+
+  rolled = @refuges[cast.ball].mix(flight.ball_returned(), ease(@turn_progress(), 0.3, 1.0))
+  @airfield.put(cast.ball, if @placed == 0 { rolled } else { flight.ball_returned() })
+}
+
+// A player runs to where their arcs cross, and then sidles toward the goal.
+fn on_the_way(from: Point, placement: Placement, progress: F64) -> Point {
+  from
+    .mix(placement.crossed.point(), ease(progress, 0.15, crossing_reached))
+    .mix(placement.spot.point(), ease(progress, crossing_reached, 1.0))
+}
+
+fn Island.restart(edit self) {
+  if @print.size == flights_in_print { _ = @print.remove(0) }
+  if @flight is some(flight) { @print.push(flight) }
+  @crowd = @invited
+  @begin(:playing)
+}
+
+pub fn Island.start_new_print(edit self) { @print.clear() }

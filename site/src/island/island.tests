@@ -1,0 +1,108 @@
+import ../memory/recall { perfect }
+
+const hazy = Mind { sharpness: 0, wishing: 100 }
+
+fn Island.run_until(edit self, phase: Phase) {
+  deadline = @clock + 90.0
+  while @phase != phase {
+    @advance()
+    expect @clock < deadline
+  }
+}
+
+fn Island.players(self) -> List<Point> { @airfield.figures[..@crowd].map(figure => figure.at) }
+
+test "each id in the cast is a figure of the right kind" {
+  kinds = kickoff(22).map(figure => figure.kind)
+  expect kinds.size == 49 and kinds[cast.ball] == :ball
+  expect Team.all.all(team => kinds[team.goal] == :goal)
+  expect cast.dogs.all(id => kinds[id] == :dog) and cast.bicycles.all(id => kinds[id] == :bicycle)
+}
+
+test "a perfect memory restores the players, the ball and the goals, even as newcomers run on" {
+  var island = Island(3, 12, perfect)
+  island.invite(each(6, 23, 40))
+  for _ in 0..each(0, 30, 300) { island.advance() }
+  island.sound_siren()
+  props = [cast.ball, Team.hibiscus.goal, Team.frangipani.goal]
+  before = island.players() + props.map(id => island.airfield.at(id))
+  island.run_until(:admiring)
+  expect island.players() + props.map(id => island.airfield.at(id)) == before
+}
+
+test "the runway always clears, however the crowd changes and however wrongly it went back" {
+  set_time_limit(120s)
+  var island = Island(each(0..3), 22, hazy)
+  for crowd in [40, 6, 31] {
+    island.invite(crowd)
+    island.sound_siren()
+    island.run_until(:waiting)
+    while island.phase == :waiting {
+      expect island.airfield.plane is not none
+      expect island.airfield.figures.all(it => it.at.y.abs() - it.kind.radius > 15.0)
+      island.advance()
+    }
+
+    expect island.airfield.figures.map(figure => figure.at) == island.refuges
+    island.run_until(:playing)
+  }
+}
+
+test "the plane waits for the old dog" {
+  var island = Island(1, 22, perfect)
+  island.run_until(:scattering)
+  for _ in 0..330 { island.advance() }
+  expect island.airfield.figures.filter(it => not it.is_clear()).map(it => it.kind) == [:dog]
+  expect island.airfield.plane is none
+}
+
+test "the players go back one at a time" {
+  var island = Island(2, 14, hazy)
+  island.run_until(:rebuilding)
+  while island.phase == :rebuilding {
+    before = island.players()
+    island.advance()
+    expect island.players().count(at => not before.has(at)) <= 1
+  }
+}
+
+test "a memory that's made perfect at any point before the restart puts everyone right" {
+  var island = Island(4, 10, hazy)
+  island.run_until(:remembering)
+  before = island.players()
+  island.run_until(each(Phase.remembering, :waiting, :rebuilding, :admiring))
+  island.change_mind(perfect)
+  island.run_until(:admiring)
+  expect island.players() == before
+}
+
+test "once play resumes, a flight can't be changed" {
+  var island = Island(4, 10, hazy)
+  island.run_until(:admiring)
+  island.run_until(:playing)
+  before = island.flight
+  island.change_mind(perfect)
+  expect island.flight == before and island.print.last() == before
+}
+
+test "a second siren is ignored, and newcomers wait for the restart" {
+  var island = Island(5, 10, hazy)
+  island.run_until(:scattering)
+  island.sound_siren()
+  island.invite(30)
+  island.run_until(:admiring)
+  expect island.flight?.number == 1 and island.placed == 10
+  island.run_until(:playing)
+  expect island.crowd == 30 and island.print.size == 1
+}
+
+test "the print keeps the latest forty flights" {
+  set_time_limit(120s)
+  var island = Island(6, 6, hazy)
+  for _ in 0..42 {
+    island.sound_siren()
+    island.restart()
+  }
+
+  expect island.print.map(flight => flight.number) == List.filled_by(40, i => i + 3)
+}
