@@ -11,12 +11,13 @@
   --night: #14162a;
   --coral: #ff5d6c;
   --gold: #ffd23f;
+  --margin: clamp(1rem, 2vw, 1.5rem);
   --font-heading: "Iowan Old Style", "Palatino Linotype", Palatino, Georgia, "Liberation Serif", serif;
 }
 
 main {
   display: grid;
-  grid-template-rows: auto 1fr;
+  grid-template-rows: auto 1fr auto auto;
   height: 100dvh;
   background: var(--paper);
   color: var(--night);
@@ -28,7 +29,7 @@ main {
   align-items: center;
   justify-content: space-between;
   gap: 0.25rem 1.5rem;
-  padding: 0.9rem 1.5rem 0.5rem;
+  padding: 0.9rem var(--margin) 0.5rem;
   background: var(--ocean);
   color: var(--paper);
 
@@ -42,3 +43,6 @@ main {
 
   canvas { position: absolute; width: 100%; height: 100% }
 }
+
+.team-hibiscus { --shirt: var(--coral) }
+.team-frangipani { --shirt: var(--gold) }

@@ -1,3 +1,5 @@
+import ./views/caption { Caption }
+import ./views/controls { Controls }
 import ./views/stage { Stage }
 
 view Page() {
@@ -9,5 +11,7 @@ view Page() {
       </p>
     </header>
     <Stage/>
+    <Caption/>
+    <Controls/>
   </main>
 }

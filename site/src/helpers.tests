@@ -1,10 +1,13 @@
 // The page plays the same match for the same seed, so a test can run an island of its own beside
 // it, to know where things should be.
-import test_tabs { BrowserTab, css, open_blank_tab }
+import test_tabs { BrowserTab, becomes_true, css, open_blank_tab }
 import vectors { vec2 }
 import ./island/island { Island, Phase }
-import ./memory/recall { Mind }
-import ./memory/spot { Point }
+import ./island/flight { Flight }
+import ./memory/rebuild { Rebuild }
+import ./memory/web { Web }
+import ./memory/recall { Mind, Quirk }
+import ./memory/spot { Point, Spot }
 import ./paint/camera { Camera }
 
 pub fn open_match() -> BrowserTab {
@@ -33,4 +36,24 @@ pub fn colour_at(tab: BrowserTab, canvas: Str, point: Point) -> Text {
 pub fn colour_of_pixel(tab: BrowserTab, canvas: Str, pixel: Point) -> Text {
   colour = tab.color_at(css(canvas), pixel.x, pixel.y)
   if colour.a == 0 { "clear" } else { "#{colour.r.hex(2)}{colour.g.hex(2)}{colour.b.hex(2)}" }
+}
+
+pub fn text_of(tab: BrowserTab, selector: Str) -> Text { tab.texts(css(selector)).join(" | ") }
+
+pub fn wait_for_headline(tab: BrowserTab, headline: Str) {
+  expect becomes_true(90s, () => text_of(tab, ".headline") == headline)
+}
+
+// A flight that's small enough to work out by hand.
+// - Alopua, a striker, stood 7.5 m from the third and fourth stripes, and wishes himself 3 m on.
+// - Mele stood 10 m from the first and second stripes, and recalls 7.5, which leaves her 3.5 m out.
+pub fn small_flight() -> Flight {
+  steady = Quirk { first_slip: 0, second_slip: 0, goal: Spot { x: 3000, y: 450 }, eagerness: 0 }
+  quirks = [
+    Quirk { ..steady, eagerness: 10 },
+    Quirk { ..steady, first_slip: -250, second_slip: -250 },
+  ]
+  web = Web([Spot { x: 0, y: 450 }, Spot { x: -2400, y: 800 }])
+  rebuild = Rebuild(web, quirks, Mind { sharpness: 0, wishing: 100 })
+  Flight { number: 1, order: [4, 3], rebuild, ball: vec2(0.0, 0.0) }
 }

@@ -2,21 +2,45 @@
 import router
 import ./island/airfield { tick }
 import ./island/island { Island }
-import ./memory/recall { Mind }
+import ./memory/recall { Mind, Percent }
+import ./island/cast { Crowd }
 
 // A hidden tab gets no frames, and the island waits for it instead of leaping ahead.
 const longest_frame_ms = 250.0
 
 pub var island = Island(seed(), 22, Mind { sharpness: 70, wishing: 30 })
+pub var is_paused = Window.matches_media("(prefers-reduced-motion: reduce)")
+pub var speed = 1
 
 // An address such as /?match=7 plays the same match every time.
 fn seed() -> Int { router.query("match")?.to_int() else Random.below(1_000_000) }
 
+pub fn invite(crowd: Int) { @island.invite(Crowd.of(crowd) else return) }
+
+pub fn set_sharpness(percent: Int) {
+  @island.change_mind(Mind { ..@island.mind, sharpness: Percent.of(percent) else return })
+}
+
+pub fn set_wishing(percent: Int) {
+  @island.change_mind(Mind { ..@island.mind, wishing: Percent.of(percent) else return })
+}
+
+pub fn sound_siren() {
+  @island.sound_siren()
+  @is_paused = false
+}
+
+pub fn toggle_pause() { @is_paused = not @is_paused }
+
+pub fn set_speed(times: Int) { @speed = times }
+
 task keep_time {
+  run while not @is_paused
+
   var last_frame = await Window.next_frame(), owed = 0.0
   loop {
     now = await Window.next_frame()
-    owed += min(now - last_frame, longest_frame_ms) / 1000.0
+    owed += min(now - last_frame, longest_frame_ms) / 1000.0 * F64(@speed)
     last_frame = now
 
     // Going to the nearest tick keeps the motion even when a frame is about one tick long.

@@ -1,4 +1,5 @@
 // One interruption of the match: who was playing, what they remembered, and where they went back.
+import math
 import random { Rng }
 import ../memory/rebuild { Rebuild }
 import ../memory/recall { Mind, Quirk, Slip, worst_slip }
@@ -42,6 +43,19 @@ fn draw_slip(edit rng: Rng) -> Slip {
 // Works the same memories and the same quirks through again, in another state of mind.
 pub fn Flight.rethink(edit self, mind: Mind) {
   @rebuild = Rebuild(@rebuild.web, @rebuild.quirks, mind)
+}
+
+// The average distance between where a player stood and where they went back, in metres.
+pub fn Flight.average_gap(self) -> F64 {
+  math.sum(List.filled_by(@order.size, turn => @rebuild.gap(turn))) / F64(@order.size)
+}
+
+// How much nearer the goal the average striker went back, in metres.
+pub fn Flight.strikers_gain(self) -> F64 {
+  turns = List
+    .filled_by(@order.size, turn => Size(turn))
+    .filter(turn => role_of(@order[turn]) == :striker)
+  math.sum_of(turns, turn => @rebuild.gain(turn)) / F64(turns.size)
 }
 
 // The ball goes back at the feet of the first player, so it's as far out as they are.

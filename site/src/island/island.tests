@@ -1,3 +1,4 @@
+import math
 import ../memory/recall { perfect }
 
 const hazy = Mind { sharpness: 0, wishing: 100 }
@@ -105,4 +106,16 @@ test "the print keeps the latest forty flights" {
   }
 
   expect island.print.map(flight => flight.number) == List.filled_by(40, i => i + 3)
+}
+
+test "wishful thinking tends to leave strikers nearer the goal, and haziness alone doesn't" {
+  gains = [0, 30, 100].map(
+    wishing => math.sum(List.filled_by(20, seed => {
+      var island = Island(seed, 22, Mind { sharpness: 70, wishing })
+      island.run_until(:remembering)
+      island.flight?.strikers_gain() else 0.0
+    })) / 20.0
+  )
+
+  expect gains[0].abs() < 0.5 and gains[1] > 1.0 and gains[2] > 2.0 * gains[1]
 }

@@ -34,8 +34,8 @@ fn draw_player(pen: Pen, id: Size, player: Figure) {
 }
 
 fn draw_onlooker(pen: Pen, id: Size, at: Point) {
-  pen.oval(at, vec2(0.8, 0.55), [colours.paper, colours.shallows, colours.lilac][id % 3])
-  pen.disc(at, 0.36, colours.tarmac)
+  pen.disc(at + vec2(0.12, 0.16), 0.65, colours.shadow)
+  pen.disc(at, 0.65, [colours.paper, colours.shallows, colours.sand][id % 3])
 }
 
 fn draw_ball(pen: Pen, ball: Figure) {

@@ -1,0 +1,68 @@
+import test_tabs { css, open_blank_tab, wait }
+import ./helpers { open_match, text_of, wait_for_headline }
+
+with test_tabs
+
+test "left alone, the page tells the story of a flight" {
+  set_time_limit(120s)
+  tab = open_match()
+  expect text_of(tab, ".detail") == "The siren goes in 6 s."
+  expect text_of(tab, ".score span") == "Hibiscus 0 | Frangipani 0"
+  wait_for_headline(tab, "The siren!")
+  wait_for_headline(tab, "Everyone off")
+  expect text_of(tab, ".detail")
+    == "The plane circles. Still on the runway: 22 people, the ball, 2 goals, 3 dogs, 3 bicycles."
+  wait(5.5s)
+  expect text_of(tab, ".detail") == "The plane circles. Still on the runway: 1 dog."
+  for leg in ["lands", "turns", "leaves"] { wait_for_headline(tab, "The plane {leg}") }
+  for headline in ["All clear", "Where were we?", "Near enough", "The match is on"] {
+    wait_for_headline(tab, headline)
+  }
+}
+
+test "with perfect memory and no wishing everyone returns exactly, and with less they don't" {
+  tab = open_match()
+  tab.click("10×")
+  tab.type("Sharpness of memory", "100")
+  tab.type("Wishful thinking", "0")
+  wait_for_headline(tab, "Exactly here")
+  tab.click("Pause")
+  expect text_of(tab, ".detail") == "Everyone is exactly where they were standing."
+
+  (slider, percent) = each(("Sharpness of memory", "99"), ("Wishful thinking", "1"))
+  tab.type(slider, percent)
+  expect text_of(tab, ".headline") == "Near enough"
+}
+
+test "the crowd changes at once in play, and otherwise waits for the restart" {
+  tab = open_match()
+  tab.type("Crowd", "7")
+  expect tab.is_visible("4 against 3")
+  tab.click("Sound the siren")
+  tab.type("Crowd", "40")
+  expect tab.is_visible("40 players") and tab.is_visible("Once play resumes")
+
+  tab.click("10×")
+  wait_for_headline(tab, "Where were we?")
+  expect text_of(tab, ".detail").starts_with("1 of 7: ")
+  wait_for_headline(tab, "The match is on")
+  expect tab.is_visible("20 against 20")
+}
+
+test "a pause stops the clock, and the siren starts it again but can't be sounded twice" {
+  tab = open_match()
+  tab.click("Pause")
+  wait(10s)
+  expect text_of(tab, ".detail") == "The siren goes in 6 s."
+  tab.click("Sound the siren")
+  expect tab.is_disabled("Sound the siren")
+  wait(5s)
+  expect text_of(tab, ".headline") == "Everyone off"
+}
+
+test "for someone who asks for less motion, the page starts paused" {
+  tab = open_blank_tab()
+  tab.set_reduced_motion(true)
+  tab.visit("/")
+  expect tab.is_visible("Play")
+}

@@ -1,0 +1,86 @@
+// What the caption says is going on.
+import ./island/airfield { Airfield, Kind }
+import ./island/cast { name_of }
+import ./island/flight { Flight }
+import ./island/island { Island }
+import ./island/plane
+import ./memory/anchor { Anchor }
+
+pub fn headline(island: Island) -> Text {
+  match island.phase {
+    :playing => if island.football.scorers is some(team) {
+      "Goal for {team.label}!"
+    } else {
+      "The match is on"
+    }
+    :remembering => "The siren!"
+    :scattering => "Everyone off"
+    :waiting => match plane.pose(island.airfield.plane else 0.0).leg {
+      :landing => "The plane lands"
+      :turning => "The plane turns"
+      :leaving => "The plane leaves"
+    }
+    :returning => "All clear"
+    :rebuilding => "Where were we?"
+    :admiring => if island.flight?.average_gap() == 0.0 { "Exactly here" } else { "Near enough" }
+  }
+}
+
+pub fn detail(island: Island) -> Text {
+  flight = island.flight else return countdown(island)
+  match island.phase {
+    :playing => countdown(island)
+    :remembering => "Each player remembers their place by two things nearby."
+    :scattering => "The plane circles. Still on the runway: {stragglers(island.airfield)}."
+    :waiting => "Flight {flight.number} has the runway to itself."
+    :returning => "The goals go back first."
+    :rebuilding => {
+      turn = island.placed
+      memory = flight.rebuild.web.memories[turn]
+      anchors = "{anchor_name(flight, memory.first)} and {anchor_name(flight, memory.second)}"
+      "{turn + 1} of {flight.order.size}: {name_of(flight.order[turn])} measures from {anchors}."
+    }
+    :admiring => verdict(flight)
+  }
+}
+
+fn countdown(island: Island) -> Text {
+  "The siren goes in {island.seconds_to_siren().ceil().to_fixed(0)} s."
+}
+
+fn stragglers(airfield: Airfield) -> Text {
+  counts = Kind.all.map(
+    kind => (kind, airfield.figures.count(it => it.kind == kind and not it.is_clear()))
+  )
+  counts.filter(it => it.1 > 0).map(((kind, count)) => counted(kind, count)).join(", ")
+}
+
+fn counted(kind: Kind, count: Int) -> Text {
+  match kind {
+    :person => count.with_noun("person", "people")
+    :ball => "the ball"
+    :goal | :dog | :bicycle => count.with_noun(kind.name)
+  }
+}
+
+fn verdict(flight: Flight) -> Text {
+  if flight.average_gap() == 0.0 { return "Everyone is exactly where they were standing." }
+
+  gain = flight.strikers_gain()
+  way = if gain >= 0.0 { "nearer" } else { "further from" }
+  "On average, players are {length(flight.average_gap())} out, and strikers {length(gain.abs())} {way} the goal."
+}
+
+pub fn anchor_name(flight: Flight, anchor: Anchor) -> Text {
+  match anchor {
+    :landmark(landmark) => landmark.label
+    :player(turn) => name_of(flight.order[turn])
+  }
+}
+
+// Short lengths are in centimetres, so that a small error isn't rounded away.
+pub fn length(metres: F64) -> Text {
+  if metres < 0.995 { "{(metres * 100.0).to_fixed(0)} cm" } else { "{metres.to_fixed(1)} m" }
+}
+
+expect [0.01, 0.99, 0.996, 12.34].map(it => length(it)) == ["1 cm", "99 cm", "1.0 m", "12.3 m"]
