@@ -15,6 +15,8 @@
   --font-heading: "Iowan Old Style", "Palatino Linotype", Palatino, Georgia, "Liberation Serif", serif;
 }
 
+p, h1, h2 { margin: 0 }
+
 main {
   display: grid;
   grid-template-rows: auto 1fr auto auto;

@@ -1,6 +1,6 @@
 // The page plays the same match for the same seed, so a test can run an island of its own beside
 // it, to know where things should be.
-import test_tabs { BrowserTab, becomes_true, css, open_blank_tab }
+import test_tabs { BrowserTab, becomes_true, css, open_blank_tab, wait }
 import vectors { vec2 }
 import ./island/island { Island, Phase }
 import ./island/flight { Flight }
@@ -21,6 +21,14 @@ pub fn twin_at(phase: Phase) -> Island {
   var island = Island(7, 22, Mind { sharpness: 70, wishing: 30 })
   while island.phase != phase { island.advance() }
   island
+}
+
+// Lets the page run as long as its twin has, or up to a frame longer, and has the twin catch up.
+pub fn pause_level_with(tab: BrowserTab, edit twin: Island) {
+  frames = (twin.clock * 4.0).ceil().to_int_clamped()
+  while twin.clock < F64(frames) / 4.0 - 0.001 { twin.advance() }
+  wait(250ms * (frames + 1))
+  tab.click("Pause")
 }
 
 pub fn pixel_at(tab: BrowserTab, point: Point) -> Point {

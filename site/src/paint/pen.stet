@@ -74,6 +74,12 @@ pub fn Pen.arc(self, centre: Point, radius: F64, from: F64, to: F64, width: F64,
   @stroke(width, colour)
 }
 
+pub fn Pen.wedge(self, centre: Point, radius: F64, from: F64, to: F64, colour: Str) {
+  @trace([centre])
+  @context.arc(centre.x, centre.y, radius, min(from, to), max(from, to))
+  @fill(colour)
+}
+
 pub fn Pen.ring(self, centre: Point, radius: F64, width: F64, colour: Str) {
   @arc(centre, radius, 0.0, tau, width, colour)
 }

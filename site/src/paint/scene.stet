@@ -1,5 +1,8 @@
 // The picture has two layers: a backdrop that seldom changes, and the action over it.
-import ../island/island { Island }
+import ../island/island { Island, seconds_remembering }
+import ../easing { ease }
+import ../island/flight { Flight }
+import ./memories
 import ../island/plane
 import ./aircraft
 import ./figures
@@ -13,9 +16,27 @@ pub fn draw_backdrop(pen: Pen) {
 
 pub fn draw_action(pen: Pen, island: Island) {
   scenery.draw_surf(pen, island.clock)
+  if island.flight is some(flight) { draw_memories(pen, island, flight) }
   figures.draw(pen, island)
   if island.phase == :scattering { aircraft.draw_circling(pen, island.seconds) }
   if island.airfield.plane is some(seconds) {
     aircraft.draw(pen, plane.pose(seconds), island.clock)
   }
+}
+
+fn draw_memories(pen: Pen, island: Island, flight: Flight) {
+  seconds = island.seconds
+  match island.phase {
+    :playing => return
+    :remembering => memories.draw_web(pen, flight, seconds / (0.6 * seconds_remembering))
+    :scattering =>
+      pen.faded(1.0 - ease(seconds, 0.0, 2.0), () => memories.draw_web(pen, flight, 1.0))
+    :waiting | :returning => {}
+    :rebuilding => memories.draw_workings(pen, flight, F64(island.placed) + island.turn_progress())
+    :admiring => pen.faded(1.0 - ease(seconds, 1.0, 3.0), () => {
+      memories.draw_workings(pen, flight, F64(island.placed) + seconds)
+    })
+  }
+
+  memories.draw_footprints(pen, flight)
 }

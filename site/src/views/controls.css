@@ -3,13 +3,14 @@
   flex-wrap: wrap;
   align-items: center;
   gap: 1rem 1.75rem;
-  padding: 0.9rem var(--margin);
+  padding: 0.7rem var(--margin);
 }
 
 .slider {
+  display: grid;
   flex: 1 1 11.5rem;
   grid-template-columns: 1fr auto;
-  gap: 0.25rem;
+  gap: 0.1rem;
 
   input, small { grid-column: 1 / -1; width: 100% }
 }

@@ -1,5 +1,6 @@
 import test_tabs { BrowserTab, wait }
-import ../helpers { colour_at, open_match, twin_at }
+import ../memory/spot { Point, metres }
+import ../helpers { colour_at, open_match, pause_level_with, text_of, twin_at }
 import ../island/island { Island }
 import ../paint/colours
 
@@ -29,4 +30,52 @@ test "the players freeze at the siren, and the plane then has the runway to itse
   wait(16s)
   expect shows_players_of(tab, twin_at(:returning))
   expect colour_at(tab, "#action", vec2(25.5, -1.0)) is "#ffffff" | "#e3e1dd"
+}
+
+fn is_in_the_open(twin: Island, point: Point) -> Bool {
+  twin.airfield.figures.all(it => (it.at - point).length() > it.kind.radius + 0.2)
+}
+
+test "at the siren, every player's triangle is filled in" {
+  var twin = twin_at(:remembering)
+  while twin.seconds < 3.0 { twin.advance() }
+  tab = open_match()
+  pause_level_with(tab, edit twin)
+
+  web = (twin.flight else panic("the siren has gone")).rebuild.web
+  for turn, memory in web.memories {
+    anchors = memory.first.among(web.stood).point() + memory.second.among(web.stood).point()
+    expect colour_at(tab, "#action", (web.stood[turn].point() + anchors) / 3.0) != "clear"
+  }
+
+  expect colour_at(tab, "#action", vec2(-38.0, -17.0)) == "clear"
+}
+
+test "a player's arcs have the recalled radii, around where their anchors now stand" {
+  var twin = twin_at(:rebuilding)
+  while twin.placed < 12 { twin.advance() }
+  tab = open_match()
+
+  // On a sharp screen, the pixel in the middle of an arc isn't blended with its surroundings.
+  tab.resize(1280, 800, pixel_ratio: 2.0)
+  pause_level_with(tab, edit twin)
+  expect text_of(tab, ".detail").starts_with("13 of 22: ")
+
+  placement = (twin.flight else panic("the siren has gone")).rebuild.placement(11)
+  for (centre, squared, way, colour) in [
+    (placement.first.point(), placement.recalled.to_first, -1.0, colours.sky),
+    (placement.second.point(), placement.recalled.to_second, 1.0, colours.lilac),
+  ] {
+    // This is a quarter turn before the crossing.
+    radius = (placement.crossed.point() - centre).normalize_or_zero() * metres(squared)
+    point = centre + radius.perpendicular() * way
+    expect is_in_the_open(twin, point) and colour_at(tab, "#action", point) == colour
+  }
+}
+
+test "the rebuilt match is drawn where the memories put it" {
+  var twin = twin_at(:admiring)
+  tab = open_match()
+  pause_level_with(tab, edit twin)
+  expect shows_players_of(tab, twin) and not shows_players_of(tab, twin_at(:remembering))
 }
