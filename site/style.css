@@ -19,11 +19,30 @@ p, h1, h2 { margin: 0 }
 
 main {
   display: grid;
-  grid-template-rows: auto 1fr auto auto;
-  height: 100dvh;
+  grid-template: minmax(0, 1fr) / minmax(0, 1fr) clamp(19rem, 26vw, 30rem);
+  height: max(100dvh, 36rem);
   background: var(--paper);
   color: var(--night);
 }
+
+.island {
+  display: grid;
+  grid-template: auto 1fr auto auto / minmax(0, 1fr);
+}
+
+aside {
+  display: flex;
+  flex-direction: column;
+  gap: 1.25rem;
+  padding: 1.1rem 1.25rem;
+  overflow-y: auto;
+  background: var(--sand);
+
+  section { display: grid; gap: 0.6rem }
+  section > header { display: flex; align-items: baseline; justify-content: space-between }
+}
+
+h2 { font: italic 400 1.45rem / 1.2 var(--font-heading) }
 
 .masthead {
   display: flex;
@@ -48,3 +67,13 @@ main {
 
 .team-hibiscus { --shirt: var(--coral) }
 .team-frangipani { --shirt: var(--gold) }
+
+@media (max-width: 60rem) {
+  main { display: block; height: auto }
+  .stage { aspect-ratio: 83 / 56; max-height: 85dvh; width: 100% }
+}
+
+/* On a phone the stage is tall, which turns the runway to run down the screen. */
+@media (max-width: 36rem) {
+  .stage { aspect-ratio: 58 / 83 }
+}

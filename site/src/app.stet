@@ -1,17 +1,23 @@
 import ./views/caption { Caption }
 import ./views/controls { Controls }
+import ./views/print { PrintCard }
 import ./views/stage { Stage }
 
 view Page() {
   <main class="light">
-    <header class="masthead">
-      <h1>"Where We Were Standing"</h1>
-      <p>
-        "Funafuti, Tuvalu. The pitch is the runway, and after every plane the match is put back from memory."
-      </p>
-    </header>
-    <Stage/>
-    <Caption/>
-    <Controls/>
+    <div class="island">
+      <header class="masthead">
+        <h1>"Where We Were Standing"</h1>
+        <p>
+          "Funafuti, Tuvalu. The pitch is the runway, and after every plane this imagined match is put back from memory."
+        </p>
+      </header>
+      <Stage/>
+      <Caption/>
+      <Controls/>
+    </div>
+    <aside>
+      <PrintCard/>
+    </aside>
   </main>
 }

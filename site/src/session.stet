@@ -12,6 +12,17 @@ pub var island = Island(seed(), 22, Mind { sharpness: 70, wishing: 30 })
 pub var is_paused = Window.matches_media("(prefers-reduced-motion: reduce)")
 pub var speed = 1
 
+pub live printed_flights = @island.print.map(flight => flight.number)
+
+// This changes whenever the print does, and is much cheaper to compare.
+pub live edition = (@printed_flights, @island.wet_turns(), @island.mind)
+
+pub live print_title = match (@printed_flights.size, @island.wet_turns()) {
+  (0, 0) => "Blank until a plane has been"
+  (flights, 0) => flights.with_noun("flight")
+  (flights, _) => (flights + 1).with_noun("flight")
+}
+
 // An address such as /?match=7 plays the same match every time.
 fn seed() -> Int { router.query("match")?.to_int() else Random.below(1_000_000) }
 

@@ -178,4 +178,9 @@ fn Island.restart(edit self) {
   @begin(:playing)
 }
 
+// How many players of the flight that's under way have left their ink so far.
+pub fn Island.wet_turns(self) -> Size {
+  if @phase == :playing { 0 } else { @placed }
+}
+
 pub fn Island.start_new_print(edit self) { @print.clear() }

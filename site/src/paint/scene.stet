@@ -6,21 +6,40 @@ import ./memories
 import ../island/plane
 import ./aircraft
 import ./figures
+import ./ink
 import ./pen { Pen }
 import ./scenery
 
-pub fn draw_backdrop(pen: Pen) {
-  scenery.draw_land(pen)
+pub fn draw_backdrop(pen: Pen, print: [Flight]) {
+  scenery.draw_stripes(pen)
+  for flight in print { ink.draw_flight(pen, flight) }
+
+  // A thin coat of ground over the old ink keeps the match easy to follow.
+  if not print.is_empty() { pen.faded(0.85, () => scenery.draw_stripes(pen)) }
+  scenery.draw_village(pen)
   scenery.draw_landmarks(pen)
 }
 
 pub fn draw_action(pen: Pen, island: Island) {
   scenery.draw_surf(pen, island.clock)
-  if island.flight is some(flight) { draw_memories(pen, island, flight) }
+  if island.flight is some(flight) {
+    draw_fresh_ink(pen, island, flight)
+    draw_memories(pen, island, flight)
+  }
+
   figures.draw(pen, island)
   if island.phase == :scattering { aircraft.draw_circling(pen, island.seconds) }
   if island.airfield.plane is some(seconds) {
     aircraft.draw(pen, plane.pose(seconds), island.clock)
+  }
+}
+
+fn draw_fresh_ink(pen: Pen, island: Island, flight: Flight) {
+  match island.phase {
+    :rebuilding => ink.draw_gaps(pen, flight, F64(island.placed - 1) + island.turn_progress())
+    :admiring => ink.draw_gaps(pen, flight, F64(island.placed - 1) + island.seconds)
+    :playing => pen.faded(1.0 - ease(island.seconds, 0.0, 2.0), () => ink.draw_flight(pen, flight))
+    :remembering | :scattering | :waiting | :returning => {}
   }
 }
 

@@ -29,16 +29,16 @@ const stripes = [
   (30.5, colours.lagoon),
 ]
 
-pub fn draw_land(pen: Pen) {
-  for (top, colour) in stripes {
-    pen.box(vec2(0.0, top + extent), vec2(extent, extent) * 2.0, colour)
+pub fn draw_stripes(pen: Pen) {
+  for at, (top, colour) in stripes {
+    // Each stripe tucks a little way under the next, so that no seam shows.
+    bottom = (stripes.get(at + 1)?.0 else extent) + 0.2
+    pen.box(vec2(0.0, (top + bottom) / 2.0), vec2(2.0 * extent, bottom - top), colour)
   }
 
   for side in [-1.0, 1.0] {
     pen.box(vec2(0.0, side * 14.4), vec2(2.0 * extent, 0.16), worn_paint)
   }
-
-  draw_village(pen)
 }
 
 pub fn draw_landmarks(pen: Pen) {
@@ -73,7 +73,7 @@ fn draw_landmark(pen: Pen, landmark: Landmark) {
 }
 
 // The seed is fixed, so that the village is the same each time that it's drawn.
-fn draw_village(pen: Pen) {
+pub fn draw_village(pen: Pen) {
   var rng = random.new(1978), x = -extent
   while x < extent {
     width = 4.0 + rng.float() * 3.5

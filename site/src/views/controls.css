@@ -7,15 +7,11 @@
 }
 
 .slider {
-  display: grid;
-  flex: 1 1 11.5rem;
-  grid-template-columns: 1fr auto;
-  gap: 0.1rem;
-
-  input, small { grid-column: 1 / -1; width: 100% }
+  flex: 1 1 12rem;
+  gap: 0.15rem;
 }
 
-.amount { font-variant-numeric: tabular-nums }
+.reading { display: flex; justify-content: space-between; font-variant-numeric: tabular-nums }
 
 .transport {
   display: flex;

@@ -65,8 +65,7 @@ view Slider(
   unit: Str = "%",
 ) {
   <label class="slider">
-    <b>{label}</b>
-    <span class="amount">"{amount}{unit}"</span>
+    <span class="reading"><b>{label}</b><span>"{amount}{unit}"</span></span>
     <input
       type="range"
       aria-label={label}

@@ -16,10 +16,11 @@ pub view Stage() {
   }
 
   task paint_backdrop {
-    restart on @camera
+    restart on @camera, session.printed_flights
 
     await next_draw()
-    scene.draw_backdrop(pen_on(document.element("canvas#backdrop")) else return)
+    pen = pen_on(document.element("canvas#backdrop")) else return
+    scene.draw_backdrop(pen, session.island.print)
   }
 
   fn animate(canvas: HTMLCanvasElement) {

@@ -1,0 +1,73 @@
+// The print, which is the gaps between where people stood and where they went back.
+import vectors { vec2 }
+import ../easing { ease }
+import ../island/airfield { runway_edge }
+import ../island/cast { team_of }
+import ../island/flight { Flight }
+import ../island/island { Island }
+import ./camera { Camera }
+import ./colours
+import ./pen { Pen }
+
+// Each flight takes the next pair of inks, one for each team.
+const inks = [
+  ["#ff3f8e", "#ffc31f"],
+  ["#1f6fe5", "#19c9b4"],
+  ["#ff5a2c", "#ffa6c9"],
+  ["#7a45e6", "#5cc8ff"],
+  ["#e0224e", "#ff9a1f"],
+  ["#173a9e", "#b4df3c"],
+  ["#00a184", "#ffe45c"],
+]
+
+// The paper's size, in the island's metres.
+const sheet = vec2(84.0, 46.0)
+
+pub fn inks_of(flight_number: Int) -> List<Text> {
+  inks[(flight_number - 1) % inks.size].map(it => Text(it))
+}
+
+pub fn sheet_camera(width: F64) -> Camera {
+  scale = width / sheet.x
+  Camera { size: sheet * scale, focus: vec2(0.0, 1.5), scale }
+}
+
+pub fn draw_sheet(pen: Pen, island: Island) {
+  pen.box(vec2(0.0, 0.0), sheet * 2.0, "#fffdf7")
+  for y in [-runway_edge, runway_edge] { pen.box(vec2(0.0, y), vec2(76.0, 0.12), "#d9d2bf") }
+  for x in -30..=30 by 12 { pen.box(vec2(F64(x), 0.0), vec2(6.0, 0.8), "#e9e3d2") }
+  for flight in island.print { draw_flight(pen, flight) }
+  if island.flight is some(flight) { draw_gaps(pen, flight, F64(island.wet_turns())) }
+}
+
+pub fn draw_flight(pen: Pen, flight: Flight) { draw_gaps(pen, flight, F64(flight.order.size)) }
+
+// With 2.5 `turns`, the ink has spread halfway across the third player's gap.
+pub fn draw_gaps(pen: Pen, flight: Flight, turns: F64) {
+  pair = inks_of(flight.number)
+  for turn, id in flight.order {
+    spread = ease(turns, F64(turn), F64(turn + 1))
+    if spread > 0.0 { draw_gap(pen, flight, turn, spread, pair[Int(team_of(id))]) }
+  }
+}
+
+// A drop swells from the old place to the new one. Each of the two remembered lines has moved as
+// well, and inks the ground that it swept over.
+fn draw_gap(pen: Pen, flight: Flight, turn: Size, spread: F64, ink: Str) {
+  (stood, returned) = (flight.rebuild.web.stood, flight.rebuild.returned)
+  if stood[turn] == returned[turn] { return }
+
+  from = stood[turn].point()
+  to = from.mix(returned[turn].point(), spread)
+  memory = flight.rebuild.web.memories[turn]
+  for (anchor, opacity) in [(memory.first, 0.8), (memory.second, 0.55)] {
+    anchor_from = anchor.among(stood).point()
+    anchor_to = anchor_from.mix(anchor.among(returned).point(), spread)
+    pen.faded(opacity, () => pen.shape([from, to, anchor_to, anchor_from], ink))
+  }
+
+  radius = (to - from).length().sqrt() * 0.36
+  side = (to - from).normalize_or_zero().perpendicular() * radius
+  pen.shape([from, to + side, to - side], ink)
+  pen.disc(to, radius, ink)
+}
