@@ -11,6 +11,8 @@
   --night: #14162a;
   --coral: #ff5d6c;
   --gold: #ffd23f;
+  --sky: #62e6ff;
+  --lilac: #d7a6ff;
   --margin: clamp(1rem, 2vw, 1.5rem);
   --font-heading: "Iowan Old Style", "Palatino Linotype", Palatino, Georgia, "Liberation Serif", serif;
 }
@@ -19,7 +21,7 @@ p, h1, h2 { margin: 0 }
 
 main {
   display: grid;
-  grid-template: minmax(0, 1fr) / minmax(0, 1fr) clamp(19rem, 26vw, 30rem);
+  grid-template: minmax(0, 1fr) / minmax(0, 1fr) clamp(19rem, 28vw, 30rem);
   height: max(100dvh, 36rem);
   background: var(--paper);
   color: var(--night);

@@ -1,4 +1,5 @@
 import ./views/caption { Caption }
+import ./views/chain { ChainCard }
 import ./views/controls { Controls }
 import ./views/print { PrintCard }
 import ./views/stage { Stage }
@@ -18,6 +19,7 @@ view Page() {
     </div>
     <aside>
       <PrintCard/>
+      <ChainCard/>
     </aside>
   </main>
 }

@@ -1,5 +1,6 @@
 // The page's state, and the clock that drives it.
 import router
+import ./picking
 import ./island/airfield { tick }
 import ./island/island { Island }
 import ./memory/recall { Mind, Percent }
@@ -11,6 +12,10 @@ const longest_frame_ms = 250.0
 pub var island = Island(seed(), 22, Mind { sharpness: 70, wishing: 30 })
 pub var is_paused = Window.matches_media("(prefers-reduced-motion: reduce)")
 pub var speed = 1
+
+// The id of the player whose chain of memories is showing.
+pub var chosen: Size? = none
+pub live choosable = picking.choosable_players(@island)
 
 pub live printed_flights = @island.print.map(flight => flight.number)
 
@@ -39,6 +44,16 @@ pub fn set_wishing(percent: Int) {
 pub fn sound_siren() {
   @island.sound_siren()
   @is_paused = false
+}
+
+pub fn choose(id: Int?) {
+  @chosen = if id is some(player) and 0 <= player < @choosable { player } else { none }
+}
+
+task forget_player_who_has_left {
+  restart on @choosable
+
+  choose(@chosen)
 }
 
 pub fn toggle_pause() { @is_paused = not @is_paused }

@@ -1,6 +1,6 @@
 // The players and everything else that has to get off the runway.
 import vectors { vec2 }
-import ../island/airfield { Figure }
+import ../island/airfield { Figure, Kind }
 import ../island/cast { goal_half_width, shirt_of, team_of }
 import ../island/island { Island }
 import ../island/scatter { mouth_of }
@@ -16,7 +16,7 @@ pub fn draw(pen: Pen, island: Island) {
   for id, figure in reverse island.airfield.figures {
     facing = angle_of(figure.facing)
     match figure.kind {
-      :person if id < island.crowd => draw_player(pen, id, figure)
+      :person if id < island.crowd => draw_player(pen, id, figure.at)
       :person => draw_onlooker(pen, id, figure.at)
       :ball => draw_ball(pen, figure)
       :goal => pen.placed(figure.at, angle_of(mouth_of(figure.at)), () => draw_goal(pen))
@@ -27,10 +27,10 @@ pub fn draw(pen: Pen, island: Island) {
   }
 }
 
-fn draw_player(pen: Pen, id: Size, player: Figure) {
-  pen.disc(player.at, player.kind.radius, colours.night)
-  pen.disc(player.at, player.kind.radius - 0.1, colours.shirt(team_of(id)))
-  pen.write("{shirt_of(id)}", player.at, 1.05, colours.night)
+pub fn draw_player(pen: Pen, id: Size, at: Point) {
+  pen.disc(at, Kind.person.radius, colours.night)
+  pen.disc(at, Kind.person.radius - 0.1, colours.shirt(team_of(id)))
+  pen.write("{shirt_of(id)}", at, 1.05, colours.night)
 }
 
 fn draw_onlooker(pen: Pen, id: Size, at: Point) {

@@ -4,6 +4,7 @@ import math { pi, tau }
 import vectors { vec2 }
 import ../memory/spot { Point }
 import ./camera { Camera }
+import ./colours
 
 pub type Pen { context: CanvasRenderingContext2D, camera: Camera }
 
@@ -28,6 +29,7 @@ pub fn Pen.on(canvas: HTMLCanvasElement, camera: Camera, density: F64) -> Pen? {
   if camera.is_turned { context.rotate(pi / 2.0) }
   context.line_cap = :round
   context.line_join = :round
+  context.text_align = :center
   Pen { context, camera }
 }
 
@@ -97,12 +99,28 @@ pub fn Pen.line(self, points: [Point], width: F64, colour: Str) {
 // Writes upright text, centred on `at`, whose letters are `height` metres tall.
 pub fn Pen.write(self, text: Str, at: Point, height: F64, colour: Str) {
   // Browsers lay out a very small font badly, so this scales down one of an ordinary size.
-  @placed(at, if @camera.is_turned { -pi / 2.0 } else { 0.0 }, scale: height / 16.0, () => {
+  @placed(at, @upright(), scale: height / 16.0, () => {
     @context.font = "700 16px system-ui, sans-serif"
-    @context.text_align = :center
     @context.fill_style = colour
     @context.fill_text(text, 0, 5.7)
   })
+}
+
+// Writes a name just above `at`. It's the same size on any screen, and edged to stand out.
+pub fn Pen.label(self, text: Str, at: Point, colour: Str) {
+  @placed(at, @upright(), scale: 1.0 / @camera.scale, () => {
+    lift = 1.4 * @camera.scale + 4.0
+    @context.font = "600 11px system-ui, sans-serif"
+    @context.line_width = 3.5
+    @context.stroke_style = colours.night
+    @context.stroke_text(text, 0, -lift)
+    @context.fill_style = colour
+    @context.fill_text(text, 0, -lift)
+  })
+}
+
+fn Pen.upright(self) -> F64 {
+  if @camera.is_turned { -pi / 2.0 } else { 0.0 }
 }
 
 fn Pen.trace(self, points: [Point]) {

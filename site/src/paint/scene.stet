@@ -9,6 +9,7 @@ import ./figures
 import ./ink
 import ./pen { Pen }
 import ./scenery
+import ./spotlight
 
 pub fn draw_backdrop(pen: Pen, print: [Flight]) {
   scenery.draw_stripes(pen)
@@ -20,18 +21,28 @@ pub fn draw_backdrop(pen: Pen, print: [Flight]) {
   scenery.draw_landmarks(pen)
 }
 
-pub fn draw_action(pen: Pen, island: Island) {
+pub fn draw_action(pen: Pen, island: Island, chosen: Size?) {
   scenery.draw_surf(pen, island.clock)
+  if chosen is some(id) and island.flight is some(flight) and flight.order.find(id) is some(turn) {
+    spotlight.draw_chain(pen, island, flight, turn)
+  } else {
+    draw_everyone(pen, island)
+    if chosen is some(id) { spotlight.draw_alone(pen, island, id) }
+  }
+
+  if island.phase == :scattering { aircraft.draw_circling(pen, island.seconds) }
+  if island.airfield.plane is some(seconds) {
+    aircraft.draw(pen, plane.pose(seconds), island.clock)
+  }
+}
+
+fn draw_everyone(pen: Pen, island: Island) {
   if island.flight is some(flight) {
     draw_fresh_ink(pen, island, flight)
     draw_memories(pen, island, flight)
   }
 
   figures.draw(pen, island)
-  if island.phase == :scattering { aircraft.draw_circling(pen, island.seconds) }
-  if island.airfield.plane is some(seconds) {
-    aircraft.draw(pen, plane.pose(seconds), island.clock)
-  }
 }
 
 fn draw_fresh_ink(pen: Pen, island: Island, flight: Flight) {

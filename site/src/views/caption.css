@@ -20,3 +20,15 @@
 
   span { padding: 0.15rem 0.7rem; background: var(--shirt) }
 }
+
+/* There's always room for two lines, so that the controls below don't jump as the words change. */
+@media (max-width: 68rem) {
+  .detail { min-height: 2lh; font-size: 0.875rem }
+}
+
+@media (max-width: 36rem) {
+  .caption { gap: 0.2rem 0.5rem; padding-block: 0.6rem }
+  .headline { font-size: 1.2rem; white-space: nowrap }
+  .score { font-size: 0.7rem; white-space: nowrap }
+  .score span { padding-inline: 0.45rem }
+}

@@ -5,10 +5,24 @@ import ../memory/spot { Point }
 import ../paint/camera { Camera }
 import ../paint/pen { Pen, size_of }
 import ../paint/scene
+import ../picking
 import ../session
+
+// The discs are small and they move, so a click this many pixels away still counts.
+const reach = 26.0
+
+fn player_at(pixel: Point, camera: Camera) -> Size? {
+  picking.player_near(
+    session.island,
+    session.chosen,
+    camera.point_at(pixel),
+    max(reach / camera.scale, 1.5),
+  )
+}
 
 pub view Stage() {
   var size: Point = vec2(0.0, 0.0)
+  var pointer: Point? = none
   live camera = Camera.over_island(@size)
 
   fn pen_on(canvas: HTMLCanvasElement?) -> Pen? {
@@ -26,7 +40,7 @@ pub view Stage() {
   fn animate(canvas: HTMLCanvasElement) {
     loop {
       @size = size_of(canvas)
-      if pen_on(canvas) is some(pen) { scene.draw_action(pen, session.island) }
+      if pen_on(canvas) is some(pen) { scene.draw_action(pen, session.island, session.chosen) }
       _ = await Window.next_frame()
     }
   }
@@ -37,6 +51,10 @@ pub view Stage() {
       id="action"
       role="img"
       aria-label="The runway, from above"
+      class.over-player={@pointer is some(pixel) and player_at(pixel, @camera) is not none}
+      on.click={session.choose(player_at(vec2(event.x, event.y), @camera))}
+      on.pointermove={@pointer = vec2(event.x, event.y)}
+      on.pointerleave={@pointer = none}
       on.mount={await animate(element)}
     ></canvas>
   </div>

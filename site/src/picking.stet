@@ -1,0 +1,35 @@
+// Where the players of a chain are shown, and which player a click is meant for.
+import ./island/flight { Flight }
+import ./island/island { Island }
+import ./memory/chain { chain }
+import ./memory/spot { Point }
+
+pub data Disc { id: Size, at: Point }
+
+// A chain's players are shown where their memories placed them, even once play has moved on.
+pub fn chain_discs(island: Island, flight: Flight, turn: Size) -> List<Disc> {
+  chain(flight.rebuild.web, turn).map(link => {
+    id = flight.order[link]
+    is_back = link < island.placed
+    Disc {
+      id,
+      at: if is_back { flight.rebuild.returned[link].point() } else { island.airfield.at(id) },
+    }
+  })
+}
+
+// The player whose disc is nearest, if there's one within `reach` metres.
+pub fn player_near(island: Island, chosen: Size?, point: Point, reach: F64) -> Size? {
+  var discs = List.filled_by(island.crowd, id => Disc { id, at: island.airfield.at(id) })
+  if chosen is some(id) and island.flight is some(flight) and flight.order.find(id) is some(turn) {
+    discs += chain_discs(island, flight, turn)
+  }
+
+  nearest = try discs.min_by(disc => (disc.at - point).length())
+  if (nearest.at - point).length() <= reach { nearest.id } else { none }
+}
+
+// Someone who has left the match can be chosen until the next siren, since chains still name them.
+pub fn choosable_players(island: Island) -> Int {
+  max(island.crowd, island.flight?.order.size else 0)
+}

@@ -1,0 +1,56 @@
+// A player's chain of memories, in words.
+import ./commentary { anchor_name, length }
+import ./island/flight { Flight }
+import ./memory/anchor { Anchor }
+import ./memory/chain { chain }
+import ./memory/compass { Squared }
+import ./memory/recall { Placement }
+import ./memory/spot { metres }
+
+const ties = ["cousin", "neighbour", "cousin", "friend", "in-law"]
+
+// One player's part in a chain. `first` and `second` tell of the two things that they remember.
+pub data Link { key id: Size, outcome: Text, first: Text, second: Text, notes: List<Text> = [] }
+
+// `placed` is how many players are back so far. The list is empty for someone who wasn't playing.
+pub fn links(flight: Flight, placed: Size, id: Size) -> List<Link> {
+  turn = flight.order.find(id) else return []
+  chain(flight.rebuild.web, turn)
+    .map(link => if link < placed { once_back(flight, link) } else { while_waiting(flight, link) })
+}
+
+fn while_waiting(flight: Flight, turn: Size) -> Link {
+  (id, memory) = (flight.order[turn], flight.rebuild.web.memories[turn])
+  Link {
+    id,
+    outcome: "not back yet",
+    first: bearing(flight, id, memory.first, memory.sighting.to_first),
+    second: bearing(flight, id, memory.second, memory.sighting.to_second),
+  }
+}
+
+fn once_back(flight: Flight, turn: Size) -> Link {
+  (placement, gap) = (flight.rebuild.placement(turn), flight.rebuild.gap(turn))
+  var link = while_waiting(flight, turn)
+  link.outcome = if gap == 0.0 { "exactly right" } else { "{length(gap)} out" }
+  link.first += ", recalls {length(metres(placement.recalled.to_first))}"
+  link.second += ", recalls {length(metres(placement.recalled.to_second))}"
+  if not is_on_both_arcs(placement) { link.notes.push("Found no place on both arcs, and made do") }
+  if placement.spot != placement.crossed {
+    link.notes.push("Wished {length(placement.crossed.metres_to(placement.spot))} toward the goal")
+  }
+
+  link
+}
+
+fn bearing(flight: Flight, id: Size, anchor: Anchor, distance: Squared) -> Text {
+  tie = if anchor is :player(turn) { "{ties[(id + flight.order[turn]) % ties.size]} " } else { "" }
+  "{length(metres(distance))} from {tie}{anchor_name(flight, anchor)}"
+}
+
+// This allows for the crossing having been rounded to the centimetre.
+fn is_on_both_arcs(placement: Placement) -> Bool {
+  (crossed, recalled) = (placement.crossed, placement.recalled)
+  crossed.metres_to(placement.first).is_near(metres(recalled.to_first), 0.03)
+    and crossed.metres_to(placement.second).is_near(metres(recalled.to_second), 0.03)
+}

@@ -1,0 +1,112 @@
+import test_tabs { BrowserTab, css, wait }
+import vectors { vec2 }
+import ../helpers {
+  colour_at, open_match, pause_level_with, pixel_at, text_of, twin_at, wait_for_headline,
+}
+import ../island/flight { Flight }
+import ../memory/spot { Point }
+
+with test_tabs
+
+fn click_ground(tab: BrowserTab, point: Point) {
+  pixel = pixel_at(tab, point)
+  tab.point_at(css("#action"), pixel.x, pixel.y)
+  tab.pointer_down()
+  tab.pointer_up()
+}
+
+// A plain model of the chain, which follows each memory back by recursion.
+fn leans_on(flight: Flight, turn: Size, other: Size) -> Bool {
+  memory = flight.rebuild.web.memories[turn]
+  turn == other
+    or [memory.first, memory.second].any(
+      it => it is :player(next) and leans_on(flight, next, other)
+    )
+}
+
+fn is_lit(tab: BrowserTab, point: Point) -> Bool {
+  pixel = pixel_at(tab, point)
+  tab.color_at(css("#action"), pixel.x, pixel.y).a == 255
+}
+
+test "clicking each player lists exactly those whose memories placed them, on a phone too" {
+  set_time_limit(120s)
+  var twin = twin_at(:admiring)
+  tab = open_match()
+  tab.resize(each(1280, 390), 800)
+  pause_level_with(tab, edit twin)
+
+  flight = twin.flight else panic("a plane has been")
+  for turn, id in flight.order {
+    click_ground(tab, twin.airfield.at(id))
+    expected = List.filled_by(22, i => Size(21 - i)).filter(other => leans_on(flight, turn, other))
+    expect tab.texts(css(".chain button")) == expected.map(link => name_of(flight.order[link]))
+    expect tab.value("Player") == "{id}"
+  }
+}
+
+test "on the ground, the chain is lit and everyone else is dimmed" {
+  var twin = twin_at(:admiring)
+  tab = open_match()
+  pause_level_with(tab, edit twin)
+
+  flight = twin.flight else panic("a plane has been")
+  click_ground(tab, twin.airfield.at(flight.order[16]))
+  wait(500ms)
+  for turn, id in flight.order {
+    expect is_lit(tab, twin.airfield.at(id)) == leans_on(flight, 16, turn)
+  }
+
+  click_ground(tab, vec2(0.0, 26.0))
+  wait(500ms)
+  expect tab.count(css(".chain")) == 0 and flight.order.all(id => is_lit(tab, twin.airfield.at(id)))
+}
+
+test "a player who's chosen early is followed through the flight" {
+  tab = open_match()
+  tab.type("Player", "2 Tavita")
+  expect text_of(tab, ".summary") == "Tavita has nothing to remember until the siren goes."
+  tab.click("10×")
+  wait_for_headline(tab, "Everyone off")
+  names = tab.texts(css(".chain button"))
+  expect tab.texts(css(".outcome")) == List.filled(names.size, "not back yet")
+
+  wait_for_headline(tab, "The match is on")
+  tab.click("Pause")
+  expect tab.texts(css(".chain button")) == names
+  expect tab.texts(css(".outcome")).all(outcome => outcome.ends_with("m out"))
+  expect text_of(tab, ".summary")
+    == "For flight 1, Tavita's place hangs on {names.size} players' memories, latest first."
+
+  tab.click(css(".chain > li:last-child button"))
+  expect text_of(tab, ".summary")
+    == "For flight 1, {names[names.size - 1]} relies on landmarks alone."
+}
+
+test "a newcomer has no chain, and someone who leaves is no longer chosen" {
+  tab = open_match()
+  tab.click("10×")
+  wait_for_headline(tab, "Near enough")
+  wait_for_headline(tab, "The match is on")
+  tab.click("Pause")
+  tab.type("Crowd", "40")
+  tab.type("Player", "20 Timo")
+  expect text_of(tab, ".summary") == "Timo joined after flight 1, and wasn't placed from memory."
+  tab.type("Crowd", "6")
+  expect tab.count(css(".summary")) == 0 and tab.value("Player") == ""
+}
+
+test "once play has moved on, a chain's discs can still be clicked, even for those who have left" {
+  var twin = twin_at(:admiring)
+  while twin.phase != :playing or twin.seconds < 6.0 { twin.advance() }
+  tab = open_match()
+  pause_level_with(tab, edit twin)
+  tab.type("Crowd", "6")
+  tab.type("Player", "1 Katepu")
+
+  flight = twin.flight else panic("a plane has been")
+  kelese = flight.order.find(19) else panic("Kelese was playing")
+  expect tab.texts(css(".chain button")).has("Kelese")
+  click_ground(tab, flight.rebuild.returned[kelese].point())
+  expect tab.texts(css(".chain button"))[0] == "Kelese"
+}
