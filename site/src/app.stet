@@ -1,3 +1,5 @@
+import widgets/dialog
+import widgets/toasts
 import ./views/caption { Caption }
 import ./views/chain { ChainCard }
 import ./views/controls { Controls }
@@ -21,5 +23,7 @@ view Page() {
       <PrintCard/>
       <ChainCard/>
     </aside>
+    <dialog.ConfirmDialog/>
+    <toasts.ToastList/>
   </main>
 }

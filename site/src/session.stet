@@ -56,6 +56,8 @@ task forget_player_who_has_left {
   choose(@chosen)
 }
 
+pub fn start_new_print() { @island.start_new_print() }
+
 pub fn toggle_pause() { @is_paused = not @is_paused }
 
 pub fn set_speed(times: Int) { @speed = times }

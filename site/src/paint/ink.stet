@@ -7,6 +7,7 @@ import ../island/flight { Flight }
 import ../island/island { Island }
 import ./camera { Camera }
 import ./colours
+import ./colours
 import ./pen { Pen }
 
 // Each flight takes the next pair of inks, one for each team.
@@ -39,6 +40,8 @@ pub fn draw_sheet(pen: Pen, island: Island) {
   for flight in island.print { draw_flight(pen, flight) }
   if island.flight is some(flight) { draw_gaps(pen, flight, F64(island.wet_turns())) }
 }
+
+pub fn sign_sheet(pen: Pen, title: Str) { pen.write(title, vec2(0.0, 22.4), 0.7, colours.tarmac) }
 
 pub fn draw_flight(pen: Pen, flight: Flight) { draw_gaps(pen, flight, F64(flight.order.size)) }
 

@@ -1,20 +1,85 @@
-// The print on its sheet of paper, beside the island.
+// The print on its sheet of paper: small beside the island, and large in a dialog.
 import browser
+import icons { Icon }
+import extra/zoomable { Zoomable }
+import widgets/dialog
+import widgets/toasts
 import ../paint/ink
 import ../paint/pen { Pen }
 import ../session
+import ./flight_log { FlightLog }
+
+const saved_width = 3360.0
+
+action save_picture() {
+  skip if running
+
+  canvas = document.create_element("canvas")
+  if Pen.on(canvas, ink.sheet_camera(saved_width), 1.0) is some(pen) {
+    ink.draw_sheet(pen, session.island)
+    ink.sign_sheet(pen, "Where We Were Standing  ·  Funafuti  ·  {session.print_title}")
+    if await canvas.blob("image/png") is some(picture) {
+      Files.download(File([picture], "where-we-were-standing.png", type: "image/png"))
+      return
+    }
+  }
+
+  toasts.show("This browser couldn't make the picture.", kind: :error)
+}
+
+action ask_for_new_sheet() {
+  skip if running
+
+  detail = "This print will be gone. A flight that's under way goes on the new sheet."
+  if await dialog.confirm(
+    "Start a new sheet?",
+    detail: detail,
+    accept: "Start again",
+    is_destructive: true,
+  ) {
+    session.start_new_print()
+  }
+}
 
 pub view PrintCard() {
-  <section class="print">
+  var is_enlarged = false
+
+  <section>
     <header>
       <h2>"The print"</h2>
       <small class="flights">{session.print_title}</small>
     </header>
-    <Sheet id="print" width={704.0}/>
+    <button class="plain preview" aria-label="Enlarge the print" on.click={@is_enlarged = true}>
+      <Sheet id="print" width={840.0}/>
+      <span class="enlarge"><Icon name={icons.maximize_2}/>"Enlarge"</span>
+    </button>
     <p class="muted">
       "Colour fills the gaps between where people stood and where they went back."
     </p>
   </section>
+  if @is_enlarged { <Gallery on.close={@is_enlarged = false}/> }
+}
+
+view Gallery(on.close) {
+  <dialog.Dialog class="gallery" aria-label="The print" on.close={on.close()}>
+    <div class="row">
+      <h2>"The print"</h2>
+      <small>{session.print_title}</small>
+      <div class="row end">
+        <button class="primary" on.click={save_picture()}>
+          <Icon name={icons.download}/>"Save picture"
+        </button>
+        <button disabled={session.printed_flights.is_empty()} on.click={ask_for_new_sheet()}>
+          "New sheet"
+        </button>
+        <button class="ghost icon" aria-label="Close" on.click={on.close()}>
+          <Icon name={icons.x}/>
+        </button>
+      </div>
+    </div>
+    <Zoomable label="The print, enlarged"><Sheet width={2520.0}/></Zoomable>
+    <FlightLog/>
+  </dialog.Dialog>
 }
 
 // `width` is in the canvas's own pixels, which CSS then fits to the page.

@@ -1,4 +1,6 @@
-import test_tabs { BrowserTab, css }
+import math
+import test_tabs { BrowserTab, becomes_true, css }
+import vectors { vec2 }
 import ../helpers { colour_of_pixel, open_match, text_of, twin_at, wait_for_headline }
 import ../memory/spot { Point }
 
@@ -46,4 +48,58 @@ test "until play resumes the ink follows the sliders, and a perfect memory leave
   tab.type("Sharpness of memory", "100")
   tab.type("Wishful thinking", "0")
   expect inked_gaps(tab) == 0
+}
+
+test "the log has each flight's settings and figures" {
+  tab = open_match()
+  tab.click("10×")
+  fly(tab)
+  for (slider, to) in [("Crowd", "8"), ("Sharpness of memory", "100"), ("Wishful thinking", "0")] {
+    tab.type(slider, to)
+  }
+
+  fly(tab)
+  tab.click("Enlarge the print")
+
+  // The first flight's figures are measured here from the discs, before and after.
+  (before, after) = (twin_at(:remembering).airfield, twin_at(:admiring).airfield)
+  gap = math.sum(List.filled_by(22, id => (after.at(id) - before.at(id)).length())) / 22.0
+  strikers: List<(Size, F64)> = [
+    (4, 34.0), (10, 34.0), (16, 34.0), (5, -34.0), (11, -34.0), (17, -34.0),
+  ]
+  gain = math.sum_of(strikers, ((id, x)) => {
+    (before.at(id) - vec2(x, 0.0)).length() - (after.at(id) - vec2(x, 0.0)).length()
+  }) / 6.0
+
+  expect tab.texts(css("tbody tr", showing: "%")) == [
+    "1 22 70% 30% {gap.to_fixed(1)} m {gain.to_fixed(1)} m nearer",
+    "2 8 100% 0% 0 cm no nearer",
+  ]
+}
+
+test "a new sheet is asked about first, and is then blank" {
+  tab = open_match()
+  tab.click("10×")
+  fly(tab)
+  tab.click("Enlarge the print")
+  tab.click("New sheet")
+  tab.click("Cancel")
+  expect text_of(tab, ".flights") == "1 flight"
+
+  tab.click("New sheet")
+  tab.click("Start again")
+  expect tab.is_disabled("New sheet")
+  expect tab.is_visible("Each flight is listed here once play resumes.")
+  tab.click("Close")
+  expect inked_gaps(tab) == 0
+}
+
+test "the print is saved as a large picture" {
+  tab = open_match()
+  tab.click("Enlarge the print")
+  tab.click("Save picture")
+  expect becomes_true(10s, () => tab.downloads().size == 1)
+  picture = tab.downloads()[0]
+  expect picture.name == "where-we-were-standing.png" and picture.body[1..4] == "PNG".bytes
+  expect picture.body.be32(16) == 3360 and picture.body.be32(20) == 1840
 }
