@@ -2,7 +2,7 @@
   display: flex;
   flex-wrap: wrap;
   align-items: center;
-  gap: 1rem 1.75rem;
+  gap: 1rem 1.5rem;
   padding: 0.7rem var(--margin);
 }
 
@@ -20,5 +20,6 @@
   gap: 0.4rem;
 
   .primary { width: 100% }
-  .segmented, .segmented button { flex: 1 }
+  .segmented { flex: 1 }
+  .segmented button { flex: 1; padding-inline: 0.4rem }
 }

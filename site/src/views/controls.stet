@@ -2,6 +2,7 @@
 import icons { Icon }
 import ../island/cast { smallest_crowd, villagers }
 import ../session
+import ./sound { SoundButton }
 
 const speeds = [1, 3, 10]
 
@@ -94,6 +95,7 @@ view Transport() {
     >
       <Icon name={if session.is_paused { icons.play } else { icons.pause }}/>
     </button>
+    <SoundButton/>
     <div class="segmented" role="group" aria-label="Speed">
       for times in speeds {
         <button aria-pressed={session.speed == times} on.click={session.set_speed(times)}>
