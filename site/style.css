@@ -40,6 +40,7 @@ aside {
   overflow-y: auto;
   background: var(--sand);
 
+  .shortcuts { margin: auto 0 0; font-size: 0.8rem }
   section { display: grid; gap: 0.6rem }
   section > header { display: flex; align-items: baseline; justify-content: space-between }
 }
@@ -72,6 +73,7 @@ h2 { font: italic 400 1.45rem / 1.2 var(--font-heading) }
 
 @media (max-width: 60rem) {
   main { display: block; height: auto }
+  aside .shortcuts { display: none }
   .stage { aspect-ratio: 83 / 56; max-height: 85dvh; width: 100% }
 }
 

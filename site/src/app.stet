@@ -1,5 +1,7 @@
 import widgets/dialog
+import widgets/shortcuts
 import widgets/toasts
+import ./keys
 import ./views/caption { Caption }
 import ./views/chain { ChainCard }
 import ./views/controls { Controls }
@@ -7,7 +9,7 @@ import ./views/print { PrintCard }
 import ./views/stage { Stage }
 
 view Page() {
-  <main class="light">
+  <main class="light" on.keydown={keys.press(event)}>
     <div class="island">
       <header class="masthead">
         <h1>"Where We Were Standing"</h1>
@@ -22,6 +24,7 @@ view Page() {
     <aside>
       <PrintCard/>
       <ChainCard/>
+      <shortcuts.Sheet commands={keys.commands}/>
     </aside>
     <dialog.ConfirmDialog/>
     <toasts.ToastList/>

@@ -66,3 +66,17 @@ test "for someone who asks for less motion, the page starts paused" {
   tab.visit("/")
   expect tab.is_visible("Play")
 }
+
+test "the keys sound the siren, pause and let a player go" {
+  tab = open_match()
+  tab.press("s")
+  expect text_of(tab, ".headline") == "The siren!"
+  tab.press("p")
+  tab.press("s")
+  expect tab.is_visible("Play")
+
+  tab.type("Player", "3 Sina")
+  expect tab.count(css(".chain")) == 1
+  tab.press("escape")
+  expect tab.count(css(".chain")) == 0
+}

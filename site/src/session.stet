@@ -42,6 +42,7 @@ pub fn set_wishing(percent: Int) {
 }
 
 pub fn sound_siren() {
+  if @island.phase != :playing { return }
   @island.sound_siren()
   @is_paused = false
 }

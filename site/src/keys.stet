@@ -1,0 +1,22 @@
+// The keyboard's shortcuts.
+import widgets/shortcuts { Command }
+import ./session
+
+pub type Shortcut = siren | pause | let_go
+
+pub live commands = [
+  Command { id: Shortcut.siren, label: "Siren", keys: "s" },
+  Command { id: Shortcut.pause, label: "Pause or play", keys: "p" },
+  Command { id: Shortcut.let_go, label: "Back to the whole match", keys: "escape" },
+]
+
+var listener = shortcuts.Listener()
+
+pub fn press(event: KeyEvent) {
+  shortcut = @listener.press(event, @commands) else return
+  match shortcut {
+    :siren => session.sound_siren()
+    :pause => session.toggle_pause()
+    :let_go => session.choose(none)
+  }
+}
