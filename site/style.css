@@ -71,6 +71,11 @@ h2 { font: italic 400 1.45rem / 1.2 var(--font-heading) }
 .team-hibiscus { --shirt: var(--coral) }
 .team-frangipani { --shirt: var(--gold) }
 
+@media (min-width: 48rem) {
+  .masthead { flex-wrap: nowrap }
+  .masthead h1 { white-space: nowrap }
+}
+
 @media (max-width: 60rem) {
   main { display: block; height: auto }
   aside .shortcuts { display: none }

@@ -80,3 +80,14 @@ test "the keys sound the siren, pause and let a player go" {
   tab.press("escape")
   expect tab.count(css(".chain")) == 0
 }
+
+test "nothing spills sideways, on a phone or a small laptop" {
+  tab = open_match()
+  tab.resize(each(340, 700, 1000), 700)
+  tab.click("10×")
+  tab.type("Player", "1 Katepu")
+  for headline in ["The plane leaves", "Near enough"] {
+    wait_for_headline(tab, headline)
+    expect not tab.overflows_horizontally(css("html, .island, aside"))
+  }
+}

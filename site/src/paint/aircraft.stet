@@ -27,8 +27,8 @@ pub fn draw(pen: Pen, pose: Pose, clock: F64) {
 
 // While the runway is being cleared, only the shadow of the circling plane crosses the island.
 pub fn draw_circling(pen: Pen, seconds: F64) {
-  heading = (seconds - 4.0) * 0.4
-  at = vec2(0.0, 84.0) - direction(heading).perpendicular() * 88.0
+  heading = (seconds - 3.7) * 0.45 - 1.4
+  at = vec2(55.0, 10.0) - direction(heading).perpendicular() * 50.0
   pen.faded(ease(seconds, 1.5, 2.3) - ease(seconds, 5.2, 5.9), () => draw_shadow(pen, at, heading))
 }
 

@@ -3,6 +3,7 @@ import vectors { vec2 }
 import ../island/airfield { Figure, Kind }
 import ../island/cast { goal_half_width, shirt_of, team_of }
 import ../island/island { Island }
+import ../island/roadside { napping_place, old_dog }
 import ../island/scatter { mouth_of }
 import ../memory/spot { Point }
 import ./colours
@@ -24,6 +25,16 @@ pub fn draw(pen: Pen, island: Island) {
         pen.placed(figure.at, facing, () => draw_dog(pen, coats[id % 3], island.clock + F64(id)))
       :bicycle => pen.placed(figure.at, facing, () => draw_bicycle(pen, frames[id % 3]))
     }
+  }
+
+  if island.airfield.at(old_dog) == napping_place { draw_snore(pen, island.clock) }
+}
+
+fn draw_snore(pen: Pen, clock: F64) {
+  for lag in [0.0, 0.5] {
+    age = (clock * 0.4 + lag).floor_mod(1.0)
+    at = napping_place + vec2(0.8 + age, -0.8 - age * 1.6)
+    pen.faded(1.0 - age, () => pen.write("z", at, 0.8 + age * 0.7, colours.paper))
   }
 }
 

@@ -19,7 +19,8 @@
   flex-wrap: wrap;
   gap: 0.4rem;
 
-  .primary { width: 100% }
+  .primary { flex: 1 1 13rem }
+  .playback { display: flex; flex: 1 1 13rem; gap: 0.4rem }
   .segmented { flex: 1 }
   .segmented button { flex: 1; padding-inline: 0.4rem }
 }

@@ -88,20 +88,22 @@ view Transport() {
     >
       <Icon name={icons.siren}/>"Sound the siren"
     </button>
-    <button
-      class="icon"
-      aria-label={if session.is_paused { "Play" } else { "Pause" }}
-      on.click={session.toggle_pause()}
-    >
-      <Icon name={if session.is_paused { icons.play } else { icons.pause }}/>
-    </button>
-    <SoundButton/>
-    <div class="segmented" role="group" aria-label="Speed">
-      for times in speeds {
-        <button aria-pressed={session.speed == times} on.click={session.set_speed(times)}>
-          "{times}×"
-        </button>
-      }
+    <div class="playback">
+      <button
+        class="icon"
+        aria-label={if session.is_paused { "Play" } else { "Pause" }}
+        on.click={session.toggle_pause()}
+      >
+        <Icon name={if session.is_paused { icons.play } else { icons.pause }}/>
+      </button>
+      <SoundButton/>
+      <div class="segmented" role="group" aria-label="Speed">
+        for times in speeds {
+          <button aria-pressed={session.speed == times} on.click={session.set_speed(times)}>
+            "{times}×"
+          </button>
+        }
+      </div>
     </div>
   </div>
 }

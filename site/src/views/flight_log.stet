@@ -45,6 +45,7 @@ pub view FlightLog() {
   >
     view cell(row, field) {
       match field {
+        "number" => "Flight {row.number}"
         "sharpness" => "{row.sharpness}%"
         "wishing" => "{row.wishing}%"
         "gap" => "{length(row.gap)}"

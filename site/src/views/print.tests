@@ -72,8 +72,8 @@ test "the log has each flight's settings and figures" {
   }) / 6.0
 
   expect tab.texts(css("tbody tr", showing: "%")) == [
-    "1 22 70% 30% {gap.to_fixed(1)} m {gain.to_fixed(1)} m nearer",
-    "2 8 100% 0% 0 cm no nearer",
+    "Flight 1 22 70% 30% {gap.to_fixed(1)} m {gain.to_fixed(1)} m nearer",
+    "Flight 2 8 100% 0% 0 cm no nearer",
   ]
 }
 
