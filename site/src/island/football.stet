@@ -23,11 +23,12 @@ pub type Football {
   pub readonly score: [Int; 2] = [0, 0],
   // The team that has just scored, until the ball is back on the centre spot.
   pub readonly scorers: Team? = none,
-  pub readonly seconds: F64 = 0.0,
+  pub readonly seconds: F64,
   next_kick: F64 = 0.0,
 }
 
-pub fn Football.new() -> Football { Football {} }
+// The match is joined when it has already been going for `seconds`.
+pub fn Football.new(seconds: F64 = 0.0) -> Football { Football { seconds } }
 
 pub fn Football.play(edit self, edit airfield: Airfield, crowd: Crowd, edit rng: Rng) {
   @seconds += tick

@@ -46,21 +46,26 @@ pub type Island {
 }
 
 pub fn Island.new(seed: Int, crowd: Crowd, mind: Mind) -> Island {
-  Island { airfield: Airfield(kickoff(crowd)), crowd, invited: crowd, mind, rng: random.new(seed) }
+  var rng = random.new(seed)
+
+  // Everyone wanders with time, so joining at a random moment gives each visit its own first print.
+  joined_at = rng.float() * 600.0
+  airfield = Airfield(kickoff(crowd, joined_at))
+  Island { airfield, football: Football(seconds: joined_at), crowd, invited: crowd, mind, rng }
 }
 
 // The figures are in the order of their ids in the cast.
-fn kickoff(crowd: Crowd) -> List<Figure> {
+fn kickoff(crowd: Crowd, seconds: F64) -> List<Figure> {
   centre = vec2(0.0, 0.0)
   people = List.filled_by(cast.villagers, id => {
     Figure {
       kind: :person,
-      at: if id < crowd { station(id, centre, 0.0) } else { cast.seat_of(id) },
+      at: if id < crowd { station(id, centre, seconds) } else { cast.seat_of(id) },
     }
   })
 
   goals = Team.all.map(team => Figure { kind: :goal, at: team.own_goal() })
-  people + [Figure { kind: :ball, at: centre }] + goals + roadside.figures()
+  people + [Figure { kind: :ball, at: centre }] + goals + roadside.figures(seconds)
 }
 
 // Nobody joins or leaves between the siren and the restart, since others may be relying on them.
@@ -82,6 +87,8 @@ pub fn Island.sound_siren(edit self) {
 
   number = (@flight?.number else 0) + 1
   flight = Flight.at_siren(number, @airfield, @crowd, @mind, edit @rng)
+
+  // Everyone stops dead, on the nearest whole centimetre.
   for turn, id in flight.order { @airfield.put(id, flight.rebuild.web.stood[turn].point()) }
   @refuges = scatter.choose_refuges(@airfield, @crowd)
   @flight = flight
@@ -106,6 +113,7 @@ pub fn Island.advance(edit self) {
       if @airfield.admit_plane() { @begin(:waiting) }
     }
     :waiting => {
+      // Those who were last off go on to their refuges.
       scatter.stream_off(edit @airfield, @crowd, @refuges, F64.infinity())
       @airfield.fly_plane(plane.visit_seconds)
       if @airfield.plane is none { @begin(:returning) }

@@ -11,9 +11,9 @@ const stray = dogs[1]
 pub const old_dog = dogs[2]
 pub const napping_place = vec2(-19.5, 12.0)
 
-pub fn figures() -> List<Figure> {
-  [vec2(4.0, 5.0), stray_path(0.0), napping_place].map(at => Figure { kind: :dog, at })
-    + bicycles.map(id => Figure { kind: :bicycle, at: lap(id, 0.0) })
+pub fn figures(seconds: F64) -> List<Figure> {
+  [vec2(4.0, 5.0), stray_path(seconds), napping_place].map(at => Figure { kind: :dog, at })
+    + bicycles.map(id => Figure { kind: :bicycle, at: lap(id, seconds) })
 }
 
 pub fn roam(edit airfield: Airfield, seconds: F64) {

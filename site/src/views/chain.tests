@@ -24,9 +24,13 @@ fn leans_on(flight: Flight, turn: Size, other: Size) -> Bool {
     )
 }
 
+// A lit disc shows a solid shirt. A name may be written over part of it, so this tries two places.
 fn is_lit(tab: BrowserTab, point: Point) -> Bool {
-  pixel = pixel_at(tab, point)
-  tab.color_at(css("#action"), pixel.x, pixel.y).a == 255
+  [-0.65, 0.65].any(y => {
+    pixel = pixel_at(tab, point + vec2(0.0, y))
+    colour = tab.color_at(css("#action"), pixel.x, pixel.y)
+    (colour.r, colour.g, colour.b, colour.a) is (255, 93, 108, 255) | (255, 210, 63, 255)
+  })
 }
 
 test "clicking each player lists exactly those whose memories placed them, on a phone too" {
@@ -105,8 +109,8 @@ test "once play has moved on, a chain's discs can still be clicked, even for tho
   tab.type("Player", "1 Katepu")
 
   flight = twin.flight else panic("a plane has been")
-  kelese = flight.order.find(19) else panic("Kelese was playing")
-  expect tab.texts(css(".chain button")).has("Kelese")
-  click_ground(tab, flight.rebuild.returned[kelese].point())
-  expect tab.texts(css(".chain button"))[0] == "Kelese"
+  sosene = flight.order.find(20) else panic("Sosene was playing")
+  expect tab.texts(css(".chain button")).has("Sosene")
+  click_ground(tab, flight.rebuild.returned[sosene].point())
+  expect tab.texts(css(".chain button"))[0] == "Sosene"
 }

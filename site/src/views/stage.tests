@@ -66,10 +66,11 @@ test "a player's arcs have the recalled radii, around where their anchors now st
     (placement.first.point(), placement.recalled.to_first, -1.0, colours.sky),
     (placement.second.point(), placement.recalled.to_second, 1.0, colours.lilac),
   ] {
-    // This is a quarter turn before the crossing.
+    // This looks some way before the crossing, where nobody is standing on the arc.
     radius = (placement.crossed.point() - centre).normalize_or_zero() * metres(squared)
-    point = centre + radius.perpendicular() * way
-    expect is_in_the_open(twin, point) and colour_at(tab, "#action", point) == colour
+    points = [1.5, 2.0, 2.5].map(angle => centre + radius.rotate(pen.direction(angle * way)))
+    point = points.first_where(it => is_in_the_open(twin, it)) else panic("the arc is hidden")
+    expect colour_at(tab, "#action", point) == colour
   }
 }
 
