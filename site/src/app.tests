@@ -1,5 +1,6 @@
 import test_tabs { css, open_blank_tab, wait }
-import ./helpers { open_match, text_of, wait_for_headline }
+import ./helpers { open_match, pause_level_with, text_of, twin_at, wait_for_headline }
+import ./island/cast
 
 with test_tabs
 
@@ -90,4 +91,24 @@ test "nothing spills sideways, on a phone or a small laptop" {
     wait_for_headline(tab, headline)
     expect not tab.overflows_horizontally(css("html, .island, aside"))
   }
+}
+
+test "the scoreboard has each team's goals" {
+  set_time_limit(120s)
+  var twin = twin_at(:playing)
+  while twin.football.scorers is none { twin.advance() }
+  tab = open_match()
+  pause_level_with(tab, edit twin)
+  expected = if twin.airfield.at(cast.ball).x > 0.0 {
+    ("Goal for Hibiscus!", "Hibiscus 1 | Frangipani 0")
+  } else {
+    ("Goal for Frangipani!", "Hibiscus 0 | Frangipani 1")
+  }
+
+  expect (text_of(tab, ".headline"), text_of(tab, ".score span")) == expected
+}
+
+test "the page survives being used at random" {
+  set_time_limit(120s)
+  open_match().run_random_steps(80)
 }

@@ -7,6 +7,8 @@ import ./cast { Crowd, Team, ball, goal_half_width, goal_line, role_of, team_of 
 
 const sprint = 8.5
 const jog = 5.0
+const shot_speed = 38.0
+const shooting_range = 20.0
 const kicking_reach = 1.6
 const elbow_room = 3.2
 const touchline = runway_edge - 1.0
@@ -96,14 +98,17 @@ fn Football.kick(edit self, edit airfield: Airfield, crowd: Crowd, edit rng: Rng
 
   to_goal = team_of(kicker).target() - from
   miss = vec2(rng.normal(), rng.normal()) * 2.0
-  velocity = if to_goal.length() < 17.0 {
-    (to_goal + miss).normalize_or_zero() * 30.0
+  is_shot = to_goal.length() < shooting_range
+  velocity = if is_shot {
+    (to_goal + miss).normalize_or_zero() * shot_speed
   } else {
     (airfield.at(choose_receiver(airfield, crowd, kicker, edit rng)) + miss - from) * friction * 1.2
   }
 
   airfield.put(ball, from, velocity: velocity)
-  @next_kick = @seconds + 0.35
+
+  // A shot is past the nearest defenders before they can get a foot to it.
+  @next_kick = @seconds + if is_shot { 0.7 } else { 0.35 }
 }
 
 // A pass most often goes to a teammate who's close by and further forward.

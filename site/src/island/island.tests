@@ -119,3 +119,30 @@ test "wishful thinking tends to leave strikers nearer the goal, and haziness alo
 
   expect gains[0].abs() < 0.5 and gains[1] > 1.0 and gains[2] > 2.0 * gains[1]
 }
+
+type Meddling = siren | invite(Crowd) | rethink(Mind) | pass(quarter_seconds: Quarters)
+type Quarters = Int where 0 <= it <= 60
+
+test "however it's meddled with, the day goes on and a perfect memory is exact" (
+  seed: u8,
+  steps: [Meddling; 8],
+) {
+  var island = Island(seed, 8, hazy)
+  for step in steps {
+    match step {
+      :siren => island.sound_siren()
+      :invite(crowd) => island.invite(crowd)
+      :rethink(mind) => island.change_mind(mind)
+      :pass(quarters) => for _ in 0..quarters * 15 { island.advance() }
+    }
+  }
+
+  island.run_until(:playing)
+  island.change_mind(perfect)
+  running = island.players()
+  island.sound_siren()
+  frozen = island.players()
+  expect running.size.all_below(id => (running[id] - frozen[id]).length() < 0.01)
+  island.run_until(:admiring)
+  expect island.players() == frozen
+}

@@ -62,7 +62,7 @@ pub fn draw_workings(pen: Pen, flight: Flight, turns: F64) {
   for turn in 0..flight.order.size {
     age = turns - F64(turn)
     if age <= 0.0 { return }
-    pen.faded(1.0 - 0.62 * ease(age, 1.0, 4.0), () => draw_working(pen, flight, turn, age))
+    pen.faded(1.0 - 0.62 * ease(age, 1.7, 4.0), () => draw_working(pen, flight, turn, age))
   }
 }
 

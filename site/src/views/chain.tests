@@ -1,5 +1,6 @@
 import test_tabs { BrowserTab, css, wait }
 import vectors { vec2 }
+import ../commentary { length }
 import ../helpers {
   colour_at, open_match, pause_level_with, pixel_at, text_of, twin_at, wait_for_headline,
 }
@@ -113,4 +114,32 @@ test "once play has moved on, a chain's discs can still be clicked, even for tho
   expect tab.texts(css(".chain button")).has("Sosene")
   click_ground(tab, flight.rebuild.returned[sosene].point())
   expect tab.texts(css(".chain button"))[0] == "Sosene"
+}
+
+test "a link's figures can be measured on the ground, and the caption names the same anchors" {
+  var twin = twin_at(:rebuilding)
+  while twin.placed < 8 { twin.advance() }
+  tab = open_match()
+  pause_level_with(tab, edit twin)
+
+  flight = twin.flight else panic("a plane has been")
+  (id, memory) = (flight.order[8], flight.rebuild.web.memories[8])
+  (before, after) = (twin_at(:remembering).airfield, twin_at(:admiring).airfield)
+  anchors = [memory.first, memory.second].map(anchor => match anchor {
+    :player(turn) => (name_of(flight.order[turn]), before.at(flight.order[turn]))
+    :landmark(it) => (Text(it.label), it.spot().point())
+  })
+
+  expect text_of(tab, ".detail")
+    == "9 of 22: {name_of(id)} measures from {anchors[0].0} and {anchors[1].0}."
+
+  tab.click("Play")
+  wait(2s)
+  click_ground(tab, after.at(id))
+  expect tab.texts(css(".outcome"))[0] == "{length((after.at(id) - before.at(id)).length())} out"
+  for at, (name, place) in anchors {
+    line = tab.texts(css(".chain .key li"))[at]
+    expect line.starts_with("{length((place - before.at(id)).length())} from ")
+    expect line.contains("{name}, recalls ")
+  }
 }

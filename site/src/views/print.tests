@@ -1,7 +1,8 @@
 import math
 import test_tabs { BrowserTab, becomes_true, css }
 import vectors { vec2 }
-import ../helpers { colour_of_pixel, open_match, text_of, twin_at, wait_for_headline }
+import ../helpers { colour_at, colour_of_pixel, open_match, text_of, twin_at, wait_for_headline }
+import ../paint/colours
 import ../memory/spot { Point }
 
 with test_tabs
@@ -21,6 +22,10 @@ fn wide_gaps() -> List<Point> {
 fn inked_gaps(tab: BrowserTab) -> Int {
   camera = ink.sheet_camera(tab.bounding_box(css("#print")).width)
   wide_gaps().count(gap => colour_of_pixel(tab, "#print", camera.pixel_at(gap)) != bare_paper)
+}
+
+fn stained_gaps(tab: BrowserTab) -> Int {
+  wide_gaps().count(gap => colour_at(tab, "#backdrop", gap) != colours.tarmac)
 }
 
 fn fly(tab: BrowserTab) {
@@ -80,7 +85,9 @@ test "the log has each flight's settings and figures" {
 test "a new sheet is asked about first, and is then blank" {
   tab = open_match()
   tab.click("10×")
+  stained_at_first = stained_gaps(tab)
   fly(tab)
+  expect stained_at_first < stained_gaps(tab)
   tab.click("Enlarge the print")
   tab.click("New sheet")
   tab.click("Cancel")
@@ -91,7 +98,7 @@ test "a new sheet is asked about first, and is then blank" {
   expect tab.is_disabled("New sheet")
   expect tab.is_visible("Each flight is listed here once play resumes.")
   tab.click("Close")
-  expect inked_gaps(tab) == 0
+  expect inked_gaps(tab) == 0 and stained_gaps(tab) == stained_at_first
 }
 
 test "the print is saved as a large picture" {
