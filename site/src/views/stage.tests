@@ -80,3 +80,14 @@ test "the rebuilt match is drawn where the memories put it" {
   pause_level_with(tab, edit twin)
   expect shows_players_of(tab, twin) and not shows_players_of(tab, twin_at(:remembering))
 }
+
+test "before anyone is back, a ring marks where each player really stood" {
+  var twin = twin_at(:returning)
+  while twin.seconds < 1.5 { twin.advance() }
+  tab = open_match()
+  pause_level_with(tab, edit twin)
+  for player in twin_at(:remembering).airfield.figures[..22] {
+    rim = [0.75, 0.85].map(radius => player.at + vec2(radius, 0.0))
+    expect rim.any(point => colour_at(tab, "#action", point) != "clear")
+  }
+}
