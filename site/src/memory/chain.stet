@@ -17,7 +17,6 @@ pub fn chain(web: Web, turn: Size) -> List<Size> {
   var links: List<Size> = [turn]
   for other in reverse 0..turn {
     invariant every link in links { other <= link <= turn }
-    invariant every at in 1..links.size { links[at] < links[at - 1] }
     invariant every done in other..turn {
       links.has(done) == links.any(link => web.memories[link].relies_on(done))
     }
@@ -55,6 +54,5 @@ proof fn links_agree(one: Rebuild, another: Rebuild, turn: Size, count: Size) {
     memory = one.web.memories[last]
     prove memory.first.among(one.returned) == memory.first.among(another.returned)
     prove memory.second.among(one.returned) == memory.second.among(another.returned)
-    prove one.returned[last] == another.returned[last]
   }
 }

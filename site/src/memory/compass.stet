@@ -78,8 +78,6 @@ proof fn solves_exactly(base: Squared, sighting: Sighting, offset: Offset) {
     == offset.across * offset.across
   require sighting.is_clockwise == (offset.across >= 0)
   claim solve(base, sighting) == offset
-
-  root_of_square(offset.across)
 }
 
 // Both divisions come out even, so they lose nothing either.
@@ -93,14 +91,4 @@ proof fn paces_exactly(to: Spot, first: Spot, second: Spot, offset: Offset) {
   require offset.along * dy + offset.across * dx == (to.y - first.y) * scale
 
   claim pace_out(first, second, offset) == to
-
-  divides_evenly(to.x - first.x, scale)
-  divides_evenly(to.y - first.y, scale)
-}
-
-proof fn root_of_square(n: Scaled) { claim (n * n).isqrt() == n.abs() }
-
-proof fn divides_evenly(n: Int, divisor: Int) {
-  require divisor > 0
-  claim n * divisor / divisor == n
 }

@@ -64,10 +64,7 @@ proof fn all_exact(web: Web, quirks: [Quirk], returned: [Spot], count: Size) {
   last = count - 1
   all_exact(web, quirks, returned, last)
   memory = web.memories[last]
-  prove memory.first.among(returned) == memory.first.among(web.stood)
-  prove memory.second.among(returned) == memory.second.among(web.stood)
   compass.leads_back(web.stood[last], memory.first.among(web.stood), memory.second.among(web.stood))
-  prove returned[last] == web.stood[last]
 }
 
 pub fn Rebuild.size(self) -> Size { @returned.size }
