@@ -31,7 +31,7 @@ An address such as `/?match=7` starts the same match each time. If your device a
 - Only tested: that the discs stop on whole centimetres at the siren, and run back to the places that were worked out, and that the ball and the goals return too.
 
 **Selecting any player shows the true chain of memories that placed them.**
-- Proved: a chain has the player, everyone they rely on at any remove, and nobody else. No slip or wish of anyone outside it can move that player. The working that's given for each link leads to the very place where that player was put.
+- Proved: a chain has the player, everyone they rely on at any remove, and nobody else. No slip or wish of anyone outside it can move that player. The working that's given for each link ends at the very place where that player was put.
 - Only tested: finding the player under a click, and the words, figures and arcs that show the chain.
 
 It's also proved that a wish never carries a player away from the goal, or past it. That wishing tends to leave strikers nearer the goal is only tested, as are the football, the print, the log and the controls. The proofs say nothing of a call that panics, so tests on generated crowds look for that. The sound is tested only for playing without an error, and nobody has listened to it.

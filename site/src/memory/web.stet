@@ -7,6 +7,8 @@ import ./spot { Spot }
 pub data Memory { first: Anchor, second: Anchor, sighting: Sighting }
 
 pub fn Memory.relies_on(self, turn: Size) -> Bool {
+  claim result == any anchor in [@first, @second] { anchor is :player(other) and other == turn }
+
   @first == :player(turn) or @second == :player(turn)
 }
 
