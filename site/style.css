@@ -66,6 +66,7 @@ h2 { font: italic 400 1.45rem / 1.2 var(--font-heading) }
   background: var(--ocean);
 
   canvas { position: absolute; width: 100%; height: 100% }
+  .over-player { cursor: pointer }
 }
 
 .team-hibiscus { --shirt: var(--coral) }

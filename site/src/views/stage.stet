@@ -46,11 +46,11 @@ pub view Stage() {
   }
 
   <div class="stage">
-    <canvas id="backdrop" aria-hidden="true"></canvas>
+    <canvas id="backdrop" role="img" aria-label="The runway, from above"></canvas>
+    // Without a pointer, a player is chosen from the list beside the island.
     <canvas
       id="action"
-      role="img"
-      aria-label="The runway, from above"
+      role="presentation"
       class.over-player={@pointer is some(pixel) and player_at(pixel, @camera) is not none}
       on.click={session.choose(player_at(vec2(event.x, event.y), @camera))}
       on.pointermove={@pointer = vec2(event.x, event.y)}
