@@ -4,7 +4,7 @@ import ../island/flight { Flight }
 import ../island/island { Island }
 import ../memory/chain { chain }
 import ../memory/spot { Point }
-import ../picking { chain_discs }
+import ../picking { Disc, chain_discs }
 import ./colours
 import ./figures
 import ./memories
@@ -13,16 +13,17 @@ import ./pen { Pen }
 pub fn draw_chain(pen: Pen, island: Island, flight: Flight, turn: Size) {
   links = chain(flight.rebuild.web, turn)
   for link in reverse links {
-    pen.faded(if link == turn { 1.0 } else { 0.65 }, () => draw_link(pen, island, flight, link))
+    pen.faded(if link == turn { 1.0 } else { 0.3 }, () => draw_link(pen, island, flight, link))
   }
 
   pen.faded(0.4, () => figures.draw(pen, island))
-  for link in links { name_landmarks(pen, flight, link) }
+  for link in links { draw_threads(pen, island, flight, link) }
   discs = chain_discs(island, flight, turn)
+  for link in links { name_landmarks(pen, flight, link, discs) }
   for disc in reverse discs { figures.draw_player(pen, disc.id, disc.at) }
   for disc in reverse discs { pen.label(name_of(disc.id), disc.at, "white") }
 
-  // Once play has resumed, a thread leads to wherever the player has run.
+  // Once play has resumed, a faint line leads to wherever the player has run.
   (then, now) = (discs[0].at, island.airfield.at(discs[0].id))
   if then != now { pen.faded(0.4, () => pen.line([then, now], 0.08, "white")) }
   draw_halo(pen, then)
@@ -49,11 +50,24 @@ fn draw_link(pen: Pen, island: Island, flight: Flight, turn: Size) {
   memories.draw_footprint(pen, flight, turn)
 }
 
-fn name_landmarks(pen: Pen, flight: Flight, turn: Size) {
+// Bold lines from a player to the two things that they rely on make the chain easy to follow.
+fn draw_threads(pen: Pen, island: Island, flight: Flight, turn: Size) {
+  spots = if turn < island.placed { flight.rebuild.returned } else { flight.rebuild.web.stood }
+  memory = flight.rebuild.web.memories[turn]
+  for (anchor, colour) in [(memory.first, colours.sky), (memory.second, colours.lilac)] {
+    pen.line([spots[turn].point(), anchor.among(spots).point()], 0.26, colour)
+    pen.disc(anchor.among(spots).point(), 0.45, colour)
+  }
+}
+
+// A landmark goes unnamed if a player or their name would be in the way.
+fn name_landmarks(pen: Pen, flight: Flight, turn: Size, discs: [Disc]) {
   memory = flight.rebuild.web.memories[turn]
   for anchor in [memory.first, memory.second] {
-    if anchor is :landmark(it) {
-      pen.label(it.label.replace("the ", ""), it.spot().point(), colours.shallows)
+    :landmark(landmark) = anchor else continue
+    at = landmark.spot().point()
+    if discs.all(disc => (disc.at - at).length() > 4.5) {
+      pen.label(landmark.label.replace("the ", ""), at, colours.shallows)
     }
   }
 }
