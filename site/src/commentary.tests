@@ -1,7 +1,58 @@
+import math
+import vectors { vec2 }
 import ./helpers { small_flight }
+import ./memory/rebuild { Rebuild }
+import ./memory/recall { Mind, Quirk, Slip }
+import ./memory/spot { Spot }
+import ./memory/web { Web }
 
 test "the verdict averages the gaps over everyone, and the gain over the strikers alone" {
   expect small_flight().average_gap() == 3.25
   expect verdict(small_flight())
     == "On average, players are 3.3 m out, and strikers 3.0 m nearer the goal."
+}
+
+// Alopua stands 8 m off the centre line, 10 m from the first and second stripes. His goal is
+// straight out from that line.
+fn lone_striker(slip: Slip) -> Flight {
+  quirk = Quirk {
+    first_slip: slip,
+    second_slip: slip,
+    goal: Spot { x: -2400, y: 1900 },
+    eagerness: 0,
+  }
+
+  rebuild = Rebuild(Web([Spot { x: -2400, y: 800 }]), [quirk], Mind { sharpness: 0, wishing: 0 })
+  Flight { number: 1, order: [4], rebuild, ball: vec2(0.0, 0.0) }
+}
+
+test "the verdict tells a striker who has lost ground from one who has gained it" {
+  // Arcs of 7.5 m cross 4.5 m off the line, and arcs of 12.5 m cross 11 m off it.
+  expect verdict(lone_striker(-250))
+    == "On average, players are 3.5 m out, and strikers 3.5 m further from the goal."
+  expect verdict(lone_striker(250))
+    == "On average, players are 3.0 m out, and strikers 3.0 m nearer the goal."
+}
+
+test "in real matches, the verdict agrees with a tape measure from each striker to the goal" {
+  var ways = Set<Text>()
+  for seed in 0..8 {
+    var island = Island(seed, 6, Mind { sharpness: 30, wishing: 0 })
+    island.sound_siren()
+    before = island.airfield
+    while island.phase != :admiring { island.advance() }
+
+    // Three a side has one striker each, who attacks the other team's goal.
+    strikers: List<(Size, Size)> = [(4, 42), (5, 41)]
+    gain = math.sum_of(strikers, ((id, goal)) => {
+      (before.at(id) - before.at(goal)).length()
+        - (island.airfield.at(id) - island.airfield.at(goal)).length()
+    }) / 2.0
+
+    way = if gain > 0.0 { "nearer" } else { "further from" }
+    expect detail(island).ends_with("and strikers {length(gain.abs())} {way} the goal.")
+    ways.add(way)
+  }
+
+  expect ways.size == 2
 }
