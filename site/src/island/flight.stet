@@ -12,6 +12,14 @@ import ./football { outward_from_ball }
 // `order` has the id of the player who takes each turn, and `ball` is where the ball was.
 pub data Flight { number: Int, order: List<Size>, rebuild: Rebuild, ball: Point }
 
+// Each of the crowd has exactly one turn, and nobody else has any.
+pub spec fn is_one_turn_each(order: [Size], crowd: Int) -> Bool {
+  order.size == crowd
+    and order.all_distinct(id => id)
+    and (every id in order { id < crowd })
+    and (every id in 0..crowd { any taker in order { taker == id } })
+}
+
 // Whoever is nearest the ball goes back first, and the match grows outward from them.
 pub fn Flight.at_siren(
   number: Int,
@@ -20,6 +28,9 @@ pub fn Flight.at_siren(
   mind: Mind,
   edit rng: Rng,
 ) -> Flight {
+  claim is_one_turn_each(result.order, crowd) and result.rebuild.mind == mind
+  claim result.rebuild.web.stood == result.order.map(id => Spot.under(airfield.at(id)))
+
   order = outward_from_ball(airfield, crowd)
   web = Web(order.map(id => Spot.under(airfield.at(id))))
   quirks = order.map(id => draw_quirk(id, edit rng))
@@ -42,6 +53,9 @@ fn draw_slip(edit rng: Rng) -> Slip {
 
 // Works the same memories and the same quirks through again, in another state of mind.
 pub fn Flight.rethink(edit self, mind: Mind) {
+  claim @rebuild.mind == mind and identical(self, Flight { ..old self, rebuild: @rebuild })
+  claim @rebuild.web == old @rebuild.web and @rebuild.quirks == old @rebuild.quirks
+
   @rebuild = Rebuild(@rebuild.web, @rebuild.quirks, mind)
 }
 
