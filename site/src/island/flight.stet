@@ -17,7 +17,9 @@ pub spec fn is_one_turn_each(order: [Size], crowd: Int) -> Bool {
   order.size == crowd
     and order.all_distinct(id => id)
     and (every id in order { id < crowd })
-    and (every id in 0..crowd { any taker in order { taker == id } })
+    and (every id in 0..crowd {
+      any taker in order { taker == id }
+    })
 }
 
 // Whoever is nearest the ball goes back first, and the match grows outward from them.

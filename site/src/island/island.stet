@@ -6,7 +6,7 @@ import ../memory/recall { Mind, Placement }
 import ../memory/spot { Point }
 import ./airfield { Airfield, Figure, tick }
 import ./cast { Crowd, Team }
-import ./flight { Flight }
+import ./flight { Flight, is_one_turn_each }
 import ./football { Football, station }
 import ./plane
 import ./roadside
@@ -44,6 +44,35 @@ pub type Island {
   refuges: List<Point> = [],
   rng: Rng,
 }
+  // The plane is in just while everyone waits, so it never stops a player from going back.
+  claim (@airfield.plane is not none) == (@phase == :waiting)
+  // The flight under way has the sliders' state of mind, and one turn for each player.
+  claim if @phase != :playing {
+    @flight is some(flight)
+      and flight.rebuild.mind == @mind
+      and is_one_turn_each(flight.order, @crowd)
+      and flight.rebuild.size() == @crowd
+  }
+  // The match is only admired once every turn has been taken.
+  claim match @phase {
+    :playing => true
+    :remembering | :scattering | :waiting | :returning => @placed == 0
+    :rebuilding => @placed < @crowd
+    :admiring => @placed == @crowd
+  }
+  // From the siren to the restart, nobody joins or leaves and no memory is changed. The turns are
+  // taken one at a time.
+  claim every pub method {
+    if old @phase != :playing {
+      @flight is some(now)
+        and old @flight is some(before)
+        and now.order == before.order
+        and now.rebuild.web == before.rebuild.web
+        and now.rebuild.quirks == before.rebuild.quirks
+        and old @placed <= @placed <= old @placed + 1
+    }
+  }
+  claim every pub method except [change_mind] { @mind == old @mind }
 
 pub fn Island.new(seed: Int, crowd: Crowd, mind: Mind) -> Island {
   var rng = random.new(seed)
@@ -76,6 +105,8 @@ pub fn Island.invite(edit self, crowd: Crowd) {
 
 // Until play resumes, a change of mind also moves the players who are back already.
 pub fn Island.change_mind(edit self, mind: Mind) {
+  claim @mind == mind
+
   @mind = mind
   if @phase == :playing { return }
   if edit @flight is some(flight) { flight.rethink(mind) }
@@ -93,7 +124,7 @@ pub fn Island.sound_siren(edit self) {
   @refuges = scatter.choose_refuges(@airfield, @crowd)
   @flight = flight
   @placed = 0
-  @begin(:remembering)
+  (@phase, @seconds) = (:remembering, 0.0)
 }
 
 pub fn Island.seconds_to_siren(self) -> F64 {
@@ -107,29 +138,28 @@ pub fn Island.advance(edit self) {
   roadside.seat_onlookers(edit @airfield, @crowd)
   match @phase {
     :playing => @play()
-    :remembering => if @seconds >= seconds_remembering { @begin(:scattering) }
+    :remembering => if @seconds >= seconds_remembering { (@phase, @seconds) = (:scattering, 0.0) }
     :scattering => {
       scatter.stream_off(edit @airfield, @crowd, @refuges, @seconds)
-      if @airfield.admit_plane() { @begin(:waiting) }
+      if @airfield.admit_plane() { (@phase, @seconds) = (:waiting, 0.0) }
     }
     :waiting => {
       // Those who were last off go on to their refuges.
       scatter.stream_off(edit @airfield, @crowd, @refuges, F64.infinity())
       @airfield.fly_plane(plane.visit_seconds)
-      if @airfield.plane is none { @begin(:returning) }
+      if @airfield.plane is none { (@phase, @seconds) = (:returning, 0.0) }
     }
-    :returning => if scatter.bring_goals_back(edit @airfield) { @begin(:rebuilding) }
+    :returning => if scatter.bring_goals_back(edit @airfield) {
+      (@phase, @seconds) = (:rebuilding, 0.0)
+    }
     :rebuilding => @rebuild()
     :admiring => if @seconds >= seconds_admiring { @restart() }
   }
 }
 
-fn Island.begin(edit self, phase: Phase) {
-  @phase = phase
-  @seconds = 0.0
-}
-
 fn Island.play(edit self) {
+  proved require @phase == :playing
+
   @football.play(edit @airfield, @crowd, edit @rng)
   roadside.roam(edit @airfield, @football.seconds)
   if @seconds_to_siren() <= 0.0 { @sound_siren() }
@@ -142,9 +172,12 @@ pub fn Island.turn_progress(self) -> F64 {
 }
 
 fn Island.rebuild(edit self) {
+  proved require @phase == :rebuilding
+
   if @turn_progress() >= 1.0 {
     @placed += 1
-    @begin(if @placed < @crowd { :rebuilding } else { :admiring })
+    @seconds = 0.0
+    if @placed == @crowd { @phase = :admiring }
   }
 
   @take_places()
@@ -180,10 +213,12 @@ fn on_the_way(from: Point, placement: Placement, progress: F64) -> Point {
 }
 
 fn Island.restart(edit self) {
+  proved require @airfield.plane is none
+
   if @print.size == flights_in_print { _ = @print.remove(0) }
   if @flight is some(flight) { @print.push(flight) }
   @crowd = @invited
-  @begin(:playing)
+  (@phase, @seconds) = (:playing, 0.0)
 }
 
 // How many players of the flight that's under way have left their ink so far.
