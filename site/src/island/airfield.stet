@@ -35,6 +35,11 @@ pub type Airfield { pub readonly figures: List<Figure>, pub readonly plane: F64?
   claim if @plane is not none {
     every figure in @figures { figure.is_clear() }
   }
+  // Nothing gets out of that rule by leaving the list, or by turning into something smaller.
+  claim every method {
+    @figures.size == old @figures.size
+      and every id in 0..@figures.size { @figures[id].kind == (old @figures)[id].kind }
+  }
 
 pub fn Airfield.new(take figures: List<Figure>) -> Airfield { Airfield { figures } }
 
@@ -68,6 +73,12 @@ pub fn Airfield.at(self, id: Size) -> Point { @figures[id].at }
 
 // Every move comes through here. While the plane is in, one onto the runway is refused.
 pub fn Airfield.put(edit self, id: Size, at: Point, velocity: Point = vec2(0.0, 0.0)) {
+  claim if @plane is none { identical(@figures[id].at, at) }
+  claim identical(@plane, old @plane)
+  claim every other in 0..@figures.size {
+    other == id or identical(@figures[other], (old @figures)[other])
+  }
+
   figure = @figures[id]
   facing = (figure.facing + velocity * 0.04).normalize() else figure.facing
   moved = Figure { ..figure, at, velocity, facing }

@@ -3,7 +3,7 @@ import random { Rng }
 import vectors { vec2 }
 import ../easing { ease }
 import ../memory/recall { Mind, Placement }
-import ../memory/spot { Point }
+import ../memory/spot { Point, Spot }
 import ./airfield { Airfield, Figure, tick }
 import ./cast { Crowd, Team }
 import ./flight { Flight, is_one_turn_each }
@@ -60,19 +60,52 @@ pub type Island {
     :rebuilding => @placed < @crowd
     :admiring => @placed == @crowd
   }
-  // From the siren to the restart, nobody joins or leaves and no memory is changed. The turns are
-  // taken one at a time.
+  // What's remembered is where the discs really stand, and they end on the places worked out.
+  claim if @phase == :remembering and @flight is some(flight) {
+    are_on(@airfield, flight.order, flight.rebuild.web.stood, @crowd)
+  }
+  claim if @phase != :playing and @flight is some(flight) {
+    are_on(@airfield, flight.order, flight.rebuild.returned, @placed)
+  }
+  // From the siren to the restart, nobody joins or leaves and no memory is changed.
+  claim every pub method {
+    if old @phase != :playing { is_same_flight(old @flight, @flight) }
+  }
+  // The turns are taken one at a time, and play doesn't resume before the last.
   claim every pub method {
     if old @phase != :playing {
-      @flight is some(now)
-        and old @flight is some(before)
-        and now.order == before.order
-        and now.rebuild.web == before.rebuild.web
-        and now.rebuild.quirks == before.rebuild.quirks
-        and old @placed <= @placed <= old @placed + 1
+      old @placed <= @placed <= old @placed + 1 and (@phase != :playing or @placed == old @crowd)
     }
   }
+  // Only the sliders change the state of mind.
   claim every pub method except [change_mind] { @mind == old @mind }
+
+// They're one flight, though perhaps in two states of mind.
+pub spec fn is_same_flight(earlier: Flight?, later: Flight?) -> Bool {
+  earlier is some(one)
+    and later is some(other)
+    and one.order == other.order
+    and one.rebuild.web == other.rebuild.web
+    and one.rebuild.quirks == other.rebuild.quirks
+}
+
+// The players who have the first `turns` turns are each exactly on their spot.
+spec fn are_on(airfield: Airfield, order: [Size], spots: [Spot], turns: Int) -> Bool {
+  every turn in 0..turns {
+    order[turn] < airfield.figures.size
+      and identical(airfield.figures[order[turn]].at, spots[turn].point())
+  }
+}
+
+// The whole rule, said of the discs. If the sliders say perfect memory and no wishing, each player
+// of the rebuilt match is just where the siren stopped them. That it's the same flight from
+// one of these moments to the other is claimed above.
+pub proof fn everyone_returns_exactly(at_siren: Island, rebuilt: Island, id: Size) {
+  require at_siren.phase == :remembering, rebuilt.phase == :admiring, id < at_siren.crowd
+  require is_same_flight(at_siren.flight, rebuilt.flight)
+  require rebuilt.mind.sharpness == 100, rebuilt.mind.wishing == 0
+  claim identical(rebuilt.airfield.figures[id].at, at_siren.airfield.figures[id].at)
+}
 
 pub fn Island.new(seed: Int, crowd: Crowd, mind: Mind) -> Island {
   var rng = random.new(seed)
@@ -109,18 +142,29 @@ pub fn Island.change_mind(edit self, mind: Mind) {
 
   @mind = mind
   if @phase == :playing { return }
-  if edit @flight is some(flight) { flight.rethink(mind) }
-  if @phase is :rebuilding | :admiring { @take_places() }
+  if edit @flight is some(flight) {
+    flight.rethink(mind)
+    if @placed > 0 {
+      stand_on(edit @airfield, flight.order, flight.rebuild.returned, @placed)
+    }
+  }
+
+  if @phase is :rebuilding | :admiring { @move_runner_and_ball() }
 }
 
 pub fn Island.sound_siren(edit self) {
+  // Everyone stops dead, on the nearest whole centimetre.
+  claim if old @phase == :playing {
+    @phase == :remembering and every id in 0..@crowd {
+      identical(@airfield.at(id), Spot.under(old @airfield.at(id)).point())
+    }
+  }
+
   if @phase != :playing { return }
 
   number = (@flight?.number else 0) + 1
   flight = Flight.at_siren(number, @airfield, @crowd, @mind, edit @rng)
-
-  // Everyone stops dead, on the nearest whole centimetre.
-  for turn, id in flight.order { @airfield.put(id, flight.rebuild.web.stood[turn].point()) }
+  stand_on(edit @airfield, flight.order, flight.rebuild.web.stood, @crowd)
   @refuges = scatter.choose_refuges(@airfield, @crowd)
   @flight = flight
   @placed = 0
@@ -174,21 +218,26 @@ pub fn Island.turn_progress(self) -> F64 {
 fn Island.rebuild(edit self) {
   proved require @phase == :rebuilding
 
-  if @turn_progress() >= 1.0 {
+  if @turn_progress() >= 1.0 and @flight is some(flight) {
     @placed += 1
+    stand_on(edit @airfield, flight.order, flight.rebuild.returned, @placed)
     @seconds = 0.0
     if @placed == @crowd { @phase = :admiring }
   }
 
-  @take_places()
+  @move_runner_and_ball()
 }
 
-fn Island.take_places(edit self) {
-  flight = @flight else return
-  for turn in 0..@placed {
-    @airfield.put(flight.order[turn], flight.rebuild.returned[turn].point())
-  }
+fn stand_on(edit airfield: Airfield, order: [Size], spots: [Spot], turns: Size) {
+  proved require airfield.plane is none and order.all_distinct(id => id)
+  proved require turns <= order.size and turns <= spots.size
+  claim are_on(airfield, order, spots, turns) and airfield.plane is none
 
+  for turn in 0..turns { airfield.put(order[turn], spots[turn].point()) }
+}
+
+fn Island.move_runner_and_ball(edit self) {
+  flight = @flight else return
   if @phase == :rebuilding {
     id = flight.order[@placed]
     @airfield.put(

@@ -24,6 +24,13 @@ pub fn roam(edit airfield: Airfield, seconds: F64) {
 }
 
 pub fn seat_onlookers(edit airfield: Airfield, crowd: Crowd) {
+  // This runs at every tick, so it mustn't disturb a player who has been placed.
+  claim identical(airfield.plane, old airfield.plane)
+    and airfield.figures.size == old airfield.figures.size
+  claim every id in 0..min(crowd, airfield.figures.size) {
+    identical(airfield.figures[id], (old airfield.figures)[id])
+  }
+
   for id in crowd..villagers { airfield.walk(id, seat_of(id), 12.0) }
 }
 
