@@ -1,6 +1,9 @@
 // Finding a place again from two others, as with a pair of compasses: swing an arc around each,
 // and stand where the arcs cross.
+import ./rounding { Step, is_paced, is_rooted, stays_near }
 import ./spot { Spot }
+
+part arcs
 
 // A distance is kept as its square, which is a whole number of square centimetres. The limit has
 // room for the ground's diagonal, remembered half as long again.
@@ -27,12 +30,21 @@ fn turn(a: Spot, b: Spot, c: Spot) -> Int { (b.x - a.x) * (c.y - a.y) - (b.y - a
 data Offset { along: Scaled, across: Scaled }
 type Scaled = Int where -400_000_000 <= it <= 400_000_000
 
+// A place in whole centimetres which, unlike a Spot, may be off the ground.
+pub data Place { x: Int, y: Int }
+
+// The spot on the ground that's nearest to where the arcs lead.
+pub fn crossing(first: Spot, second: Spot, sighting: Sighting) -> Spot {
+  place = follow_arcs(first, second, sighting)
+  Spot.nearest(place.x, place.y)
+}
+
 // Where the arcs around `first` and `second` cross. If they miss each other, it's the point of the
 // first arc that comes closest to the second.
-pub fn crossing(first: Spot, second: Spot, sighting: Sighting) -> Spot {
+pub fn follow_arcs(first: Spot, second: Spot, sighting: Sighting) -> Place {
   // Arcs with one centre give no direction, so go along the runway.
   if first == second {
-    return Spot.nearest(first.x + sighting.to_first.isqrt(), first.y)
+    return Place { x: first.x + sighting.to_first.isqrt(), y: first.y }
   }
 
   pace_out(first, second, solve(first.squared_distance(second), sighting))
@@ -50,13 +62,13 @@ fn solve(base: Squared, sighting: Sighting) -> Offset {
   Offset { along, across: if sighting.is_clockwise { across } else { -across } }
 }
 
-fn pace_out(first: Spot, second: Spot, offset: Offset) -> Spot {
+fn pace_out(first: Spot, second: Spot, offset: Offset) -> Place {
   (dx, dy) = (second.x - first.x, second.y - first.y)
   scale = 2 * first.squared_distance(second)
-  Spot.nearest(
-    first.x + (offset.along * dx - offset.across * dy) / scale,
-    first.y + (offset.along * dy + offset.across * dx) / scale,
-  )
+  Place {
+    x: first.x + (offset.along * dx - offset.across * dy) / scale,
+    y: first.y + (offset.along * dy + offset.across * dx) / scale,
+  }
 }
 
 // A true sighting of any two different places leads back to the very spot that it was taken from.
@@ -90,5 +102,5 @@ proof fn paces_exactly(to: Spot, first: Spot, second: Spot, offset: Offset) {
   require offset.along * dx - offset.across * dy == (to.x - first.x) * scale
   require offset.along * dy + offset.across * dx == (to.y - first.y) * scale
 
-  claim pace_out(first, second, offset) == to
+  claim pace_out(first, second, offset) == Place { x: to.x, y: to.y }
 }

@@ -15,6 +15,10 @@ pub type Point = Vec2<F64>
 
 // However wrong a memory is, it stops short of the ocean and the houses.
 pub fn Spot.nearest(x: Int, y: Int) -> Spot {
+  claim every other: Spot {
+    (result.x - x).abs() <= (other.x - x).abs() and (result.y - y).abs() <= (other.y - y).abs()
+  }
+
   Spot { x: x.clamp(-half_length, half_length), y: y.clamp(-half_width, half_width) }
 }
 
