@@ -43,6 +43,30 @@ pub proof fn lands_on_the_arcs(first: Spot, second: Spot, sighting: Sighting) {
   }
 }
 
+// Of the two crossings it's the one that's remembered, and arcs that miss lead to a place in line
+// with their centres. That's toward the second, unless its arc goes right round the first.
+pub proof fn lands_on_the_right_side(first: Spot, second: Spot, sighting: Sighting) {
+  spec line = line_between(first, second)
+  spec way = way_to(follow_arcs(first, second, sighting), first)
+
+  // These are multiplied by the line's length, so `slack` stands for less than 1.5 cm.
+  spec ahead = line.x * way.x + line.y * way.y
+  spec aside = line.x * way.y - line.y * way.x
+  spec slack = line.x.abs() + line.y.abs()
+  spec is_encircled = sighting.to_second > sighting.to_first + line.squared()
+
+  claim if sighting.is_clockwise { aside >= -slack } else { aside <= slack }
+  claim if not do_arcs_meet(first, second, sighting) {
+    aside.abs() <= slack and if is_encircled { ahead <= slack } else { ahead >= -slack }
+  }
+
+  if first == second { return }
+  offset = solve(first.squared_distance(second), sighting)
+  prove line.squared() > 0
+  paces_nearly(first, second, offset)
+  keeps_its_sides(line, Step { x: offset.along, y: offset.across }, way)
+}
+
 proof fn solves_nearly(base: Squared, sighting: Sighting) {
   spec offset = solve(base, sighting)
   claim is_rooted(Step { x: offset.along, y: offset.across }, 4 * base * sighting.to_first)

@@ -1,6 +1,6 @@
 // Finding a place again from two others, as with a pair of compasses: swing an arc around each,
 // and stand where the arcs cross.
-import ./rounding { Step, is_paced, is_rooted, stays_near }
+import ./rounding { Step, is_paced, is_rooted, keeps_its_sides, stays_near }
 import ./spot { Spot }
 
 part arcs

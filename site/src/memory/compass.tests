@@ -1,3 +1,6 @@
+import vectors { vec2 }
+import ./spot { metres }
+
 const west = Spot { x: 0, y: 0 }
 const east = Spot { x: 500, y: 0 }
 
@@ -26,4 +29,18 @@ test "a crossing out at sea stops at the verge" {
 
 test "a true sighting leads back exactly" (from: Spot, first: Spot, second: Spot) {
   expect first == second or crossing(first, second, sight(from, first, second)) == from
+}
+
+test "no point of the first arc is nearer to the second than where the arcs lead" (
+  first: Spot,
+  second: Spot,
+  sighting: Sighting,
+) {
+  (reach, wanted) = (metres(sighting.to_first), metres(sighting.to_second))
+  place = follow_arcs(first, second, sighting)
+  missed_by = ((vec2(F64(place.x), F64(place.y)) / 100.0 - second.point()).length() - wanted).abs()
+  for step in 0..63 {
+    pencil = first.point() + vec2((F64(step) / 10.0).cos(), (F64(step) / 10.0).sin()) * reach
+    expect missed_by < ((pencil - second.point()).length() - wanted).abs() + 0.03
+  }
 }

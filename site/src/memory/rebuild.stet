@@ -75,6 +75,18 @@ pub fn Rebuild.placement(self, turn: Size) -> Placement {
   // The working that's shown for a player is the working that placed them.
   claim result.spot == @returned[turn]
 
+  // The arcs go round the two remembered things, where those now stand.
+  spec memory = @web.memories[turn]
+  claim result.first == memory.first.among(@returned)
+  claim result.second == memory.second.among(@returned)
+  claim result.recalled.is_clockwise == memory.sighting.is_clockwise
+
+  // They go where the arcs lead, as far as the ground allows, and only a wish moves them from
+  // there.
+  spec led_to = compass.follow_arcs(result.first, result.second, result.recalled)
+  claim result.crossed == Spot.nearest(led_to.x, led_to.y)
+  claim if @mind.wishing == 0 { result.spot == result.crossed }
+
   place(@web.memories[turn], @quirks[turn], @mind, @returned)
 }
 

@@ -65,6 +65,30 @@ pub proof fn stays_near(line: Step, offset: Step, paced: Step, squared: Int, rad
   }
 }
 
+// Rounding can't carry a place far over the line, or far back along it.
+pub proof fn keeps_its_sides(line: Step, offset: Step, paced: Step) {
+  require is_paced(line, offset, paced)
+
+  spec slack = line.x.abs() + line.y.abs()
+  claim (offset.x - 2 * (line.x * paced.x + line.y * paced.y)).abs() <= 2 * slack
+  claim (offset.y - 2 * (line.x * paced.y - line.y * paced.x)).abs() <= 2 * slack
+
+  (base, lost) = (line.squared(), remainder(line, offset, paced))
+  small_shadow(line, lost, base, offset.x - 2 * (line.x * paced.x + line.y * paced.y))
+  across = Step { x: -line.y, y: line.x }
+  small_shadow(across, lost, base, offset.y - 2 * (line.x * paced.y - line.y * paced.x))
+}
+
+proof fn small_shadow(line: Step, lost: Step, base: Int, shadow: Int) {
+  require lost.x.abs() < 2 * base, lost.y.abs() < 2 * base
+  require shadow * base == line.x * lost.x + line.y * lost.y
+  claim shadow.abs() <= 2 * (line.x.abs() + line.y.abs())
+
+  mul_monotonic(lost.x.abs(), 2 * base, line.x.abs())
+  mul_monotonic(lost.y.abs(), 2 * base, line.y.abs())
+  factor_keeps_order(shadow.abs(), 2 * (line.x.abs() + line.y.abs()), base)
+}
+
 // The step of one that lengthens an offset most.
 spec fn outward(offset: Step) -> Step {
   if offset.x.abs() >= offset.y.abs() {

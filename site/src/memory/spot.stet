@@ -23,6 +23,11 @@ pub fn Spot.nearest(x: Int, y: Int) -> Spot {
 }
 
 pub fn Spot.under(point: Point) -> Spot {
+  // On the ground, it's the nearest whole centimetre.
+  claim if point.x.abs() <= 40.0 and point.y.abs() <= 19.5 {
+    (result.point().x - point.x).abs() < 0.0051 and (result.point().y - point.y).abs() < 0.0051
+  }
+
   centimetres = point * 100.0
   Spot.nearest(centimetres.x.round().to_int_clamped(), centimetres.y.round().to_int_clamped())
 }
