@@ -1,5 +1,9 @@
+import random
 import ./helpers { small_flight }
 import ./memory/rebuild { Rebuild }
+import ./memory/recall { Mind, Quirk }
+import ./memory/spot { Spot }
+import ./memory/web { Web }
 
 test "a link tells the true distances, the recalled ones and the gap" {
   expect links(small_flight(), 2, 3) == [
@@ -28,6 +32,60 @@ test "a link says so when its arcs are too short to meet" {
   link = links(flight, 2, 3)[0]
   expect link.first.ends_with("recalls 5.0 m") and link.second.ends_with("recalls 6.0 m")
   expect link.notes == ["Found no place on both arcs, and made do"]
+}
+
+type Arcs = cross | miss | cross_off_the_ground | too_close_to_call
+
+// School geometry in floats, which shares nothing with the compasses.
+fn judge(placement: Placement) -> Arcs {
+  line = placement.second.point() - placement.first.point()
+  (first, second) = (metres(placement.recalled.to_first), metres(placement.recalled.to_second))
+  apart = max(line.length() - first - second, (first - second).abs() - line.length())
+  if apart >= 0.0 {
+    return if apart > 0.06 { :miss } else { :too_close_to_call }
+  }
+
+  along = (first * first - second * second + line.length_squared()) / (2.0 * line.length())
+  aside = (first * first - along * along).sqrt()
+    * if placement.recalled.is_clockwise { 1.0 } else { -1.0 }
+  at = placement.first.point() + (line * along + line.perpendicular() * aside) / line.length()
+  beyond = max(at.x.abs() - 40.0, at.y.abs() - 19.5)
+  if beyond <= 0.0 {
+    :cross
+  } else if beyond > 0.5 {
+    :cross_off_the_ground
+  } else {
+    :too_close_to_call
+  }
+}
+
+// Forty players, who may be anywhere on the ground.
+fn strewn_flight(seed: Int, mind: Mind) -> Flight {
+  var rng = random.new(seed)
+  stood = List.filled_by(40, _ => Spot { x: rng.below(8001) - 4000, y: rng.below(3901) - 1950 })
+  quirks = List.filled_by(40, _ => {
+    (first_slip, second_slip) = (rng.below(1001) - 500, rng.below(1001) - 500)
+    Quirk { first_slip, second_slip, goal: Spot { x: 3400, y: 0 }, eagerness: 20 }
+  })
+
+  order = List.filled_by(40, id => Size(id))
+  Flight { ..small_flight(), order, rebuild: Rebuild(Web(stood), quirks, mind) }
+}
+
+test "a player makes do just when their arcs miss, or cross off the ground" {
+  var seen = List<Arcs>()
+  for seed in 0..20 {
+    flight = strewn_flight(seed, Mind { sharpness: seed * 5, wishing: 30 })
+    for turn, id in flight.order {
+      arcs = judge(flight.rebuild.placement(turn))
+      made_do = links(flight, 40, id)[0].notes.has("Found no place on both arcs, and made do")
+      expect arcs == :too_close_to_call or made_do == (arcs != :cross)
+      seen.push(arcs)
+    }
+  }
+
+  expect seen.has(:cross) and seen.has(:miss) and seen.has(:cross_off_the_ground)
+  expect seen.count(it => it == :too_close_to_call) < seen.size / 50
 }
 
 expect links(small_flight(), 2, 9) == []
