@@ -4,8 +4,10 @@ import icons { Icon }
 import extra/zoomable { Zoomable }
 import widgets/dialog
 import widgets/toasts
+import ../paint/canvas { Canvas }
 import ../paint/ink
 import ../paint/pen { Pen }
+import ../paint/surface { Surface }
 import ../session
 import ./flight_log { FlightLog }
 
@@ -15,9 +17,13 @@ action save_picture() {
   skip if running
 
   canvas = document.create_element("canvas")
-  if Pen.on(canvas, ink.sheet_camera(saved_width), 1.0) is some(pen) {
-    ink.draw_sheet(pen, session.island)
-    ink.sign_sheet(pen, "Where We Were Standing  ·  Funafuti  ·  {session.print_title}")
+  pen = Pen { camera: ink.sheet_camera(saved_width) }
+  if Canvas.wiped(canvas, pen.camera, 1.0) is some(blank) {
+    with Surface = blank {
+      ink.draw_sheet(pen, session.island)
+      ink.sign_sheet(pen, "Where We Were Standing  ·  Funafuti  ·  {session.print_title}")
+    }
+
     if await canvas.blob("image/png") is some(picture) {
       Files.download(File([picture], "where-we-were-standing.png", type: "image/png"))
       return
@@ -85,9 +91,11 @@ view Gallery(on.close) {
 // `width` is in the canvas's own pixels, which CSS then fits to the page.
 view Sheet(width: F64, ...canvas) {
   fn keep_painted(canvas: HTMLCanvasElement) {
+    pen = Pen { camera: ink.sheet_camera(width) }
     loop {
       painted = session.edition
-      ink.draw_sheet(Pen.on(canvas, ink.sheet_camera(width), 1.0) else return, session.island)
+      blank = Canvas.wiped(canvas, pen.camera, 1.0) else return
+      with Surface = blank { ink.draw_sheet(pen, session.island) }
       await until session.edition != painted
     }
   }

@@ -3,8 +3,10 @@ import browser
 import vectors { vec2 }
 import ../memory/spot { Point }
 import ../paint/camera { Camera }
-import ../paint/pen { Pen, size_of }
+import ../paint/canvas { Canvas, size_of }
+import ../paint/pen { Pen }
 import ../paint/scene
+import ../paint/surface { Surface }
 import ../picking
 import ../session
 
@@ -24,23 +26,27 @@ pub view Stage() {
   var size: Point = vec2(0.0, 0.0)
   var pointer: Point? = none
   live camera = Camera.over_island(@size)
+  live pen = Pen { camera: @camera }
 
-  fn pen_on(canvas: HTMLCanvasElement?) -> Pen? {
-    Pen.on(try canvas, @camera, window.device_pixel_ratio)
+  fn wipe(canvas: HTMLCanvasElement?) -> Canvas? {
+    Canvas.wiped(try canvas, @camera, window.device_pixel_ratio)
   }
 
   task paint_backdrop {
     restart on @camera, session.printed_flights
 
     await next_draw()
-    pen = pen_on(document.element("canvas#backdrop")) else return
-    scene.draw_backdrop(pen, session.island.print)
+    blank = wipe(document.element("canvas#backdrop")) else return
+    with Surface = blank { scene.draw_backdrop(@pen, session.island.print) }
   }
 
   fn animate(canvas: HTMLCanvasElement) {
     loop {
       @size = size_of(canvas)
-      if pen_on(canvas) is some(pen) { scene.draw_action(pen, session.island, session.chosen) }
+      if wipe(canvas) is some(blank) {
+        with Surface = blank { scene.draw_action(@pen, session.island, session.chosen) }
+      }
+
       _ = await Window.next_frame()
     }
   }

@@ -3,6 +3,7 @@ import ../memory/spot { Point, metres }
 import ../helpers { colour_at, open_match, pause_level_with, text_of, twin_at }
 import ../island/island { Island }
 import ../paint/colours
+import ../paint/pen
 
 with test_tabs
 
