@@ -14,20 +14,22 @@ const frames = [colours.sky, "#ff8a3d", colours.lilac]
 
 // The figures are drawn from last to first, which puts the people on top.
 pub fn draw(pen: Pen, island: Island) {
-  for id, figure in reverse island.airfield.figures {
-    facing = angle_of(figure.facing)
-    match figure.kind {
-      :person if id < island.crowd => draw_player(pen, id, figure.at)
-      :person => draw_onlooker(pen, id, figure.at)
-      :ball => draw_ball(pen, figure)
-      :goal => pen.placed(figure.at, angle_of(mouth_of(figure.at)), () => draw_goal(pen))
-      :dog =>
-        pen.placed(figure.at, facing, () => draw_dog(pen, coats[id % 3], island.clock + F64(id)))
-      :bicycle => pen.placed(figure.at, facing, () => draw_bicycle(pen, frames[id % 3]))
-    }
-  }
-
+  for id in reverse 0..island.airfield.figures.size { draw_figure(pen, island, id) }
   if island.airfield.at(old_dog) == napping_place { draw_snore(pen, island.clock) }
+}
+
+fn draw_figure(pen: Pen, island: Island, id: Size) {
+  figure = island.airfield.figures[id]
+  facing = angle_of(figure.facing)
+  match figure.kind {
+    :person if id < island.crowd => draw_player(pen, id, figure.at)
+    :person => draw_onlooker(pen, id, figure.at)
+    :ball => draw_ball(pen, figure)
+    :goal => pen.placed(figure.at, angle_of(mouth_of(figure.at)), () => draw_goal(pen))
+    :dog =>
+      pen.placed(figure.at, facing, () => draw_dog(pen, coats[id % 3], island.clock + F64(id)))
+    :bicycle => pen.placed(figure.at, facing, () => draw_bicycle(pen, frames[id % 3]))
+  }
 }
 
 fn draw_snore(pen: Pen, clock: F64) {

@@ -1,0 +1,111 @@
+// Tracing paper, which takes the canvas's place and keeps each mark, in the island's metres.
+import math { tau }
+import vectors { vec2 }
+import ../memory/spot { Point }
+import ./camera { Camera }
+import ./pen { Pen, direction }
+import ./surface { Outline, Surface }
+
+pub type Form = filled | stroked | text(Text)
+
+// `points` go round a filled shape or some text, or along the middle of a stroke.
+pub data Mark { form: Form, points: List<Point>, width: F64, colour: Text, opacity: F64 }
+
+pub const desk_pen = Pen { camera: Camera.over_island(vec2(922.0, 640.0)) }
+
+// The average of its points, which is the centre of a disc or a box.
+pub fn Mark.middle(self) -> Point {
+  var sum = vec2(0.0, 0.0)
+  for point in @points { sum += point }
+  sum / F64(@points.size)
+}
+
+// The least and the greatest corner of a box that holds all of its paint.
+pub fn Mark.bounds(self) -> (Point, Point) {
+  var least = @points[0], greatest = @points[0]
+  for point in @points { (least, greatest) = (least.min(point), greatest.max(point)) }
+  spread = vec2(@width, @width) / 2.0
+  (least - spread, greatest + spread)
+}
+
+// How far its paint goes from `centre`.
+pub fn Mark.reach_from(self, centre: Point) -> F64 {
+  var reach = 0.0
+  for point in @points { reach = max(reach, (point - centre).length()) }
+  reach + @width / 2.0
+}
+
+pub fn are_together(one: Point, other: Point) -> Bool { (one - other).length() < 1e-6 }
+
+// `unit` is where one metre along the x axis leads.
+data Axes { origin: Point, unit: Point }
+
+pub type Tracing {
+  pub readonly marks: List<Mark> = [],
+  axes: Axes = Axes { origin: vec2(0.0, 0.0), unit: vec2(1.0, 0.0) },
+  outer_axes: List<Axes> = [],
+  alpha: F64 = 1.0,
+}
+
+pub fn Tracing.new() -> Tracing { Tracing {} }
+
+pub Tracing is Surface {
+  fn enter(edit self, at: Point, angle: F64, scale: F64) {
+    @outer_axes.push(@axes)
+    @axes = Axes { origin: @on_island(at), unit: @axes.unit.rotate(direction(angle)) * scale }
+  }
+
+  fn leave(edit self) { @axes = @outer_axes.pop() else panic("each leave follows an enter") }
+
+  fn opacity(self) -> F64 { @alpha }
+
+  fn set_opacity(edit self, opacity: F64) { @alpha = opacity }
+
+  fn fill_box(edit self, centre: Point, size: Point, colour: Str) {
+    @add(:filled, corners(centre, size), 0.0, colour)
+  }
+
+  fn fill(edit self, outline: Outline, colour: Str) { @add(:filled, follow(outline), 0.0, colour) }
+
+  fn stroke(edit self, outline: Outline, width: F64, colour: Str) {
+    @add(:stroked, follow(outline), width, colour)
+  }
+
+  // There are no fonts here, so each letter gets the room of a wide digit at 16 pixels.
+  fn write(edit self, text: Str, baseline: F64, _font: Str, colour: Str, _edge: Str?) {
+    size = vec2(12.0 * F64(text.size), 12.0)
+    @add(:text(text), corners(vec2(0.0, baseline - 6.0), size), 0.0, colour)
+  }
+}
+
+fn Tracing.on_island(self, point: Point) -> Point { @axes.origin + point.rotate(@axes.unit) }
+
+fn Tracing.add(edit self, take form: Form, points: [Point], width: F64, colour: Str) {
+  mark = Mark {
+    form,
+    points: points.map(point => @on_island(point)),
+    width: width * @axes.unit.length(),
+    colour,
+    opacity: @alpha,
+  }
+  @marks.push(mark)
+}
+
+fn corners(centre: Point, size: Point) -> List<Point> {
+  [vec2(-0.5, -0.5), vec2(0.5, -0.5), vec2(0.5, 0.5), vec2(-0.5, 0.5)].map(it => centre + it * size)
+}
+
+const curve_steps = 32
+
+fn follow(outline: Outline) -> List<Point> {
+  match outline {
+    :oval(centre, radii) => sweep(0.0, tau)[..curve_steps].map(way => centre + way * radii)
+    :arc(centre, radius, from, to) => sweep(from, to).map(way => centre + way * radius)
+    :wedge(centre, radius, from, to) => [centre] + sweep(from, to).map(way => centre + way * radius)
+    :through(points) => points
+  }
+}
+
+fn sweep(from: F64, to: F64) -> List<Point> {
+  List.filled_by(curve_steps + 1, step => direction(from + (to - from) * F64(step) / F64(curve_steps)))
+}
