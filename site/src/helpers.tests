@@ -52,6 +52,15 @@ pub fn wait_for_headline(tab: BrowserTab, headline: Str) {
   expect becomes_true(90s, () => text_of(tab, ".headline") == headline)
 }
 
+// A plain model of the chain, which follows each memory back by recursion.
+pub fn leans_on(flight: Flight, turn: Size, other: Size) -> Bool {
+  memory = flight.rebuild.web.memories[turn]
+  turn == other
+    or [memory.first, memory.second].any(
+      it => it is :player(next) and leans_on(flight, next, other)
+    )
+}
+
 // A flight that's small enough to work out by hand.
 // - Alopua, a striker, stood 7.5 m from the third and fourth stripes, and wishes himself 3 m on.
 // - Mele stood 10 m from the first and second stripes, and recalls 7.5, which leaves her 3.5 m out.

@@ -1,5 +1,4 @@
 // The runway's rule, as it's seen in the picture.
-import vectors { vec2 }
 import ../island/cast { Crowd }
 import ../memory/recall { Mind }
 import ./colours

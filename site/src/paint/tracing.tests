@@ -55,7 +55,9 @@ pub Tracing is Surface {
     @axes = Axes { origin: @on_island(at), unit: @axes.unit.rotate(direction(angle)) * scale }
   }
 
-  fn leave(edit self) { @axes = @outer_axes.pop() else panic("each leave follows an enter") }
+  fn leave(edit self) {
+    @axes = @outer_axes.pop() else panic("each leave follows an enter")
+  }
 
   fn opacity(self) -> F64 { @alpha }
 
@@ -88,6 +90,7 @@ fn Tracing.add(edit self, take form: Form, points: [Point], width: F64, colour: 
     colour,
     opacity: @alpha,
   }
+
   @marks.push(mark)
 }
 
@@ -107,5 +110,8 @@ fn follow(outline: Outline) -> List<Point> {
 }
 
 fn sweep(from: F64, to: F64) -> List<Point> {
-  List.filled_by(curve_steps + 1, step => direction(from + (to - from) * F64(step) / F64(curve_steps)))
+  List.filled_by(
+    curve_steps + 1,
+    step => direction(from + (to - from) * F64(step) / F64(curve_steps)),
+  )
 }

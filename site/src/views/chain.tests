@@ -2,9 +2,8 @@ import test_tabs { BrowserTab, css, wait }
 import vectors { vec2 }
 import ../commentary { length }
 import ../helpers {
-  colour_at, open_match, pause_level_with, pixel_at, text_of, twin_at, wait_for_headline,
+  colour_at, leans_on, open_match, pause_level_with, pixel_at, text_of, twin_at, wait_for_headline,
 }
-import ../island/flight { Flight }
 import ../memory/spot { Point }
 
 with test_tabs
@@ -14,15 +13,6 @@ fn click_ground(tab: BrowserTab, point: Point) {
   tab.point_at(css("#action"), pixel.x, pixel.y)
   tab.pointer_down()
   tab.pointer_up()
-}
-
-// A plain model of the chain, which follows each memory back by recursion.
-fn leans_on(flight: Flight, turn: Size, other: Size) -> Bool {
-  memory = flight.rebuild.web.memories[turn]
-  turn == other
-    or [memory.first, memory.second].any(
-      it => it is :player(next) and leans_on(flight, next, other)
-    )
 }
 
 // A lit disc shows a solid shirt. A name may be written over part of it, so this tries two places.

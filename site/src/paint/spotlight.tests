@@ -1,0 +1,153 @@
+// The chain on the ground, for every player at every stage of a flight. Where things should be is
+// read off the discs, at the siren and once everyone is back.
+import ../helpers { leans_on }
+import ../island/airfield { Airfield }
+import ../memory/anchor { Anchor }
+import ../memory/recall { Mind }
+import ../memory/spot { metres }
+import ./scene
+import ./surface { Surface }
+import ./tracing { Mark, Tracing, are_together, desk_pen }
+
+// One player's chain at one moment, with the turns that should be in it.
+data Shown {
+  island: Island,
+  flight: Flight,
+  at_siren: Airfield,
+  rebuilt: Airfield,
+  links: List<Size>,
+  marks: List<Mark>,
+}
+
+fn for_each_chain(look: fn(Shown)) {
+  var island = Island(each(1, 2), 14, Mind { sharpness: 40, wishing: 60 })
+  island.sound_siren()
+  var moments = List<Island>()
+  while island.phase != :playing {
+    if moments.last().map(it => (it.phase, it.placed)) != (island.phase, island.placed) {
+      moments.push(island)
+    }
+
+    island.advance()
+  }
+
+  (at_siren, rebuilt) = (moments[0].airfield, island.airfield)
+  for _ in 0..300 { island.advance() }
+  moments.push(island)
+
+  flight = island.flight else panic("a plane has been")
+  for moment in moments {
+    for turn, id in flight.order {
+      var paper = Tracing()
+      with Surface = edit paper { scene.draw_action(desk_pen, moment, id) }
+      links = List.filled_by(14, at => Size(13 - at)).filter(link => leans_on(flight, turn, link))
+      look(Shown { island: moment, flight, at_siren, rebuilt, links, marks: paper.marks })
+    }
+  }
+}
+
+// A link is drawn as it was remembered until its player is back, and then as it was rebuilt.
+fn Shown.place(self, link: Size, anchor: Anchor) -> Point {
+  match anchor {
+    :landmark(landmark) => landmark.spot().point()
+    :player(turn) if link < @island.placed => @rebuilt.at(@flight.order[turn])
+    :player(turn) => @at_siren.at(@flight.order[turn])
+  }
+}
+
+fn Shown.anchors(self, link: Size) -> List<(Anchor, Text)> {
+  memory = @flight.rebuild.web.memories[link]
+  [(memory.first, colours.sky), (memory.second, colours.lilac)]
+}
+
+fn is_bold_line(mark: Mark) -> Bool {
+  mark.points.size == 2 and mark.width > 0.2 and mark.opacity == 1.0
+}
+
+test "the bold lines join each link to the two things that it relies on, and nothing else" {
+  var longest = 0
+  for_each_chain(shown => {
+    bold = shown.marks.filter(is_bold_line)
+    expect bold.size == 2 * shown.links.size
+    for link in shown.links {
+      for (anchor, colour) in shown.anchors(link) {
+        expect bold.any(line => {
+          line.colour == colour
+            and are_together(line.points[0], shown.place(link, :player(link)))
+            and are_together(line.points[1], shown.place(link, anchor))
+        })
+      }
+    }
+
+    longest = max(longest, shown.links.size)
+  })
+
+  expect longest >= 5
+}
+
+// A name is written straight above what it names.
+fn is_name_over(mark: Mark, name: Str, point: Point) -> Bool {
+  offset = mark.middle() - point
+  mark.form == :text(name) and offset.x.abs() < 1e-6 and -3.0 < offset.y < -1.0
+}
+
+test "just the chain's players are lit and named, each in their place, and the chosen one is ringed" {
+  for_each_chain(shown => {
+    texts = shown.marks.filter(mark => mark.form is :text(_) and mark.opacity == 1.0)
+    names = texts.filter(mark => mark.colour == "white")
+    numbers = texts.filter(mark => mark.colour == colours.night)
+    expect names.size == shown.links.size and numbers.size == shown.links.size
+    for link in shown.links {
+      id = shown.flight.order[link]
+      at = if link < shown.island.placed {
+        shown.rebuilt.at(id)
+      } else {
+        shown.island.airfield.at(id)
+      }
+
+      expect names.any(mark => is_name_over(mark, name_of(id), at))
+      expect numbers.any(mark => mark.form == :text("{id / 2 + 1}") and mark.reach_from(at) < 1.0)
+
+      is_ringed = shown.marks.any(mark => mark.colour == "white" and is_around(mark, at, 1.3))
+      expect is_ringed == (link == shown.links[0])
+    }
+  })
+}
+
+test "a landmark is named only where it is, and only if the chain relies on it" {
+  for_each_chain(shown => {
+    anchors = shown.links.flat_map(link => shown.anchors(link))
+    for mark in shown.marks.filter(it => it.form is :text(_) and it.colour == colours.shallows) {
+      expect anchors.any(((anchor, _)) => {
+        anchor is :landmark(it) and is_name_over(mark, it.label["the ".size..], it.spot().point())
+      })
+    }
+  })
+}
+
+fn is_around(mark: Mark, centre: Point, radius: F64) -> Bool {
+  mark.form == :stroked
+    and mark.points.all(point => (point - centre).length().is_near(radius, 1e-6))
+}
+
+test "each link that's back has its two arcs, at the recalled distances, and nobody else has any" {
+  for_each_chain(shown => {
+    arcs = shown.marks.filter(mark => {
+      mark.form == :stroked
+        and mark.points.size > 4
+        and [colours.sky, colours.lilac].has(mark.colour)
+    })
+
+    back = shown.links.filter(link => link < shown.island.placed)
+    expect arcs.size == 2 * back.size
+    for link in back {
+      recalled = shown.flight.rebuild.placement(link).recalled
+      for side, (anchor, colour) in shown.anchors(link) {
+        radius = metres([recalled.to_first, recalled.to_second][side])
+        expect arcs.any(
+          arc => arc.colour == colour and is_around(arc, shown.place(link, anchor), radius)
+        )
+      }
+    }
+  })
+}
