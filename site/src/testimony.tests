@@ -1,5 +1,6 @@
 import random
-import ./helpers { small_flight }
+import ./helpers { leans_on, small_flight }
+import ./island/cast { name_of }
 import ./memory/rebuild { Rebuild }
 import ./memory/recall { Mind, Quirk }
 import ./memory/spot { Spot }
@@ -68,7 +69,7 @@ fn strewn_flight(seed: Int, mind: Mind) -> Flight {
     Quirk { first_slip, second_slip, goal: Spot { x: 3400, y: 0 }, eagerness: 20 }
   })
 
-  order = List.filled_by(40, id => Size(id))
+  order = List.filled_by(40, turn => Size(turn * 7 % 40))
   Flight { ..small_flight(), order, rebuild: Rebuild(Web(stood), quirks, mind) }
 }
 
@@ -86,6 +87,52 @@ test "a player makes do just when their arcs miss, or cross off the ground" {
 
   expect seen.has(:cross) and seen.has(:miss) and seen.has(:cross_off_the_ground)
   expect seen.count(it => it == :too_close_to_call) < seen.size / 50
+}
+
+test "every link of every chain names what it relies on, at distances that can be measured" {
+  flight = strewn_flight(each(1, 2), Mind { sharpness: 0, wishing: 30 })
+  (stood, returned) = (flight.rebuild.web.stood, flight.rebuild.returned)
+  for turn, id in flight.order {
+    turns = List.filled_by(40, at => Size(39 - at)).filter(other => leans_on(flight, turn, other))
+    told = links(flight, 20, id)
+    expect told.map(link => link.id) == turns.map(other => flight.order[other])
+    for at, other in turns {
+      (memory, quirk) = (flight.rebuild.web.memories[other], flight.rebuild.quirks[other])
+      gap = (returned[other].point() - stood[other].point()).length()
+      expect if other < 20 {
+        reads_as(told[at].outcome, gap)
+      } else {
+        told[at].outcome == "not back yet"
+      }
+
+      for (words, anchor, slip) in [
+        (told[at].first, memory.first, quirk.first_slip),
+        (told[at].second, memory.second, quirk.second_slip),
+      ] {
+        (name, place) = match anchor {
+          :landmark(landmark) => (Text(landmark.label), landmark.spot())
+          :player(relied_on) => (name_of(flight.order[relied_on]), stood[relied_on])
+        }
+
+        distance = (place.point() - stood[other].point()).length()
+        (fact, recalled) = words.cut_text(", recalls ")
+        expect reads_as(fact, distance) and fact.ends_with(" {name}")
+        expect match recalled {
+          some(text) => other < 20 and reads_as(text, distance * F64(1000 + slip) / 1000.0)
+          none => other >= 20
+        }
+      }
+    }
+  }
+}
+
+// Whether the words begin with this length, to the last figure that they give.
+fn reads_as(words: Str, distance: F64) -> Bool {
+  match words.split(' ').list() {
+    [number, "m", ..] => number.to_float() is some(it) and (it - distance).abs() < 0.051
+    [number, "cm", ..] => number.to_float() is some(it) and (it - distance * 100.0).abs() < 0.55
+    else => false
+  }
 }
 
 expect links(small_flight(), 2, 9) == []

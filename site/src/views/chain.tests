@@ -37,6 +37,11 @@ test "clicking each player lists exactly those whose memories placed them, on a 
     expected = List.filled_by(22, i => Size(21 - i)).filter(other => leans_on(flight, turn, other))
     expect tab.texts(css(".chain button")) == expected.map(link => name_of(flight.order[link]))
     expect tab.value("Player") == "{id}"
+
+    told = testimony.links(flight, 22, id)
+    expect tab.texts(css(".outcome")) == told.map(link => link.outcome)
+    expect tab.texts(css(".chain .key li"))
+      == told.flat_map(link => [link.first, link.second] + link.notes)
   }
 }
 
