@@ -27,7 +27,7 @@ pub fn twin_at(phase: Phase) -> Island {
 pub fn pause_level_with(tab: BrowserTab, edit twin: Island) {
   frames = (twin.clock * 4.0).ceil().to_int_clamped()
   while twin.clock < F64(frames) / 4.0 - 0.001 { twin.advance() }
-  wait(250ms * (frames + 1))
+  wait(250ms * frames)
   tab.click("Pause")
 }
 

@@ -3,15 +3,9 @@ import ../island/cast { Crowd }
 import ../memory/recall { Mind }
 import ./colours
 import ./surface { Surface }
-import ./tracing { Mark, Tracing, are_together, desk_pen }
+import ./tracing { Mark, Tracing, are_together, desk_pen, picture }
 
 const hazy = Mind { sharpness: 0, wishing: 100 }
-
-fn picture(island: Island, chosen: Size?) -> List<Mark> {
-  var paper = Tracing()
-  with Surface = edit paper { draw_action(desk_pen, island, chosen) }
-  paper.marks
-}
 
 fn plane_alone(island: Island) -> List<Mark> {
   pose = plane.pose(island.airfield.plane else panic("the plane is in"))

@@ -5,9 +5,7 @@ import ../island/airfield { Airfield }
 import ../memory/anchor { Anchor }
 import ../memory/recall { Mind }
 import ../memory/spot { metres }
-import ./scene
-import ./surface { Surface }
-import ./tracing { Mark, Tracing, are_together, desk_pen }
+import ./tracing { Mark, are_together, picture }
 
 // One player's chain at one moment, with the turns that should be in it.
 data Shown {
@@ -38,10 +36,8 @@ fn for_each_chain(look: fn(Shown)) {
   flight = island.flight else panic("a plane has been")
   for moment in moments {
     for turn, id in flight.order {
-      var paper = Tracing()
-      with Surface = edit paper { scene.draw_action(desk_pen, moment, id) }
       links = List.filled_by(14, at => Size(13 - at)).filter(link => leans_on(flight, turn, link))
-      look(Shown { island: moment, flight, at_siren, rebuilt, links, marks: paper.marks })
+      look(Shown { island: moment, flight, at_siren, rebuilt, links, marks: picture(moment, id) })
     }
   }
 }

@@ -1,9 +1,11 @@
 // Tracing paper, which takes the canvas's place and keeps each mark, in the island's metres.
 import math { tau }
 import vectors { vec2 }
+import ../island/island { Island }
 import ../memory/spot { Point }
 import ./camera { Camera }
 import ./pen { Pen, direction }
+import ./scene
 import ./surface { Outline, Surface }
 
 pub type Form = filled | stroked | text(Text)
@@ -12,6 +14,13 @@ pub type Form = filled | stroked | text(Text)
 pub data Mark { form: Form, points: List<Point>, width: F64, colour: Text, opacity: F64 }
 
 pub const desk_pen = Pen { camera: Camera.over_island(vec2(922.0, 640.0)) }
+
+// Every mark of one frame of the action.
+pub fn picture(island: Island, chosen: Size?, camera: Camera = desk_pen.camera) -> List<Mark> {
+  var paper = Tracing()
+  with Surface = edit paper { scene.draw_action(Pen { camera }, island, chosen) }
+  paper.marks
+}
 
 // The average of its points, which is the centre of a disc or a box.
 pub fn Mark.middle(self) -> Point {

@@ -1,8 +1,9 @@
-import test_tabs { BrowserTab, wait }
+import test_tabs { BrowserTab, css, wait }
 import ../memory/spot { Point, metres }
-import ../helpers { colour_at, open_match, pause_level_with, text_of, twin_at }
+import ../helpers { colour_at, colour_of_pixel, open_match, pause_level_with, text_of, twin_at }
 import ../island/island { Island }
 import ../paint/colours
+import ../paint/tracing { picture }
 import ../paint/pen
 
 with test_tabs
@@ -90,5 +91,47 @@ test "before anyone is back, a ring marks where each player really stood" {
   for player in twin_at(:remembering).airfield.figures[..22] {
     rim = [0.75, 0.85].map(radius => player.at + vec2(radius, 0.0))
     expect rim.any(point => colour_at(tab, "#action", point) != "clear")
+  }
+}
+
+// The tests in paint/ go by tracing paper, so this holds the real canvas to that.
+test "with the plane in, the canvas has paint just where the tracing has, with a chain or without" {
+  set_time_limit(120s)
+  var twin = twin_at(:waiting)
+  while twin.seconds < 5.2 { twin.advance() }
+  tab = open_match()
+  chosen: Size? = each(none, some(0))
+  tab.resize(if chosen is none { 1280 } else { 390 }, 800, pixel_ratio: 3.0)
+  pause_level_with(tab, edit twin)
+  if chosen is not none { tab.type("Player", "1 Katepu") }
+  wait(500ms)
+
+  box = tab.bounding_box(css("#action"))
+  camera = Camera.over_island(vec2(box.width, box.height))
+  marks = picture(twin, chosen, camera: camera)
+
+  // Text, hairlines and the faintest paint can fall between pixels.
+  for mark in marks.filter(it => it.form is not :text(_) and it.opacity > 0.2) {
+    point = if mark.form == :filled {
+      mark.middle()
+    } else {
+      mark.points[0].mix(mark.points[1], 0.5)
+    }
+
+    if point.x.abs() < 40.0
+        and point.y.abs() < 22.0
+        and (mark.form == :filled or mark.width > 0.1) {
+      expect colour_at(tab, "#action", point) != "clear"
+    }
+  }
+
+  boxes = marks.map(mark => mark.bounds())
+  for x in -40..=40 by 2 {
+    for y in -21..=21 by 3 {
+      point = vec2(F64(x), F64(y))
+      if boxes.all(((least, greatest)) => (point.max(least).min(greatest) - point).length() > 0.8) {
+        expect colour_of_pixel(tab, "#action", camera.pixel_at(point)) == "clear"
+      }
+    }
   }
 }
