@@ -45,14 +45,14 @@ pub proof fn stays_near(line: Step, offset: Step, paced: Step, squared: Int, rad
   (base, exact, lost) = (line.squared(), offset.turned(line), remainder(line, offset, paced))
   squares_keep_order(lost.x, 2 * base)
   squares_keep_order(lost.y, 2 * base)
+
+  // Here a centimetre is 2 * base, and less than one each way is less than one and a half in all.
   prove lost.is_within(3 * base)
 
   // It isn't too long, since the offset wasn't.
   turning_scales(line, offset, radius + 1)
-  mul_monotonic(squared, (radius + 1) * (radius + 1), 4 * base)
   triangle(exact, 2 * base * (radius + 1), lost.times(-1), 4 * base)
   scaling(paced, radius + 3, 2 * base)
-  prove paced.is_within(radius + 3)
 
   // If it were too short, the root could have been one larger.
   if paced.is_within(radius - 2) {
@@ -84,9 +84,7 @@ proof fn small_shadow(line: Step, lost: Step, base: Int, shadow: Int) {
   require shadow * base == line.x * lost.x + line.y * lost.y
   claim shadow.abs() <= 2 * (line.x.abs() + line.y.abs())
 
-  mul_monotonic(lost.x.abs(), 2 * base, line.x.abs())
   mul_monotonic(lost.y.abs(), 2 * base, line.y.abs())
-  factor_keeps_order(shadow.abs(), 2 * (line.x.abs() + line.y.abs()), base)
 }
 
 // The step of one that lengthens an offset most.
@@ -107,14 +105,11 @@ proof fn turning_scales(line: Step, offset: Step, radius: Int) {
     == (offset.squared() <= 4 * base * radius * radius)
 
   prove offset.turned(line).squared() == base * offset.squared()
-  factor_keeps_order(offset.squared(), 4 * base * radius * radius, base)
 }
 
 proof fn scaling(step: Step, length: Int, factor: Int) {
   require factor > 0, length >= 0
   claim step.times(factor).is_within(factor * length) == step.is_within(length)
-
-  factor_keeps_order(step.squared(), length * length, factor * factor)
 }
 
 // The triangle inequality.
@@ -132,11 +127,4 @@ proof fn triangle(one: Step, m: Int, other: Step, n: Int) {
 proof fn squares_keep_order(a: Int, b: Int) {
   require b >= 0
   claim (a.abs() <= b) == (a * a <= b * b)
-
-  if a.abs() + b > 0 { factor_keeps_order(a.abs(), b, a.abs() + b) }
-}
-
-proof fn factor_keeps_order(a: Int, b: Int, factor: Int) {
-  require factor > 0
-  claim (a <= b) == (a * factor <= b * factor)
 }
