@@ -24,6 +24,10 @@ pub data Placement { first: Spot, second: Spot, recalled: Sighting, crossed: Spo
 
 // `returned` is where the players before this one have gone, whether or not they were right.
 pub fn place(memory: Memory, quirk: Quirk, mind: Mind, returned: [Spot]) -> Placement {
+  // However they wish, they end up between the crossing and the goal.
+  claim is_between(result.crossed.x, result.spot.x, quirk.goal.x)
+  claim is_between(result.crossed.y, result.spot.y, quirk.goal.y)
+
   (first, second) = (memory.first.among(returned), memory.second.among(returned))
   recalled = blur(memory.sighting, quirk, mind.sharpness)
   crossed = crossing(first, second, recalled)
