@@ -22,19 +22,37 @@ An address such as `/?match=7` starts the same match each time. If your device a
 
 ## The rules that it keeps
 
+The proofs are about the model, and stop short of anything that's drawn or written. The picture is tested on tracing paper, which takes the canvas's place and keeps every mark, and page tests compare that with the real canvas's pixels.
+
 **The plane never lands until the runway is entirely clear.**
-- Proved: from the start of its approach until it has gone, no person, ball, goal, dog or bicycle overlaps the runway, where each counts as a circle. The plane is refused only if one does.
-- Only tested: that everyone does get off in the end, and that the picture shows the players and the plane where they are. That each drawing fits its circle was checked by eye.
+- Proved: from the start of its approach until it has gone, no person, ball, goal, dog or bicycle overlaps the runway, where each counts as a circle. No move drops one of them or changes its size. The plane is refused only if one overlaps.
+- Only tested: that everyone does get off in the end, that each figure is drawn and fits its circle, and that the painted tarmac is that same runway.
+- Only tested: that nothing but the plane is drawn on the runway while it's in, and that its wings keep between the edges wherever it passes anyone. Old ink stays on the tarmac, and so does a chosen chain's diagram with its names, though its players wait on the verge.
 
 **With perfect memory and no wishing, everyone returns exactly.**
-- Proved: for any crowd standing anywhere on the ground, the places that are worked out from the memories are the places where they stood. Places are whole centimetres, so nothing is rounded, and the code that works them out isn't told where anyone was.
-- Only tested: that the discs stop on whole centimetres at the siren, and run back to the places that were worked out, and that the ball and the goals return too.
+- Proved: once the match is rebuilt with those settings, every player's disc is exactly where the siren stopped it. The siren stops each on the nearest whole centimetre of the ground, so nothing is rounded afterward, and the code that works out the places isn't told where anyone was.
+- Proved, whatever the settings: every player takes exactly one turn, one at a time, before play resumes. The flight under way has the latest settings, and keeps its players and their memories. Each disc that's back is on the place that was worked out for it.
+- Only tested: that the sliders pass on their settings, that a rebuilding does come to an end, and that the ball and the goals return too.
+
+**A hazy memory puts a player where their two recalled arcs cross.** That isn't always possible. At the opening settings about one player in fifteen has to make do, and their link says so.
+
+| The arcs | Where the player goes, before wishing |
+|-|-|
+| cross on the ground | To the crossing on the side that they remember |
+| miss each other | To the point of the first arc that's nearest the second |
+| have one centre, since both things ended up on one spot | To the first arc, straight along the runway |
+| lead off the ground, which is 80 m by 39 m with its verges | To the nearest spot at its edge |
+
+- Proved: the arcs go round the two remembered things, where those now stand. They lead to within 3 cm of the first arc, and of the second too if they meet, on the remembered side. If they miss, they lead to a place in line with their centres. Without a wish, the player stands on the spot of the ground that's nearest to where they lead.
+- Only tested: how much haze stretches each distance, that the place after a miss is the nearest to the second arc, the direction for arcs with one centre, and when a link says "made do".
 
 **Selecting any player shows the true chain of memories that placed them.**
 - Proved: a chain has the player, everyone they rely on at any remove, and nobody else. No slip or wish of anyone outside it can move that player. The working that's given for each link ends at the very place where that player was put.
-- Only tested: finding the player under a click, and the words, figures and arcs that show the chain.
+- Only tested: finding the player under a click, and the words, figures, bold lines, arcs and names that show the chain. A link is drawn as it was remembered until its player is back, and then as it was rebuilt.
 
-It's also proved that a wish never carries a player away from the goal, or past it. That wishing tends to leave strikers nearer the goal is only tested, as are the football, the print, the log and the controls. The proofs say nothing of a call that panics, so tests on generated crowds look for that. The sound is tested only for playing without an error, and nobody has listened to it.
+It's also proved that a wish never carries a player away from the goal, or past it. That it's the goal which they attack, and that wishing tends to leave strikers nearer to it, are only tested, as are the verdict, the football, the print, the log and the controls.
+
+The proofs say nothing of a call that panics. Indexes, ranges and `require` lines that aren't proved are checked at run time, and tests on generated crowds look for one that fails. The sound is tested only for playing without an error, and nobody has listened to it.
 
 ## The code
 
@@ -42,9 +60,9 @@ It's all in site/src.
 
 | | |
 |-|-|
-| memory/ | Remembering, rebuilding and chains, with their proofs. Start with compass.stet. |
+| memory/ | Remembering, rebuilding and chains, with their proofs. Start with compass.stet. arcs.stet and rounding.stet are only proofs. |
 | island/ | The match, the scattering and the plane. airfield.stet has the runway's rule, and island.stet runs the day. |
-| paint/ | Drawing on the canvases. |
+| paint/ | Drawing, through the port in surface.stet. canvas.stet answers it on the page, and tracing.tests in tests. |
 | commentary.stet, testimony.stet, picking.stet | The captions, a chain's words, and what a click is meant for. |
 | session.stet, keys.stet, views/, app.stet | The page's state, its keys and its markup. |
 
