@@ -86,6 +86,16 @@ test "once play resumes, a flight can't be changed" {
   expect island.flight == before and island.print.last() == before
 }
 
+test "the restart gives nobody a goal, though the ball was stopped in the goalmouth" {
+  var island = Island(226, 22, Mind { sharpness: 70, wishing: 30 })
+  island.run_until(:remembering)
+  expect (island.airfield.at(cast.ball) - Team.hibiscus.own_goal()).length() < 3.0
+  score = island.football.score
+  island.run_until(:playing)
+  island.advance()
+  expect island.football.score == score
+}
+
 test "a second siren is ignored, and newcomers wait for the restart" {
   var island = Island(5, 10, hazy)
   island.run_until(:scattering)
