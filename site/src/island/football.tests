@@ -1,5 +1,7 @@
 import random
+import ../memory/recall { Mind }
 import ./airfield { Figure }
+import ./flight { Flight }
 
 fn pitch_with_ball(at: Point, velocity: Point) -> Airfield {
   people = List.filled_by(cast.villagers, id => Figure { kind: :person, at: cast.seat_of(id) })
@@ -28,4 +30,22 @@ test "in two minutes there are goals, and nobody leaves the ground" {
   }
 
   expect football.score.sum() > 0
+}
+
+test "wherever the siren stops the ball, it's put back where it will lie until it's kicked" (
+  seed: u16,
+  mind: Mind,
+) {
+  var rng = random.new(seed)
+  for _ in 0..20 {
+    // A sine is most often near its ends, which favours the goal lines and the touchlines.
+    stopped_at = vec2((rng.float() * 7.0).sin() * 34.0, (rng.float() * 7.0).sin() * 14.0)
+    var at_siren = pitch_with_ball(stopped_at, vec2(0.0, 0.0))
+    at_siren.put(rng.below(6), stopped_at + vec2(rng.normal(), rng.normal()))
+    put_back = Flight.at_siren(1, at_siren, 6, mind, edit rng).ball_returned()
+
+    var restarted = pitch_with_ball(put_back, vec2(0.0, 0.0)), football = Football()
+    football.play(edit restarted, 6, edit rng)
+    expect restarted.at(ball) == put_back and football.score == [0, 0]
+  }
 }
