@@ -7,7 +7,7 @@ import ../memory/spot { Point, Spot }
 import ../memory/web { Web }
 import ./airfield { Airfield }
 import ./cast { Crowd, role_of, team_of }
-import ./football { outward_from_ball }
+import ./football { nearest_on_pitch, outward_from_ball }
 
 // `order` has the id of the player who takes each turn, and `ball` is where the ball was.
 pub data Flight { number: Int, order: List<Size>, rebuild: Rebuild, ball: Point }
@@ -74,7 +74,8 @@ pub fn Flight.strikers_gain(self) -> F64 {
   math.sum_of(turns, turn => @rebuild.gain(turn)) / F64(turns.size)
 }
 
-// The ball goes back at the feet of the first player, so it's as far out as they are.
+// The ball goes back at the feet of the first player, so it's as far out as they are. It stops at
+// the lines, or a slip of memory could score a goal.
 pub fn Flight.ball_returned(self) -> Point {
-  @ball + (@rebuild.returned[0].point() - @rebuild.web.stood[0].point())
+  nearest_on_pitch(@ball + (@rebuild.returned[0].point() - @rebuild.web.stood[0].point()))
 }

@@ -137,9 +137,9 @@ fn Football.roll_ball(edit self, edit airfield: Airfield) {
     }
   }
 
-  airfield.put(
-    ball,
-    at.max(vec2(-goal_line, -touchline)).min(vec2(goal_line, touchline)),
-    velocity: velocity,
-  )
+  airfield.put(ball, nearest_on_pitch(at), velocity: velocity)
+}
+
+pub fn nearest_on_pitch(point: Point) -> Point {
+  point.max(vec2(-goal_line, -touchline)).min(vec2(goal_line, touchline))
 }
