@@ -56,3 +56,11 @@ test "in real matches, the verdict agrees with a tape measure from each striker 
 
   expect ways.size == 2
 }
+
+test "a goal from just before the siren isn't announced again after the plane" {
+  var island = Island(7, 22, Mind { sharpness: 70, wishing: 30 })
+  while headline(island) != "Goal for Hibiscus!" { island.advance() }
+  island.sound_siren()
+  while island.phase != :playing { island.advance() }
+  expect headline(island) == "The match is on"
+}
