@@ -1,6 +1,7 @@
 import math
 import vectors { vec2 }
 import ./helpers { small_flight }
+import ./island/cast { Crowd, Team }
 import ./memory/rebuild { Rebuild }
 import ./memory/recall { Mind, Quirk, Slip }
 import ./memory/spot { Spot }
@@ -63,4 +64,23 @@ test "a goal from just before the siren isn't announced again after the plane" {
   island.sound_siren()
   while island.phase != :playing { island.advance() }
   expect headline(island) == "The match is on"
+}
+
+test "in play, the headline turns to a team's goal just when its score goes up" (
+  seed: u8,
+  crowd: Crowd,
+) {
+  var island = Island(seed, crowd, Mind { sharpness: 30, wishing: 60 })
+
+  // In ninety seconds there's at least one restart.
+  for _ in 0..5400 {
+    (said, score) = (headline(island), island.football.score)
+    island.advance()
+    if island.phase != :playing { continue }
+    for team in Team.all {
+      cheer = "Goal for {team.label}!"
+      has_scored = island.football.score[Int(team)] > score[Int(team)]
+      expect (headline(island) == cheer and said != cheer) == has_scored
+    }
+  }
 }
