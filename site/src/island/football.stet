@@ -23,8 +23,9 @@ const lanes = [
 
 pub type Football {
   pub readonly score: [Int; 2] = [0, 0],
-  // The team that has just scored, until the ball is back on the centre spot.
+  // The team that has just scored, until the ball is back on the centre spot or the siren goes.
   pub readonly scorers: Team? = none,
+  is_kickoff_due: Bool = false,
   pub readonly seconds: F64,
   next_kick: F64 = 0.0,
 }
@@ -35,14 +36,17 @@ pub fn Football.new(seconds: F64 = 0.0) -> Football { Football { seconds } }
 pub fn Football.play(edit self, edit airfield: Airfield, crowd: Crowd, edit rng: Rng) {
   @seconds += tick
   @run_about(edit airfield, crowd)
-  if @scorers is none {
+  if @is_kickoff_due {
+    airfield.walk(ball, vec2(0.0, 0.0), 20.0)
+    if airfield.at(ball) == vec2(0.0, 0.0) { (@scorers, @is_kickoff_due) = (none, false) }
+  } else {
     @kick(edit airfield, crowd, edit rng)
     @roll_ball(edit airfield)
-  } else {
-    airfield.walk(ball, vec2(0.0, 0.0), 20.0)
-    if airfield.at(ball) == vec2(0.0, 0.0) { @scorers = none }
   }
 }
+
+// A goal is old news by the time that the plane has been, though its kickoff is still to come.
+pub fn Football.stop_cheering(edit self) { @scorers = none }
 
 // The players, from the nearest to the ball to the farthest.
 pub fn outward_from_ball(airfield: Airfield, crowd: Crowd) -> List<Size> {
@@ -68,7 +72,7 @@ fn Football.run_about(self, edit airfield: Airfield, crowd: Crowd) {
   order = outward_from_ball(airfield, crowd)
   chasers = Team.all.filter_map(team => order.first_where(id => team_of(id) == team))
   for id in 0..crowd {
-    if @scorers is none and chasers.has(id) {
+    if not @is_kickoff_due and chasers.has(id) {
       airfield.steer(id, airfield.at(ball) + jostle(airfield, crowd, id) * 0.5, sprint)
     } else {
       place = station(id, airfield.at(ball), @seconds)
@@ -133,7 +137,7 @@ fn Football.roll_ball(edit self, edit airfield: Airfield) {
     if at.y.abs() < goal_half_width {
       team = if at.x > 0.0 { Team.hibiscus } else { Team.frangipani }
       @score[Int(team)] += 1
-      @scorers = team
+      (@scorers, @is_kickoff_due) = (team, true)
     }
   }
 

@@ -20,6 +20,19 @@ test "a shot between the posts counts once, for the team that attacks that end" 
   expect score_after_shot(vec2(30.0, 3.0)) == [0, 0]
 }
 
+test "after a goal the ball goes to the centre spot, even if the cheering is cut short" {
+  var field = pitch_with_ball(vec2(33.0, 0.0), vec2(30.0, 0.0))
+  var football = Football(), rng = random.new(1)
+  while football.scorers is none { football.play(edit field, 6, edit rng) }
+  if each(false, true) { football.stop_cheering() }
+  while field.at(ball) != vec2(0.0, 0.0) {
+    football.play(edit field, 6, edit rng)
+    expect football.seconds < 3.0
+  }
+
+  expect football.scorers is none and football.score == [1, 0]
+}
+
 test "in two minutes there are goals, and nobody leaves the ground" {
   crowd = each(6, 22, 40)
   var field = pitch_with_ball(vec2(0.0, 0.0), vec2(0.0, 0.0))

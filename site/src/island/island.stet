@@ -166,6 +166,7 @@ pub fn Island.sound_siren(edit self) {
   flight = Flight.at_siren(number, @airfield, @crowd, @mind, edit @rng)
   stand_on(edit @airfield, flight.order, flight.rebuild.web.stood, @crowd)
   @refuges = scatter.choose_refuges(@airfield, @crowd)
+  @football.stop_cheering()
   @flight = flight
   @placed = 0
   (@phase, @seconds) = (:remembering, 0.0)
