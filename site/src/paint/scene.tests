@@ -57,6 +57,14 @@ test "while the plane is in, it's the only thing that's drawn on the runway" {
   })
 }
 
+test "choosing a player doesn't put their ring back under the plane" {
+  var island = Island(7, 22, hazy)
+  while island.phase != :remembering { island.advance() }
+  stood = island.airfield.at(0)
+  while island.airfield.plane is none { island.advance() }
+  expect not picture(island, 0).any(it => it.colour == colours.coral and it.reach_from(stood) < 1.0)
+}
+
 test "a chain leaves only its diagram under the plane, and its players stay off the runway" {
   watch_plane(12, 150, island => {
     aircraft_marks = plane_alone(island)
