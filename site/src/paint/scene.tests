@@ -71,12 +71,12 @@ test "a chain leaves only its diagram under the plane, and its players stay off 
     for id in 0..12 {
       for mark in picture(island, id)
           .filter(it => touches_runway(it) and not aircraft_marks.has(it)) {
+        is_of_link = mark.colour == colours.sky or mark.colour == colours.lilac
         expect match mark.form {
-          // A name, a triangle or a dot at its corner, and a link or a footprint's ring.
+          // A name, a triangle or a dot at its corner, and a link.
           :text(text) => text.to_int() is none
-          :filled =>
-            mark.points.size == 3 or mark.colour == colours.sky or mark.colour == colours.lilac
-          :stroked => [colours.sky, colours.lilac, colours.coral, colours.gold].has(mark.colour)
+          :filled => mark.points.size == 3 or (is_of_link and mark.reach_from(mark.middle()) < 0.5)
+          :stroked => is_of_link and mark.points.size == 2
         }
       }
     }

@@ -147,3 +147,19 @@ test "each link that's back has its two arcs, at the recalled distances, and nob
     }
   })
 }
+
+test "a link's footprint shows when everyone's would, and once play has resumed" {
+  var seen = Set<Bool>()
+  for_each_chain(shown => {
+    whole_match = picture(shown.island, none)
+    for link in shown.links {
+      stood = shown.at_siren.at(shown.flight.order[link])
+      is_shown = shown.marks.any(mark => is_around(mark, stood, 0.8))
+      would_show = whole_match.any(mark => is_around(mark, stood, 0.8))
+      expect is_shown == (would_show or shown.island.phase == :playing)
+      seen.add(is_shown)
+    }
+  })
+
+  expect seen.size == 2
+}
