@@ -2,7 +2,7 @@
 import ../easing { ease }
 import ../island/cast { team_of }
 import ../island/flight { Flight }
-import ../island/island { crossing_reached }
+import ../island/island { Island, crossing_reached }
 import ../memory/recall { Placement }
 import ../memory/spot { Point, metres }
 import ./colours
@@ -48,13 +48,21 @@ fn draw_triangle(pen: Pen, here: Point, first: Point, second: Point, fill: Str, 
   }
 }
 
-// Rings mark where everyone was really standing, which only we can see.
-pub fn draw_footprints(pen: Pen, flight: Flight) {
-  for turn in 0..flight.order.size { draw_footprint(pen, flight, turn) }
+// A ring marks where a player was really standing, which only we can see.
+pub fn draw_footprint(pen: Pen, island: Island, flight: Flight, turn: Size) {
+  pen.faded(footprint_opacity(island), () => {
+    pen.ring(flight.rebuild.web.stood[turn].point(), 0.8, 0.13, shirt_at(flight, turn))
+  })
 }
 
-pub fn draw_footprint(pen: Pen, flight: Flight, turn: Size) {
-  pen.ring(flight.rebuild.web.stood[turn].point(), 0.8, 0.13, shirt_at(flight, turn))
+// The rings go while the plane is in, where they would look like people left on the runway.
+fn footprint_opacity(island: Island) -> F64 {
+  match island.phase {
+    :waiting => 0.0
+    :scattering => 1.0 - ease(island.seconds, 2.5, 4.5)
+    :returning => ease(island.seconds, 0.0, 1.5)
+    :playing | :remembering | :rebuilding | :admiring => 1.0
+  }
 }
 
 // The working so far, where 2.5 `turns` is halfway through the third. Older working grows faint.

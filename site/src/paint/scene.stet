@@ -57,25 +57,16 @@ fn draw_fresh_ink(pen: Pen, island: Island, flight: Flight) {
 fn draw_memories(pen: Pen, island: Island, flight: Flight) {
   seconds = island.seconds
   match island.phase {
+    :playing => return
     :remembering => memories.draw_web(pen, flight, seconds / (0.6 * seconds_remembering))
     :scattering =>
       pen.faded(1.0 - ease(seconds, 0.0, 2.0), () => memories.draw_web(pen, flight, 1.0))
-    :playing | :waiting | :returning => {}
+    :waiting | :returning => {}
     :rebuilding => memories.draw_workings(pen, flight, F64(island.placed) + island.turn_progress())
     :admiring => pen.faded(1.0 - ease(seconds, 1.0, 3.0), () => {
       memories.draw_workings(pen, flight, F64(island.placed) + seconds)
     })
   }
 
-  pen.faded(footprint_opacity(island), () => memories.draw_footprints(pen, flight))
-}
-
-// The rings go while the plane is in, where they would look like people left on the runway.
-fn footprint_opacity(island: Island) -> F64 {
-  match island.phase {
-    :playing | :waiting => 0.0
-    :scattering => 1.0 - ease(island.seconds, 2.5, 4.5)
-    :returning => ease(island.seconds, 0.0, 1.5)
-    :remembering | :rebuilding | :admiring => 1.0
-  }
+  for turn in 0..flight.order.size { memories.draw_footprint(pen, island, flight, turn) }
 }

@@ -47,7 +47,7 @@ fn draw_link(pen: Pen, island: Island, flight: Flight, turn: Size) {
     memories.draw_memory(pen, flight, turn, 1.0)
   }
 
-  memories.draw_footprint(pen, flight, turn)
+  memories.draw_footprint(pen, island, flight, turn)
 }
 
 // Bold lines from a player to the two things that they rely on make the chain easy to follow.
