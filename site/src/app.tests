@@ -82,6 +82,14 @@ test "the keys sound the siren, pause and let a player go" {
   expect tab.count(css(".chain")) == 0
 }
 
+test "P pauses straight after a player is picked from the list" {
+  tab = open_match()
+  tab.type("Player", "3 Sina")
+  expect tab.is_focused("Player")
+  tab.press("p")
+  expect tab.is_visible("Play")
+}
+
 test "nothing spills sideways, on a phone or a small laptop" {
   tab = open_match()
   tab.resize(each(340, 700, 1000), 700)
