@@ -90,6 +90,19 @@ test "P pauses straight after a player is picked from the list" {
   expect tab.is_visible("Play")
 }
 
+test "a key is heard wherever Tab can put the focus" {
+  tab = open_match()
+  var has_met_list = false
+  for stop in 0..tab.count(css("button, input, select, textarea, a, [tabindex]")) {
+    tab.press("tab")
+    tab.press("p")
+    expect tab.is_visible(if stop % 2 == 0 { "Play" } else { "Pause" })
+    if tab.is_focused("Player") { has_met_list = true }
+  }
+
+  expect has_met_list and tab.value("Player") == ""
+}
+
 test "nothing spills sideways, on a phone or a small laptop" {
   tab = open_match()
   tab.resize(each(340, 700, 1000), 700)
