@@ -13,7 +13,9 @@ pub live commands = [
 var listener = shortcuts.Listener()
 
 pub fn press(event: KeyEvent) {
-  shortcut = @listener.press(event, @commands) else return
+  // The list of players counts as a text field, and is the only one. It's searched by shirt number,
+  // so it can spare these letters.
+  shortcut = @listener.press(KeyEvent { ..event, in_text_field: false }, @commands) else return
   match shortcut {
     :siren => session.sound_siren()
     :pause => session.toggle_pause()
