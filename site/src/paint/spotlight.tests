@@ -163,3 +163,10 @@ test "a link's footprint shows when everyone's would, and once play has resumed"
 
   expect seen.size == 2
 }
+
+test "two of a chain who wait side by side can both be read" {
+  var island = Island(7, 22, Mind { sharpness: 70, wishing: 30 })
+  while island.phase != :returning { island.advance() }
+  names = picture(island, 0).filter(it => it.form == :text("Sosene") or it.form == :text("Fetu"))
+  expect names.size == 2 and not names[0].meets(names[1])
+}

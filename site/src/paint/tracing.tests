@@ -37,6 +37,13 @@ pub fn Mark.bounds(self) -> (Point, Point) {
   (least - spread, greatest + spread)
 }
 
+// Whether their boxes overlap, or come within `margin` of it.
+pub fn Mark.meets(self, other: Mark, margin: F64 = 0.0) -> Bool {
+  (one, another) = (@bounds(), other.bounds())
+  apart = one.0.max(another.0) - one.1.min(another.1)
+  apart.x < margin and apart.y < margin
+}
+
 // How far its paint goes from `centre`.
 pub fn Mark.reach_from(self, centre: Point) -> F64 {
   var reach = 0.0
@@ -82,10 +89,11 @@ pub Tracing is Surface {
     @add(:stroked, follow(outline), width, colour)
   }
 
-  // There are no fonts here, so each letter gets the room of a wide digit at 16 pixels.
-  fn write(edit self, text: Str, baseline: F64, _font: Str, colour: Str, _edge: Str?) {
-    size = vec2(12.0 * F64(text.size), 12.0)
-    @add(:text(text), corners(vec2(0.0, baseline - 6.0), size), 0.0, colour)
+  // There are no fonts here, so each letter gets the room of a wide digit.
+  fn write(edit self, text: Str, baseline: F64, font: Str, colour: Str, _edge: Str?) {
+    pixels = font.split(' ').list().filter_map(word => word.strip_suffix("px")?.to_float())[0]
+    size = vec2(F64(text.size), 1.0) * pixels * 0.75
+    @add(:text(text), corners(vec2(0.0, baseline - size.y / 2.0), size), 0.0, colour)
   }
 }
 
