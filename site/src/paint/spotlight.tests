@@ -1,10 +1,12 @@
 // The chain on the ground, for every player at every stage of a flight. Where things should be is
 // read off the discs, at the siren and once everyone is back.
+import vectors { vec2 }
 import ../helpers { leans_on }
 import ../island/airfield { Airfield }
 import ../memory/anchor { Anchor }
 import ../memory/recall { Mind }
 import ../memory/spot { metres }
+import ./camera { Camera }
 import ./tracing { Mark, are_together, picture }
 
 // One player's chain at one moment, with the turns that should be in it.
@@ -169,4 +171,22 @@ test "two of a chain who wait side by side can both be read" {
   while island.phase != :returning { island.advance() }
   names = picture(island, 0).filter(it => it.form == :text("Sosene") or it.form == :text("Fetu"))
   expect names.size == 2 and not names[0].meets(names[1])
+}
+
+fn is_name(mark: Mark) -> Bool {
+  mark.form is :text(_) and (mark.colour == "white" or mark.colour == colours.shallows)
+}
+
+test "no name is written over another, on a phone either, and the chosen player's is always there" {
+  phone = Camera.over_island(vec2(390.0, 558.0))
+  for_each_chain(shown => {
+    chosen = shown.flight.order[shown.links[0]]
+    for marks in [shown.marks, picture(shown.island, chosen, camera: phone)] {
+      names = marks.filter(is_name)
+      expect names.any(name => name.form == :text(name_of(chosen)))
+      for at, name in names {
+        expect names[..at].filter(other => other.meets(name)).map(other => other.form) == []
+      }
+    }
+  })
 }
