@@ -65,11 +65,39 @@ pub fn Pen.write(self, text: Str, at: Point, height: F64, colour: Str) {
   })
 }
 
-// Writes a name just above `at`. It's the same size on any screen, and edged to stand out.
-pub fn Pen.label(self, text: Str, at: Point, colour: Str) {
-  @placed(at, @upright(), scale: 1.0 / @camera.scale, () => {
-    lift = 1.4 * @camera.scale + 4.0
-    Surface.write(text, -lift, "600 11px system-ui, sans-serif", colour, colours.night)
+// A name for what's `at` a point. It's the same size on any screen, and edged to stand out.
+pub data Label { text: Text, at: Point, colour: Text }
+
+// The room that a label takes for each letter, in pixels.
+const letter = vec2(8.5, 12.0)
+
+data Room { middle: Point, size: Point }
+
+fn Room.overlaps(self, other: Room) -> Bool {
+  apart = (@middle - other.middle).abs() - (@size + other.size) / 2.0
+  apart.x < 0.0 and apart.y < 0.0
+}
+
+// Each goes just above its point, or below if an earlier one is in the way, or else is left out.
+pub fn Pen.labels(self, labels: [Label]) {
+  lift = 1.4 * @camera.scale + 8.0
+  var taken = List<Room>()
+  for label in labels {
+    size = letter * vec2(F64(label.text.size), 1.0)
+    for drop in [-lift, lift] {
+      room = Room { middle: @camera.pixel_at(label.at) + vec2(0.0, drop), size }
+      if taken.any(other => other.overlaps(room)) { continue }
+      taken.push(room)
+      @write_label(label, drop + 4.0)
+      break
+    }
+  }
+}
+
+fn Pen.write_label(self, label: Label, baseline: F64) {
+  font = "600 11px system-ui, sans-serif"
+  @placed(label.at, @upright(), scale: 1.0 / @camera.scale, () => {
+    Surface.write(label.text, baseline, font, label.colour, colours.night)
   })
 }
 

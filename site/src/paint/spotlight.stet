@@ -2,13 +2,14 @@
 import ../island/cast { name_of }
 import ../island/flight { Flight }
 import ../island/island { Island }
+import ../memory/anchor { Landmark }
 import ../memory/chain { chain }
 import ../memory/spot { Point }
 import ../picking { Disc, chain_discs }
 import ./colours
 import ./figures
 import ./memories
-import ./pen { Pen }
+import ./pen { Label, Pen }
 
 pub fn draw_chain(pen: Pen, island: Island, flight: Flight, turn: Size) {
   links = chain(flight.rebuild.web, turn)
@@ -19,9 +20,10 @@ pub fn draw_chain(pen: Pen, island: Island, flight: Flight, turn: Size) {
   pen.faded(0.4, () => figures.draw(pen, island))
   for link in links { draw_threads(pen, island, flight, link) }
   discs = chain_discs(island, flight, turn)
-  for link in links { name_landmarks(pen, flight, link, discs) }
   for disc in reverse discs { figures.draw_player(pen, disc.id, disc.at) }
-  for disc in reverse discs { pen.label(name_of(disc.id), disc.at, "white") }
+  pen.labels(
+    discs.map(disc => name_player(disc.id, disc.at)) + name_landmarks(flight, links, discs)
+  )
 
   // Once play has resumed, a faint line leads to wherever the player has run.
   (then, now) = (discs[0].at, island.airfield.at(discs[0].id))
@@ -32,7 +34,7 @@ pub fn draw_chain(pen: Pen, island: Island, flight: Flight, turn: Size) {
 // For a player whom no memory has placed yet.
 pub fn draw_alone(pen: Pen, island: Island, id: Size) {
   draw_halo(pen, island.airfield.at(id))
-  pen.label(name_of(id), island.airfield.at(id), "white")
+  pen.labels([name_player(id, island.airfield.at(id))])
 }
 
 fn draw_halo(pen: Pen, at: Point) { pen.ring(at, 1.3, 0.3, "white") }
@@ -60,14 +62,18 @@ fn draw_threads(pen: Pen, island: Island, flight: Flight, turn: Size) {
   }
 }
 
-// A landmark goes unnamed if a player or their name would be in the way.
-fn name_landmarks(pen: Pen, flight: Flight, turn: Size, discs: [Disc]) {
-  memory = flight.rebuild.web.memories[turn]
-  for anchor in [memory.first, memory.second] {
-    :landmark(landmark) = anchor else continue
-    at = landmark.spot().point()
-    if discs.all(disc => (disc.at - at).length() > 4.5) {
-      pen.label(landmark.label.replace("the ", ""), at, colours.shallows)
-    }
-  }
+fn name_player(id: Size, at: Point) -> Label { Label { text: name_of(id), at, colour: "white" } }
+
+// A landmark goes unnamed if a player would be in the way.
+fn name_landmarks(flight: Flight, links: [Size], discs: [Disc]) -> List<Label> {
+  anchors =
+    links.map(link => flight.rebuild.web.memories[link]).flat_map(it => [it.first, it.second])
+  Landmark.all
+    .filter(it => anchors.has(:landmark(it)))
+    .map(it => Label {
+      text: it.label.replace("the ", ""),
+      at: it.spot().point(),
+      colour: colours.shallows,
+    })
+    .filter(label => discs.all(disc => (disc.at - label.at).length() > 4.5))
 }

@@ -83,10 +83,25 @@ test "the bold lines join each link to the two things that it relies on, and not
   expect longest >= 5
 }
 
-// A name is written straight above what it names.
-fn is_name_over(mark: Mark, name: Str, point: Point) -> Bool {
+table Side | y: F64 {
+  above    | -1.0
+  below    | 1.0
+}
+
+// A name is written straight above what it names, or straight below.
+fn is_name_by(mark: Mark, name: Str, point: Point, side: Side) -> Bool {
   offset = mark.middle() - point
-  mark.form == :text(name) and offset.x.abs() < 1e-6 and -3.0 < offset.y < -1.0
+  mark.form == :text(name) and offset.x.abs() < 1e-6 and 1.0 < offset.y * side.y < 3.0
+}
+
+// Whether another name is within a few pixels of where this one would go. At a desk, each letter
+// is about 75 cm square.
+fn is_crowded_above(names: [Mark], name: Str, point: Point) -> Bool {
+  (middle, half) = (point - vec2(0.0, 2.1), vec2(F64(name.size), 1.0) * 0.375)
+  names.any(other => {
+    other.form != :text(name)
+      and other.meets(Mark { ..other, points: [middle - half, middle + half] }, margin: 0.4)
+  })
 }
 
 test "just the chain's players are lit and named, each in their place, and the chosen one is ringed" {
@@ -103,7 +118,11 @@ test "just the chain's players are lit and named, each in their place, and the c
         shown.island.airfield.at(id)
       }
 
-      expect names.any(mark => is_name_over(mark, name_of(id), at))
+      if not names.any(mark => is_name_by(mark, name_of(id), at, :above)) {
+        expect is_crowded_above(names, name_of(id), at)
+        expect names.any(mark => is_name_by(mark, name_of(id), at, :below))
+      }
+
       expect numbers.any(mark => mark.form == :text("{id / 2 + 1}") and mark.reach_from(at) < 1.0)
 
       is_ringed = shown.marks.any(mark => mark.colour == "white" and is_around(mark, at, 1.3))
@@ -113,14 +132,21 @@ test "just the chain's players are lit and named, each in their place, and the c
 }
 
 test "a landmark is named only where it is, and only if the chain relies on it" {
+  var named = 0
   for_each_chain(shown => {
     anchors = shown.links.flat_map(link => shown.anchors(link))
     for mark in shown.marks.filter(it => it.form is :text(_) and it.colour == colours.shallows) {
+      named += 1
       expect anchors.any(((anchor, _)) => {
-        anchor is :landmark(it) and is_name_over(mark, it.label["the ".size..], it.spot().point())
+        anchor is :landmark(it)
+          and Side.all.any(
+            side => is_name_by(mark, it.label["the ".size..], it.spot().point(), side)
+          )
       })
     }
   })
+
+  expect named > 0
 }
 
 fn is_around(mark: Mark, centre: Point, radius: F64) -> Bool {
