@@ -44,6 +44,15 @@ test "the gaps fill with colour, which stays for the next flight" {
   }
 }
 
+test "a reload keeps the print" {
+  tab = open_match()
+  tab.click("10×")
+  fly(tab)
+  tab.reload()
+  expect becomes_true(3s, () => text_of(tab, ".flights") == "1 flight")
+  expect inked_gaps(tab) == wide_gaps().size
+}
+
 test "until play resumes the ink follows the sliders, and a perfect memory leaves none" {
   tab = open_match()
   tab.click("10×")
