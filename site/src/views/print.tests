@@ -1,5 +1,5 @@
 import math
-import test_tabs { BrowserTab, becomes_true, css }
+import test_tabs { BrowserTab, becomes_true, css, wait }
 import vectors { vec2 }
 import ../helpers { colour_at, colour_of_pixel, open_match, text_of, twin_at, wait_for_headline }
 import ../paint/colours
@@ -51,6 +51,77 @@ test "a reload keeps the print" {
   tab.reload()
   expect becomes_true(3s, () => text_of(tab, ".flights") == "1 flight")
   expect inked_gaps(tab) == wide_gaps().size
+}
+
+// Flies once more, at a sharpness by which the flight can be known in the log.
+fn fly_at(tab: BrowserTab, sharpness: Int) {
+  take_off(tab, sharpness)
+  fly(tab)
+}
+
+fn take_off(tab: BrowserTab, sharpness: Int) {
+  tab.type("Crowd", "6")
+  tab.type("Sharpness of memory", "{sharpness}")
+  tab.click("10×")
+}
+
+fn read_log(tab: BrowserTab) -> List<Text> {
+  tab.click("Enlarge the print")
+  rows = tab.texts(css("tbody tr", showing: "%"))
+  tab.click("Close")
+  rows
+}
+
+type Leaving = reload | close | go_back | reload_in_flight
+
+test "however the page is left, its log is the same afterward, and the next flight is added to it" {
+  set_time_limit(120s)
+  var tab = open_match(), log = List<Text>()
+  for at, leaving in Leaving.all {
+    fly_at(tab, 10 * at)
+    grown = read_log(tab)
+    expect grown.size == at + 1 and grown[..at] == log
+    expect grown[at].starts_with("Flight {at + 1} 6 {10 * at}% ")
+    log = grown
+
+    match leaving {
+      :reload => tab.reload()
+      :close => {
+        tab.close()
+        tab = open_match()
+      }
+      :go_back => {
+        tab.visit("/?match=8")
+        tab.back()
+      }
+      :reload_in_flight => {
+        wait_for_headline(tab, "Where were we?")
+        tab.reload()
+      }
+    }
+
+    wait(1s)
+    expect read_log(tab) == log
+  }
+}
+
+test "two tabs that play at once both add to the print, and a new sheet in one is new in both" {
+  set_time_limit(120s)
+  tabs = [open_match(), open_match()]
+  for at, tab in tabs { take_off(tab, 10 * at) }
+  fly(tabs[0])
+  wait_for_headline(tabs[1], "The match is on")
+  for tab in tabs { tab.click("Pause") }
+  for tab in tabs {
+    expect becomes_true(3s, () => text_of(tab, ".flights") == "2 flights")
+    expect [" 6 0% ", " 6 10% "].all(flown => read_log(tab).any(row => row.contains(flown)))
+  }
+
+  for button in ["Enlarge the print", "New sheet", "Start again"] { tabs[0].click(button) }
+  expect becomes_true(3s, () => text_of(tabs[1], ".flights") == "Blank until a plane has been")
+  tabs[0].reload()
+  wait(1s)
+  expect read_log(tabs[0]) == []
 }
 
 test "until play resumes the ink follows the sliders, and a perfect memory leaves none" {
