@@ -8,6 +8,7 @@ import ./airfield { Airfield, Figure, tick }
 import ./cast { Crowd, Team }
 import ./flight { Flight, is_one_turn_each }
 import ./football { Football, station }
+import ./impression { Impression }
 import ./plane
 import ./roadside
 import ./scatter
@@ -40,7 +41,7 @@ pub type Island {
   pub readonly flight: Flight? = none,
   pub readonly placed: Size = 0,
   // The flights that are over, oldest first.
-  pub readonly print: List<Flight> = [],
+  pub readonly print: List<Impression> = [],
   refuges: List<Point> = [],
   rng: Rng,
 }
@@ -266,7 +267,7 @@ fn Island.restart(edit self) {
   proved require @airfield.plane is none
 
   if @print.size == flights_in_print { _ = @print.remove(0) }
-  if @flight is some(flight) { @print.push(flight) }
+  if @flight is some(flight) { @print.push(Impression(flight)) }
   @crowd = @invited
   (@phase, @seconds) = (:playing, 0.0)
 }

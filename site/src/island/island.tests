@@ -83,7 +83,7 @@ test "once play resumes, a flight can't be changed" {
   island.run_until(:playing)
   before = island.flight
   island.change_mind(perfect)
-  expect island.flight == before and island.print.last() == before
+  expect island.flight == before and island.print.last() == before.map(flight => Impression(flight))
 }
 
 test "the restart gives nobody a goal, though the ball was stopped in the goalmouth" {

@@ -2,11 +2,9 @@
 import vectors { vec2 }
 import ../easing { ease }
 import ../island/airfield { runway_edge }
-import ../island/cast { team_of }
-import ../island/flight { Flight }
+import ../island/impression { Gap, Impression }
 import ../island/island { Island }
 import ./camera { Camera }
-import ./colours
 import ./colours
 import ./pen { Pen }
 
@@ -38,34 +36,32 @@ pub fn draw_sheet(pen: Pen, island: Island) {
   for y in [-runway_edge, runway_edge] { pen.box(vec2(0.0, y), vec2(76.0, 0.12), "#d9d2bf") }
   for x in -30..=30 by 12 { pen.box(vec2(F64(x), 0.0), vec2(6.0, 0.8), "#e9e3d2") }
   for flight in island.print { draw_flight(pen, flight) }
-  if island.flight is some(flight) { draw_gaps(pen, flight, F64(island.wet_turns())) }
+  if island.flight is some(flight) { draw_gaps(pen, Impression(flight), F64(island.wet_turns())) }
 }
 
 pub fn sign_sheet(pen: Pen, title: Str) { pen.write(title, vec2(0.0, 22.4), 0.7, colours.tarmac) }
 
-pub fn draw_flight(pen: Pen, flight: Flight) { draw_gaps(pen, flight, F64(flight.order.size)) }
+pub fn draw_flight(pen: Pen, flight: Impression) { draw_gaps(pen, flight, F64(flight.gaps.size)) }
 
 // With 2.5 `turns`, the ink has spread halfway across the third player's gap.
-pub fn draw_gaps(pen: Pen, flight: Flight, turns: F64) {
+pub fn draw_gaps(pen: Pen, flight: Impression, turns: F64) {
   pair = inks_of(flight.number)
-  for turn, id in flight.order {
+  for turn, gap in flight.gaps {
     spread = ease(turns, F64(turn), F64(turn + 1))
-    if spread > 0.0 { draw_gap(pen, flight, turn, spread, pair[Int(team_of(id))]) }
+    if spread > 0.0 { draw_gap(pen, gap, spread, pair[Int(gap.team)]) }
   }
 }
 
 // A drop swells from the old place to the new one. Each of the two remembered lines has moved as
 // well, and inks the ground that it swept over.
-fn draw_gap(pen: Pen, flight: Flight, turn: Size, spread: F64, ink: Str) {
-  (stood, returned) = (flight.rebuild.web.stood, flight.rebuild.returned)
-  if stood[turn] == returned[turn] { return }
+fn draw_gap(pen: Pen, gap: Gap, spread: F64, ink: Str) {
+  if gap.player.from == gap.player.to { return }
 
-  from = stood[turn].point()
-  to = from.mix(returned[turn].point(), spread)
-  memory = flight.rebuild.web.memories[turn]
-  for (anchor, opacity) in [(memory.first, 0.8), (memory.second, 0.55)] {
-    anchor_from = anchor.among(stood).point()
-    anchor_to = anchor_from.mix(anchor.among(returned).point(), spread)
+  from = gap.player.from.point()
+  to = from.mix(gap.player.to.point(), spread)
+  for (anchor, opacity) in [(gap.first, 0.8), (gap.second, 0.55)] {
+    anchor_from = anchor.from.point()
+    anchor_to = anchor_from.mix(anchor.to.point(), spread)
     pen.faded(opacity, () => pen.shape([from, to, anchor_to, anchor_from], ink))
   }
 

@@ -2,16 +2,17 @@
 import ../island/island { Island, seconds_remembering }
 import ../easing { ease }
 import ../island/flight { Flight }
-import ./memories
+import ../island/impression { Impression }
 import ../island/plane
 import ./aircraft
 import ./figures
 import ./ink
+import ./memories
 import ./pen { Pen }
 import ./scenery
 import ./spotlight
 
-pub fn draw_backdrop(pen: Pen, print: [Flight]) {
+pub fn draw_backdrop(pen: Pen, print: [Impression]) {
   scenery.draw_stripes(pen)
   for flight in print { ink.draw_flight(pen, flight) }
 
@@ -38,14 +39,14 @@ pub fn draw_action(pen: Pen, island: Island, chosen: Size?) {
 
 fn draw_everyone(pen: Pen, island: Island) {
   if island.flight is some(flight) {
-    draw_fresh_ink(pen, island, flight)
+    draw_fresh_ink(pen, island, Impression(flight))
     draw_memories(pen, island, flight)
   }
 
   figures.draw(pen, island)
 }
 
-fn draw_fresh_ink(pen: Pen, island: Island, flight: Flight) {
+fn draw_fresh_ink(pen: Pen, island: Island, flight: Impression) {
   match island.phase {
     :rebuilding => ink.draw_gaps(pen, flight, F64(island.placed - 1) + island.turn_progress())
     :admiring => ink.draw_gaps(pen, flight, F64(island.placed - 1) + island.seconds)

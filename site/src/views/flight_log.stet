@@ -2,20 +2,20 @@
 import fields
 import extra/data_table { column }
 import ../commentary { length }
-import ../island/flight { Flight }
+import ../island/impression { Impression }
 import ../session
 
 data Row { number: Int, players: Int, sharpness: Int, wishing: Int, gap: F64, gain: F64 }
 Row is fields.Fields
 
-fn row_of(flight: Flight) -> Row {
+fn row_of(flight: Impression) -> Row {
   Row {
     number: flight.number,
-    players: flight.order.size,
-    sharpness: flight.rebuild.mind.sharpness,
-    wishing: flight.rebuild.mind.wishing,
-    gap: flight.average_gap(),
-    gain: flight.strikers_gain(),
+    players: flight.gaps.size,
+    sharpness: flight.mind.sharpness,
+    wishing: flight.mind.wishing,
+    gap: flight.average_gap,
+    gain: flight.strikers_gain,
   }
 }
 
