@@ -23,6 +23,10 @@ pub fn twin_at(phase: Phase) -> Island {
   island
 }
 
+pub fn has_restarted(island: Island) -> Bool {
+  island.phase == :playing and island.flight is not none
+}
+
 // Lets the page run as long as its twin has, or up to a frame longer, and has the twin catch up.
 pub fn pause_level_with(tab: BrowserTab, edit twin: Island) {
   frames = (twin.clock * 4.0).ceil().to_int_clamped()

@@ -1,7 +1,9 @@
 // The page's state, and the clock that drives it.
 import router
+import ./dry_ink
 import ./picking
 import ./island/airfield { tick }
+import ./island/impression { Impression }
 import ./island/island { Island }
 import ./memory/recall { Mind, Percent }
 import ./island/cast { Crowd }
@@ -17,12 +19,10 @@ pub var speed = 1
 pub var chosen: Size? = none
 pub live choosable = picking.choosable_players(@island)
 
-pub live printed_flights = @island.print.map(flight => flight.number)
-
 // This changes whenever the print does, and is much cheaper to compare.
-pub live edition = (@printed_flights, @island.wet_turns(), @island.mind)
+pub live edition = (dry_ink.ids, @island.wet_turns(), @island.mind)
 
-pub live print_title = match (@printed_flights.size, @island.wet_turns()) {
+pub live print_title = match (dry_ink.ids.size, @island.wet_turns()) {
   (0, 0) => "Blank until a plane has been"
   (flights, 0) => flights.with_noun("flight")
   (flights, _) => (flights + 1).with_noun("flight")
@@ -57,7 +57,11 @@ task forget_player_who_has_left {
   choose(@chosen)
 }
 
-pub fn start_new_print() { @island.start_new_print() }
+task count_on_from_the_print {
+  restart on dry_ink.ids
+
+  if dry_ink.flights.last() is some(latest) { @island.count_on_from(latest.number) }
+}
 
 pub fn toggle_pause() { @is_paused = not @is_paused }
 
@@ -74,8 +78,17 @@ task keep_time {
 
     // Going to the nearest tick keeps the motion even when a frame is about one tick long.
     while owed > tick / 2.0 {
-      @island.advance()
+      advance()
       owed -= tick
     }
+  }
+}
+
+// A flight's ink dries as play resumes.
+fn advance() {
+  was_interrupted = @island.phase != :playing
+  @island.advance()
+  if was_interrupted and @island.phase == :playing and @island.flight is some(flight) {
+    dry_ink.add(Impression(flight))
   }
 }

@@ -1,4 +1,5 @@
 // Who and what is on the island. Each has an id, which is its place among the airfield's figures.
+import json { Json }
 import vectors { vec2 }
 import ../memory/recall { Percent }
 import ../memory/spot { Point }
@@ -17,6 +18,8 @@ pub table Team | label: Str   | forward: F64 | goal: Size {
   hibiscus     | "Hibiscus"   | 1.0          | 41
   frangipani   | "Frangipani" | -1.0         | 42
 }
+
+pub Team is Json
 
 // `depth` is how far beyond the halfway line a role usually stands.
 pub table Role | depth: F64 | eagerness: Percent {

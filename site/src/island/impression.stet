@@ -1,5 +1,6 @@
 // What one flight leaves on the print. It has the places themselves, and not the memories that led
 // to them, so an old print looks the same whatever becomes of the rules.
+import json { Json }
 import ../memory/anchor { Anchor }
 import ../memory/recall { Mind }
 import ../memory/spot { Spot }
@@ -7,15 +8,15 @@ import ./cast { Team, team_of }
 import ./flight { Flight }
 
 // Where something was at the siren, and where it was once the match had been rebuilt.
-pub data Shift { from: Spot, to: Spot }
+pub data Shift is Json { from: Spot, to: Spot }
 
 // How a player moved, and how the two things that they remembered did.
-pub data Gap { team: Team, player: Shift, first: Shift, second: Shift }
+pub data Gap is Json { team: Team, player: Shift, first: Shift, second: Shift }
 
 pub type FlightNumber = Int where it >= 1
 
 // There's a gap for each player, in the order of their turns.
-pub data Impression {
+pub data Impression is Json {
   number: FlightNumber,
   mind: Mind,
   gaps: List<Gap>,

@@ -8,7 +8,6 @@ import ./airfield { Airfield, Figure, tick }
 import ./cast { Crowd, Team }
 import ./flight { Flight, is_one_turn_each }
 import ./football { Football, station }
-import ./impression { Impression }
 import ./plane
 import ./roadside
 import ./scatter
@@ -20,9 +19,6 @@ pub const seconds_admiring = 5.0
 
 // The share of a turn by which its player has reached the crossing. They wish for the rest of it.
 pub const crossing_reached = 0.8
-
-// By this many flights the earliest is buried in ink, so the print lets it go.
-pub const flights_in_print = 40
 
 pub type Phase = playing | remembering | scattering | waiting | returning | rebuilding | admiring
 
@@ -40,8 +36,7 @@ pub type Island {
   // The latest flight, from its siren until the next one, and how many of its players are back.
   pub readonly flight: Flight? = none,
   pub readonly placed: Size = 0,
-  // The flights that are over, oldest first.
-  pub readonly print: List<Impression> = [],
+  flights_so_far: Int = 0,
   refuges: List<Point> = [],
   rng: Rng,
 }
@@ -163,8 +158,8 @@ pub fn Island.sound_siren(edit self) {
 
   if @phase != :playing { return }
 
-  number = (@flight?.number else 0) + 1
-  flight = Flight.at_siren(number, @airfield, @crowd, @mind, edit @rng)
+  @flights_so_far += 1
+  flight = Flight.at_siren(@flights_so_far, @airfield, @crowd, @mind, edit @rng)
   stand_on(edit @airfield, flight.order, flight.rebuild.web.stood, @crowd)
   @refuges = scatter.choose_refuges(@airfield, @crowd)
   @football.stop_cheering()
@@ -266,8 +261,6 @@ fn on_the_way(from: Point, placement: Placement, progress: F64) -> Point {
 fn Island.restart(edit self) {
   proved require @airfield.plane is none
 
-  if @print.size == flights_in_print { _ = @print.remove(0) }
-  if @flight is some(flight) { @print.push(Impression(flight)) }
   @crowd = @invited
   (@phase, @seconds) = (:playing, 0.0)
 }
@@ -277,4 +270,7 @@ pub fn Island.wet_turns(self) -> Size {
   if @phase == :playing { 0 } else { @placed }
 }
 
-pub fn Island.start_new_print(edit self) { @print.clear() }
+// The print may have flights from earlier visits, and the next one is numbered after them.
+pub fn Island.count_on_from(edit self, number: Int) {
+  @flights_so_far = max(@flights_so_far, number)
+}

@@ -83,7 +83,7 @@ test "once play resumes, a flight can't be changed" {
   island.run_until(:playing)
   before = island.flight
   island.change_mind(perfect)
-  expect island.flight == before and island.print.last() == before.map(flight => Impression(flight))
+  expect island.flight == before
 }
 
 test "the restart gives nobody a goal, though the ball was stopped in the goalmouth" {
@@ -104,18 +104,7 @@ test "a second siren is ignored, and newcomers wait for the restart" {
   island.run_until(:admiring)
   expect island.flight?.number == 1 and island.placed == 10
   island.run_until(:playing)
-  expect island.crowd == 30 and island.print.size == 1
-}
-
-test "the print keeps the latest forty flights" {
-  set_time_limit(120s)
-  var island = Island(6, 6, hazy)
-  for _ in 0..42 {
-    island.sound_siren()
-    island.restart()
-  }
-
-  expect island.print.map(flight => flight.number) == List.filled_by(40, i => i + 3)
+  expect island.crowd == 30 and island.flight?.number == 1
 }
 
 test "wishful thinking tends to leave strikers nearer the goal, and haziness alone doesn't" {

@@ -1,4 +1,5 @@
 // How one player gets from a memory to a place, with a slip in each distance and a wish on top.
+import json { Json }
 import ./compass { Sighting, Squared, crossing, max_squared }
 import ./spot { Spot }
 import ./web { Memory }
@@ -6,7 +7,7 @@ import ./web { Memory }
 pub type Percent = Int where 0 <= it <= 100
 
 // The state of mind that the whole crowd shares.
-pub data Mind { sharpness: Percent, wishing: Percent }
+pub data Mind is Json { sharpness: Percent, wishing: Percent }
 
 pub const perfect = Mind { sharpness: 100, wishing: 0 }
 

@@ -1,5 +1,6 @@
 // Places on the ground, in whole centimetres from the centre of the pitch. Whole numbers are what
 // let a perfect memory bring a player back exactly, with no rounding left over.
+import json { Json }
 import vectors { Vec2, vec2 }
 
 // x runs along the runway, and y across it toward the lagoon. The ground takes in both verges.
@@ -8,7 +9,7 @@ const half_width = 1950
 
 pub type Along = Int where -half_length <= it <= half_length
 pub type Across = Int where -half_width <= it <= half_width
-pub data Spot { x: Along, y: Across }
+pub data Spot is Json { x: Along, y: Across }
 
 // A position in metres, for things that move smoothly.
 pub type Point = Vec2<F64>

@@ -1,3 +1,4 @@
+import ../helpers { has_restarted }
 import ../memory/recall { Mind }
 import ./surface { Surface }
 import ./tracing { Tracing, desk_pen }
@@ -5,7 +6,7 @@ import ./tracing { Tracing, desk_pen }
 // The runway's proof counts each figure as a circle, so it's only as true as this is.
 test "all through a flight, each figure's drawing fits its circle, and fills a fair part of it" {
   var island = Island(1, each(6, 40), Mind { sharpness: 50, wishing: 50 })
-  while island.print.is_empty() {
+  while not has_restarted(island) {
     for id, figure in island.airfield.figures {
       var paper = Tracing()
       with Surface = edit paper { draw_figure(desk_pen, island, id) }

@@ -1,4 +1,5 @@
 // The runway's rule, as it's seen in the picture.
+import ../helpers { has_restarted }
 import ../island/cast { Crowd }
 import ../memory/recall { Mind }
 import ./colours
@@ -97,7 +98,7 @@ test "the plane keeps between the runway's edges wherever it passes anyone" {
 test "every figure is always in the picture, and the plane is there just when it's been let in" {
   var island = Island(3, 10, hazy)
   chosen: Size? = each(none, some(4))
-  while island.print.is_empty() {
+  while not has_restarted(island) {
     marks = picture(island, chosen)
     for figure in island.airfield.figures {
       expect marks.any(mark => {

@@ -2,14 +2,15 @@
 import fields
 import extra/data_table { column }
 import ../commentary { length }
+import ../dry_ink
 import ../island/impression { Impression }
-import ../session
 
-data Row { number: Int, players: Int, sharpness: Int, wishing: Int, gap: F64, gain: F64 }
+data Row { id: Text, number: Int, players: Int, sharpness: Int, wishing: Int, gap: F64, gain: F64 }
 Row is fields.Fields
 
-fn row_of(flight: Impression) -> Row {
+fn row_of(id: Str, flight: Impression) -> Row {
   Row {
+    id,
     number: flight.number,
     players: flight.gaps.size,
     sharpness: flight.mind.sharpness,
@@ -25,8 +26,7 @@ fn gain_text(metres: F64) -> Text {
 }
 
 pub view FlightLog() {
-  live print = session.island.print
-  live rows = @print.map(flight => row_of(flight))
+  live rows = List.filled_by(dry_ink.ids.size, at => row_of(dry_ink.ids[at], dry_ink.flights[at]))
   live columns = [
     column("number", "Flight"),
     column("players", "Players", numeric: true),
@@ -35,7 +35,7 @@ pub view FlightLog() {
     column("gap", "Average gap", numeric: true),
     column("gain", "Strikers to goal", numeric: true),
   ]
-  live log = data_table.table(@rows, row => "{row.number}", @columns, is_paged: false)
+  live log = data_table.table(@rows, row => row.id, @columns, is_paged: false)
 
   <data_table.Table
     table={@log}

@@ -4,6 +4,7 @@ import icons { Icon }
 import extra/zoomable { Zoomable }
 import widgets/dialog
 import widgets/toasts
+import ../dry_ink
 import ../paint/canvas { Canvas }
 import ../paint/ink
 import ../paint/pen { Pen }
@@ -20,7 +21,7 @@ action save_picture() {
   pen = Pen { camera: ink.sheet_camera(saved_width) }
   if Canvas.wiped(canvas, pen.camera, 1.0) is some(blank) {
     with Surface = blank {
-      ink.draw_sheet(pen, session.island)
+      ink.draw_sheet(pen, dry_ink.flights, session.island)
       ink.sign_sheet(pen, "Where We Were Standing  ·  Funafuti  ·  {session.print_title}")
     }
 
@@ -43,7 +44,7 @@ action ask_for_new_sheet() {
     accept: "Start again",
     is_destructive: true,
   ) {
-    session.start_new_print()
+    dry_ink.erase()
   }
 }
 
@@ -75,7 +76,7 @@ view Gallery(on.close) {
         <button class="primary" on.click={save_picture()}>
           <Icon name={icons.download}/>"Save picture"
         </button>
-        <button disabled={session.printed_flights.is_empty()} on.click={ask_for_new_sheet()}>
+        <button disabled={dry_ink.ids.is_empty()} on.click={ask_for_new_sheet()}>
           "New sheet"
         </button>
         <button class="ghost icon" aria-label="Close" on.click={on.close()}>
@@ -95,7 +96,7 @@ view Sheet(width: F64, ...canvas) {
     loop {
       painted = session.edition
       blank = Canvas.wiped(canvas, pen.camera, 1.0) else return
-      with Surface = blank { ink.draw_sheet(pen, session.island) }
+      with Surface = blank { ink.draw_sheet(pen, dry_ink.flights, session.island) }
       await until session.edition != painted
     }
   }

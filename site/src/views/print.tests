@@ -124,6 +124,22 @@ test "two tabs that play at once both add to the print, and a new sheet in one i
   expect read_log(tabs[0]) == []
 }
 
+test "the print still builds if the browser won't save it, or what it saved is damaged" {
+  tab = open_match()
+  is_full = each(true, false)
+  if is_full {
+    tab.set_storage_full(true)
+  } else {
+    tab.store_file("print/torn", `{"number":1,"gaps":[`.bytes)
+    tab.reload()
+  }
+
+  for sharpness in [10, 20] { fly_at(tab, sharpness) }
+  wait(250ms)
+  expect tab.screen().contains("couldn't be saved") == is_full
+  expect read_log(tab).map(row => row.first_bytes(14)) == ["Flight 1 6 10%", "Flight 2 6 20%"]
+}
+
 test "until play resumes the ink follows the sliders, and a perfect memory leaves none" {
   tab = open_match()
   tab.click("10×")

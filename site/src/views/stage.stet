@@ -1,6 +1,7 @@
 // The island's two canvases.
 import browser
 import vectors { vec2 }
+import ../dry_ink
 import ../memory/spot { Point }
 import ../paint/camera { Camera }
 import ../paint/canvas { Canvas, size_of }
@@ -33,11 +34,11 @@ pub view Stage() {
   }
 
   task paint_backdrop {
-    restart on @camera, session.printed_flights
+    restart on @camera, dry_ink.ids
 
     await next_draw()
     blank = wipe(document.element("canvas#backdrop")) else return
-    with Surface = blank { scene.draw_backdrop(@pen, session.island.print) }
+    with Surface = blank { scene.draw_backdrop(@pen, dry_ink.flights) }
   }
 
   fn animate(canvas: HTMLCanvasElement) {
