@@ -1,9 +1,12 @@
+import json
 import math
 import test_tabs { BrowserTab, becomes_true, css, wait }
 import vectors { vec2 }
 import ../helpers { colour_at, colour_of_pixel, open_match, text_of, twin_at, wait_for_headline }
-import ../paint/colours
+import ../island/impression { Impression }
+import ../memory/recall { perfect }
 import ../memory/spot { Point }
+import ../paint/colours
 
 with test_tabs
 
@@ -138,6 +141,29 @@ test "the print still builds if the browser won't save it, or what it saved is d
   wait(250ms)
   expect tab.screen().contains("couldn't be saved") == is_full
   expect read_log(tab).map(row => row.first_bytes(14)) == ["Flight 1 6 10%", "Flight 2 6 20%"]
+}
+
+// Only the first of these flights has left any ink, and the page is set to leave none.
+fn open_with_print(flights: Int) -> BrowserTab {
+  tab = open_match()
+  var flight = twin_at(:remembering).flight else panic("the siren has gone")
+  for number in 1..=flights {
+    flight.number = number
+    tab.store_file("print/{number}", json.encode(Impression(flight)).bytes)
+    flight.rethink(perfect)
+  }
+
+  tab.reload()
+  tab.type("Wishful thinking", "0")
+  take_off(tab, 100)
+  tab
+}
+
+test "the forty-first flight doesn't rub out the first" {
+  tab = open_with_print(40)
+  expect becomes_true(3s, () => inked_gaps(tab) == wide_gaps().size)
+  fly(tab)
+  expect inked_gaps(tab) == wide_gaps().size and text_of(tab, ".flights") == "41 flights"
 }
 
 test "until play resumes the ink follows the sliders, and a perfect memory leaves none" {
