@@ -1,12 +1,16 @@
 import widgets/dialog
 import widgets/shortcuts
 import widgets/toasts
+import ./dry_ink
 import ./keys
 import ./views/caption { Caption }
 import ./views/chain { ChainCard }
 import ./views/controls { Controls }
 import ./views/print { PrintCard }
 import ./views/stage { Stage }
+
+// The print is only erased once someone has agreed to it.
+claim before dry_ink.erase() { dialog.confirm returned true }
 
 view Page() {
   <main class="light" on.keydown={keys.press(event)}>

@@ -1,11 +1,12 @@
 import json
 import math
+import random
 import test_tabs { BrowserTab, becomes_true, css, wait }
 import vectors { vec2 }
 import ../helpers { colour_at, colour_of_pixel, open_match, text_of, twin_at, wait_for_headline }
-import ../island/impression { Impression }
+import ../island/impression { Gap, Impression, Shift }
 import ../memory/recall { perfect }
-import ../memory/spot { Point }
+import ../memory/spot { Point, Spot }
 import ../paint/colours
 
 with test_tabs
@@ -164,6 +165,44 @@ test "the forty-first flight doesn't rub out the first" {
   expect becomes_true(3s, () => inked_gaps(tab) == wide_gaps().size)
   fly(tab)
   expect inked_gaps(tab) == wide_gaps().size and text_of(tab, ".flights") == "41 flights"
+}
+
+fn dot_of(number: Int) -> Spot {
+  Spot { x: number % 25 * 300 - 3600, y: number / 25 * 200 - 1300 }
+}
+
+// Saves a flight, as another tab would, whose ink is one dot that no other flight covers.
+fn store_dot(tab: BrowserTab, number: Int) {
+  to = dot_of(number)
+  shift = Shift { from: Spot { ..to, x: to.x - 150 }, to }
+  gaps = [Gap { team: :hibiscus, player: shift, first: shift, second: shift }]
+  flight = Impression { number, mind: perfect, gaps, average_gap: 1.5, strikers_gain: 0.0 }
+  tab.store_file("print/{number}", json.encode(flight).bytes)
+}
+
+fn missing_dots(tab: BrowserTab, canvas: Str, numbers: [Int]) -> List<Int> {
+  camera = ink.sheet_camera(tab.bounding_box(css(canvas)).width)
+  numbers.filter(number => {
+    colour_of_pixel(tab, canvas, camera.pixel_at(dot_of(number).point())) != ink.inks_of(number)[0]
+  })
+}
+
+test "however long the print is, and in whatever order its flights come, each is on the paper" {
+  set_time_limit(120s)
+  flights = each(3, 150)
+  var numbers = List.filled_by(flights, at => at + 1), rng = random.new(flights)
+  rng.shuffle(edit numbers)
+  tab = open_with_print(0)
+  for number in numbers { store_dot(tab, number) }
+  fly(tab)
+  tab.click("Pause")
+  expect text_of(tab, ".flights") == "{flights + 1} flights"
+  expect missing_dots(tab, "#print", numbers) == []
+
+  tab.reload()
+  tab.click("Enlarge the print")
+  wait(1s)
+  expect missing_dots(tab, ".gallery canvas", numbers) == []
 }
 
 test "until play resumes the ink follows the sliders, and a perfect memory leaves none" {
