@@ -19,8 +19,8 @@ pub var speed = 1
 pub var chosen: Size? = none
 pub live choosable = picking.choosable_players(@island)
 
-// This changes whenever the print does, and is much cheaper to compare.
-pub live edition = (dry_ink.ids, @island.wet_turns(), @island.mind)
+// This changes whenever the ink of the flight under way does, and is much cheaper to compare.
+pub live wet_ink = (@island.wet_turns(), @island.mind)
 
 pub live print_title = match (dry_ink.ids.size, @island.wet_turns()) {
   (0, 0) => "Blank until a plane has been"

@@ -33,6 +33,14 @@ pub fn Canvas.wiped(canvas: HTMLCanvasElement, camera: Camera, density: F64) -> 
   Canvas { context }
 }
 
+// Covers it with a canvas of the same size, pixel for pixel.
+pub fn Canvas.cover_with(self, other: HTMLCanvasElement) {
+  @context.save()
+  @context.reset_transform()
+  @context.draw_image(other, 0, 0)
+  @context.restore()
+}
+
 pub Canvas is Surface {
   fn enter(self, at: Point, angle: F64, scale: F64) {
     @context.save()

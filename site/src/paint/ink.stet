@@ -31,11 +31,17 @@ pub fn sheet_camera(width: F64) -> Camera {
   Camera { size: sheet * scale, focus: vec2(0.0, 1.5), scale }
 }
 
-pub fn draw_sheet(pen: Pen, dry: [Impression], island: Island) {
+pub fn draw_paper(pen: Pen) {
   pen.box(vec2(0.0, 0.0), sheet * 2.0, "#fffdf7")
   for y in [-runway_edge, runway_edge] { pen.box(vec2(0.0, y), vec2(76.0, 0.12), "#d9d2bf") }
   for x in -30..=30 by 12 { pen.box(vec2(F64(x), 0.0), vec2(6.0, 0.8), "#e9e3d2") }
-  for flight in dry { draw_flight(pen, flight) }
+}
+
+pub fn draw_dry(pen: Pen, flights: [Impression]) {
+  for flight in flights { draw_flight(pen, flight) }
+}
+
+pub fn draw_wet(pen: Pen, island: Island) {
   if island.flight is some(flight) { draw_gaps(pen, Impression(flight), F64(island.wet_turns())) }
 }
 

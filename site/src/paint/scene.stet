@@ -12,9 +12,12 @@ import ./pen { Pen }
 import ./scenery
 import ./spotlight
 
+// Older ink has worn off the ground, though the print still has it.
+const flights_on_ground = 40
+
 pub fn draw_backdrop(pen: Pen, print: [Impression]) {
   scenery.draw_stripes(pen)
-  for flight in print { ink.draw_flight(pen, flight) }
+  ink.draw_dry(pen, print[max(0, print.size - flights_on_ground)..])
 
   // A thin coat of ground over the old ink keeps the match easy to follow.
   if not print.is_empty() { pen.faded(0.85, () => scenery.draw_stripes(pen)) }

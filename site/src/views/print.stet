@@ -13,6 +13,7 @@ import ../session
 import ./flight_log { FlightLog }
 
 const saved_width = 3360.0
+const flights_per_frame = 50
 
 action save_picture() {
   skip if running
@@ -21,7 +22,9 @@ action save_picture() {
   pen = Pen { camera: ink.sheet_camera(saved_width) }
   if Canvas.wiped(canvas, pen.camera, 1.0) is some(blank) {
     with Surface = blank {
-      ink.draw_sheet(pen, dry_ink.flights, session.island)
+      ink.draw_paper(pen)
+      ink.draw_dry(pen, dry_ink.flights)
+      ink.draw_wet(pen, session.island)
       ink.sign_sheet(pen, "Where We Were Standing  ·  Funafuti  ·  {session.print_title}")
     }
 
@@ -91,13 +94,28 @@ view Gallery(on.close) {
 
 // `width` is in the canvas's own pixels, which CSS then fits to the page.
 view Sheet(width: F64, ...canvas) {
+  // A long print is slow to paint, so the dry ink builds up out of sight, and is copied from there.
   fn keep_painted(canvas: HTMLCanvasElement) {
     pen = Pen { camera: ink.sheet_camera(width) }
+    hidden = document.create_element("canvas")
+
+    // This keeps it off the GPU, where a browser may drop what's been painted.
+    _ = hidden.get_context("2d", will_read_frequently: true)
     loop {
-      painted = session.edition
-      blank = Canvas.wiped(canvas, pen.camera, 1.0) else return
-      with Surface = blank { ink.draw_sheet(pen, dry_ink.flights, session.island) }
-      await until session.edition != painted
+      paper = Canvas.wiped(hidden, pen.camera, 1.0) else return
+      with Surface = paper { ink.draw_paper(pen) }
+      var dried = List<Text>()
+      while dry_ink.ids.starts_with(dried) {
+        end = min(dried.size + flights_per_frame, dry_ink.ids.size)
+        with Surface = paper { ink.draw_dry(pen, dry_ink.flights[dried.size..end]) }
+        dried = dry_ink.ids[..end]
+        wet = session.wet_ink
+        shown = Canvas.wiped(canvas, pen.camera, 1.0) else return
+        shown.cover_with(hidden)
+        with Surface = shown { ink.draw_wet(pen, session.island) }
+        if end < dry_ink.ids.size { _ = await Window.next_frame() }
+        await until dry_ink.ids != dried or session.wet_ink != wet
+      }
     }
   }
 
