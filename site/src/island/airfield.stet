@@ -36,10 +36,12 @@ pub type Airfield { pub readonly figures: List<Figure>, pub readonly plane: F64?
     every figure in @figures { figure.is_clear() }
   }
   // Nothing gets out of that rule by leaving the list, or by turning into something smaller.
-  claim every method {
-    @figures.size == old @figures.size
-      and every id in 0..@figures.size { @figures[id].kind == (old @figures)[id].kind }
-  }
+  claim every method { has_same_figures(self, old self) }
+
+pub spec fn has_same_figures(one: Airfield, other: Airfield) -> Bool {
+  one.figures.size == other.figures.size
+    and every id in 0..one.figures.size { one.figures[id].kind == other.figures[id].kind }
+}
 
 pub fn Airfield.new(take figures: List<Figure>) -> Airfield { Airfield { figures } }
 

@@ -2,7 +2,7 @@
 import random { Rng }
 import vectors { vec2 }
 import ../memory/spot { Point }
-import ./airfield { Airfield, runway_edge, tick }
+import ./airfield { Airfield, has_same_figures, runway_edge, tick }
 import ./cast { Crowd, Team, ball, goal_half_width, goal_line, role_of, team_of }
 
 const sprint = 8.5
@@ -34,6 +34,8 @@ pub type Football {
 pub fn Football.new(seconds: F64 = 0.0) -> Football { Football { seconds } }
 
 pub fn Football.play(edit self, edit airfield: Airfield, crowd: Crowd, edit rng: Rng) {
+  claim has_same_figures(airfield, old airfield) and identical(airfield.plane, old airfield.plane)
+
   @seconds += tick
   @run_about(edit airfield, crowd)
   if @is_kickoff_due {

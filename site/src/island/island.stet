@@ -4,7 +4,7 @@ import vectors { vec2 }
 import ../easing { ease }
 import ../memory/recall { Mind, Placement }
 import ../memory/spot { Point, Spot }
-import ./airfield { Airfield, Figure, tick }
+import ./airfield { Airfield, Figure, has_same_figures, tick }
 import ./cast { Crowd, Team }
 import ./flight { Flight, is_one_turn_each }
 import ./football { Football, station }
@@ -73,6 +73,12 @@ pub type Island {
       old @placed <= @placed <= old @placed + 1 and (@phase != :playing or @placed == old @crowd)
     }
   }
+  // From the restart until the next siren, the chains stay those that really placed the players.
+  claim every pub method {
+    if @phase == :playing { identical(@flight, old @flight) and @placed == old @placed }
+  }
+  // The runway isn't cleared by swapping the airfield for one with fewer or smaller figures.
+  claim every pub method { has_same_figures(@airfield, old @airfield) }
   // Only the sliders change the state of mind.
   claim every pub method except [change_mind] { @mind == old @mind }
 
@@ -229,6 +235,7 @@ fn stand_on(edit airfield: Airfield, order: [Size], spots: [Spot], turns: Size) 
   proved require airfield.plane is none and order.all_distinct(id => id)
   proved require turns <= order.size and turns <= spots.size
   claim are_on(airfield, order, spots, turns) and airfield.plane is none
+  claim has_same_figures(airfield, old airfield)
 
   for turn in 0..turns { airfield.put(order[turn], spots[turn].point()) }
 }

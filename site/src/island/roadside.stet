@@ -1,7 +1,7 @@
 // The dogs, the bicycles and the people who are only watching.
 import vectors { vec2 }
 import ../memory/spot { Point }
-import ./airfield { Airfield, Figure }
+import ./airfield { Airfield, Figure, has_same_figures }
 import ./cast { Crowd, ball, bicycles, dogs, seat_of, villagers }
 
 const puppy = dogs[0]
@@ -17,6 +17,8 @@ pub fn figures(seconds: F64) -> List<Figure> {
 }
 
 pub fn roam(edit airfield: Airfield, seconds: F64) {
+  claim has_same_figures(airfield, old airfield) and identical(airfield.plane, old airfield.plane)
+
   airfield.steer(puppy, airfield.at(ball) + vec2(seconds.cos(), seconds.sin()) * 4.0, 6.0)
   airfield.steer(stray, stray_path(seconds), 4.0)
   airfield.walk(old_dog, napping_place, 3.0)
@@ -25,8 +27,7 @@ pub fn roam(edit airfield: Airfield, seconds: F64) {
 
 pub fn seat_onlookers(edit airfield: Airfield, crowd: Crowd) {
   // This runs at every tick, so it mustn't disturb a player who has been placed.
-  claim identical(airfield.plane, old airfield.plane)
-    and airfield.figures.size == old airfield.figures.size
+  claim identical(airfield.plane, old airfield.plane) and has_same_figures(airfield, old airfield)
   claim every id in 0..min(crowd, airfield.figures.size) {
     identical(airfield.figures[id], (old airfield.figures)[id])
   }

@@ -2,7 +2,7 @@
 import math { pi }
 import vectors { vec2 }
 import ../memory/spot { Point }
-import ./airfield { Airfield }
+import ./airfield { Airfield, has_same_figures }
 import ./cast { Crowd, Team, ball, carries_goal, goal_half_width, team_of }
 import ./roadside { old_dog }
 
@@ -49,6 +49,8 @@ fn take_nearest(edit places: List<Point>, to: Point) -> Point {
 
 // Moves everything a tick toward its refuge, `seconds` after they all began to run.
 pub fn stream_off(edit airfield: Airfield, crowd: Crowd, refuges: [Point], seconds: F64) {
+  claim has_same_figures(airfield, old airfield) and identical(airfield.plane, old airfield.plane)
+
   for team in Team.all { carry_goal(edit airfield, team, refuges[team.goal]) }
   for id in 0..crowd {
     if not carries_goal(id) { airfield.walk(id, refuges[id], running_speed - F64(id % 5)) }
@@ -63,6 +65,8 @@ pub fn stream_off(edit airfield: Airfield, crowd: Crowd, refuges: [Point], secon
 
 // Returns true once both goals are back on their marks.
 pub fn bring_goals_back(edit airfield: Airfield) -> Bool {
+  claim has_same_figures(airfield, old airfield) and identical(airfield.plane, old airfield.plane)
+
   for team in Team.all { carry_goal(edit airfield, team, team.own_goal()) }
   Team.all.all(team => airfield.at(team.goal) == team.own_goal())
 }
