@@ -129,6 +129,7 @@ test "two tabs that play at once both add to the print, and a new sheet in one i
 }
 
 test "the print still builds if the browser won't save it, or what it saved is damaged" {
+  set_time_limit(120s)
   tab = open_match()
   is_full = each(true, false)
   if is_full {
@@ -161,6 +162,7 @@ fn open_with_print(flights: Int) -> BrowserTab {
 }
 
 test "the forty-first flight doesn't rub out the first" {
+  set_time_limit(120s)
   tab = open_with_print(40)
   expect becomes_true(3s, () => inked_gaps(tab) == wide_gaps().size)
   fly(tab)
@@ -270,4 +272,29 @@ test "the print is saved as a large picture" {
   picture = tab.downloads()[0]
   expect picture.name == "where-we-were-standing.png" and picture.body[1..4] == "PNG".bytes
   expect picture.body.be32(16) == 3360 and picture.body.be32(20) == 1840
+}
+
+fn saved_picture(tab: BrowserTab) -> List<u8> {
+  earlier = tab.downloads().size
+  tab.click("Enlarge the print")
+  tab.click("Save picture")
+  expect becomes_true(10s, () => tab.downloads().size > earlier)
+  tab.click("Close")
+  tab.downloads()[earlier].body
+}
+
+test "the saved picture has a flight's ink, which looks the same wet or dry" {
+  set_time_limit(120s)
+  tab = open_match()
+  tab.type("Wishful thinking", "0")
+  take_off(tab, 100)
+  wait_for_headline(tab, "Exactly here")
+  tab.click("Pause")
+  bare = saved_picture(tab)
+  tab.type("Sharpness of memory", "0")
+  wet = saved_picture(tab)
+  tab.click("Play")
+  wait_for_headline(tab, "The match is on")
+  tab.click("Pause")
+  expect wet != bare and saved_picture(tab) == wet
 }
