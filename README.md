@@ -16,18 +16,27 @@ It plays by itself. You can sound the siren early (S), pause (P), speed it up, o
 - **Crowd** is how many play, from 6 to 40. Once the siren has gone, a change waits for play to resume.
 - **Sharpness of memory** and **wishful thinking** apply to the flight that's under way, even to players who are back already. So pause during a rebuilding and slide them, and the whole match flexes. Once play resumes, that flight's ink is dry.
 - **Click a player,** or pick one from the list, to see the chain of memories that placed them after the latest siren. Escape goes back to the whole match.
-- **Enlarge the print** to zoom in, save it as a picture, read each flight's figures or start a new sheet. It keeps the latest 40 finished flights, and a reload clears it.
+- **Enlarge the print** to zoom in, save it as a picture, read each flight's figures or start a new sheet. It keeps every finished flight until you start a new sheet. The ground is stained by the latest 40.
+
+The print is saved in your browser, at about 5 KB a flight, and all your tabs add to the same one. A reload starts a new match, without the flight that was under way. With 5,000 flights, the print loads in about a second and then takes several more to fill in.
 
 An address such as `/?match=7` starts the same match each time. If your device asks for less motion, the page starts paused.
+
+## Open questions
+
+- **Should a chosen chain be hidden while the plane is in?** Its triangles, lines and names stay on the tarmac, so that choosing a player always shows their chain. Hiding them would leave the runway looking entirely clear, and only the list would show the chain.
+- **Is making do right for arcs that miss?** The player trusts their first distance and gives up the second, as the table below says. They could split the difference instead.
+- **Should each visit begin on blank paper?** The print carries on from the last visit. The alternative that loses nothing is a shelf of earlier sheets.
+- **Should the plane finish circling before it lands?** It comes in the moment that the runway is clear. After a very early siren that can be in three seconds, which cuts its circling shadow short.
 
 ## The rules that it keeps
 
 The proofs are about the model, and stop short of anything that's drawn or written. The picture is tested on tracing paper, which takes the canvas's place and keeps every mark, and page tests compare that with the real canvas's pixels.
 
 **The plane never lands until the runway is entirely clear.**
-- Proved: from the start of its approach until it has gone, no person, ball, goal, dog or bicycle overlaps the runway, where each counts as a circle. No move drops one of them or changes its size. The plane is refused only if one overlaps.
+- Proved: from the start of its approach until it has gone, no person, ball, goal, dog or bicycle overlaps the runway, where each counts as a circle. Nothing in the day drops one of them or changes its size. The plane is refused only if one overlaps.
 - Only tested: that everyone does get off in the end, that each figure is drawn and fits its circle, and that the painted tarmac is that same runway.
-- Only tested: that nothing but the plane is drawn on the runway while it's in, and that its wings keep between the edges wherever it passes anyone. Old ink stays on the tarmac, and so does a chosen chain's diagram with its names, though its players wait on the verge.
+- Only tested: that nothing but the plane is drawn on the runway while it's in, and that its wings keep between the edges wherever it passes anyone. Old ink stays on the tarmac, and so does a chosen chain's diagram with its names, though its players wait on the verge and their rings are hidden.
 
 **With perfect memory and no wishing, everyone returns exactly.**
 - Proved: once the match is rebuilt with those settings, every player's disc is exactly where the siren stopped it. The siren stops each on the nearest whole centimetre of the ground, so nothing is rounded afterward, and the code that works out the places isn't told where anyone was.
@@ -47,10 +56,14 @@ The proofs are about the model, and stop short of anything that's drawn or writt
 - Only tested: how much haze stretches each distance, that the place after a miss is the nearest to the second arc, the direction for arcs with one centre, and when a link says "made do".
 
 **Selecting any player shows the true chain of memories that placed them.**
-- Proved: a chain has the player, everyone they rely on at any remove, and nobody else. No slip or wish of anyone outside it can move that player. The working that's given for each link ends at the very place where that player was put.
-- Only tested: finding the player under a click, and the words, figures, bold lines, arcs and names that show the chain. A link is drawn as it was remembered until its player is back, and then as it was rebuilt.
+- Proved: a chain has the player, everyone they rely on at any remove, and nobody else. No slip or wish of anyone outside it can move that player. The working that's given for each link ends at the very place where that player was put. From the restart until the next siren, none of that changes.
+- Only tested: finding the player under a click, and the words, figures, bold lines, arcs and names that show the chain. A link is drawn as it was remembered until its player is back, and then as it was rebuilt. A name goes below its player if another is in the way, and is left to the list if there's no room there either.
 
-It's also proved that a wish never carries a player away from the goal, or past it. That it's the goal which they attack, and that wishing tends to leave strikers nearer to it, are only tested, as are the verdict, the football, the print, the log and the controls.
+**The print builds flight after flight.**
+- Proved: the step that erases the print is only taken after a yes in a dialog.
+- Only tested: that nothing else removes a flight, that each is on the paper, and that the print outlasts a reload, a closed tab and two tabs playing at once.
+
+It's also proved that a wish never carries a player away from the goal, or past it. That it's the goal which they attack, and that wishing tends to leave strikers nearer to it, are only tested, as are the verdict, the football, the log and the controls. The ball goes back as far out as the first player does, but never over a line.
 
 The proofs say nothing of a call that panics. Indexes, ranges and `require` lines that aren't proved are checked at run time, and tests on generated crowds look for one that fails. The sound is tested only for playing without an error, and nobody has listened to it.
 
@@ -64,6 +77,7 @@ It's all in site/src.
 | island/ | The match, the scattering and the plane. airfield.stet has the runway's rule, and island.stet runs the day. |
 | paint/ | Drawing, through the port in surface.stet. canvas.stet answers it on the page, and tracing.tests in tests. |
 | commentary.stet, testimony.stet, picking.stet | The captions, a chain's words, and what a click is meant for. |
+| dry_ink.stet | The saved print. Its record is in island/impression.stet, and saved/ at the project's top has the layout that browsers hold. |
 | session.stet, keys.stet, views/, app.stet | The page's state, its keys and its markup. |
 
 The page uses Stet's look, icons, dialog, toasts, shortcuts, zoomable and data_table. It leaves out tree_view, since two memories often share a source, so a chain isn't a tree. It leaves out combobox, since a plain select does for 40 names. The island isn't zoomable, since it's always fitted to the window, and a click there chooses a player.
