@@ -22,12 +22,26 @@ The print is saved in your browser, at about 5 KB a flight, and all your tabs ad
 
 An address such as `/?match=7` starts the same match each time. If your device asks for less motion, the page starts paused.
 
-## Open questions
+## Looking back
 
-- **Should a chosen chain be hidden while the plane is in?** Its triangles, lines and names stay on the tarmac, so that choosing a player always shows their chain. Hiding them would leave the runway looking entirely clear, and only the list would show the chain.
-- **Is making do right for arcs that miss?** The player trusts their first distance and gives up the second, as the table below says. They could split the difference instead.
-- **Should each visit begin on blank paper?** The print carries on from the last visit. The alternative that loses nothing is a shelf of earlier sheets.
-- **Should the plane finish circling before it lands?** It comes in the moment that the runway is clear. After a very early siren that can be in three seconds, which cuts its circling shadow short.
+- **Open a flight** from its row in the enlarged print's log, or by clicking its ink. That opens the finished flight whose ink is on top there, and chooses the player whose gap it is. Wet ink doesn't count, and bare paper or a drag opens nothing.
+- **The paper shows that flight alone:** its ink, a ring where each player stood, and their disc where they went back. "Save picture" saves the whole sheet at that step, with any chain, signed with the flight's number.
+- **"Earlier" and "Later"** follow the print's order, however the log is sorted. They stop at the ends, and keep the chosen player if they played. "Whole print" or Escape goes back, and so does a new sheet in another tab.
+- **It opens fully rebuilt.** The slider runs from nobody back to everyone. "Replay" starts from nobody, at the island's 1× pace, and can be paused.
+- **Choose a player** by their disc or from the list, to see their chain.
+- **The match holds still** meanwhile. Afterwards it goes on from that moment, paused only if it was before, with its own chosen player.
+- **A flight that was saved before memories were kept** opens with its ink and figures, and says so. It has no replay or chain, and its discs have no numbers.
+
+**Whose mistake?** Once the chosen player is back, here or on the island, each link says how far it moved them. That's the distance from where they went to where they'd have gone had that link's player recalled both distances truly and not wished, with everyone else as before. Their own link counts too. The largest is marked "Mattered most", and has a star in the picture. A tie goes to whoever went back first, and if all are zero, none is marked. The figures needn't add up, since errors can cancel. For the flight under way, they follow the sliders.
+
+## Smaller rules
+
+- A chosen chain's lines and names stay while the plane is in.
+- When arcs miss, the player trusts the first distance.
+- A visit continues the last print.
+- The plane needn't finish circling. It comes in the moment that the runway is clear.
+- The verdict is "Exactly here" if nobody is out, "Near enough" below an average of 3 m, and "Somewhere about here" from 3 m up.
+- On a phone, the chain's words are right under the island while a player is chosen.
 
 ## The rules that it keeps
 
