@@ -22,8 +22,13 @@ pub fn headline(island: Island) -> Text {
     }
     :returning => "All clear"
     :rebuilding => "Where were we?"
-    :admiring => if island.flight?.average_gap() == 0.0 { "Exactly here" } else { "Near enough" }
+    :admiring => nearness(island.flight?.average_gap() else panic("a plane has been"))
   }
+}
+
+fn nearness(average_gap: F64) -> Text {
+  if average_gap == 0.0 { return "Exactly here" }
+  if average_gap < 3.0 { "Near enough" } else { "Somewhere about here" }
 }
 
 pub fn detail(island: Island) -> Text {
