@@ -13,6 +13,7 @@
   --gold: #ffd23f;
   --sky: #62e6ff;
   --lilac: #d7a6ff;
+  --lime: #a8ff4d;
   --margin: clamp(1rem, 2vw, 1.5rem);
   --font-heading: "Iowan Old Style", "Palatino Linotype", Palatino, Georgia, "Liberation Serif", serif;
 }

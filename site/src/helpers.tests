@@ -10,18 +10,26 @@ import ./memory/recall { Mind, Quirk }
 import ./memory/spot { Point, Spot }
 import ./paint/camera { Camera }
 
-pub fn open_match() -> BrowserTab {
+pub fn open_match(seed: Int = 7) -> BrowserTab {
   tab = open_blank_tab()
   tab.set_frame_rate(4)
-  tab.visit("/?match=7")
+  tab.visit("/?match={seed}")
   tab
 }
 
-pub fn twin_at(phase: Phase) -> Island {
-  var island = Island(7, 22, Mind { sharpness: 70, wishing: 30 })
+pub fn twin_at(phase: Phase, seed: Int = 7) -> Island {
+  var island = Island(seed, 22, Mind { sharpness: 70, wishing: 30 })
   while island.phase != phase { island.advance() }
   island
 }
+
+// The first flight of match 11, whose figures the owner has given.
+pub fn known_flight() -> Flight {
+  twin_at(:remembering, seed: 11).flight else panic("the siren has gone")
+}
+
+pub const tavita: Size = 2
+pub const malia: Size = 10
 
 pub fn has_restarted(island: Island) -> Bool {
   island.phase == :playing and island.flight is not none

@@ -1,7 +1,9 @@
 // A player's chain of memories, in words.
 import ./commentary { anchor_name, length }
+import ./island/cast { name_of }
 import ./island/flight { Flight }
 import ./memory/anchor { Anchor }
+import ./memory/blame
 import ./memory/chain { chain }
 import ./memory/compass { Squared }
 import ./memory/recall { Placement }
@@ -10,13 +12,35 @@ import ./memory/spot { metres }
 const ties = ["cousin", "neighbour", "cousin", "friend", "in-law"]
 
 // One player's part in a chain. `first` and `second` tell of the two things that they remember.
-pub data Link { key id: Size, outcome: Text, first: Text, second: Text, notes: List<Text> = [] }
+pub data Link {
+  key id: Size,
+  outcome: Text,
+  first: Text,
+  second: Text,
+  notes: List<Text> = [],
+  // What this link did to the chosen player, which isn't told until that player is back.
+  moved: Text? = none,
+  mattered_most: Bool = false,
+}
 
 // `placed` is how many players are back so far. The list is empty for someone who wasn't playing.
 pub fn links(flight: Flight, placed: Size, id: Size) -> List<Link> {
   turn = flight.order.find(id) else return []
-  chain(flight.rebuild.web, turn)
-    .map(link => if link < placed { once_back(flight, link) } else { while_waiting(flight, link) })
+  turns = chain(flight.rebuild.web, turn)
+  if turn >= placed {
+    return turns.map(it => if it < placed {
+      once_back(flight, it)
+    } else {
+      while_waiting(flight, it)
+    })
+  }
+
+  most = blame.mattered_most(flight.rebuild, turn)
+  turns.map(link => Link {
+    ..once_back(flight, link),
+    moved: "Moved {name_of(id)} {length(metres(blame.squared_move(flight.rebuild, turn, link)))}",
+    mattered_most: most == link,
+  })
 }
 
 fn while_waiting(flight: Flight, turn: Size) -> Link {

@@ -1,5 +1,5 @@
 import random
-import ./helpers { leans_on, small_flight }
+import ./helpers { known_flight, leans_on, malia, small_flight, tavita }
 import ./island/cast { name_of }
 import ./memory/rebuild { Rebuild }
 import ./memory/recall { Mind, Quirk }
@@ -13,6 +13,8 @@ test "a link tells the true distances, the recalled ones and the gap" {
       outcome: "3.5 m out",
       first: "10.0 m from the first stripe, recalls 7.5 m",
       second: "10.0 m from the second stripe, recalls 7.5 m",
+      moved: "Moved Mele 3.5 m",
+      mattered_most: true,
     },
   ]
 }
@@ -33,6 +35,26 @@ test "a link says so when its arcs are too short to meet" {
   link = links(flight, 2, 3)[0]
   expect link.first.ends_with("recalls 5.0 m") and link.second.ends_with("recalls 6.0 m")
   expect link.notes == ["Found no place on both arcs, and made do"]
+}
+
+// The owner gives 6 cm for Lagi, to within 5 cm. Here every place is in whole centimetres.
+test "each link says how far it moved the chosen player, and only the largest is marked" {
+  told = links(known_flight(), 22, tavita)
+  expect told.map(link => (name_of(link.id), link.moved else "", link.mattered_most)) == [
+    ("Tavita", "Moved Tavita 42 cm", false),
+    ("Seini", "Moved Tavita 36 cm", false),
+    ("Petoa", "Moved Tavita 1.4 m", false),
+    ("Sina", "Moved Tavita 1.7 m", true),
+    ("Lagi", "Moved Tavita 5 cm", false),
+    ("Lupe", "Moved Tavita 81 cm", false),
+  ]
+}
+
+test "no move is told until the chosen player is back" {
+  expect links(known_flight(), 10, malia).all(link => link.moved is none and not link.mattered_most)
+  told = links(known_flight(), 11, malia)
+  expect told[0].moved == "Moved Malia 1.3 m" and told[1].moved == "Moved Malia 1.1 m"
+  expect told.filter(link => link.mattered_most).map(link => link.id) == [malia]
 }
 
 type Arcs = cross | miss | cross_off_the_ground | too_close_to_call

@@ -17,6 +17,7 @@ pub const coral = "#ff5d6c"
 pub const gold = "#ffd23f"
 pub const sky = "#62e6ff"
 pub const lilac = "#d7a6ff"
+pub const lime = "#a8ff4d"
 
 pub table shirt(team: Team) -> Str {
   :hibiscus   => coral

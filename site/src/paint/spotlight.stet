@@ -1,15 +1,17 @@
 // The chosen player's chain of memories, drawn on the ground where it happened.
+import math { tau }
 import ../island/cast { name_of }
 import ../island/flight { Flight }
 import ../island/island { Island }
 import ../memory/anchor { Landmark }
+import ../memory/blame { mattered_most }
 import ../memory/chain { chain }
 import ../memory/spot { Point }
 import ../picking { Disc, chain_discs }
 import ./colours
 import ./figures
 import ./memories
-import ./pen { Label, Pen }
+import ./pen { Label, Pen, direction }
 
 pub fn draw_chain(pen: Pen, island: Island, flight: Flight, turn: Size) {
   links = chain(flight.rebuild.web, turn)
@@ -20,6 +22,7 @@ pub fn draw_chain(pen: Pen, island: Island, flight: Flight, turn: Size) {
   pen.faded(0.4, () => figures.draw(pen, island))
   for link in links { draw_threads(pen, island, flight, link) }
   discs = chain_discs(island, flight, turn)
+  if turn < island.placed { star_who_mattered_most(pen, flight, turn) }
   for disc in reverse discs { figures.draw_player(pen, disc.id, disc.at) }
   pen.labels(
     discs.map(disc => name_player(disc.id, disc.at)) + name_landmarks(flight, links, discs)
@@ -38,6 +41,14 @@ pub fn draw_alone(pen: Pen, island: Island, id: Size) {
 }
 
 fn draw_halo(pen: Pen, at: Point) { pen.ring(at, 1.3, 0.3, "white") }
+
+// The star goes under their disc, and its points show all round.
+fn star_who_mattered_most(pen: Pen, flight: Flight, turn: Size) {
+  centre = flight.rebuild.returned[mattered_most(flight.rebuild, turn) else return].point()
+  corners = List.filled_by(17, at => centre + direction(F64(at) * tau / 16.0) * [2.5, 1.6][at % 2])
+  pen.shape(corners, colours.lime)
+  pen.line(corners, 0.12, colours.night)
+}
 
 // Until a player's turn comes, there's only the memory to show.
 fn draw_link(pen: Pen, island: Island, flight: Flight, turn: Size) {

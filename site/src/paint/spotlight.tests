@@ -6,6 +6,7 @@ import ../island/airfield { Airfield }
 import ../memory/anchor { Anchor }
 import ../memory/recall { Mind }
 import ../memory/spot { metres }
+import ../testimony
 import ./camera { Camera }
 import ./tracing { Mark, are_together, picture }
 
@@ -187,6 +188,20 @@ test "a link's footprint shows when everyone's would, and once play has resumed"
       expect is_shown == (would_show or shown.island.phase == :playing)
       seen.add(is_shown)
     }
+  })
+
+  expect seen.size == 2
+}
+
+test "the star is round whoever the words mark, so there's none until the chosen player is back" {
+  var seen = Set<Int>()
+  for_each_chain(shown => {
+    told = testimony.links(shown.flight, shown.island.placed, shown.flight.order[shown.links[0]])
+    marked = told.filter(link => link.mattered_most)
+    stars = shown.marks.filter(mark => mark.colour == colours.lime)
+    expect stars.size == marked.size
+    expect marked.all(link => stars[0].reach_from(shown.rebuilt.at(link.id)).is_near(2.5, 1e-6))
+    seen.add(stars.size)
   })
 
   expect seen.size == 2

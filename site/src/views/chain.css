@@ -48,3 +48,25 @@ li { margin: 0 }
   button { font-weight: 700 }
   .outcome { margin-left: auto }
 }
+
+.caveat { font-size: 0.78rem; font-style: italic }
+
+.blame {
+  display: flex;
+  flex-wrap: wrap;
+  align-items: center;
+  gap: 0.2rem 0.5rem;
+  padding-top: 0.25rem;
+  font-size: 0.8rem;
+  font-weight: 600;
+}
+
+.most {
+  display: flex;
+  align-items: center;
+  gap: 0.25rem;
+  padding: 0 0.5rem;
+  border: 1.5px solid;
+  border-radius: 1rem;
+  background: var(--lime);
+}

@@ -1,4 +1,5 @@
 // The list of memories that placed the chosen player.
+import icons { Icon }
 import ../island/cast { Team, name_of, role_of, shirt_of, team_of }
 import ../session
 import ../testimony { Link }
@@ -57,6 +58,11 @@ view Chain(id: Size) {
       ) => "For flight {number}, {name_of(id)}'s place hangs on {@links.size} players' memories, latest first."
     }
   </p>
+  if @links.any(link => link.moved is not none) {
+    <p class="caveat">
+      "How far each moved {name_of(id)} needn't add up, since errors can cancel."
+    </p>
+  }
   <ol class="chain">
     for link in @links { <LinkRow link={link}/> }
   </ol>
@@ -75,5 +81,13 @@ view LinkRow(link: Link) {
       <li class="second">{link.second}</li>
       for note in link.notes { <li class="note">{note}</li> }
     </ul>
+    if link.moved is some(moved) {
+      <p class="blame">
+        <span class="moved">{moved}</span>
+        if link.mattered_most {
+          <b class="most"><Icon name={icons.star}/>"Mattered most"</b>
+        }
+      </p>
+    }
   </li>
 }

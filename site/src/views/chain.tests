@@ -138,3 +138,33 @@ test "a link's figures can be measured on the ground, and the caption names the 
     expect line.contains("{name}, recalls ")
   }
 }
+
+test "the island says whose mistake it was, until the next siren, whatever the sliders then say" {
+  tab = open_match(seed: 11)
+  tab.type("Player", "2 Tavita")
+  tab.click("10×")
+  wait_for_headline(tab, "Where were we?")
+  expect tab.count(css(".moved, .most, .caveat")) == 0
+
+  wait_for_headline(tab, "The match is on")
+  tab.click("Pause")
+  tab.type("Sharpness of memory", "0")
+  expect tab.texts(css(".moved"))
+    == ["42 cm", "36 cm", "1.4 m", "1.7 m", "5 cm", "81 cm"].map(it => "Moved Tavita {it}")
+  expect text_of(tab, ".chain > li:has(.most) button") == "Sina"
+  expect text_of(tab, ".most") == "Mattered most"
+  expect text_of(tab, ".caveat").ends_with("needn't add up, since errors can cancel.")
+}
+
+test "for the flight under way, the moves follow the sliders" {
+  tab = open_match(seed: 11)
+  tab.type("Player", "2 Tavita")
+  tab.click("10×")
+  wait_for_headline(tab, "Near enough")
+  tab.click("Pause")
+  expect tab.count(css(".most")) == 1
+  tab.type("Sharpness of memory", "100")
+  tab.type("Wishful thinking", "0")
+  expect tab.texts(css(".moved")) == List.filled(6, "Moved Tavita 0 cm")
+  expect tab.count(css(".most")) == 0
+}
