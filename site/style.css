@@ -79,9 +79,16 @@ h2 { font: italic 400 1.45rem / 1.2 var(--font-heading) }
 }
 
 @media (max-width: 60rem) {
-  main { display: block; height: auto }
+  main { grid-template: none / minmax(0, 1fr); height: auto }
+  .island, aside { display: contents }
+  aside > section { padding: 1.1rem 1.25rem; background: var(--sand) }
   aside .shortcuts { display: none }
   .stage { aspect-ratio: 83 / 56; max-height: 85dvh; width: 100% }
+
+  /* A chain's words go right under the island, which stays in view above them. */
+  .masthead, .stage, .says-who.has-chosen { order: -1 }
+  .has-chosen select { scroll-margin-top: 70dvh }
+  .says-who:not(.has-chosen) { padding-top: 0.15rem }
 }
 
 /* On a phone the stage is tall, which turns the runway to run down the screen. */

@@ -5,7 +5,7 @@ import ../session
 import ../testimony { Link }
 
 pub view ChainCard() {
-  <section>
+  <section class="says-who" class.has-chosen={session.chosen is not none}>
     <header>
       <h2>"Says who?"</h2>
       <PlayerPicker/>
@@ -17,7 +17,13 @@ pub view ChainCard() {
 view PlayerPicker() {
   live chosen = session.chosen.map(id => "{id}") else ""
 
-  <select aria-label="Player" value={@chosen} on.change={session.choose(value.to_int())}>
+  // On a phone, a choice moves the card, so the window follows it.
+  fn pick(id: Int?) {
+    session.choose(id)
+    Window.scroll_into_view("player")
+  }
+
+  <select id="player" aria-label="Player" value={@chosen} on.change={pick(value.to_int())}>
     <option value="">"Nobody chosen"</option>
     for team in Team.all {
       <optgroup label={team.label}>

@@ -168,3 +168,19 @@ test "for the flight under way, the moves follow the sliders" {
   expect tab.texts(css(".moved")) == List.filled(6, "Moved Tavita 0 cm")
   expect tab.count(css(".most")) == 0
 }
+
+test "on a phone, the words are right under the island just while a player is chosen" {
+  tab = open_match()
+  tab.resize(390, 800)
+  tab.click("Sound the siren")
+  at_first = tab.bounding_box(css(".says-who")).y - tab.bounding_box(css(".stage")).y
+  tab.type("Player", "1 Katepu")
+  wait(1s)
+  (stage, card) = (tab.bounding_box(css(".stage")), tab.bounding_box(css(".says-who")))
+  expect card.y.is_near(stage.y + stage.height, 1.0)
+  expect 300.0 < card.y and tab.bounding_boxes(css(".chain .who"))[0].y < 760.0
+
+  tab.type("Player", "Nobody chosen")
+  expect tab.bounding_box(css(".says-who")).y - tab.bounding_box(css(".stage")).y == at_first
+  expect tab.bounding_box(css(".says-who")).y > tab.bounding_box(css(".preview")).y
+}
