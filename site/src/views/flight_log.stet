@@ -40,6 +40,7 @@ pub view FlightLog() {
   <data_table.Table
     table={@log}
     label="Flights"
+    class="log"
     empty="Each flight is listed here once play resumes."
     style.max-height="20rem"
   >

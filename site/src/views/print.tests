@@ -298,3 +298,10 @@ test "the saved picture has a flight's ink, which looks the same wet or dry" {
   tab.click("Pause")
   expect wet != bare and saved_picture(tab) == wet
 }
+
+test "the log's last column stands clear of the table's edge" {
+  tab = open_with_print(1)
+  tab.click("Enlarge the print")
+  (row, label) = (tab.bounding_box(css("thead tr")), tab.bounding_box(css("th:last-child button")))
+  expect row.x + row.width - (label.x + label.width) >= 8.0
+}

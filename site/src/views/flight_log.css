@@ -1,0 +1,1 @@
+.log :global(:is(th, td):last-child) { padding-inline-end: 1rem }
