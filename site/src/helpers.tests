@@ -86,3 +86,31 @@ pub fn small_flight() -> Flight {
   rebuild = Rebuild(web, quirks, Mind { sharpness: 0, wishing: 100 })
   Flight { number: 1, order: [4, 3], rebuild, ball: vec2(0.0, 0.0) }
 }
+
+// A flight of six, as the page saved it before it kept any memories.
+pub fn old_record(number: Int) -> Text {
+  `{"number":`
+    + "{number}"
+    + [
+      `,"mind":{"sharpness":40,"wishing":60},"gaps":[`,
+      `{"team":"frangipani","player":{"from":{"x":-1030,"y":65},"to":{"x":-1459,"y":-168}},`,
+      `"first":{"from":{"x":-600,"y":0},"to":{"x":-600,"y":0}},`,
+      `"second":{"from":{"x":-1300,"y":950},"to":{"x":-1300,"y":950}}},`,
+      `{"team":"hibiscus","player":{"from":{"x":1252,"y":-499},"to":{"x":1705,"y":-316}},`,
+      `"first":{"from":{"x":600,"y":0},"to":{"x":600,"y":0}},`,
+      `"second":{"from":{"x":1800,"y":0},"to":{"x":1800,"y":0}}},`,
+      `{"team":"hibiscus","player":{"from":{"x":-1759,"y":-80},"to":{"x":-2000,"y":129}},`,
+      `"first":{"from":{"x":-1030,"y":65},"to":{"x":-1459,"y":-168}},`,
+      `"second":{"from":{"x":-1800,"y":0},"to":{"x":-1800,"y":0}}},`,
+      `{"team":"frangipani","player":{"from":{"x":1901,"y":320},"to":{"x":1904,"y":325}},`,
+      `"first":{"from":{"x":1800,"y":0},"to":{"x":1800,"y":0}},`,
+      `"second":{"from":{"x":3000,"y":0},"to":{"x":3000,"y":0}}},`,
+      `{"team":"hibiscus","player":{"from":{"x":-3150,"y":0},"to":{"x":-2939,"y":-117}},`,
+      `"first":{"from":{"x":-3000,"y":0},"to":{"x":-3000,"y":0}},`,
+      `"second":{"from":{"x":-2500,"y":-950},"to":{"x":-2500,"y":-950}}},`,
+      `{"team":"frangipani","player":{"from":{"x":3150,"y":0},"to":{"x":3164,"y":-1}},`,
+      `"first":{"from":{"x":3000,"y":0},"to":{"x":3000,"y":0}},`,
+      `"second":{"from":{"x":2500,"y":850},"to":{"x":2500,"y":850}}}],`,
+      `"average_gap":2.5948225072313265,"strikers_gain":4.518146763183038}`,
+    ].join("")
+}

@@ -1,10 +1,13 @@
-// What one flight leaves on the print. It has the places themselves, and not the memories that led
-// to them, so an old print looks the same whatever becomes of the rules.
+// What one flight leaves on the print. Its ink is drawn from the places themselves, so an old print
+// looks the same whatever becomes of the rules. The memories that led to them are for looking back.
 import json { Json }
 import ../memory/anchor { Anchor }
-import ../memory/recall { Mind }
+import ../memory/chain { nobody_else_matters }
+import ../memory/rebuild { Rebuild }
+import ../memory/recall { Mind, Quirk }
 import ../memory/spot { Spot }
-import ./cast { Team, team_of }
+import ../memory/web { Web, anchors_are_enough }
+import ./cast { Team, team_of, villagers }
 import ./flight { Flight }
 
 // Where something was at the siren, and where it was once the match had been rebuilt.
@@ -12,6 +15,9 @@ pub data Shift is Json { from: Spot, to: Spot }
 
 // How a player moved, and how the two things that they remembered did.
 pub data Gap is Json { team: Team, player: Shift, first: Shift, second: Shift }
+
+// Who took a turn, the two things that they remembered, and how they were inclined to go wrong.
+pub data Recollection is Json { id: Size, first: Anchor, second: Anchor, quirk: Quirk }
 
 pub type FlightNumber = Int where it >= 1
 
@@ -22,16 +28,78 @@ pub data Impression is Json {
   gaps: List<Gap>,
   average_gap: F64,
   strikers_gain: F64,
+  // These are in the same order. A flight that was saved before they were kept has none.
+  memories: List<Recollection>? = none,
 }
 
 pub fn Impression.new(flight: Flight) -> Impression {
+  require flight.order.size == flight.rebuild.size()
+  claim is_record_of(result, flight)
+
   Impression {
     number: flight.number,
     mind: flight.rebuild.mind,
     gaps: List.filled_by(flight.order.size, turn => gap_of(flight, turn)),
     average_gap: flight.average_gap(),
     strikers_gain: flight.strikers_gain(),
+    memories: List.filled_by(flight.order.size, turn => recollection_of(flight, turn)),
   }
+}
+
+// The flight that left this, unless its memories weren't kept or don't lead to these places.
+pub fn Impression.flight(self) -> Flight? {
+  // No chain is ever told that disagrees with the ink, whatever was saved.
+  claim if result is some(flight) {
+    flight.rebuild.web.stood == @gaps.map(gap => gap.player.from)
+      and flight.rebuild.returned == @gaps.map(gap => gap.player.to)
+      and flight.order.size == @gaps.size
+  }
+
+  memories = try @memories
+  if memories.size != @gaps.size or memories.any(it => it.id >= villagers) { return none }
+  anchors = memories.map(it => (it.first, it.second))
+  web = try Web.with_anchors(@gaps.map(gap => gap.player.from), anchors)
+  rebuild = Rebuild(web, memories.map(it => it.quirk), @mind)
+  if rebuild.returned != @gaps.map(gap => gap.player.to) { return none }
+
+  // The print doesn't show the ball, so it goes with the player who was nearest to it.
+  ball = (try @gaps.first()).player.from.point()
+  Flight { number: @number, order: memories.map(it => it.id), rebuild, ball }
+}
+
+pub spec fn is_record_of(impression: Impression, flight: Flight) -> Bool {
+  rebuild = flight.rebuild
+  impression.number == flight.number
+    and impression.mind == rebuild.mind
+    and impression.gaps.map(gap => gap.player.from) == rebuild.web.stood
+    and impression.gaps.map(gap => gap.player.to) == rebuild.returned
+    and impression.memories is some(kept)
+    and kept.map(it => it.id) == flight.order
+    and kept.map(it => (it.first, it.second))
+      == rebuild.web.memories.map(it => (it.first, it.second))
+    and kept.map(it => it.quirk) == rebuild.quirks
+}
+
+// A flight opens with the very players, memories, slips, settings and places that it ended with.
+pub proof fn opens_as_it_was(impression: Impression, flight: Flight) {
+  require is_record_of(impression, flight), flight.order.size > 0
+  require every id in flight.order { id < villagers }
+
+  claim impression.flight() is some(opened)
+    and opened.number == flight.number
+    and opened.order == flight.order
+    and opened.rebuild == flight.rebuild
+
+  anchors_are_enough(flight.rebuild.web)
+  again = Rebuild(flight.rebuild.web, flight.rebuild.quirks, flight.rebuild.mind)
+  prove every turn in 0..again.size() { again.returned[turn] == flight.rebuild.returned[turn] } by {
+    nobody_else_matters(again, flight.rebuild, turn)
+  }
+}
+
+fn recollection_of(flight: Flight, turn: Size) -> Recollection {
+  (memory, quirk) = (flight.rebuild.web.memories[turn], flight.rebuild.quirks[turn])
+  Recollection { id: flight.order[turn], first: memory.first, second: memory.second, quirk }
 }
 
 fn gap_of(flight: Flight, turn: Size) -> Gap {

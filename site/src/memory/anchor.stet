@@ -1,4 +1,5 @@
 // The things that a player can remember a place by.
+import json { Json }
 import ./spot { Across, Along, Spot }
 
 // Whatever stays put while the plane lands. The goals aren't here, since they're carried off.
@@ -17,10 +18,13 @@ pub table Landmark | label: Str          | x: Along | y: Across {
   lagoon_lamp      | "the lagoon lamp"   | 600      | 1500
 }
 
+pub Landmark is Json
+
 pub fn Landmark.spot(self) -> Spot { Spot { x: @x, y: @y } }
 
 // Here a player is known by their turn, which is their place in the order of going back.
 pub type Anchor = landmark(Landmark) | player(turn: Size)
+pub Anchor is Json
 
 // Whether this is in place by the time that `turn` comes.
 pub fn Anchor.is_before(self, turn: Int) -> Bool {

@@ -17,7 +17,7 @@ pub type Slip = Int where -worst_slip <= it <= worst_slip
 
 // How one player is inclined to go wrong. With all the wishing there is, they go `eagerness` of the
 // way to `goal`.
-pub data Quirk { first_slip: Slip, second_slip: Slip, goal: Spot, eagerness: Percent }
+pub data Quirk is Json { first_slip: Slip, second_slip: Slip, goal: Spot, eagerness: Percent }
 
 // The steps by which a player was placed: the centres of their two arcs, the distances that they
 // recalled, where the arcs crossed, and where they stood once they had wished.

@@ -38,6 +38,35 @@ pub fn Web.new(take stood: List<Spot>) -> Web {
   Web { stood, memories }
 }
 
+// The web in which each player remembered the given pair of things, if they could have.
+pub fn Web.with_anchors(take stood: List<Spot>, anchors: [(Anchor, Anchor)]) -> Web? {
+  require anchors.size == stood.size
+
+  claim (result is not none)
+    == every turn in 0..stood.size { could_remember(turn, anchors[turn], stood) }
+  claim if result is some(web) {
+    web.stood == stood and web.memories.map(it => (it.first, it.second)) == anchors
+  }
+
+  var memories = List<Memory>()
+  for turn, (first, second) in anchors {
+    if not could_remember(turn, (first, second), stood) { return none }
+    sighting = sight(stood[turn], first.among(stood), second.among(stood))
+    memories.push(Memory { first, second, sighting })
+  }
+
+  Web { stood, memories }
+}
+
+fn could_remember(turn: Int, pair: (Anchor, Anchor), stood: [Spot]) -> Bool {
+  pair.0.is_before(turn) and pair.1.is_before(turn) and pair.0.among(stood) != pair.1.among(stood)
+}
+
+// A web's places and anchors are enough to give it back whole.
+pub proof fn anchors_are_enough(web: Web) {
+  claim Web.with_anchors(web.stood, web.memories.map(it => (it.first, it.second))) == web
+}
+
 fn choose_anchors(turn: Size, stood: [Spot]) -> (Anchor, Anchor) {
   require turn < stood.size
   claim result.0.is_before(turn) and result.1.is_before(turn)
