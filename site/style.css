@@ -8,6 +8,7 @@
   --lagoon: #5fd6c8;
   --sand: #f6e7c1;
   --paper: #fbf5e6;
+  --sheet: #fffdf7;
   --night: #14162a;
   --coral: #ff5d6c;
   --gold: #ffd23f;

@@ -9,6 +9,8 @@ live kept = storage.records<Impression>("print")
 pub live ids = @kept.all.map((id, flight) => (flight.number, id)).sorted().map(it => it.1)
 pub live flights = @ids.map(id => @kept.all[id])
 
+pub fn flight(id: Str) -> Impression? { @kept.all.get(id) }
+
 pub fn add(take flight: Impression) { @kept.set(page.uuid(), flight) }
 
 pub fn erase() {

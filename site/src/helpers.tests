@@ -64,6 +64,11 @@ pub fn wait_for_headline(tab: BrowserTab, headline: Str) {
   expect becomes_true(90s, () => text_of(tab, ".headline") == headline)
 }
 
+pub fn fly(tab: BrowserTab) {
+  wait_for_headline(tab, "Where were we?")
+  wait_for_headline(tab, "The match is on")
+}
+
 // A plain model of the chain, which follows each memory back by recursion.
 pub fn leans_on(flight: Flight, turn: Size, other: Size) -> Bool {
   memory = flight.rebuild.web.memories[turn]

@@ -1,5 +1,6 @@
 // The keyboard's shortcuts.
 import widgets/shortcuts { Command }
+import ./lookback
 import ./session
 
 pub type Shortcut = siren | pause | let_go
@@ -13,6 +14,9 @@ pub live commands = [
 var listener = shortcuts.Listener()
 
 pub fn press(event: KeyEvent) {
+  // A dialog keeps its keys to itself, but not once the control that had the focus has gone.
+  if lookback.is_open { return }
+
   // The list of players counts as a text field, and is the only one. It's searched by shirt number,
   // so it can spare these letters.
   shortcut = @listener.press(KeyEvent { ..event, in_text_field: false }, @commands) else return

@@ -1,6 +1,7 @@
 // The page's state, and the clock that drives it.
 import router
 import ./dry_ink
+import ./lookback
 import ./picking
 import ./island/airfield { tick }
 import ./island/impression { Impression }
@@ -68,7 +69,7 @@ pub fn toggle_pause() { @is_paused = not @is_paused }
 pub fn set_speed(times: Int) { @speed = times }
 
 task keep_time {
-  run while not @is_paused
+  run while not @is_paused and not lookback.is_open
 
   var last_frame = await Window.next_frame(), owed = 0.0
   loop {

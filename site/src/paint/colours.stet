@@ -11,7 +11,9 @@ pub const road = "#c9bc9d"
 pub const shallows = "#a5efdc"
 pub const lagoon = "#5fd6c8"
 pub const paper = "#fbf5e6"
+pub const sheet = "#fffdf7"
 pub const night = "#14162a"
+pub const graphite = "#5d6078"
 pub const shadow = "rgb(8 10 30 / 0.3)"
 pub const coral = "#ff5d6c"
 pub const gold = "#ffd23f"

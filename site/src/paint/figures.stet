@@ -1,7 +1,7 @@
 // The players and everything else that has to get off the runway.
 import vectors { vec2 }
 import ../island/airfield { Figure, Kind }
-import ../island/cast { goal_half_width, shirt_of, team_of }
+import ../island/cast { Team, goal_half_width, shirt_of, team_of }
 import ../island/island { Island }
 import ../island/roadside { napping_place, old_dog }
 import ../island/scatter { mouth_of }
@@ -41,9 +41,13 @@ fn draw_snore(pen: Pen, clock: F64) {
 }
 
 pub fn draw_player(pen: Pen, id: Size, at: Point) {
-  pen.disc(at, Kind.person.radius, colours.night)
-  pen.disc(at, Kind.person.radius - 0.1, colours.shirt(team_of(id)))
-  pen.write("{shirt_of(id)}", at, 1.05, colours.night)
+  draw_shirt(pen, team_of(id), at)
+  pen.write("{shirt_of(id)}", at, 1.05 * pen.nib, colours.night)
+}
+
+pub fn draw_shirt(pen: Pen, team: Team, at: Point) {
+  pen.dot(at, Kind.person.radius, colours.night)
+  pen.dot(at, Kind.person.radius - 0.1, colours.shirt(team))
 }
 
 fn draw_onlooker(pen: Pen, id: Size, at: Point) {

@@ -4,6 +4,7 @@ import ../easing { ease }
 import ../island/airfield { runway_edge }
 import ../island/impression { Gap, Impression }
 import ../island/island { Island }
+import ../memory/spot { Point }
 import ./camera { Camera }
 import ./colours
 import ./pen { Pen }
@@ -27,12 +28,16 @@ pub fn inks_of(flight_number: Int) -> List<Text> {
 }
 
 pub fn sheet_camera(width: F64) -> Camera {
-  scale = width / sheet.x
-  Camera { size: sheet * scale, focus: vec2(0.0, 1.5), scale }
+  camera_over_sheet(sheet * (width / sheet.x))
+}
+
+// Shows the whole sheet on a canvas of any shape.
+pub fn camera_over_sheet(size: Point) -> Camera {
+  Camera { size, focus: vec2(0.0, 1.5), scale: min(size.x / sheet.x, size.y / sheet.y) }
 }
 
 pub fn draw_paper(pen: Pen) {
-  pen.box(vec2(0.0, 0.0), sheet * 2.0, "#fffdf7")
+  pen.box(vec2(0.0, 0.0), sheet * 2.0, colours.sheet)
   for y in [-runway_edge, runway_edge] { pen.box(vec2(0.0, y), vec2(76.0, 0.12), "#d9d2bf") }
   for x in -30..=30 by 12 { pen.box(vec2(F64(x), 0.0), vec2(6.0, 0.8), "#e9e3d2") }
 }

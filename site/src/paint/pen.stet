@@ -6,7 +6,8 @@ import ./camera { Camera }
 import ./colours
 import ./surface { Surface }
 
-pub data Pen { camera: Camera }
+// `nib` scales what only marks a place, such as a line or a dot, and has no true size.
+pub data Pen { camera: Camera, nib: F64 = 1.0 }
 
 pub fn direction(angle: F64) -> Point { vec2(angle.cos(), angle.sin()) }
 
@@ -39,8 +40,12 @@ pub fn Pen.disc(self, centre: Point, radius: F64, colour: Str) {
   @oval(centre, vec2(radius, radius), colour)
 }
 
+pub fn Pen.dot(self, centre: Point, radius: F64, colour: Str) {
+  @disc(centre, radius * @nib, colour)
+}
+
 pub fn Pen.arc(self, centre: Point, radius: F64, from: F64, to: F64, width: F64, colour: Str) {
-  Surface.stroke(:arc(centre, radius, min(from, to), max(from, to)), width, colour)
+  Surface.stroke(:arc(centre, radius, min(from, to), max(from, to)), width * @nib, colour)
 }
 
 pub fn Pen.wedge(self, centre: Point, radius: F64, from: F64, to: F64, colour: Str) {
@@ -54,7 +59,7 @@ pub fn Pen.ring(self, centre: Point, radius: F64, width: F64, colour: Str) {
 pub fn Pen.shape(self, corners: [Point], colour: Str) { Surface.fill(:through(corners), colour) }
 
 pub fn Pen.line(self, points: [Point], width: F64, colour: Str) {
-  Surface.stroke(:through(points), width, colour)
+  Surface.stroke(:through(points), width * @nib, colour)
 }
 
 // Writes upright text, centred on `at`, whose letters are `height` metres tall.
@@ -80,7 +85,7 @@ fn Room.overlaps(self, other: Room) -> Bool {
 
 // Each goes just above its point, or below if an earlier one is in the way, or else is left out.
 pub fn Pen.labels(self, labels: [Label]) {
-  lift = 1.4 * @camera.scale + 8.0
+  lift = 1.4 * @nib * @camera.scale + 8.0
   var taken = List<Room>()
   for label in labels {
     size = letter * vec2(F64(label.text.size), 1.0)

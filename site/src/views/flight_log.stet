@@ -4,6 +4,7 @@ import extra/data_table { column }
 import ../commentary { length }
 import ../dry_ink
 import ../island/impression { Impression }
+import ../lookback
 
 data Row { id: Text, number: Int, players: Int, sharpness: Int, wishing: Int, gap: F64, gain: F64 }
 Row is fields.Fields
@@ -20,7 +21,7 @@ fn row_of(id: Str, flight: Impression) -> Row {
   }
 }
 
-fn gain_text(metres: F64) -> Text {
+pub fn gain_text(metres: F64) -> Text {
   if metres == 0.0 { return "no nearer" }
   if metres > 0.0 { "{length(metres)} nearer" } else { "{length(-metres)} further" }
 }
@@ -46,7 +47,7 @@ pub view FlightLog() {
   >
     view cell(row, field) {
       match field {
-        "number" => "Flight {row.number}"
+        "number" => <button class="link row-link" on.click={lookback.open(row.id)}>"Flight {row.number}"</button>
         "sharpness" => "{row.sharpness}%"
         "wishing" => "{row.wishing}%"
         "gap" => "{length(row.gap)}"

@@ -5,12 +5,14 @@ import extra/zoomable { Zoomable }
 import widgets/dialog
 import widgets/toasts
 import ../dry_ink
+import ../lookback
 import ../paint/canvas { Canvas }
 import ../paint/ink
 import ../paint/pen { Pen }
 import ../paint/surface { Surface }
 import ../session
 import ./flight_log { FlightLog }
+import ./open_flight { OpenFlight }
 
 const saved_width = 3360.0
 const flights_per_frame = 50
@@ -68,6 +70,7 @@ pub view PrintCard() {
     </p>
   </section>
   if @is_enlarged { <Gallery on.close={@is_enlarged = false}/> }
+  if lookback.viewing is some(viewing) { <OpenFlight viewing={viewing}/> }
 }
 
 view Gallery(on.close) {

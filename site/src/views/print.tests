@@ -3,7 +3,7 @@ import math
 import random
 import test_tabs { BrowserTab, becomes_true, css, wait }
 import vectors { vec2 }
-import ../helpers { colour_at, colour_of_pixel, open_match, text_of, twin_at, wait_for_headline }
+import ../helpers { colour_at, colour_of_pixel, fly, open_match, text_of, twin_at, wait_for_headline }
 import ../island/impression { Gap, Impression, Shift }
 import ../memory/recall { perfect }
 import ../memory/spot { Point, Spot }
@@ -30,11 +30,6 @@ fn inked_gaps(tab: BrowserTab) -> Int {
 
 fn stained_gaps(tab: BrowserTab) -> Int {
   wide_gaps().count(gap => colour_at(tab, "#backdrop", gap) != colours.tarmac)
-}
-
-fn fly(tab: BrowserTab) {
-  wait_for_headline(tab, "Where were we?")
-  wait_for_headline(tab, "The match is on")
 }
 
 test "the gaps fill with colour, which stays for the next flight" {

@@ -1,0 +1,24 @@
+// Which of the print's flights is open, if any.
+import ./dry_ink
+import ./viewing { Viewing }
+
+pub var viewing: Viewing? = none
+pub live is_open = @viewing is not none
+
+live id = @viewing?.id
+live position = @id.map(id => dry_ink.ids.find(id)) else none
+
+pub live earlier = neighbour(-1)
+pub live later = neighbour(1)
+
+fn neighbour(step: Int) -> Text? { dry_ink.ids.get((try @position) + step) }
+
+pub fn open(id: Str) { @viewing = Viewing(id, dry_ink.flight(id) else return) }
+
+pub fn close() { @viewing = none }
+
+task close_once_erased {
+  run while @is_open and @position is none
+
+  close()
+}

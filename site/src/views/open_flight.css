@@ -1,0 +1,72 @@
+/* It fills the window, and only the words scroll, so the paper is always in view with them. */
+.open-flight {
+  width: 100vw;
+  max-width: none;
+  height: 100dvh;
+  max-height: none;
+  margin: 0;
+  padding: 0;
+  border: 0;
+  border-radius: 0;
+  background: var(--paper);
+  --background: var(--paper);
+}
+
+.layout {
+  display: grid;
+  grid-template:
+    "header figures" auto
+    "paper  words" minmax(0, 1fr)
+    / minmax(0, 1fr) clamp(21rem, 30vw, 30rem);
+  height: 100dvh;
+}
+
+header {
+  grid-area: header;
+  display: flex;
+  align-items: center;
+  gap: 0.4rem;
+  padding: 0.6rem var(--margin);
+  white-space: nowrap;
+
+  h2 { flex: 1; margin: 0; text-align: center }
+}
+
+.figures {
+  grid-area: figures;
+  display: flex;
+  align-items: center;
+  justify-content: space-between;
+  gap: 0.5rem;
+  margin: 0;
+  padding: 0.4rem 1rem;
+  border-bottom: 1px solid #d8c48f;
+  background: var(--sand);
+
+  dt { font-size: 0.7rem }
+  dd { margin: 0; font-size: 0.85rem; font-weight: 700 }
+}
+
+.paper {
+  grid-area: paper;
+  container-type: size;
+  background: var(--sheet);
+
+  canvas { display: block; width: 100cqw; height: 100cqh }
+}
+
+.words { grid-area: words; padding: 0.8rem 1rem; overflow-y: auto; background: var(--sand) }
+
+@media (max-width: 60rem) and (orientation: portrait) {
+  .layout {
+    grid-template: "header" auto "figures" auto "paper" min(38dvh, 76vw) "words" minmax(0, 1fr) / minmax(0, 1fr);
+  }
+
+  .figures { padding-top: 0; background: none }
+}
+
+@media (max-width: 60rem) {
+  header { gap: 0.25rem; padding: 0.4rem 0.5rem }
+  header h2 { font-size: 1.2rem }
+  header button { padding-inline: 0.5rem; font-size: 0.8rem }
+}

@@ -1,0 +1,143 @@
+import json
+import test_tabs { BrowserTab, becomes_true, css, wait }
+import ../helpers {
+  colour_of_pixel, fly, known_flight, old_record, open_match, text_of, wait_for_headline,
+}
+import ../island/cast { Crowd }
+import ../island/island { Island }
+import ../memory/recall { Mind }
+import ../paint/colours
+
+with test_tabs
+
+fn record_of(number: Int, crowd: Crowd) -> Text {
+  var island = Island(number, crowd, Mind { sharpness: 50, wishing: 50 })
+  island.count_on_from(number - 1)
+  island.sound_siren()
+  json.encode(Impression(island.flight else panic("the siren has gone")))
+}
+
+fn known_record() -> Text { json.encode(Impression(known_flight())) }
+
+// Opens the page on a print that was saved earlier.
+fn open_with(records: [Text]) -> BrowserTab {
+  tab = open_match()
+  for at, record in records { tab.store_file("print/{at}", record.bytes) }
+  tab.reload()
+  expect becomes_true(3s, () => text_of(tab, ".flights") == records.size.with_noun("flight"))
+  tab
+}
+
+fn open_flight(tab: BrowserTab, number: Int) {
+  tab.click("Enlarge the print")
+  tab.click("Flight {number}")
+  wait(500ms)
+}
+
+fn figures(tab: BrowserTab) -> Text { text_of(tab, ".layout > header h2, .figures dd") }
+
+fn pixel_on_paper(tab: BrowserTab, point: Point) -> Point {
+  box = tab.bounding_box(css("#flight"))
+  ink.camera_over_sheet(vec2(box.width, box.height)).pixel_at(point)
+}
+
+fn paper_colour(tab: BrowserTab, point: Point) -> Text {
+  colour_of_pixel(tab, "#flight", pixel_on_paper(tab, point))
+}
+
+test "after a reload, a flight opens as it was, whatever the sliders say" {
+  set_time_limit(180s)
+  tab = open_match(seed: 11)
+  tab.click("10×")
+  for _ in 0..3 { fly(tab) }
+  for is_reloaded in [false, true] {
+    if is_reloaded { tab.reload() }
+    tab.type("Sharpness of memory", "0")
+    tab.type("Wishful thinking", "100")
+    open_flight(tab, 1)
+    expect figures(tab) == "Flight 1 | 22 | 70% | 30% | 1.1 m | 51 cm nearer"
+    expect tab.count(css(".not-kept")) == 0
+  }
+}
+
+test "a row opens by a click anywhere on it or by the keyboard, and gets the focus back" {
+  tab = open_with([record_of(1, 6), record_of(2, 8)])
+  tab.resize(each(1280, 390), 900)
+  tab.click("Enlarge the print")
+  tab.point_at(css("tbody tr", showing: "Flight 1"), 290.0, 30.0)
+  tab.pointer_down()
+  tab.pointer_up()
+  expect figures(tab).starts_with("Flight 1 | 6 |")
+  tab.click("Whole print")
+
+  tab.press_in("Flight 2", "enter")
+  expect figures(tab).starts_with("Flight 2 | 8 |")
+  tab.press("escape")
+  expect figures(tab) == "" and tab.is_focused("Flight 2")
+}
+
+test "Earlier and Later stop at the ends, and tell two flights of one number apart" {
+  tab = open_with([record_of(1, 6), record_of(2, 7), record_of(2, 8)])
+  open_flight(tab, 1)
+  expect tab.is_disabled("Earlier")
+  for shown in ["Flight 2 | 7 |", "Flight 2 | 8 |"] {
+    tab.click("Later")
+    expect figures(tab).starts_with(shown)
+  }
+
+  expect tab.is_disabled("Later")
+  tab.store_file("print/3", record_of(3, 9).bytes)
+  expect becomes_true(3s, () => tab.is_enabled("Later"))
+  tab.click("Earlier")
+  expect figures(tab).starts_with("Flight 2 | 7 |")
+}
+
+test "a new sheet in another tab closes the flight" {
+  set_time_limit(120s)
+  tab = open_with([record_of(1, 6)])
+  open_flight(tab, 1)
+  other = open_match()
+  for button in ["Enlarge the print", "New sheet", "Start again"] { other.click(button) }
+  expect becomes_true(3s, () => figures(tab) == "")
+  expect tab.is_visible("Each flight is listed here once play resumes.")
+}
+
+test "flights from before memories were kept open with their ink and figures" {
+  set_time_limit(120s)
+  tab = open_with([old_record(1), old_record(2)])
+  tab.click("10×")
+  fly(tab)
+  open_flight(tab, 1)
+  expect tab.count(css(".log .row-link")) == 3
+  for number in 1..=2 {
+    expect figures(tab) == "Flight {number} | 6 | 40% | 60% | 2.6 m | 4.5 m nearer"
+    expect text_of(tab, ".not-kept").contains("memories weren't kept")
+    expect paper_colour(tab, vec2(15.0, -4.0)) == ink.inks_of(number)[0]
+    tab.click("Later")
+    wait(500ms)
+  }
+
+  expect figures(tab).starts_with("Flight 3 | 22 |") and tab.count(css(".not-kept")) == 0
+}
+
+test "the match holds still, and goes on afterwards with its own player, paused only if it was" {
+  set_time_limit(180s)
+  was_paused = each(false, true)
+  tab = open_with([known_record(), record_of(2, 6)])
+  tab.type("Player", "3 Sina")
+  tab.click("3×")
+  wait_for_headline(tab, "The plane lands")
+  if was_paused { tab.click("Pause") }
+  tab.click("Enlarge the print")
+  before = tab.screen()
+
+  // Later is disabled by its own click, which leaves nothing with the focus.
+  for button in ["Flight 1", "Later"] { tab.click(button) }
+  tab.set_frame_rate(1)
+  wait(2m)
+  tab.set_frame_rate(4)
+  for key in ["p", "escape"] { tab.press(key) }
+  expect tab.screen() == before
+  expect tab.stored_file("print/0")?.text() == known_record()
+  expect becomes_true(4s, () => text_of(tab, ".headline") == "The plane turns") == not was_paused
+}
