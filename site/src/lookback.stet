@@ -13,7 +13,16 @@ pub live later = neighbour(1)
 
 fn neighbour(step: Int) -> Text? { dry_ink.ids.get((try @position) + step) }
 
-pub fn open(id: Str) { @viewing = Viewing(id, dry_ink.flight(id) else return) }
+// If another flight is open, its chosen player stays chosen.
+pub fn open(id: Str) {
+  var opened = Viewing(id, dry_ink.flight(id) else return)
+  opened.choose(@viewing?.chosen)
+  @viewing = opened
+}
+
+pub fn choose(id: Int?) {
+  if edit @viewing is some(viewing) { viewing.choose(id) }
+}
 
 pub fn close() { @viewing = none }
 

@@ -3,6 +3,7 @@ import ./island/flight { Flight }
 import ./island/island { Island }
 import ./memory/chain { chain }
 import ./memory/spot { Point }
+import ./viewing { Viewing }
 
 pub data Disc { id: Size, at: Point }
 
@@ -25,6 +26,20 @@ pub fn player_near(island: Island, chosen: Size?, point: Point, reach: F64) -> S
     discs += chain_discs(island, flight, turn)
   }
 
+  nearest_of(discs, point, reach)
+}
+
+// In a flight that's open, only those who are back have a disc.
+pub fn player_on_paper(viewing: Viewing, point: Point, reach: F64) -> Size? {
+  flight = try viewing.flight
+  discs = List.filled_by(viewing.placed, turn => {
+    Disc { id: flight.order[turn], at: flight.rebuild.returned[turn].point() }
+  })
+
+  nearest_of(discs, point, reach)
+}
+
+fn nearest_of(discs: [Disc], point: Point, reach: F64) -> Size? {
   nearest = try discs.min_by(disc => (disc.at - point).length())
   if (nearest.at - point).length() <= reach { nearest.id } else { none }
 }

@@ -25,3 +25,10 @@ pub table shirt(team: Team) -> Str {
   :hibiscus   => coral
   :frangipani => gold
 }
+
+// What a memory is drawn in. `first` and `second` are for its two things, and `edge` goes round a
+// name.
+pub table Ground | first: Str | second: Str | plain: Str | landmark: Str | edge: Str {
+  island         | sky        | lilac       | "white"    | shallows      | night
+  print          | "#0873b8"  | "#8a2fd0"   | night      | leaf          | sheet
+}

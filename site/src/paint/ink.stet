@@ -27,9 +27,7 @@ pub fn inks_of(flight_number: Int) -> List<Text> {
   inks[(flight_number - 1) % inks.size].map(it => Text(it))
 }
 
-pub fn sheet_camera(width: F64) -> Camera {
-  camera_over_sheet(sheet * (width / sheet.x))
-}
+pub fn sheet_camera(width: F64) -> Camera { camera_over_sheet(sheet * (width / sheet.x)) }
 
 // Shows the whole sheet on a canvas of any shape.
 pub fn camera_over_sheet(size: Point) -> Camera {
@@ -61,6 +59,11 @@ pub fn draw_gaps(pen: Pen, flight: Impression, turns: F64) {
     spread = ease(turns, F64(turn), F64(turn + 1))
     if spread > 0.0 { draw_gap(pen, gap, spread, pair[Int(gap.team)]) }
   }
+}
+
+pub fn draw_turn(pen: Pen, flight: Impression, turn: Size) {
+  gap = flight.gaps[turn]
+  draw_gap(pen, gap, 1.0, inks_of(flight.number)[Int(gap.team)])
 }
 
 // A drop swells from the old place to the new one. Each of the two remembered lines has moved as

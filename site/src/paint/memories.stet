@@ -42,9 +42,9 @@ fn shirt_at(flight: Flight, turn: Size) -> Text { colours.shirt(team_of(flight.o
 
 fn draw_triangle(pen: Pen, here: Point, first: Point, second: Point, fill: Str, opacity: F64) {
   pen.faded(opacity, () => pen.shape([here, first, second], fill))
-  for (anchor, colour) in [(first, colours.sky), (second, colours.lilac)] {
+  for (anchor, colour) in [(first, pen.ground.first), (second, pen.ground.second)] {
     pen.line([here, anchor], 0.14, colour)
-    pen.disc(anchor, 0.3, colour)
+    pen.dot(anchor, 0.3, colour)
   }
 }
 
@@ -85,8 +85,8 @@ pub fn draw_working(pen: Pen, flight: Flight, turn: Size, progress: F64) {
 
   (to_first, to_second) =
     (metres(placement.recalled.to_first), metres(placement.recalled.to_second))
-  swing_compass(pen, first, to_first, crossed, 1.0, ease(progress, 0.0, 0.55), colours.sky)
-  swing_compass(pen, second, to_second, crossed, -1.0, ease(progress, 0.15, 0.7), colours.lilac)
+  swing_compass(pen, first, to_first, crossed, 1.0, ease(progress, 0.0, 0.55), pen.ground.first)
+  swing_compass(pen, second, to_second, crossed, -1.0, ease(progress, 0.15, 0.7), pen.ground.second)
   if progress >= crossing_reached {
     draw_wish(pen, placement, ease(progress, crossing_reached, 1.0))
   }
@@ -109,14 +109,14 @@ fn swing_compass(
   pen.faded(1.0 - ease(swept, 0.9, 1.0), () => {
     pencil = centre + direction(end) * radius
     pen.faded(0.13, () => pen.wedge(centre, radius, start, end, colour))
-    pen.line([centre, pencil], 0.14, "white")
-    pen.disc(pencil, 0.36, "white")
-    pen.ring(centre, 1.35, 0.24, colour)
+    pen.line([centre, pencil], 0.14, pen.ground.plain)
+    pen.dot(pencil, 0.36, pen.ground.plain)
+    pen.ring(centre, 1.35 * pen.nib, 0.24, colour)
   })
 }
 
 fn draw_wish(pen: Pen, placement: Placement, gone: F64) {
   crossed = placement.crossed.point()
-  pen.disc(crossed, 0.3, "white")
-  pen.line([crossed, crossed.mix(placement.spot.point(), gone)], 0.2, "white")
+  pen.dot(crossed, 0.3, pen.ground.plain)
+  pen.line([crossed, crossed.mix(placement.spot.point(), gone)], 0.2, pen.ground.plain)
 }

@@ -1,22 +1,64 @@
 // One flight of the print, alone on the paper.
+import ../island/flight { Flight }
+import ../memory/chain { chain }
+import ../picking { Disc }
 import ../viewing { Viewing }
 import ./camera { Camera }
 import ./colours
 import ./figures
 import ./ink
+import ./memories
 import ./pen { Pen }
+import ./spotlight
 
 // A disc can be read on a phone, and doesn't swell to hide its gap as the paper is enlarged.
 pub fn pen_for(camera: Camera) -> Pen {
-  Pen { camera, nib: camera.scale.clamp(7.5, 12.0) / camera.scale }
+  Pen { camera, nib: camera.scale.clamp(7.5, 12.0) / camera.scale, ground: :print }
 }
 
 pub fn draw(pen: Pen, viewing: Viewing) {
-  gaps = viewing.impression.gaps
   ink.draw_paper(pen)
-  ink.draw_flight(pen, viewing.impression)
-  for turn in 0..gaps.size { draw_footprint(pen, viewing, turn) }
-  for turn in 0..gaps.size { draw_disc(pen, viewing, turn) }
+  ink.draw_gaps(pen, viewing.impression, F64(viewing.placed))
+  for turn in 0..viewing.impression.gaps.size { draw_footprint(pen, viewing, turn) }
+  for turn in 0..viewing.placed { draw_disc(pen, viewing, turn) }
+  if viewing.chosen is some(id)
+      and viewing.flight is some(flight)
+      and flight.order.find(id) is some(turn) {
+    // A thin coat of paper over the rest keeps the chain easy to follow.
+    pen.faded(0.68, () => ink.draw_paper(pen))
+    if turn < viewing.placed {
+      pen.faded(0.5, () => ink.draw_turn(pen, viewing.impression, turn))
+    }
+
+    draw_chain(pen, viewing, flight, turn)
+  }
+}
+
+// As on the island, a link is drawn as it was remembered until its player is back.
+fn draw_chain(pen: Pen, viewing: Viewing, flight: Flight, turn: Size) {
+  links = chain(flight.rebuild.web, turn)
+  back = links.filter(link => link < viewing.placed)
+  for link in reverse back {
+    pen.faded(
+      if link == turn { 0.6 } else { 0.15 },
+      () => memories.draw_working(pen, flight, link, 1.0),
+    )
+  }
+
+  for link in links { spotlight.draw_threads(pen, flight, viewing.placed, link) }
+  if turn < viewing.placed { spotlight.star_who_mattered_most(pen, flight, turn) }
+  for link in links { draw_footprint(pen, viewing, link) }
+  for link in reverse back { draw_disc(pen, viewing, link) }
+  named = links.map(link => {
+    shift = viewing.impression.gaps[link].player
+    Disc {
+      id: flight.order[link],
+      at: (if back.has(link) { shift.to } else { shift.from }).point(),
+    }
+  })
+
+  spotlight.draw_halo(pen, named[0].at)
+  spotlight.write_names(pen, flight, links, named)
 }
 
 // The ring is wider than a disc, so that it shows however near the player came.

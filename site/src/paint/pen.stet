@@ -3,11 +3,11 @@ import math { pi, tau }
 import vectors { vec2 }
 import ../memory/spot { Point }
 import ./camera { Camera }
-import ./colours
+import ./colours { Ground }
 import ./surface { Surface }
 
 // `nib` scales what only marks a place, such as a line or a dot, and has no true size.
-pub data Pen { camera: Camera, nib: F64 = 1.0 }
+pub data Pen { camera: Camera, nib: F64 = 1.0, ground: Ground = :island }
 
 pub fn direction(angle: F64) -> Point { vec2(angle.cos(), angle.sin()) }
 
@@ -102,7 +102,7 @@ pub fn Pen.labels(self, labels: [Label]) {
 fn Pen.write_label(self, label: Label, baseline: F64) {
   font = "600 11px system-ui, sans-serif"
   @placed(label.at, @upright(), scale: 1.0 / @camera.scale, () => {
-    Surface.write(label.text, baseline, font, label.colour, colours.night)
+    Surface.write(label.text, baseline, font, label.colour, @ground.edge)
   })
 }
 

@@ -20,32 +20,34 @@ pub fn draw_chain(pen: Pen, island: Island, flight: Flight, turn: Size) {
   }
 
   pen.faded(0.4, () => figures.draw(pen, island))
-  for link in links { draw_threads(pen, island, flight, link) }
+  for link in links { draw_threads(pen, flight, island.placed, link) }
   discs = chain_discs(island, flight, turn)
   if turn < island.placed { star_who_mattered_most(pen, flight, turn) }
   for disc in reverse discs { figures.draw_player(pen, disc.id, disc.at) }
-  pen.labels(
-    discs.map(disc => name_player(disc.id, disc.at)) + name_landmarks(flight, links, discs)
-  )
+  write_names(pen, flight, links, discs)
 
   // Once play has resumed, a faint line leads to wherever the player has run.
   (then, now) = (discs[0].at, island.airfield.at(discs[0].id))
-  if then != now { pen.faded(0.4, () => pen.line([then, now], 0.08, "white")) }
+  if then != now {
+    pen.faded(0.4, () => pen.line([then, now], 0.08, pen.ground.plain))
+  }
+
   draw_halo(pen, then)
 }
 
 // For a player whom no memory has placed yet.
 pub fn draw_alone(pen: Pen, island: Island, id: Size) {
   draw_halo(pen, island.airfield.at(id))
-  pen.labels([name_player(id, island.airfield.at(id))])
+  pen.labels([name_player(pen, id, island.airfield.at(id))])
 }
 
-fn draw_halo(pen: Pen, at: Point) { pen.ring(at, 1.3, 0.3, "white") }
+pub fn draw_halo(pen: Pen, at: Point) { pen.ring(at, 1.3 * pen.nib, 0.3, pen.ground.plain) }
 
 // The star goes under their disc, and its points show all round.
-fn star_who_mattered_most(pen: Pen, flight: Flight, turn: Size) {
+pub fn star_who_mattered_most(pen: Pen, flight: Flight, turn: Size) {
   centre = flight.rebuild.returned[mattered_most(flight.rebuild, turn) else return].point()
-  corners = List.filled_by(17, at => centre + direction(F64(at) * tau / 16.0) * [2.5, 1.6][at % 2])
+  reaches = [2.5 * pen.nib, 1.6 * pen.nib]
+  corners = List.filled_by(17, at => centre + direction(F64(at) * tau / 16.0) * reaches[at % 2])
   pen.shape(corners, colours.lime)
   pen.line(corners, 0.12, colours.night)
 }
@@ -64,19 +66,26 @@ fn draw_link(pen: Pen, island: Island, flight: Flight, turn: Size) {
 }
 
 // Bold lines from a player to the two things that they rely on make the chain easy to follow.
-fn draw_threads(pen: Pen, island: Island, flight: Flight, turn: Size) {
-  spots = if turn < island.placed { flight.rebuild.returned } else { flight.rebuild.web.stood }
+pub fn draw_threads(pen: Pen, flight: Flight, placed: Size, turn: Size) {
+  spots = if turn < placed { flight.rebuild.returned } else { flight.rebuild.web.stood }
   memory = flight.rebuild.web.memories[turn]
-  for (anchor, colour) in [(memory.first, colours.sky), (memory.second, colours.lilac)] {
+  for (anchor, colour) in [(memory.first, pen.ground.first), (memory.second, pen.ground.second)] {
     pen.line([spots[turn].point(), anchor.among(spots).point()], 0.26, colour)
-    pen.disc(anchor.among(spots).point(), 0.45, colour)
+    pen.dot(anchor.among(spots).point(), 0.45, colour)
   }
 }
 
-fn name_player(id: Size, at: Point) -> Label { Label { text: name_of(id), at, colour: "white" } }
+pub fn write_names(pen: Pen, flight: Flight, links: [Size], discs: [Disc]) {
+  players = discs.map(disc => name_player(pen, disc.id, disc.at))
+  pen.labels(players + name_landmarks(pen, flight, links, discs))
+}
+
+fn name_player(pen: Pen, id: Size, at: Point) -> Label {
+  Label { text: name_of(id), at, colour: pen.ground.plain }
+}
 
 // A landmark goes unnamed if a player would be in the way.
-fn name_landmarks(flight: Flight, links: [Size], discs: [Disc]) -> List<Label> {
+fn name_landmarks(pen: Pen, flight: Flight, links: [Size], discs: [Disc]) -> List<Label> {
   anchors =
     links.map(link => flight.rebuild.web.memories[link]).flat_map(it => [it.first, it.second])
   Landmark.all
@@ -84,7 +93,7 @@ fn name_landmarks(flight: Flight, links: [Size], discs: [Disc]) -> List<Label> {
     .map(it => Label {
       text: it.label.replace("the ", ""),
       at: it.spot().point(),
-      colour: colours.shallows,
+      colour: pen.ground.landmark,
     })
     .filter(label => discs.all(disc => (disc.at - label.at).length() > 4.5))
 }

@@ -9,7 +9,7 @@ li { margin: 0 }
 
   li { position: relative; padding-left: 1.8em; line-height: 1.35 }
   li::before, li::after { content: ""; position: absolute; box-sizing: border-box }
-  li::before { top: 0.05em; left: 0; width: 1.25em; height: 1.25em; border-radius: 0.25em; background: var(--night) }
+  li::before { top: 0.05em; left: 0; width: 1.25em; height: 1.25em; border-radius: 0.25em; background: var(--scrap, var(--night)) }
   li::after { top: 0.3em; left: 0.25em; width: 0.75em; height: 0.75em; border: 2px solid }
   .footprint::after { border-radius: 50%; color: var(--coral) }
   .first::after { border-width: 2px 0 0 2px; border-radius: 100% 0 0; color: var(--sky) }

@@ -1,33 +1,49 @@
 // The list of memories that placed the chosen player.
 import icons { Icon }
 import ../island/cast { Team, name_of, role_of, shirt_of, team_of }
+import ../island/flight { Flight }
 import ../session
 import ../testimony { Link }
 
 pub view ChainCard() {
-  <section class="says-who" class.has-chosen={session.chosen is not none}>
-    <header>
-      <h2>"Says who?"</h2>
-      <PlayerPicker/>
-    </header>
-    if session.chosen is some(id) { <Chain id={id}/> } else { <Key/> }
-  </section>
-}
-
-view PlayerPicker() {
-  live chosen = session.chosen.map(id => "{id}") else ""
-
   // On a phone, a choice moves the card, so the window follows it.
   fn pick(id: Int?) {
     session.choose(id)
     Window.scroll_into_view("player")
   }
 
-  <select id="player" aria-label="Player" value={@chosen} on.change={pick(value.to_int())}>
+  <section class="says-who" class.has-chosen={session.chosen is not none}>
+    <header>
+      <h2>"Says who?"</h2>
+      <PlayerPicker
+        id="player"
+        aria-label="Player"
+        players={session.choosable}
+        chosen={session.chosen}
+        on.choose={pick(value)}
+      />
+    </header>
+    if session.chosen is some(id) {
+      <Chain
+        flight={session.island.flight}
+        placed={session.island.placed}
+        id={id}
+        on.choose={session.choose(value)}
+      />
+    } else {
+      <Key/>
+    }
+  </section>
+}
+
+pub view PlayerPicker(players: Int, chosen: Size?, on.choose: Int?, ...select) {
+  live picked = chosen.map(id => "{id}") else ""
+
+  <select value={@picked} on.change={on.choose(value.to_int())} ...>
     <option value="">"Nobody chosen"</option>
     for team in Team.all {
       <optgroup label={team.label}>
-        for id in 0..session.choosable if team_of(id) == team {
+        for id in 0..players if team_of(id) == team {
           <option value="{id}">"{shirt_of(id)} {name_of(id)}"</option>
         }
       </optgroup>
@@ -48,12 +64,11 @@ view Key() {
   </p>
 }
 
-view Chain(id: Size) {
-  live links =
-    session.island.flight.map(flight => testimony.links(flight, session.island.placed, id)) else []
+pub view Chain(flight: Flight?, placed: Size, id: Size, on.choose: Size) {
+  live links = flight.map(it => testimony.links(it, placed, id)) else []
 
   <p class="summary">
-    match session.island.flight?.number {
+    match flight?.number {
       none => "{name_of(id)} has nothing to remember until the siren goes."
       some(number)
         if @links.is_empty() => "{name_of(id)} joined after flight {number}, and wasn't placed from memory."
@@ -65,20 +80,18 @@ view Chain(id: Size) {
     }
   </p>
   if @links.any(link => link.moved is not none) {
-    <p class="caveat">
-      "How far each moved {name_of(id)} needn't add up, since errors can cancel."
-    </p>
+    <p class="caveat">"The moves needn't add up, since errors can cancel."</p>
   }
   <ol class="chain">
-    for link in @links { <LinkRow link={link}/> }
+    for link in @links { <LinkRow link={link} on.choose={on.choose(link.id)}/> }
   </ol>
 }
 
-view LinkRow(link: Link) {
+view LinkRow(link: Link, on.choose) {
   <li class="team-{team_of(link.id).name}">
     <span class="shirt" aria-hidden="true">{shirt_of(link.id)}</span>
     <p class="who">
-      <button class="link" on.click={session.choose(link.id)}>{name_of(link.id)}</button>
+      <button class="link" on.click={on.choose()}>{name_of(link.id)}</button>
       <small>{role_of(link.id).name}</small>
       <b class="outcome">{link.outcome}</b>
     </p>

@@ -47,7 +47,9 @@ pub view FlightLog() {
   >
     view cell(row, field) {
       match field {
-        "number" => <button class="link row-link" on.click={lookback.open(row.id)}>"Flight {row.number}"</button>
+        "number" => <button class="link row-link" on.click={lookback.open(row.id)}>
+          "Flight {row.number}"
+        </button>
         "sharpness" => "{row.sharpness}%"
         "wishing" => "{row.wishing}%"
         "gap" => "{length(row.gap)}"

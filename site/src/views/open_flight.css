@@ -53,9 +53,31 @@ header {
   background: var(--sheet);
 
   canvas { display: block; width: 100cqw; height: 100cqh }
+  .over-player { cursor: pointer }
 }
 
-.words { grid-area: words; padding: 0.8rem 1rem; overflow-y: auto; background: var(--sand) }
+/* The key's scraps are of paper here, and match Ground.print in src/paint/colours.stet. */
+.words {
+  grid-area: words;
+  display: grid;
+  grid-template: auto minmax(0, 1fr) / minmax(0, 1fr);
+  background: var(--sand);
+  --scrap: var(--sheet);
+  --sky: #0873b8;
+  --lilac: #8a2fd0;
+}
+
+.picker {
+  display: flex;
+  align-items: center;
+  justify-content: space-between;
+  padding: 0.4rem 1rem;
+
+  h3 { margin: 0; font: italic 400 1.25rem / 1.2 var(--font-heading) }
+}
+
+#testimony { display: grid; align-content: start; gap: 0.4rem; padding: 0 1rem; overflow-y: auto }
+.not-kept { padding: 1rem }
 
 @media (max-width: 60rem) and (orientation: portrait) {
   .layout {

@@ -12,11 +12,16 @@ import ../paint/canvas { Canvas, size_of }
 import ../paint/ink
 import ../paint/past_flight
 import ../paint/surface { Surface }
+import ../picking
 import ../viewing { Viewing }
+import ./chain { Chain, PlayerPicker }
 import ./flight_log { gain_text }
 
 // However far the paper is zoomed, its canvas has no more pixels across than this.
 const most_pixels = 3360.0
+
+// A click this many pixels from a disc still chooses it.
+const reach = 22.0
 
 pub view OpenFlight(viewing: Viewing) {
   live title = "Flight {viewing.impression.number}"
@@ -33,13 +38,7 @@ pub view OpenFlight(viewing: Viewing) {
       </header>
       <Figures flight={viewing.impression}/>
       <Paper viewing={viewing}/>
-      <div class="words">
-        if viewing.flight is none {
-          <p class="not-kept">
-            "This flight's memories weren't kept, so it has no replay or chains."
-          </p>
-        }
-      </div>
+      <Words viewing={viewing}/>
     </div>
   </dialog.Dialog>
 }
@@ -58,15 +57,60 @@ view Figures(flight: Impression) {
   </dl>
 }
 
+view Words(viewing: Viewing) {
+  task start_each_chain_at_its_top {
+    restart on viewing.id, viewing.chosen
+
+    Window.scroll("testimony", 0, 0)
+  }
+
+  <section class="words">
+    if viewing.flight is some(flight) {
+      <div class="picker">
+        <h3>"Says who?"</h3>
+        <PlayerPicker
+          aria-label="Player in this flight"
+          players={flight.order.size}
+          chosen={viewing.chosen}
+          on.choose={lookback.choose(value)}
+        />
+      </div>
+      <div id="testimony" tabindex="-1">
+        if viewing.chosen is some(id) {
+          <Chain
+            flight={viewing.flight}
+            placed={viewing.placed}
+            id={id}
+            on.choose={lookback.choose(value)}
+          />
+        } else {
+          <p>"Each ring is where a player stood, and their disc is where they went back."</p>
+          <p>
+            "Choose a disc or a name to trace the memories that placed them, and see whose mistake mattered most."
+          </p>
+        }
+      </div>
+    } else {
+      <p class="not-kept">"This flight's memories weren't kept, so it has no replay or chains."</p>
+    }
+  </section>
+}
+
 view Paper(viewing: Viewing) {
   var size: Point = vec2(0.0, 0.0)
   var zoom = Zoom.new()
+  var is_over_player = false
 
   // It's painted afresh for each zoom, so that the lines stay fine and the names stay one size.
   live camera = ink.camera_over_sheet(@size * @zoom.scale)
 
   fn keep_measured(canvas: HTMLCanvasElement) {
     ResizeObserver(_ => @size = size_of(canvas)).observe(canvas)
+  }
+
+  fn player_under(event: PointerEvent) -> Size? {
+    pixel = vec2(event.x / event.width, event.y / event.height) * @camera.size
+    picking.player_on_paper(viewing, @camera.point_at(pixel), reach / @camera.scale)
   }
 
   task paint {
@@ -80,11 +124,14 @@ view Paper(viewing: Viewing) {
   }
 
   <div class="paper">
-    <Zoomable label="The flight" zoom={edit @zoom}>
+    <Zoomable label="Where everyone stood, and where they went back" zoom={edit @zoom}>
+      // Without a pointer, a player is chosen from the list.
       <canvas
         id="flight"
-        role="img"
-        aria-label="Where everyone stood, and where they went back"
+        role="presentation"
+        class.over-player={@is_over_player}
+        on.pointermove={@is_over_player = player_under(event) is not none}
+        on.click={if player_under(event) is some(id) { lookback.choose(id) }}
         on.mount={keep_measured(element)}
       ></canvas>
     </Zoomable>

@@ -6,7 +6,6 @@ import ../helpers {
 import ../island/cast { Crowd }
 import ../island/island { Island }
 import ../memory/recall { Mind }
-import ../paint/colours
 
 with test_tabs
 
@@ -36,13 +35,27 @@ fn open_flight(tab: BrowserTab, number: Int) {
 
 fn figures(tab: BrowserTab) -> Text { text_of(tab, ".layout > header h2, .figures dd") }
 
-fn pixel_on_paper(tab: BrowserTab, point: Point) -> Point {
-  box = tab.bounding_box(css("#flight"))
+const picker = "Player in this flight"
+
+fn told(tab: BrowserTab, selector: Str) -> List<Text> { tab.texts(css("#testimony {selector}")) }
+
+fn marked(tab: BrowserTab) -> List<Text> { told(tab, "li:has(.most) button") }
+
+// Clicks a point of the ground on one of the sheets, however that's zoomed.
+fn click_paper(tab: BrowserTab, canvas: Str, point: Point) {
+  pixel = pixel_on_paper(tab, canvas, point)
+  tab.point_at(css(canvas), pixel.x, pixel.y)
+  tab.pointer_down()
+  tab.pointer_up()
+}
+
+fn pixel_on_paper(tab: BrowserTab, canvas: Str, point: Point) -> Point {
+  box = tab.bounding_box(css(canvas))
   ink.camera_over_sheet(vec2(box.width, box.height)).pixel_at(point)
 }
 
 fn paper_colour(tab: BrowserTab, point: Point) -> Text {
-  colour_of_pixel(tab, "#flight", pixel_on_paper(tab, point))
+  colour_of_pixel(tab, "#flight", pixel_on_paper(tab, "#flight", point))
 }
 
 test "after a reload, a flight opens as it was, whatever the sliders say" {
@@ -57,6 +70,14 @@ test "after a reload, a flight opens as it was, whatever the sliders say" {
     open_flight(tab, 1)
     expect figures(tab) == "Flight 1 | 22 | 70% | 30% | 1.1 m | 51 cm nearer"
     expect tab.count(css(".not-kept")) == 0
+    tab.type(picker, "6 Malia")
+    expect told(tab, ".chain button") == ["Malia", "Kelese", "Alopua", "Sione", "Tala", "Lupe"]
+    expect told(tab, ".outcome")[0] == "66 cm out"
+    expect told(tab, ".first")[0] == "7.1 m from in-law Kelese, recalls 6.1 m"
+    expect told(tab, ".moved")[..2] == ["Moved Malia 1.3 m", "Moved Malia 1.1 m"]
+    expect marked(tab) == ["Malia"]
+    tab.type(picker, "2 Tavita")
+    expect marked(tab) == ["Sina"]
   }
 }
 
@@ -112,6 +133,7 @@ test "flights from before memories were kept open with their ink and figures" {
   for number in 1..=2 {
     expect figures(tab) == "Flight {number} | 6 | 40% | 60% | 2.6 m | 4.5 m nearer"
     expect text_of(tab, ".not-kept").contains("memories weren't kept")
+      and not tab.is_visible(picker)
     expect paper_colour(tab, vec2(15.0, -4.0)) == ink.inks_of(number)[0]
     tab.click("Later")
     wait(500ms)
@@ -140,4 +162,52 @@ test "the match holds still, and goes on afterwards with its own player, paused 
   expect tab.screen() == before
   expect tab.stored_file("print/0")?.text() == known_record()
   expect becomes_true(4s, () => text_of(tab, ".headline") == "The plane turns") == not was_paused
+}
+
+test "each disc chooses its player, and the match's own choice is left alone" {
+  set_time_limit(120s)
+  (flight, tab) = (known_flight(), open_with([known_record()]))
+  open_flight(tab, 1)
+  for turn, id in flight.order {
+    click_paper(tab, "#flight", flight.rebuild.returned[turn].point())
+    expect tab.value(picker) == "{id}"
+  }
+
+  tab.click("Zoom in")
+  wait(1s)
+  click_paper(tab, "#flight", flight.rebuild.returned[2].point())
+  expect told(tab, ".chain button") == ["Tala", "Lupe"]
+  tab.click("Lupe")
+  expect told(tab, ".chain button") == ["Lupe"]
+  tab.press("escape")
+  tab.click("Close")
+  expect tab.value("Player") == ""
+}
+
+test "a perfect flight is exactly right in every link, and nobody is marked" {
+  set_time_limit(120s)
+  tab = open_match(seed: 11)
+  tab.type("Sharpness of memory", "100")
+  tab.type("Wishful thinking", "0")
+  tab.click("10×")
+  fly(tab)
+  tab.type("Sharpness of memory", "20")
+  tab.type("Wishful thinking", "80")
+  open_flight(tab, 1)
+  tab.type(picker, "6 Malia")
+  expect told(tab, ".outcome") == List.filled(6, "exactly right") and marked(tab) == []
+}
+
+test "Later keeps the chosen player just if they played" {
+  tab = open_with([record_of(1, 40), record_of(2, 6)])
+  open_flight(tab, 1)
+  tab.type(picker, "20 Timo")
+  tab.click("Later")
+  expect tab.value(picker) == "" and told(tab, ".chain") == []
+  expect tab.count(css(".words optgroup option")) == 6
+
+  tab.click("Earlier")
+  tab.type(picker, "1 Losa")
+  tab.click("Later")
+  expect tab.value(picker) == "1" and told(tab, ".summary")[0].starts_with("For flight 2, Losa")
 }

@@ -3,7 +3,9 @@ import math
 import random
 import test_tabs { BrowserTab, becomes_true, css, wait }
 import vectors { vec2 }
-import ../helpers { colour_at, colour_of_pixel, fly, open_match, text_of, twin_at, wait_for_headline }
+import ../helpers {
+  colour_at, colour_of_pixel, fly, open_match, text_of, twin_at, wait_for_headline,
+}
 import ../island/impression { Gap, Impression, Shift }
 import ../memory/recall { perfect }
 import ../memory/spot { Point, Spot }

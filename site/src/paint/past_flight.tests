@@ -1,0 +1,84 @@
+import vectors { vec2 }
+import ../helpers { known_flight, leans_on, tavita }
+import ../island/cast { name_of, shirt_of }
+import ../island/impression { Impression }
+import ../memory/recall { perfect }
+import ./colours { Ground }
+import ./surface { Surface }
+import ./tracing { Mark, Tracing, are_together }
+
+fn traced(viewing: Viewing) -> List<Mark> {
+  var paper = Tracing()
+  with Surface = edit paper { draw(pen_for(ink.sheet_camera(900.0)), viewing) }
+  paper.marks
+}
+
+fn ink_among(marks: [Mark]) -> List<Mark> { marks.filter(it => ink.inks_of(1).has(it.colour)) }
+
+// The ink that the first few players left in the print.
+fn printed(flight: Flight, turns: Size) -> List<Mark> {
+  var paper = Tracing(), impression = Impression(flight)
+  impression.gaps.truncate(turns)
+  with Surface = edit paper {
+    ink.draw_dry(Pen { camera: ink.sheet_camera(900.0) }, [impression])
+  }
+
+  paper.marks
+}
+
+// The players whose number is written where they went back.
+fn numbered(marks: [Mark], flight: Flight) -> List<Size> {
+  numbers = marks.filter(mark => mark.form is :text(text) and text.to_int() is not none)
+  var ids = List<Size>()
+  for mark in numbers {
+    turn = flight.rebuild.returned.find_where(it => mark.reach_from(it.point()) < 1.0)
+    id = flight.order[turn else panic("a number is where nobody went")]
+    expect mark.form == :text("{shirt_of(id)}")
+    if not ids.has(id) { ids.push(id) }
+  }
+
+  ids
+}
+
+test "the paper has the flight's ink, a ring where each stood, and their disc where they went" {
+  flight = known_flight()
+  marks = traced(Viewing("a", Impression(flight)))
+  expect ink_among(marks) == printed(flight, 22) and numbered(marks, flight) == flight.order
+  rings = marks.filter(mark => mark.form == :stroked)
+  expect rings.size == 22
+  for turn, ring in rings {
+    expect ring.reach_from(flight.rebuild.web.stood[turn].point()).is_near(1.2, 1e-6)
+  }
+}
+
+test "every chain has its own bold lines and names, and no others" {
+  flight = known_flight()
+  var viewing = Viewing("a", Impression(flight))
+  for turn, id in flight.order {
+    viewing.choose(id)
+    marks = traced(viewing)
+    links = List.filled_by(22, at => Size(21 - at)).filter(link => leans_on(flight, turn, link))
+    bold = marks.filter(it => it.points.size == 2 and it.width > 0.2 and it.opacity == 1.0)
+    expect bold.map(line => (line.points[0], line.points[1])) == links.flat_map(link => {
+      gap = viewing.impression.gaps[link]
+      [gap.first, gap.second].map(thing => (gap.player.to.point(), thing.to.point()))
+    })
+
+    for other, player in flight.order {
+      expect marks.any(mark => mark.form == :text(name_of(player))) == links.has(other)
+    }
+  }
+}
+
+test "Sina has the star in Tavita's chain, and a perfect flight has no star or ink" {
+  var flight = known_flight(), viewing = Viewing("a", Impression(known_flight()))
+  viewing.choose(tavita)
+  sina = flight.rebuild.returned[flight.order.find(5) else panic("she played")].point()
+  stars = traced(viewing).filter(mark => mark.colour == colours.lime)
+  expect stars.size == 1 and stars[0].reach_from(sina).is_near(2.5, 1e-6)
+
+  flight.rethink(perfect)
+  viewing = Viewing("b", Impression(flight))
+  viewing.choose(tavita)
+  expect ink_among(traced(viewing)) == [] and traced(viewing).all(it => it.colour != colours.lime)
+}
