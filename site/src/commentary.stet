@@ -6,6 +6,8 @@ import ./island/island { Island }
 import ./island/plane
 import ./memory/anchor { Anchor }
 
+const remembering = "Each player remembers their place by two things nearby."
+
 pub fn headline(island: Island) -> Text {
   match island.phase {
     :playing => if island.football.scorers is some(team) {
@@ -35,18 +37,27 @@ pub fn detail(island: Island) -> Text {
   flight = island.flight else return countdown(island)
   match island.phase {
     :playing => countdown(island)
-    :remembering => "Each player remembers their place by two things nearby."
+    :remembering => remembering
     :scattering => "The plane circles. Still on the runway: {stragglers(island.airfield)}."
     :waiting => "Flight {flight.number} has the runway to itself."
     :returning => "The goals go back first."
-    :rebuilding => {
-      turn = island.placed
-      memory = flight.rebuild.web.memories[turn]
-      anchors = "{anchor_name(flight, memory.first)} and {anchor_name(flight, memory.second)}"
-      "{turn + 1} of {flight.order.size}: {name_of(flight.order[turn])} measures from {anchors}."
-    }
+    :rebuilding => measuring(flight, island.placed)
     :admiring => verdict(flight)
   }
+}
+
+// A replay tells of the player who's on their way back, or else of the last who arrived.
+pub fn replay_caption(flight: Flight, placed: Size, progress: F64) -> Text {
+  if progress > 0.0 { return measuring(flight, placed) }
+  if placed == 0 { return "Nobody is back yet. {remembering}" }
+  step = measuring(flight, placed - 1)
+  if placed < flight.order.size { step } else { "{step} Everyone is back." }
+}
+
+fn measuring(flight: Flight, turn: Size) -> Text {
+  memory = flight.rebuild.web.memories[turn]
+  anchors = "{anchor_name(flight, memory.first)} and {anchor_name(flight, memory.second)}"
+  "{turn + 1} of {flight.order.size}: {name_of(flight.order[turn])} measures from {anchors}."
 }
 
 fn countdown(island: Island) -> Text {

@@ -24,6 +24,29 @@ pub fn choose(id: Int?) {
   if edit @viewing is some(viewing) { viewing.choose(id) }
 }
 
+pub fn slide_to(placed: Size) {
+  if edit @viewing is some(viewing) { viewing.slide_to(placed) }
+}
+
+pub fn replay() {
+  if edit @viewing is some(viewing) { viewing.replay() }
+}
+
+pub fn pause_or_resume() {
+  if edit @viewing is some(viewing) { viewing.pause_or_resume() }
+}
+
+task run_replay {
+  run while @viewing?.is_replaying == true
+
+  var last_frame = await Window.next_frame()
+  loop {
+    now = await Window.next_frame()
+    if edit @viewing is some(viewing) { viewing.advance((now - last_frame) / 1000.0) }
+    last_frame = now
+  }
+}
+
 pub fn close() { @viewing = none }
 
 task close_once_erased {

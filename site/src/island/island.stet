@@ -212,10 +212,13 @@ fn Island.play(edit self) {
   if @seconds_to_siren() <= 0.0 { @sound_siren() }
 }
 
-// How much of the present turn is done, from 0 to 1. The first turns are slow, to show the method.
-pub fn Island.turn_progress(self) -> F64 {
-  brisk = min(22.0 / F64(@crowd), 1.4)
-  @seconds / max(brisk, 3.0 * (0.78).powi(@placed))
+// How much of the present turn is done, from 0 to 1.
+pub fn Island.turn_progress(self) -> F64 { @seconds / seconds_for_turn(@placed, @crowd) }
+
+// The first turns are slow, to show the method.
+pub fn seconds_for_turn(turn: Size, crowd: Int) -> F64 {
+  brisk = min(22.0 / F64(crowd), 1.4)
+  max(brisk, 3.0 * (0.78).powi(turn))
 }
 
 fn Island.rebuild(edit self) {

@@ -1,5 +1,7 @@
 // One flight of the print, alone on the paper.
+import ../easing { ease }
 import ../island/flight { Flight }
+import ../island/island { crossing_reached }
 import ../memory/chain { chain }
 import ../picking { Disc }
 import ../viewing { Viewing }
@@ -18,7 +20,8 @@ pub fn pen_for(camera: Camera) -> Pen {
 
 pub fn draw(pen: Pen, viewing: Viewing) {
   ink.draw_paper(pen)
-  ink.draw_gaps(pen, viewing.impression, F64(viewing.placed))
+  ink.draw_gaps(pen, viewing.impression, F64(viewing.placed) + ease(viewing.progress, 0.6, 1.0))
+  draw_last_step(pen, viewing)
   for turn in 0..viewing.impression.gaps.size { draw_footprint(pen, viewing, turn) }
   for turn in 0..viewing.placed { draw_disc(pen, viewing, turn) }
   if viewing.chosen is some(id)
@@ -32,6 +35,34 @@ pub fn draw(pen: Pen, viewing: Viewing) {
 
     draw_chain(pen, viewing, flight, turn)
   }
+
+  draw_turn_under_way(pen, viewing)
+}
+
+// That's the web of memories, or the latest player's arcs. They fade as the next turn begins.
+fn draw_last_step(pen: Pen, viewing: Viewing) {
+  flight = viewing.flight else return
+  if viewing.is_rebuilt() { return }
+  pen.faded(1.0 - ease(viewing.progress, 0.0, 0.4), () => {
+    if viewing.placed == 0 {
+      pen.faded(0.6, () => memories.draw_web(pen, flight, 1.0))
+    } else {
+      memories.draw_working(pen, flight, viewing.placed - 1, 1.0)
+    }
+  })
+}
+
+// The disc appears where the arcs cross, and then sidles toward the goal.
+fn draw_turn_under_way(pen: Pen, viewing: Viewing) {
+  flight = viewing.flight else return
+  (turn, progress) = (viewing.placed, viewing.progress)
+  if progress == 0.0 { return }
+  memories.draw_working(pen, flight, turn, progress)
+  placement = flight.rebuild.placement(turn)
+  at = placement.crossed.point().mix(placement.spot.point(), ease(progress, crossing_reached, 1.0))
+  pen.faded(ease(progress, 0.6, crossing_reached), () => {
+    figures.draw_player(pen, flight.order[turn], at)
+  })
 }
 
 // As on the island, a link is drawn as it was remembered until its player is back.

@@ -1,5 +1,5 @@
 import vectors { vec2 }
-import ../helpers { known_flight, leans_on, tavita }
+import ../helpers { known_flight, leans_on, malia, tavita }
 import ../island/cast { name_of, shirt_of }
 import ../island/impression { Impression }
 import ../memory/recall { perfect }
@@ -81,4 +81,51 @@ test "Sina has the star in Tavita's chain, and a perfect flight has no star or i
   viewing = Viewing("b", Impression(flight))
   viewing.choose(tavita)
   expect ink_among(traced(viewing)) == [] and traced(viewing).all(it => it.colour != colours.lime)
+}
+
+test "at each step, just those who are back have discs and ink" {
+  flight = known_flight()
+  var viewing = Viewing("a", Impression(flight))
+  for placed in 0..=22 {
+    viewing.slide_to(placed)
+    viewing.choose(none)
+    expect ink_among(traced(viewing)) == printed(flight, placed)
+    expect numbered(traced(viewing), flight) == flight.order[..placed]
+
+    viewing.choose(malia)
+    (marks, due) = (traced(viewing), printed(flight, placed))
+    expect ink_among(marks).all(mark => due.any(it => it.points == mark.points))
+    expect numbered(marks, flight) == flight.order[..placed]
+    expect marks.any(mark => mark.colour == colours.lime) == (placed >= 11)
+  }
+
+  expect flight.order[..3].map(id => name_of(id)) == ["Lupe", "Iakopo", "Tala"]
+}
+
+test "with nobody back, each player's memory is a triangle" {
+  var viewing = Viewing("a", Impression(known_flight()))
+  viewing.slide_to(0)
+  triangles = traced(viewing).filter(mark => mark.points.size == 3)
+  expect triangles.size == 22
+  for turn, gap in viewing.impression.gaps {
+    for corner, thing in [gap.player, gap.first, gap.second] {
+      expect tracing.are_together(triangles[turn].points[corner], thing.from.point())
+    }
+  }
+}
+
+test "a replay sweeps each player's arcs in turn, and ends on the picture that it opened with" {
+  var viewing = Viewing("a", Impression(known_flight()))
+  viewing.choose(each(none, some(10)))
+  opened = traced(viewing)
+  var swept = List<Size>()
+  viewing.replay()
+  while viewing.is_replaying {
+    // A compass shades a wedge only while it's swinging.
+    is_sweeping = traced(viewing).any(mark => mark.form == :filled and mark.points.size == 34)
+    if is_sweeping and swept.last() != viewing.placed { swept.push(viewing.placed) }
+    viewing.advance(0.25)
+  }
+
+  expect swept == List.filled_by(22, turn => Size(turn)) and traced(viewing) == opened
 }

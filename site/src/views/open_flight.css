@@ -17,6 +17,7 @@
   grid-template:
     "header figures" auto
     "paper  words" minmax(0, 1fr)
+    "replay words" auto
     / minmax(0, 1fr) clamp(21rem, 30vw, 30rem);
   height: 100dvh;
 }
@@ -56,6 +57,17 @@ header {
   .over-player { cursor: pointer }
 }
 
+.replay {
+  grid-area: replay;
+  display: grid;
+  grid-template-columns: auto auto minmax(0, 1fr);
+  align-items: center;
+  gap: 0.3rem 0.5rem;
+  padding: 0.6rem var(--margin);
+}
+
+.step { grid-column: 1 / -1; font-variant-numeric: tabular-nums }
+
 /* The key's scraps are of paper here, and match Ground.print in src/paint/colours.stet. */
 .words {
   grid-area: words;
@@ -81,7 +93,13 @@ header {
 
 @media (max-width: 60rem) and (orientation: portrait) {
   .layout {
-    grid-template: "header" auto "figures" auto "paper" min(38dvh, 76vw) "words" minmax(0, 1fr) / minmax(0, 1fr);
+    grid-template:
+      "header" auto
+      "figures" auto
+      "paper" min(38dvh, 76vw)
+      "replay" auto
+      "words" minmax(0, 1fr)
+      / minmax(0, 1fr);
   }
 
   .figures { padding-top: 0; background: none }
@@ -91,4 +109,8 @@ header {
   header { gap: 0.25rem; padding: 0.4rem 0.5rem }
   header h2 { font-size: 1.2rem }
   header button { padding-inline: 0.5rem; font-size: 0.8rem }
+  .replay { padding-block: 0.35rem }
+
+  /* There's always room for two lines, so that nothing jumps as the words change. */
+  .step { min-height: 2lh; font-size: 0.8rem; line-height: 1.25 }
 }

@@ -4,7 +4,7 @@ import icons { Icon }
 import vectors { vec2 }
 import extra/zoomable { Zoom, Zoomable }
 import widgets/dialog
-import ../commentary { length }
+import ../commentary { length, replay_caption }
 import ../island/impression { Impression }
 import ../lookback
 import ../memory/spot { Point }
@@ -38,6 +38,7 @@ pub view OpenFlight(viewing: Viewing) {
       </header>
       <Figures flight={viewing.impression}/>
       <Paper viewing={viewing}/>
+      <Replay viewing={viewing}/>
       <Words viewing={viewing}/>
     </div>
   </dialog.Dialog>
@@ -55,6 +56,33 @@ view Figures(flight: Impression) {
     <div><dt>"Average gap"</dt><dd>{length(flight.average_gap)}</dd></div>
     <div><dt>"Strikers to goal"</dt><dd>{gain_text(flight.strikers_gain)}</dd></div>
   </dl>
+}
+
+view Replay(viewing: Viewing) {
+  flight = viewing.flight else return
+
+  <div class="replay">
+    <button on.click={lookback.replay()}><Icon name={icons.rotate_ccw}/>"Replay"</button>
+    <button
+      class="icon"
+      aria-label={if viewing.is_replaying { "Pause the replay" } else { "Resume the replay" }}
+      disabled={viewing.is_rebuilt()}
+      on.click={lookback.pause_or_resume()}
+    >
+      <Icon name={if viewing.is_replaying { icons.pause } else { icons.play }}/>
+    </button>
+    // A browser holds a slider's value within its old range, so each flight gets a new slider.
+    <input
+      key={viewing.id}
+      type="range"
+      aria-label="Players back"
+      min={0}
+      max={viewing.players()}
+      value={viewing.placed}
+      on.input={lookback.slide_to(value)}
+    />
+    <p class="step">{replay_caption(flight, viewing.placed, viewing.progress)}</p>
+  </div>
 }
 
 view Words(viewing: Viewing) {

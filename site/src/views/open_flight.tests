@@ -6,6 +6,7 @@ import ../helpers {
 import ../island/cast { Crowd }
 import ../island/island { Island }
 import ../memory/recall { Mind }
+import ../paint/colours
 
 with test_tabs
 
@@ -134,6 +135,7 @@ test "flights from before memories were kept open with their ink and figures" {
     expect figures(tab) == "Flight {number} | 6 | 40% | 60% | 2.6 m | 4.5 m nearer"
     expect text_of(tab, ".not-kept").contains("memories weren't kept")
       and not tab.is_visible(picker)
+    expect not tab.is_visible("Replay") and not tab.is_visible("Players back")
     expect paper_colour(tab, vec2(15.0, -4.0)) == ink.inks_of(number)[0]
     tab.click("Later")
     wait(500ms)
@@ -153,8 +155,12 @@ test "the match holds still, and goes on afterwards with its own player, paused 
   tab.click("Enlarge the print")
   before = tab.screen()
 
+  for button in ["Flight 1", "Replay"] { tab.click(button) }
+  for player in ["6 Malia", "2 Tavita"] { tab.type(picker, player) }
+  wait(5s)
+
   // Later is disabled by its own click, which leaves nothing with the focus.
-  for button in ["Flight 1", "Later"] { tab.click(button) }
+  tab.click("Later")
   tab.set_frame_rate(1)
   wait(2m)
   tab.set_frame_rate(4)
@@ -207,7 +213,45 @@ test "Later keeps the chosen player just if they played" {
   expect tab.count(css(".words optgroup option")) == 6
 
   tab.click("Earlier")
+  expect tab.value("Players back") == "40"
   tab.type(picker, "1 Losa")
   tab.click("Later")
   expect tab.value(picker) == "1" and told(tab, ".summary")[0].starts_with("For flight 2, Losa")
+}
+
+test "the slider takes the players back one at a time, and the words follow" {
+  tab = open_with([known_record()])
+  open_flight(tab, 1)
+  tab.type(picker, "6 Malia")
+  rebuilt = told(tab, ".chain > li")
+  expect text_of(tab, ".step").starts_with("22 of 22: Losa measures from ")
+
+  tab.type("Players back", "3")
+  expect text_of(tab, ".step") == "3 of 22: Tala measures from Lupe and the fourth stripe."
+  expect told(tab, ".outcome") == List<Text>.filled(4, "not back yet") + ["1.9 m out", "61 cm out"]
+  expect told(tab, ".moved") == [] and marked(tab) == []
+
+  tab.type("Players back", "11")
+  expect told(tab, ".chain > li") == rebuilt
+  tab.type("Players back", "0")
+  expect text_of(tab, ".step").starts_with("Nobody is back yet.")
+}
+
+test "a replay can be paused, and ends where the slider does" {
+  set_time_limit(120s)
+  (flight, tab) = (known_flight(), open_with([known_record()]))
+  open_flight(tab, 1)
+  (opened, losa) = (tab.screen(), flight.rebuild.returned[21].point() + vec2(0.0, 0.65))
+  tab.click("Replay")
+  expect tab.value("Players back") == "0"
+  wait(4s)
+  tab.click("Pause the replay")
+  wait(5s)
+  expect tab.value("Players back") == "1" and text_of(tab, ".step").starts_with("2 of 22: Iakopo")
+  expect paper_colour(tab, losa) != colours.gold
+
+  tab.click("Resume the replay")
+  expect becomes_true(40s, () => tab.value("Players back") == "22")
+  wait(250ms)
+  expect tab.screen() == opened and paper_colour(tab, losa) == colours.gold
 }
