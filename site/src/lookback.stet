@@ -1,5 +1,7 @@
 // Which of the print's flights is open, if any.
 import ./dry_ink
+import ./memory/spot { Point }
+import ./picking
 import ./viewing { Viewing }
 
 pub var viewing: Viewing? = none
@@ -18,6 +20,12 @@ pub fn open(id: Str) {
   var opened = Viewing(id, dry_ink.flight(id) else return)
   opened.choose(@viewing?.chosen)
   @viewing = opened
+}
+
+pub fn open_ink_at(point: Point) {
+  (on_top, turn) = picking.ink_at(dry_ink.flights, point) else return
+  open(dry_ink.ids[on_top])
+  choose(@viewing?.flight?.order.get(turn))
 }
 
 pub fn choose(id: Int?) {

@@ -1,8 +1,10 @@
 // Where the players of a chain are shown, and which player a click is meant for.
 import ./island/flight { Flight }
+import ./island/impression { Impression }
 import ./island/island { Island }
 import ./memory/chain { chain }
 import ./memory/spot { Point }
+import ./paint/streak { Streak }
 import ./viewing { Viewing }
 
 pub data Disc { id: Size, at: Point }
@@ -47,4 +49,14 @@ fn nearest_of(discs: [Disc], point: Point, reach: F64) -> Size? {
 // Someone who has left the match can be chosen until the next siren, since chains still name them.
 pub fn choosable_players(island: Island) -> Int {
   max(island.crowd, island.flight?.order.size else 0)
+}
+
+// The position in `print` of the flight whose ink is on top here, and the turn that left it.
+pub fn ink_at(print: [Impression], point: Point) -> (Size, Size)? {
+  for position, flight in reverse print {
+    turn = flight.gaps.find_last_where(gap => Streak.of(gap, 1.0) is some(it) and it.covers(point))
+    return (position, turn else continue)
+  }
+
+  none
 }

@@ -1,5 +1,7 @@
+import ../helpers { known_flight }
+import ../island/cast { name_of }
 import ./recall { Mind, perfect, place }
-import ./spot { Spot }
+import ./spot { Spot, metres }
 import ./web { Web }
 
 const steady = Quirk { first_slip: 0, second_slip: 0, goal: Spot { x: 3000, y: 450 }, eagerness: 0 }
@@ -57,5 +59,18 @@ test "a move is the difference that one perfect mind would make" (
       expect squared_move(rebuild, turn, link)
         == spots[turn].squared_distance(rebuild.returned[turn])
     }
+  }
+}
+
+// Each place is in whole centimetres, and that rounding is passed down a chain.
+test "the moves are the owner's figures, to the 5 cm that they allow" {
+  flight = known_flight()
+  names = flight.order.map(id => name_of(id))
+  for (player, link, given) in [
+    ("Malia", "Malia", 1.33), ("Malia", "Kelese", 1.08), ("Tavita", "Petoa", 1.37),
+    ("Tavita", "Sina", 1.67), ("Tavita", "Lagi", 0.06), ("Losa", "Okilani", 1.55),
+  ] {
+    turns = [player, link].filter_map(name => names.find(name))
+    expect metres(squared_move(flight.rebuild, turns[0], turns[1])).is_near(given, 0.05)
   }
 }

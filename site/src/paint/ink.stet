@@ -8,6 +8,7 @@ import ../memory/spot { Point }
 import ./camera { Camera }
 import ./colours
 import ./pen { Pen }
+import ./streak { Streak }
 
 // Each flight takes the next pair of inks, one for each team.
 const inks = [
@@ -66,21 +67,10 @@ pub fn draw_turn(pen: Pen, flight: Impression, turn: Size) {
   draw_gap(pen, gap, 1.0, inks_of(flight.number)[Int(gap.team)])
 }
 
-// A drop swells from the old place to the new one. Each of the two remembered lines has moved as
-// well, and inks the ground that it swept over.
 fn draw_gap(pen: Pen, gap: Gap, spread: F64, ink: Str) {
-  if gap.player.from == gap.player.to { return }
-
-  from = gap.player.from.point()
-  to = from.mix(gap.player.to.point(), spread)
-  for (anchor, opacity) in [(gap.first, 0.8), (gap.second, 0.55)] {
-    anchor_from = anchor.from.point()
-    anchor_to = anchor_from.mix(anchor.to.point(), spread)
-    pen.faded(opacity, () => pen.shape([from, to, anchor_to, anchor_from], ink))
-  }
-
-  radius = (to - from).length().sqrt() * 0.36
-  side = (to - from).normalize_or_zero().perpendicular() * radius
-  pen.shape([from, to + side, to - side], ink)
-  pen.disc(to, radius, ink)
+  streak = Streak.of(gap, spread) else return
+  pen.faded(0.8, () => pen.shape(streak.first, ink))
+  pen.faded(0.55, () => pen.shape(streak.second, ink))
+  pen.shape(streak.tail, ink)
+  pen.disc(streak.head, streak.radius, ink)
 }

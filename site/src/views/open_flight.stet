@@ -141,6 +141,11 @@ view Paper(viewing: Viewing) {
     picking.player_on_paper(viewing, @camera.point_at(pixel), reach / @camera.scale)
   }
 
+  // A double click on the print's ink ends here, and mustn't undo the choice that it began with.
+  fn choose_disc(click: PointerEvent) {
+    if click.click_count <= 1 and player_under(click) is some(id) { lookback.choose(id) }
+  }
+
   task paint {
     restart on @camera, viewing
 
@@ -159,7 +164,7 @@ view Paper(viewing: Viewing) {
         role="presentation"
         class.over-player={@is_over_player}
         on.pointermove={@is_over_player = player_under(event) is not none}
-        on.click={if player_under(event) is some(id) { lookback.choose(id) }}
+        on.click={choose_disc(event)}
         on.mount={keep_measured(element)}
       ></canvas>
     </Zoomable>

@@ -255,3 +255,76 @@ test "a replay can be paused, and ends where the slider does" {
   wait(250ms)
   expect tab.screen() == opened and paper_colour(tab, losa) == colours.gold
 }
+
+const whole_print = ".gallery canvas"
+
+test "at any zoom, ink opens its flight with its player, and Escape goes back to the same view" {
+  set_time_limit(120s)
+  (flight, tab) = (known_flight(), open_with([known_record()]))
+  tab.click("Enlarge the print")
+  for _ in 0..each(0, 2) { tab.click("Zoom in") }
+  for _ in 0..20 { tab.press_in(css(".gallery .zoomable-frame"), "right") }
+  wait(1s)
+  view = tab.bounding_box(css(whole_print))
+  click_paper(tab, whole_print, flight.rebuild.returned[21].point())
+  expect figures(tab).starts_with("Flight 1 |") and told(tab, ".chain button")[0] == "Losa"
+  expect told(tab, ".outcome")[0] == "56 cm out" and marked(tab) == ["Okilani"]
+  expect told(tab, ".blame:has(.most) .moved") == ["Moved Losa 1.5 m"]
+
+  tab.press("escape")
+  expect figures(tab) == "" and tab.bounding_box(css(whole_print)) == view
+}
+
+test "bare paper opens nothing, and nor does a drag, even one that ends where it began" {
+  set_time_limit(120s)
+  (flight, tab) = (known_flight(), open_with([known_record()]))
+  tab.click("Enlarge the print")
+  click_paper(tab, whole_print, vec2(-40.0, -20.0))
+  expect figures(tab) == ""
+
+  if each(false, true) { tab.click("Zoom in") }
+  wait(1s)
+  tala = flight.rebuild.returned[2].point()
+  (start, sheet) = (pixel_on_paper(tab, whole_print, tala), tab.bounding_box(css(whole_print)))
+  window = tab.bounding_box(css(".gallery"))
+  for step, away in [0.0, 20.0, 40.0, 20.0, 0.0] {
+    tab.point_at(css(".gallery"), sheet.x - window.x + start.x + away, sheet.y - window.y + start.y)
+    if step == 0 { tab.pointer_down() }
+  }
+
+  tab.pointer_up()
+  expect figures(tab) == ""
+  wait(2s)
+  click_paper(tab, whole_print, tala)
+  expect told(tab, ".chain button")[0] == "Tala"
+}
+
+test "a click finds ink just where the canvas has some" {
+  set_time_limit(120s)
+  (print, tab) = ([Impression(known_flight())], open_with([known_record()]))
+  for button in ["Pause", "Enlarge the print"] { tab.click(button) }
+  var inked = 0
+  for step in 0..240 {
+    point = vec2(F64(step % 120) / 4.0 - 32.0, [-4.0, 6.0][step / 120])
+    nearby = [vec2(0.15, 0.0), vec2(-0.15, 0.0), vec2(0.0, 0.15), vec2(0.0, -0.15), vec2(0.0, 0.0)]
+    hits = nearby.count(offset => picking.ink_at(print, point + offset) is not none)
+
+    // A pixel on the ink's edge could go either way.
+    if 0 < hits < 5 { continue }
+    colour = colour_of_pixel(tab, whole_print, pixel_on_paper(tab, whole_print, point))
+    expect (colour == colours.sheet) == (hits == 0)
+    inked += hits / 5
+  }
+
+  expect inked >= 10
+}
+
+test "a tap opens ink too, even an old flight's, which has nobody to choose" {
+  tab = open_with([known_record(), old_record(2)])
+  tab.resize(390, 800)
+  tab.click("Enlarge the print")
+  pixel = pixel_on_paper(tab, whole_print, vec2(17.05, -3.16))
+  tab.finger_down(css(whole_print), pixel.x, pixel.y)
+  tab.finger_up()
+  expect figures(tab).starts_with("Flight 2 | 6 |") and tab.count(css(".not-kept")) == 1
+}

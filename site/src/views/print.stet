@@ -1,6 +1,7 @@
 // The print on its sheet of paper: small beside the island, and large in a dialog.
 import browser
 import icons { Icon }
+import vectors { vec2 }
 import extra/zoomable { Zoomable }
 import widgets/dialog
 import widgets/toasts
@@ -53,6 +54,10 @@ action ask_for_new_sheet() {
   }
 }
 
+fn open_ink(click: PointerEvent) {
+  lookback.open_ink_at(ink.sheet_camera(click.width).point_at(vec2(click.x, click.y)))
+}
+
 pub view PrintCard() {
   var is_enlarged = false
 
@@ -90,7 +95,13 @@ view Gallery(on.close) {
         </button>
       </div>
     </div>
-    <Zoomable label="The print, enlarged"><Sheet width={2520.0}/></Zoomable>
+    <Zoomable label="The print, enlarged">
+      // Without a pointer, a flight is opened from the log.
+      <div role="presentation" on.click={open_ink(event)}><Sheet width={2520.0}/></div>
+    </Zoomable>
+    if not dry_ink.ids.is_empty() {
+      <p class="muted hint">"Click any ink, or a row below, to look back at that flight."</p>
+    }
     <FlightLog/>
   </dialog.Dialog>
 }

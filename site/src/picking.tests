@@ -1,0 +1,35 @@
+import vectors { vec2 }
+import ./helpers { known_flight }
+import ./island/impression { Gap, Shift }
+import ./memory/recall { perfect }
+import ./memory/spot { Spot }
+
+// A player went 4 m to the right, while the cousin 10 m below them went 4 m to the left.
+fn crossed_over() -> Gap {
+  player = Shift { from: Spot { x: 0, y: 0 }, to: Spot { x: 400, y: 0 } }
+  cousin = Shift { from: Spot { x: 400, y: 1000 }, to: Spot { x: 0, y: 1000 } }
+  Gap { team: :hibiscus, player, first: cousin, second: player }
+}
+
+fn flight_of(gaps: [Gap]) -> Impression {
+  Impression { number: 1, mind: perfect, gaps, average_gap: 4.0, strikers_gain: 0.0 }
+}
+
+test "a line that swung across itself inks both halves, and not the paper beside its waist" {
+  print = [flight_of([crossed_over()])]
+  for inked in [vec2(2.0, 2.0), vec2(2.0, 8.0), vec2(4.7, 0.0), vec2(2.0, -0.3)] {
+    expect ink_at(print, inked) is not none
+  }
+
+  for bare in [vec2(1.0, 5.0), vec2(3.0, 5.0), vec2(4.8, 0.0), vec2(2.0, -0.4)] {
+    expect ink_at(print, bare) is none
+  }
+}
+
+test "the latest flight and then the latest turn is on top, if it left any ink" {
+  gap = crossed_over()
+  exact = Gap { ..gap, player: Shift { ..gap.player, to: gap.player.from } }
+  print = [flight_of([gap]), flight_of([gap, gap, gap, exact]), flight_of([exact])]
+  expect ink_at(print, vec2(2.0, 8.0)) is some((1, 2))
+  expect ink_at([], vec2(2.0, 8.0)) is none
+}
