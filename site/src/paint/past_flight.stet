@@ -3,6 +3,7 @@ import ../easing { ease }
 import ../island/flight { Flight }
 import ../island/island { crossing_reached }
 import ../memory/chain { chain }
+import ../memory/spot { Point }
 import ../picking { Disc }
 import ../viewing { Viewing }
 import ./camera { Camera }
@@ -16,6 +17,18 @@ import ./spotlight
 // A disc can be read on a phone, and doesn't swell to hide its gap as the paper is enlarged.
 pub fn pen_for(camera: Camera) -> Pen {
   Pen { camera, nib: camera.scale.clamp(7.5, 12.0) / camera.scale, ground: :print }
+}
+
+// The least and the greatest corner of a box that holds the chosen chain's lines, at every step.
+pub fn chain_bounds(viewing: Viewing) -> (Point, Point)? {
+  flight = try viewing.flight
+  points = chain(flight.rebuild.web, try flight.order.find(try viewing.chosen))
+    .map(link => viewing.impression.gaps[link])
+    .flat_map(gap => [gap.player, gap.first, gap.second])
+    .flat_map(shift => [shift.from.point(), shift.to.point()])
+  var least = points[0], greatest = points[0]
+  for point in points { (least, greatest) = (least.min(point), greatest.max(point)) }
+  (least, greatest)
 }
 
 pub fn draw(pen: Pen, viewing: Viewing) {

@@ -8,6 +8,7 @@ import ../commentary { length, replay_caption }
 import ../island/impression { Impression }
 import ../lookback
 import ../memory/spot { Point }
+import ../paint/camera { Camera }
 import ../paint/canvas { Canvas, size_of }
 import ../paint/ink
 import ../paint/past_flight
@@ -22,6 +23,13 @@ const most_pixels = 3360.0
 
 // A click this many pixels from a disc still chooses it.
 const reach = 22.0
+
+// In pixels to the metre. A paper that's too small to read closes in on the chosen chain.
+const smallest_readable = 8.0
+const closest = 13.0
+
+// The pixels that a chain leaves free for its names, across and down.
+const room_for_names = vec2(80.0, 64.0)
 
 pub view OpenFlight(viewing: Viewing) {
   live title = "Flight {viewing.impression.number}"
@@ -124,6 +132,13 @@ view Words(viewing: Viewing) {
   </section>
 }
 
+fn zoom_to_fit(bounds: (Point, Point), whole: Camera) -> Zoom {
+  (room, span) = (whole.size - room_for_names, bounds.1 - bounds.0)
+  scale = min(min(room.x / span.x, room.y / span.y), closest)
+  middle = whole.pixel_at(bounds.0.mix(bounds.1, 0.5))
+  Zoom.new(scale: scale / whole.scale, x: middle.x / whole.size.x, y: middle.y / whole.size.y)
+}
+
 view Paper(viewing: Viewing) {
   var size: Point = vec2(0.0, 0.0)
   var zoom = Zoom.new()
@@ -131,6 +146,17 @@ view Paper(viewing: Viewing) {
 
   // It's painted afresh for each zoom, so that the lines stay fine and the names stay one size.
   live camera = ink.camera_over_sheet(@size * @zoom.scale)
+
+  live chain_bounds = past_flight.chain_bounds(viewing)
+
+  task close_in_on_the_chain {
+    restart on @size, @chain_bounds
+
+    whole = ink.camera_over_sheet(@size)
+    if 0.0 < whole.scale < smallest_readable {
+      @zoom = @chain_bounds.map(bounds => zoom_to_fit(bounds, whole)) else Zoom.new()
+    }
+  }
 
   fn keep_measured(canvas: HTMLCanvasElement) {
     ResizeObserver(_ => @size = size_of(canvas)).observe(canvas)

@@ -3,7 +3,7 @@ import test_tabs { BrowserTab, becomes_true, css, wait }
 import ../helpers {
   colour_of_pixel, fly, known_flight, old_record, open_match, text_of, wait_for_headline,
 }
-import ../island/cast { Crowd }
+import ../island/cast { Crowd, name_of }
 import ../island/island { Island }
 import ../memory/recall { Mind }
 import ../paint/colours
@@ -327,4 +327,31 @@ test "a tap opens ink too, even an old flight's, which has nobody to choose" {
   tab.finger_down(css(whole_print), pixel.x, pixel.y)
   tab.finger_up()
   expect figures(tab).starts_with("Flight 2 | 6 |") and tab.count(css(".not-kept")) == 1
+}
+
+test "on any screen, a chain's lines are in view with its words, however far those are scrolled" {
+  set_time_limit(120s)
+  (flight, tab) = (known_flight(), open_with([known_record()]))
+  open_flight(tab, 1)
+  tab.type(picker, "2 Tavita")
+  names = told(tab, ".chain button")
+  for (width, height) in [(1280, 800), (390, 750), (340, 640), (844, 390), (768, 1024)] {
+    tab.resize(width, height)
+    wait(1s)
+    tab.scroll_by(css("#testimony"), 0.0, 2000.0)
+    (paper, words) = (tab.bounding_box(css(".paper")), tab.bounding_box(css("#testimony")))
+    expect not paper.overlaps(words) and words.height >= 160.0
+    expect [paper, words].all(box => box.y >= 0.0 and box.y + box.height <= F64(height) + 0.5)
+    expect not tab.overflows_horizontally(css(".layout, .layout > *, #testimony"))
+
+    // It's no smaller than the island is on a phone, at six pixels to the metre.
+    sheet = tab.bounding_box(css("#flight"))
+    expect ink.camera_over_sheet(vec2(sheet.width, sheet.height)).scale >= 6.0
+    for turn, id in flight.order {
+      if not names.has(name_of(id)) { continue }
+      at = pixel_on_paper(tab, "#flight", flight.rebuild.returned[turn].point())
+        + vec2(sheet.x - paper.x, sheet.y - paper.y)
+      expect 20.0 < at.x < paper.width - 20.0 and 20.0 < at.y < paper.height - 20.0
+    }
+  }
 }
