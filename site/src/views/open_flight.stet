@@ -17,6 +17,7 @@ import ../picking
 import ../viewing { Viewing }
 import ./chain { Chain, PlayerPicker }
 import ./flight_log { gain_text }
+import ./picture
 
 // However far the paper is zoomed, its canvas has no more pixels across than this.
 const most_pixels = 3360.0
@@ -43,6 +44,9 @@ pub view OpenFlight(viewing: Viewing) {
         <h2 aria-live="polite">{@title}</h2>
         <Neighbour id={lookback.earlier} label="Earlier"/>
         <Neighbour id={lookback.later} label="Later"/>
+        <button class="primary" aria-label="Save picture" on.click={picture.save()}>
+          <Icon name={icons.download}/><span class="wide-only">"Save picture"</span>
+        </button>
       </header>
       <Figures flight={viewing.impression}/>
       <Paper viewing={viewing}/>

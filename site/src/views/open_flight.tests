@@ -355,3 +355,26 @@ test "on any screen, a chain's lines are in view with its words, however far tho
     }
   }
 }
+
+fn saved_flight(tab: BrowserTab) -> List<u8> {
+  earlier = tab.downloads().size
+  tab.click(css(".layout .primary"))
+  expect becomes_true(10s, () => tab.downloads().size > earlier)
+  expect tab.downloads()[earlier].name == "where-we-were-standing-flight-1.png"
+  tab.downloads()[earlier].body
+}
+
+test "the saved picture follows the slider, and has no ink of any other flight" {
+  set_time_limit(120s)
+  tab = open_with([known_record()])
+  open_flight(tab, 1)
+  alone = saved_flight(tab)
+  tab.type("Players back", "3")
+  expect saved_flight(tab) != alone
+
+  tab.click("Whole print")
+  tab.store_file("print/1", record_of(2, 40).bytes)
+  expect becomes_true(3s, () => tab.is_visible("Flight 2"))
+  tab.click("Flight 1")
+  expect saved_flight(tab) == alone
+}

@@ -4,7 +4,6 @@ import icons { Icon }
 import vectors { vec2 }
 import extra/zoomable { Zoomable }
 import widgets/dialog
-import widgets/toasts
 import ../dry_ink
 import ../lookback
 import ../paint/canvas { Canvas }
@@ -14,31 +13,9 @@ import ../paint/surface { Surface }
 import ../session
 import ./flight_log { FlightLog }
 import ./open_flight { OpenFlight }
+import ./picture
 
-const saved_width = 3360.0
 const flights_per_frame = 50
-
-action save_picture() {
-  skip if running
-
-  canvas = document.create_element("canvas")
-  pen = Pen { camera: ink.sheet_camera(saved_width) }
-  if Canvas.wiped(canvas, pen.camera, 1.0) is some(blank) {
-    with Surface = blank {
-      ink.draw_paper(pen)
-      ink.draw_dry(pen, dry_ink.flights)
-      ink.draw_wet(pen, session.island)
-      ink.sign_sheet(pen, "Where We Were Standing  ·  Funafuti  ·  {session.print_title}")
-    }
-
-    if await canvas.blob("image/png") is some(picture) {
-      Files.download(File([picture], "where-we-were-standing.png", type: "image/png"))
-      return
-    }
-  }
-
-  toasts.show("This browser couldn't make the picture.", kind: :error)
-}
 
 action ask_for_new_sheet() {
   skip if running
@@ -84,7 +61,7 @@ view Gallery(on.close) {
       <h2>"The print"</h2>
       <small>{session.print_title}</small>
       <div class="row end">
-        <button class="primary" on.click={save_picture()}>
+        <button class="primary" on.click={picture.save()}>
           <Icon name={icons.download}/>"Save picture"
         </button>
         <button disabled={dry_ink.ids.is_empty()} on.click={ask_for_new_sheet()}>
