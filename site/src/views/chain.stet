@@ -80,7 +80,13 @@ pub view Chain(flight: Flight?, placed: Size, id: Size, on.choose: Size) {
     }
   </p>
   if @links.any(link => link.moved is not none) {
-    <p class="caveat">"The moves needn't add up, since errors can cancel."</p>
+    <p class="caveat">
+      // In a long chain, the mark itself may be far out of sight.
+      if @links.first_where(link => link.mattered_most) is some(most) {
+        <b>"{name_of(most.id)}'s mistake made the most difference. "</b>
+      }
+      "The moves needn't add up, since errors can cancel."
+    </p>
   }
   <ol class="chain">
     for link in @links { <LinkRow link={link} on.choose={on.choose(link.id)}/> }

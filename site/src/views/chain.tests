@@ -153,7 +153,8 @@ test "the island says whose mistake it was, until the next siren, whatever the s
     == ["42 cm", "36 cm", "1.4 m", "1.7 m", "5 cm", "81 cm"].map(it => "Moved Tavita {it}")
   expect text_of(tab, ".chain > li:has(.most) button") == "Sina"
   expect text_of(tab, ".most") == "Mattered most"
-  expect text_of(tab, ".caveat").ends_with("needn't add up, since errors can cancel.")
+  expect text_of(tab, ".caveat")
+    == "Sina's mistake made the most difference. The moves needn't add up, since errors can cancel."
 }
 
 test "for the flight under way, the moves follow the sliders" {
