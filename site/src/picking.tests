@@ -1,5 +1,4 @@
 import vectors { vec2 }
-import ./helpers { known_flight }
 import ./island/impression { Gap, Shift }
 import ./memory/recall { perfect }
 import ./memory/spot { Spot }

@@ -1,4 +1,3 @@
-import vectors { vec2 }
 import ../helpers { known_flight, leans_on, malia, tavita }
 import ../island/cast { name_of, shirt_of }
 import ../island/impression { Impression }

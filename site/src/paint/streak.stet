@@ -4,7 +4,13 @@ import ../memory/spot { Point }
 
 // A drop swells from the old place to the new one. Each of the two remembered lines has moved as
 // well, and inks the ground that it swept over.
-pub data Streak { first: [Point; 4], second: [Point; 4], tail: [Point; 3], head: Point, radius: F64 }
+pub data Streak {
+  first: [Point; 4],
+  second: [Point; 4],
+  tail: [Point; 3],
+  head: Point,
+  radius: F64,
+}
 
 // The ink has crossed the whole gap when `spread` is 1. Someone who's exactly right leaves none.
 pub fn Streak.of(gap: Gap, spread: F64) -> Streak? {
