@@ -29,8 +29,9 @@ const reach = 22.0
 const smallest_readable = 8.0
 const closest = 13.0
 
-// The pixels that a chain leaves free for its names, across and down.
-const room_for_names = vec2(80.0, 64.0)
+// The pixels that a chain leaves free for its names, and at the bottom for the zoom's buttons.
+const top_left_margin = vec2(40.0, 30.0)
+const bottom_right_margin = vec2(40.0, 54.0)
 
 pub view OpenFlight(viewing: Viewing) {
   live title = "Flight {viewing.impression.number}"
@@ -137,9 +138,10 @@ view Words(viewing: Viewing) {
 }
 
 fn zoom_to_fit(bounds: (Point, Point), whole: Camera) -> Zoom {
-  (room, span) = (whole.size - room_for_names, bounds.1 - bounds.0)
+  (room, span) = (whole.size - top_left_margin - bottom_right_margin, bounds.1 - bounds.0)
   scale = min(min(room.x / span.x, room.y / span.y), closest)
-  middle = whole.pixel_at(bounds.0.mix(bounds.1, 0.5))
+  lift = (bottom_right_margin - top_left_margin) / (2.0 * scale)
+  middle = whole.pixel_at(bounds.0.mix(bounds.1, 0.5) + lift)
   Zoom.new(scale: scale / whole.scale, x: middle.x / whole.size.x, y: middle.y / whole.size.y)
 }
 

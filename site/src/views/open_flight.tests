@@ -351,7 +351,7 @@ test "on any screen, a chain's lines are in view with its words, however far tho
       if not names.has(name_of(id)) { continue }
       at = pixel_on_paper(tab, "#flight", flight.rebuild.returned[turn].point())
         + vec2(sheet.x - paper.x, sheet.y - paper.y)
-      expect 20.0 < at.x < paper.width - 20.0 and 20.0 < at.y < paper.height - 20.0
+      expect 20.0 < at.x < paper.width - 20.0 and 20.0 < at.y < paper.height - 50.0
     }
   }
 }
