@@ -34,6 +34,9 @@ const top_left_margin = vec2(40.0, 30.0)
 const bottom_right_margin = vec2(40.0, 54.0)
 
 pub view OpenFlight(viewing: Viewing) {
+  // Nothing that's done here changes the print.
+  claim never uses Storage
+
   live title = "Flight {viewing.impression.number}"
 
   <dialog.Dialog class="open-flight" aria-label={@title} on.close={lookback.close()}>
