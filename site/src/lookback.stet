@@ -22,8 +22,9 @@ pub fn open(id: Str) {
   @viewing = opened
 }
 
-pub fn open_ink_at(point: Point) {
-  (on_top, turn) = picking.ink_at(dry_ink.flights, point) else return
+// A long print takes a while to fill in, and only the flights that are `painted` can be clicked.
+pub fn open_ink_at(point: Point, painted: Size) {
+  (on_top, turn) = picking.ink_at(dry_ink.flights[..painted], point) else return
   open(dry_ink.ids[on_top])
   choose(@viewing?.flight?.order.get(turn))
 }

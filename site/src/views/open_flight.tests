@@ -378,3 +378,24 @@ test "the saved picture follows the slider, and has no ink of any other flight" 
   tab.click("Flight 1")
   expect saved_flight(tab) == alone
 }
+
+test "another tab's flight that comes while one is open is on the paper afterward, and opens" {
+  tab = open_with([known_record()])
+  open_flight(tab, 1)
+  tab.store_file("print/1", old_record(1).bytes)
+  expect becomes_true(3s, () => tab.is_enabled("Later"))
+  (drop, its_ink) = (vec2(15.0, -4.0), ink.inks_of(1)[0])
+  expect paper_colour(tab, drop) == colours.sheet
+
+  tab.click("Whole print")
+  expect colour_of_pixel(tab, whole_print, pixel_on_paper(tab, whole_print, drop)) == its_ink
+  click_paper(tab, whole_print, drop)
+  expect figures(tab).starts_with("Flight 1 | 6 |")
+}
+
+test "an open flight survives being used at random" {
+  set_time_limit(120s)
+  tab = open_with([record_of(1, 40), old_record(2), record_of(3, 6)])
+  open_flight(tab, 1)
+  tab.run_random_steps(40)
+}

@@ -31,10 +31,6 @@ action ask_for_new_sheet() {
   }
 }
 
-fn open_ink(click: PointerEvent) {
-  lookback.open_ink_at(ink.sheet_camera(click.width).point_at(vec2(click.x, click.y)))
-}
-
 pub view PrintCard() {
   var is_enlarged = false
 
@@ -56,6 +52,12 @@ pub view PrintCard() {
 }
 
 view Gallery(on.close) {
+  var painted: Size = 0
+
+  fn open_ink(click: PointerEvent) {
+    lookback.open_ink_at(ink.sheet_camera(click.width).point_at(vec2(click.x, click.y)), @painted)
+  }
+
   <dialog.Dialog class="gallery" aria-label="The print" on.close={on.close()}>
     <div class="row">
       <h2>"The print"</h2>
@@ -74,7 +76,9 @@ view Gallery(on.close) {
     </div>
     <Zoomable label="The print, enlarged">
       // Without a pointer, a flight is opened from the log.
-      <div role="presentation" on.click={open_ink(event)}><Sheet width={2520.0}/></div>
+      <div role="presentation" on.click={open_ink(event)}>
+        <Sheet width={2520.0} painted={edit @painted}/>
+      </div>
     </Zoomable>
     if not dry_ink.ids.is_empty() {
       <p class="muted hint">"Click any ink, or a row below, to look back at that flight."</p>
@@ -83,8 +87,9 @@ view Gallery(on.close) {
   </dialog.Dialog>
 }
 
-// `width` is in the canvas's own pixels, which CSS then fits to the page.
-view Sheet(width: F64, ...canvas) {
+// `width` is in the canvas's own pixels, which CSS then fits to the page. `painted` is how many of
+// the print's flights are on it so far.
+view Sheet(width: F64, edit painted: Size = 0, ...canvas) {
   // A long print is slow to paint, so the dry ink builds up out of sight, and is copied from there.
   fn keep_painted(canvas: HTMLCanvasElement) {
     pen = Pen { camera: ink.sheet_camera(width) }
@@ -100,12 +105,15 @@ view Sheet(width: F64, ...canvas) {
         end = min(dried.size + flights_per_frame, dry_ink.ids.size)
         with Surface = paper { ink.draw_dry(pen, dry_ink.flights[dried.size..end]) }
         dried = dry_ink.ids[..end]
+        @painted = end
         wet = session.wet_ink
         shown = Canvas.wiped(canvas, pen.camera, 1.0) else return
         shown.cover_with(hidden)
         with Surface = shown { ink.draw_wet(pen, session.island) }
         if end < dry_ink.ids.size { _ = await Window.next_frame() }
-        await until dry_ink.ids != dried or session.wet_ink != wet
+
+        // An open flight hides the sheet, and shouldn't have to wait for the rest of it.
+        await until not lookback.is_open and (dry_ink.ids != dried or session.wet_ink != wet)
       }
     }
   }
