@@ -105,13 +105,27 @@ test "a key is heard wherever Tab can put the focus" {
 
 test "nothing spills sideways, on a phone or a small laptop" {
   tab = open_match()
-  tab.resize(each(340, 700, 1000), 700)
+  width = each(340, 700, 1000)
+  tab.resize(width, 700)
+
+  // In one column, the island and the aside have no boxes of their own.
+  columns = if width == 1000 { ".island, aside" } else { "main, .island > *, aside > section" }
   tab.click("10×")
   tab.type("Player", "1 Katepu")
   for headline in ["The plane leaves", "Near enough"] {
     wait_for_headline(tab, headline)
-    expect not tab.overflows_horizontally(css("html, .island, aside"))
+    expect not tab.overflows_horizontally(css("html, {columns}"))
   }
+}
+
+test "the longest verdict fits beside the score on a phone" {
+  tab = open_match()
+  tab.resize(340, 700)
+  tab.type("Sharpness of memory", "0")
+  tab.type("Wishful thinking", "100")
+  tab.click("10×")
+  wait_for_headline(tab, "Somewhere about here")
+  expect not tab.overflows_horizontally(css("html, .caption, .headline, .score"))
 }
 
 test "the scoreboard has each team's goals" {

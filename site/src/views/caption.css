@@ -27,8 +27,8 @@
 }
 
 @media (max-width: 36rem) {
-  .caption { gap: 0.2rem 0.5rem; padding-block: 0.6rem }
-  .headline { font-size: 1.2rem; white-space: nowrap }
+  .caption { gap: 0.2rem 0.5rem; padding-block: 0.2rem 0.6rem }
+  .headline { align-content: center; min-height: 2lh; font-size: 1.2rem; line-height: 1 }
   .score { font-size: 0.7rem; white-space: nowrap }
   .score span { padding-inline: 0.45rem }
 }

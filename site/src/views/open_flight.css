@@ -107,7 +107,7 @@ header {
 
 @media (max-width: 60rem) {
   header { gap: 0.25rem; padding: 0.4rem 0.5rem }
-  header h2 { font-size: 1.2rem }
+  header h2 { font-size: 1.2rem; line-height: 1; white-space: normal }
   header button { padding-inline: 0.5rem; font-size: 0.8rem }
   .replay { padding-block: 0.35rem }
 

@@ -331,11 +331,12 @@ test "a tap opens ink too, even an old flight's, which has nobody to choose" {
 
 test "on any screen, a chain's lines are in view with its words, however far those are scrolled" {
   set_time_limit(120s)
-  (flight, tab) = (known_flight(), open_with([known_record()]))
-  open_flight(tab, 1)
+  flight = known_flight()
+  tab = open_with([json.encode(Impression { ..Impression(flight), number: 1000 })])
+  open_flight(tab, 1000)
   tab.type(picker, "2 Tavita")
   names = told(tab, ".chain button")
-  for (width, height) in [(1280, 800), (390, 750), (340, 640), (844, 390), (768, 1024)] {
+  for (width, height) in [(1280, 800), (390, 750), (340, 640), (667, 375), (768, 1024)] {
     tab.resize(width, height)
     wait(1s)
     tab.scroll_by(css("#testimony"), 0.0, 2000.0)
