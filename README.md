@@ -16,21 +16,21 @@ It plays by itself. You can sound the siren early (S), pause (P), speed it up, o
 - **Crowd** is how many play, from 6 to 40. Once the siren has gone, a change waits for play to resume.
 - **Sharpness of memory** and **wishful thinking** apply to the flight that's under way, even to players who are back already. So pause during a rebuilding and slide them, and the whole match flexes. Once play resumes, that flight's ink is dry.
 - **Click a player,** or pick one from the list, to see the chain of memories that placed them after the latest siren. Escape goes back to the whole match.
-- **Enlarge the print** to zoom in, save it as a picture, read each flight's figures or start a new sheet. It keeps every finished flight until you start a new sheet. The ground is stained by the latest 40.
+- **Enlarge the print** to zoom in, save it as a picture, look back at any flight or start a new sheet. It keeps every finished flight until you start a new sheet. The ground is stained by the latest 40.
 
-The print is saved in your browser, at about 5 KB a flight, and all your tabs add to the same one. A reload starts a new match, without the flight that was under way. With 5,000 flights, the print loads in about a second and then takes several more to fill in.
+The print is saved in your browser, at about 8 KB for a flight of 22, and all your tabs add to the same one. A reload starts a new match, without the flight that was under way. With 1,000 flights, the print loads in a second or two, and the enlarged one takes several more to fill in. After that, opening a flight takes about a tenth of a second.
 
 An address such as `/?match=7` starts the same match each time. If your device asks for less motion, the page starts paused.
 
 ## Looking back
 
-- **Open a flight** from its row in the enlarged print's log, or by clicking its ink. That opens the finished flight whose ink is on top there, and chooses the player whose gap it is. Wet ink doesn't count, and bare paper or a drag opens nothing.
+- **Open a flight** from its row in the enlarged print's log, or by clicking its ink. That opens the finished flight whose ink is on top there, and chooses the player whose gap it is. Wet ink doesn't count, and bare paper or a drag opens nothing. So a double click only zooms the print on bare paper.
 - **The paper shows that flight alone:** its ink, a ring where each player stood, and their disc where they went back. "Save picture" saves the whole sheet at that step, with any chain, signed with the flight's number.
 - **"Earlier" and "Later"** follow the print's order, however the log is sorted. They stop at the ends, and keep the chosen player if they played. "Whole print" or Escape goes back, and so does a new sheet in another tab.
 - **It opens fully rebuilt.** The slider runs from nobody back to everyone. "Replay" starts from nobody, at the island's 1× pace, and can be paused.
-- **Choose a player** by their disc or from the list, to see their chain.
+- **Choose a player** by their disc or from the list, to see their chain. "Nobody chosen" lets them go. On a small screen, the paper closes in on the chain.
 - **The match holds still** meanwhile. Afterwards it goes on from that moment, paused only if it was before, with its own chosen player.
-- **A flight that was saved before memories were kept** opens with its ink and figures, and says so. It has no replay or chain, and its discs have no numbers.
+- **A flight that was saved before memories were kept** opens with its ink and figures, and says so. It has no replay or chain, and its discs have no numbers. The same goes for one whose saved memories don't lead to its ink.
 
 **Whose mistake?** Once the chosen player is back, here or on the island, each link says how far it moved them. That's the distance from where they went to where they'd have gone had that link's player recalled both distances truly and not wished, with everyone else as before. Their own link counts too. The largest is marked "Mattered most", and has a star in the picture. A tie goes to whoever went back first, and if all are zero, none is marked. The figures needn't add up, since errors can cancel. For the flight under way, they follow the sliders.
 
@@ -77,6 +77,18 @@ The proofs are about the model, and stop short of anything that's drawn or writt
 - Proved: the step that erases the print is only taken after a yes in a dialog.
 - Only tested: that nothing else removes a flight, that each is on the paper, and that the print outlasts a reload, a closed tab and two tabs playing at once.
 
+**A flight that's opened shows the very places, chains and figures that it had when play resumed.**
+- Proved: a flight's record gives back the same number, players, settings, memories, slips and places, from which its chains and moves are worked out. Whatever a record holds, it gives no chain unless the memories lead to the very places in its ink. Choosing, sliding and replaying don't change the flight that's open.
+- Only tested: that the record is made as play resumes and is read back whole from the browser, its two averages, which flight a row or a click opens, and the picture and the words.
+
+**Looking back changes nothing in the print or the match.**
+- Checked by the compiler: no control of an open flight can write to the saved print.
+- Only tested: that the match holds still and goes on as it was, with its own chosen player, and that opening a flight leaves the print alone.
+
+**The link marked "Mattered most" is in the true chain, and no other player moved the chosen one further.**
+- Proved: that holds against every player, in the chain or out of it. A tie goes to whoever went back first, and nobody is marked just when every move is zero. A move is measured against a rebuilding in which that one player recalls truly and doesn't wish, and nobody else's slips or wishes change. A player with no slip and no eagerness is never marked, and with perfect memory and no wishing, nobody is.
+- Only tested: that the words give those moves, that the mark and the star go on that link, and that none of it shows until the chosen player is back.
+
 It's also proved that a wish never carries a player away from the goal, or past it. That it's the goal which they attack, and that wishing tends to leave strikers nearer to it, are only tested, as are the verdict, the football, the log and the controls. The ball goes back as far out as the first player does, but never over a line.
 
 The proofs say nothing of a call that panics. Indexes, ranges and `require` lines that aren't proved are checked at run time, and tests on generated crowds look for one that fails. The sound is tested only for playing without an error, and nobody has listened to it.
@@ -87,11 +99,12 @@ It's all in site/src.
 
 | | |
 |-|-|
-| memory/ | Remembering, rebuilding and chains, with their proofs. Start with compass.stet. arcs.stet and rounding.stet are only proofs. |
+| memory/ | Remembering, rebuilding, chains and blame, with their proofs. Start with compass.stet. arcs.stet and rounding.stet are only proofs. |
 | island/ | The match, the scattering and the plane. airfield.stet has the runway's rule, and island.stet runs the day. |
 | paint/ | Drawing, through the port in surface.stet. canvas.stet answers it on the page, and tracing.tests in tests. |
 | commentary.stet, testimony.stet, picking.stet | The captions, a chain's words, and what a click is meant for. |
 | dry_ink.stet | The saved print. Its record is in island/impression.stet, and saved/ at the project's top has the layout that browsers hold. |
+| viewing.stet, lookback.stet | A flight that's open, with its replay, and the page's state for it. paint/past_flight.stet draws it. |
 | session.stet, keys.stet, views/, app.stet | The page's state, its keys and its markup. |
 
 The page uses Stet's look, icons, dialog, toasts, shortcuts, zoomable and data_table. It leaves out tree_view, since two memories often share a source, so a chain isn't a tree. It leaves out combobox, since a plain select does for 40 names. The island isn't zoomable, since it's always fitted to the window, and a click there chooses a player.
