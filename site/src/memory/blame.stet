@@ -26,7 +26,9 @@ fn had_they_been_true(rebuild: Rebuild, link: Size) -> Rebuild {
 // so a tie is exact.
 pub fn squared_move(rebuild: Rebuild, turn: Size, link: Size) -> Int {
   require turn < rebuild.size(), link < rebuild.size()
-  claim result >= 0
+
+  spec instead = had_they_been_true(rebuild, link).returned[turn]
+  claim result == rebuild.returned[turn].squared_distance(instead) and result >= 0
   claim result == 0 or chain(rebuild.web, turn).has(link)
 
   otherwise = had_they_been_true(rebuild, link)
