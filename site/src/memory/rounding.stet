@@ -44,7 +44,7 @@ pub proof fn stays_near(line: Step, offset: Step, paced: Step, squared: Int, rad
 
   (base, exact, lost) = (line.squared(), offset.turned(line), remainder(line, offset, paced))
   squares_keep_order(lost.x, 2 * base)
-  squares_keep_order(lost.y, 2 * base)
+  squares_keep_order(lost.y, 2 * base)  // The same goes for the other axis.
 
   // Here a centimetre is 2 * base, and less than one each way is less than one and a half in all.
   prove lost.is_within(3 * base)
