@@ -22,13 +22,23 @@ The print is saved in your browser, at about 8 KB for a flight of 22, and all yo
 
 An address such as `/?match=7` starts the same match each time. If your device asks for less motion, the page starts paused.
 
+## Waving strays on
+
+The pitch is the one that the ball keeps to, 68 m by 28 m. A player is on it if their disc's centre is, and its edge counts as on.
+
+- **A player whom anyone's mistakes would carry off the pitch is waved on** to its nearest spot. That comes last, after the arcs and the wish. Whoever relies on them measures from the new place, and the ink and all the figures go by it. For the flight under way, waves follow the sliders.
+- **They step in after any wishful step,** on the island and in a replay. The rest of their turn is quicker, so that it takes no longer.
+- **Once they're back, their link says how far they were waved,** under any wish. A chain's picture draws the wave as an orange arrow, where a wish is a plain line.
+- **Someone who was already over a line at the siren** is waved only if mistakes would carry them further off than they stood. So with perfect memory and no wishing they still return exactly, over the line. That's the builder's choice, for the owner to confirm. The siren finds someone there in about one flight in thirty, and whenever newcomers are still running on.
+- **A flight that was saved before there were waves** opens, replays and gives its chains and moves as it always did, with nobody waved.
+
 ## Looking back
 
 - **Open a flight** from its row in the enlarged print's log, or by clicking its ink. That opens the finished flight whose ink is on top there, and chooses the player whose gap it is. Wet ink doesn't count, and bare paper or a drag opens nothing. So a double click only zooms the print on bare paper.
 - **The paper shows that flight alone:** its ink, a ring where each player stood, and their disc where they went back. "Save picture" saves the whole sheet at that step, with any chain, signed with the flight's number.
 - **"Earlier" and "Later"** follow the print's order, however the log is sorted. They stop at the ends, and keep the chosen player if they played. "Whole print" or Escape goes back, and so does a new sheet in another tab.
 - **It opens fully rebuilt.** The slider runs from nobody back to everyone. "Replay" starts from nobody, at the island's 1× pace, and can be paused.
-- **Choose a player** by their disc or from the list, to see their chain. "Nobody chosen" lets them go. On a small screen, the paper closes in on the chain.
+- **Choose a player** by their disc or from the list, to see their chain. "Nobody chosen" lets them go. Their ring is bold, in their team's colour, and a dotted line joins it to their disc once they're back. On a small screen, the paper closes in on the chain.
 - **The match holds still** meanwhile. Afterwards it goes on from that moment, paused only if it was before, with its own chosen player.
 - **A flight that was saved before memories were kept** opens with its ink and figures, and says so. It has no replay or chain, and its discs have no numbers. The same goes for one whose saved memories don't lead to its ink.
 
