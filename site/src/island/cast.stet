@@ -1,6 +1,7 @@
 // Who and what is on the island. Each has an id, which is its place among the airfield's figures.
 import json { Json }
 import vectors { vec2 }
+import ../memory/pitch
 import ../memory/recall { Percent }
 import ../memory/spot { Point }
 
@@ -29,7 +30,7 @@ pub table Role | depth: F64 | eagerness: Percent {
   striker      | 13.0       | 32
 }
 
-pub const goal_line = 34.0
+pub const goal_line = F64(pitch.half_length) / 100.0
 pub const goal_half_width = 2.6
 
 const names: List<Text> = [

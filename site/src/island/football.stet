@@ -1,8 +1,9 @@
 // The match itself. The nearest player of each team chases the ball, and the rest hold their shape.
 import random { Rng }
 import vectors { vec2 }
+import ../memory/pitch
 import ../memory/spot { Point }
-import ./airfield { Airfield, has_same_figures, runway_edge, tick }
+import ./airfield { Airfield, has_same_figures, tick }
 import ./cast { Crowd, Team, ball, goal_half_width, goal_line, role_of, team_of }
 
 const sprint = 8.5
@@ -11,7 +12,7 @@ const shot_speed = 38.0
 const shooting_range = 20.0
 const kicking_reach = 1.6
 const elbow_room = 3.2
-const touchline = runway_edge - 1.0
+const touchline = F64(pitch.half_width) / 100.0
 
 // The share of its speed that the ball loses in a second, which also says how far a kick will roll.
 const friction = 1.2

@@ -1,5 +1,6 @@
 import random
 import ../memory/recall { Mind }
+import ../memory/spot { Spot }
 import ./airfield { Figure }
 import ./flight { Flight }
 
@@ -61,4 +62,8 @@ test "wherever the siren stops the ball, it's put back where it will lie until i
     football.play(edit restarted, 6, edit rng)
     expect restarted.at(ball) == put_back and football.score == [0, 0]
   }
+}
+
+test "the ball keeps to the same pitch as the players" (spot: Spot) {
+  expect nearest_on_pitch(spot.point()) == pitch.nearest(spot).point()
 }
