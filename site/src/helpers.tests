@@ -23,10 +23,14 @@ pub fn twin_at(phase: Phase, seed: Int = 7) -> Island {
   island
 }
 
-// The first flight of match 11, whose figures the owner has given.
-pub fn known_flight() -> Flight {
-  twin_at(:remembering, seed: 11).flight else panic("the siren has gone")
+pub fn first_flight(seed: Int) -> Flight {
+  twin_at(:remembering, seed: seed).flight else panic("the siren has gone")
 }
+
+// The owner has given the figures for these two. In the second, Malia wishes and then is waved.
+pub fn known_flight() -> Flight { first_flight(11) }
+
+pub fn waved_flight() -> Flight { first_flight(15) }
 
 pub const tavita: Size = 2
 pub const malia: Size = 10
@@ -118,4 +122,42 @@ pub fn old_record(number: Int) -> Text {
       `"second":{"from":{"x":2500,"y":850},"to":{"x":2500,"y":850}}}],`,
       `"average_gap":2.5948225072313265,"strikers_gain":4.518146763183038}`,
     ].join("")
+}
+
+// A flight of six, as the page saved it before there were waves. Katepu is 91 cm inside the net.
+pub fn record_with_a_stray() -> Text {
+  [
+    `{"number":1,"mind":{"sharpness":0,"wishing":30},"gaps":[`,
+    `{"team":"frangipani","player":{"from":{"x":-293,"y":157},"to":{"x":-724,"y":-198}},`,
+    `"first":{"from":{"x":-600,"y":0},"to":{"x":-600,"y":0}},`,
+    `"second":{"from":{"x":-1300,"y":950},"to":{"x":-1300,"y":950}}},`,
+    `{"team":"hibiscus","player":{"from":{"x":-1884,"y":-35},"to":{"x":-1699,"y":-88}},`,
+    `"first":{"from":{"x":-1800,"y":0},"to":{"x":-1800,"y":0}},`,
+    `"second":{"from":{"x":-600,"y":-1500},"to":{"x":-600,"y":-1500}}},`,
+    `{"team":"hibiscus","player":{"from":{"x":-174,"y":160},"to":{"x":-338,"y":-80}},`,
+    `"first":{"from":{"x":-293,"y":157},"to":{"x":-724,"y":-198}},`,
+    `"second":{"from":{"x":-600,"y":-1500},"to":{"x":-600,"y":-1500}}},`,
+    `{"team":"hibiscus","player":{"from":{"x":-3150,"y":40},"to":{"x":-3491,"y":-245}},`,
+    `"first":{"from":{"x":-1884,"y":-35},"to":{"x":-1699,"y":-88}},`,
+    `"second":{"from":{"x":-2500,"y":-950},"to":{"x":-2500,"y":-950}}},`,
+    `{"team":"frangipani","player":{"from":{"x":1766,"y":391},"to":{"x":1206,"y":-22}},`,
+    `"first":{"from":{"x":-174,"y":160},"to":{"x":-338,"y":-80}},`,
+    `"second":{"from":{"x":1800,"y":0},"to":{"x":1800,"y":0}}},`,
+    `{"team":"frangipani","player":{"from":{"x":3150,"y":40},"to":{"x":3142,"y":44}},`,
+    `"first":{"from":{"x":3000,"y":0},"to":{"x":3000,"y":0}},`,
+    `"second":{"from":{"x":2500,"y":850},"to":{"x":2500,"y":850}}}],`,
+    `"average_gap":3.6511424036000264,"strikers_gain":1.3318634970063439,"memories":[`,
+    `{"id":5,"first":{"landmark":"third_stripe"},"second":{"landmark":"puddle"},`,
+    `"quirk":{"first_slip":-214,"second_slip":448,"goal":{"x":-3400,"y":0},"eagerness":32}},`,
+    `{"id":2,"first":{"landmark":"second_stripe"},"second":{"landmark":"ocean_lamp"},`,
+    `"quirk":{"first_slip":251,"second_slip":-177,"goal":{"x":3400,"y":0},"eagerness":2}},`,
+    `{"id":4,"first":{"player":0},"second":{"landmark":"ocean_lamp"},`,
+    `"quirk":{"first_slip":-66,"second_slip":-28,"goal":{"x":3400,"y":0},"eagerness":32}},`,
+    `{"id":0,"first":{"player":1},"second":{"landmark":"crack"},`,
+    `"quirk":{"first_slip":419,"second_slip":27,"goal":{"x":3400,"y":0},"eagerness":0}},`,
+    `{"id":3,"first":{"player":2},"second":{"landmark":"fifth_stripe"},`,
+    `"quirk":{"first_slip":-195,"second_slip":-115,"goal":{"x":-3400,"y":0},"eagerness":2}},`,
+    `{"id":1,"first":{"landmark":"sixth_stripe"},"second":{"landmark":"tyre_marks"},`,
+    `"quirk":{"first_slip":-38,"second_slip":-8,"goal":{"x":-3400,"y":0},"eagerness":0}}]}`,
+  ].join("")
 }

@@ -60,8 +60,10 @@ fn once_back(flight: Flight, turn: Size) -> Link {
   link.first += ", recalls {length(metres(placement.recalled.to_first))}"
   link.second += ", recalls {length(metres(placement.recalled.to_second))}"
   if not is_on_both_arcs(placement) { link.notes.push("Found no place on both arcs, and made do") }
-  if placement.spot != placement.crossed {
-    link.notes.push("Wished {length(placement.crossed.metres_to(placement.spot))} toward the goal")
+  if placement.wished != placement.crossed {
+    link.notes.push(
+      "Wished {length(placement.crossed.metres_to(placement.wished))} toward the goal"
+    )
   }
 
   link

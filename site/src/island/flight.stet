@@ -58,7 +58,7 @@ pub fn Flight.rethink(edit self, mind: Mind) {
   claim @rebuild.mind == mind and identical(self, Flight { ..old self, rebuild: @rebuild })
   claim @rebuild.web == old @rebuild.web and @rebuild.quirks == old @rebuild.quirks
 
-  @rebuild = Rebuild(@rebuild.web, @rebuild.quirks, mind)
+  @rebuild = Rebuild(@rebuild.web, @rebuild.quirks, mind, strays: @rebuild.strays)
 }
 
 // The average distance between where a player stood and where they went back, in metres.

@@ -4,7 +4,7 @@ import json { Json }
 import ../memory/anchor { Anchor }
 import ../memory/chain { nobody_else_matters }
 import ../memory/rebuild { Rebuild }
-import ../memory/recall { Mind, Quirk }
+import ../memory/recall { Mind, Quirk, Strays }
 import ../memory/spot { Spot }
 import ../memory/web { Web, anchors_are_enough }
 import ./cast { Team, team_of, villagers }
@@ -30,6 +30,8 @@ pub data Impression is Json {
   strikers_gain: F64,
   // These are in the same order. A flight that was saved before they were kept has none.
   memories: List<Recollection>? = none,
+  // A flight that was saved before there were waves is still worked out without them.
+  strays: Strays = :left,
 }
 
 pub fn Impression.new(flight: Flight) -> Impression {
@@ -43,6 +45,7 @@ pub fn Impression.new(flight: Flight) -> Impression {
     average_gap: flight.average_gap(),
     strikers_gain: flight.strikers_gain(),
     memories: List.filled_by(flight.order.size, turn => recollection_of(flight, turn)),
+    strays: flight.rebuild.strays,
   }
 }
 
@@ -59,7 +62,7 @@ pub fn Impression.flight(self) -> Flight? {
   if memories.size != @gaps.size or memories.any(it => it.id >= villagers) { return none }
   anchors = memories.map(it => (it.first, it.second))
   web = try Web.with_anchors(@gaps.map(gap => gap.player.from), anchors)
-  rebuild = Rebuild(web, memories.map(it => it.quirk), @mind)
+  rebuild = Rebuild(web, memories.map(it => it.quirk), @mind, strays: @strays)
   if rebuild.returned != @gaps.map(gap => gap.player.to) { return none }
 
   // The print doesn't show the ball, so it goes with the player who was nearest to it.
@@ -71,6 +74,7 @@ pub spec fn is_record_of(impression: Impression, flight: Flight) -> Bool {
   rebuild = flight.rebuild
   impression.number == flight.number
     and impression.mind == rebuild.mind
+    and impression.strays == rebuild.strays
     and impression.gaps.map(gap => gap.player.from) == rebuild.web.stood
     and impression.gaps.map(gap => gap.player.to) == rebuild.returned
     and impression.memories is some(kept)
@@ -90,10 +94,11 @@ pub proof fn opens_as_it_was(impression: Impression, flight: Flight) {
     and opened.order == flight.order
     and opened.rebuild == flight.rebuild
 
-  anchors_are_enough(flight.rebuild.web)
-  again = Rebuild(flight.rebuild.web, flight.rebuild.quirks, flight.rebuild.mind)
-  prove every turn in 0..again.size() { again.returned[turn] == flight.rebuild.returned[turn] } by {
-    nobody_else_matters(again, flight.rebuild, turn)
+  rebuild = flight.rebuild
+  anchors_are_enough(rebuild.web)
+  again = Rebuild(rebuild.web, rebuild.quirks, rebuild.mind, strays: rebuild.strays)
+  prove every turn in 0..again.size() { again.returned[turn] == rebuild.returned[turn] } by {
+    nobody_else_matters(again, rebuild, turn)
   }
 }
 

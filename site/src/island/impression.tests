@@ -1,4 +1,5 @@
-import ../helpers { known_flight, old_record }
+import ../helpers { known_flight, old_record, record_with_a_stray }
+import ../testimony
 import ./cast { Crowd }
 import ./island { Island }
 
@@ -15,6 +16,15 @@ test "a flight from before memories were kept has its ink and figures, and no mo
   saved = json.decode<Impression>(old_record(1))
   expect saved.gaps.size == 6 and saved.average_gap.is_near(2.59, 0.01)
   expect saved.flight() is none
+}
+
+test "a flight from before there were waves opens with its stray, and the chain that it had" {
+  flight = json.decode<Impression>(record_with_a_stray()).flight() else panic("it has memories")
+  expect flight.rebuild.returned[3] == Spot { x: -3491, y: -245 }
+
+  // Without Tavita's mistake Katepu would be deeper in the net, and isn't waved from there either.
+  expect testimony.links(flight, 6, 0).map(link => (link.outcome, link.moved else ""))
+    == [("4.4 m out", "Moved Katepu 6.7 m"), ("1.9 m out", "Moved Katepu 2.8 m")]
 }
 
 type Damage = one_missing | stranger | later_anchor | same_anchor | other_slip

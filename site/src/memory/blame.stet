@@ -9,17 +9,18 @@ fn had_they_been_true(rebuild: Rebuild, link: Size) -> Rebuild {
 
   // They recall both distances truly, and don't wish.
   claim result.placement(link).recalled == rebuild.web.memories[link].sighting
-  claim result.placement(link).spot == result.placement(link).crossed
+  claim result.placement(link).wished == result.placement(link).crossed
 
-  // Everyone else slips and wishes as before.
+  // Everyone else slips and wishes as before, and strays are treated as they were.
   claim result.web == rebuild.web and result.mind == rebuild.mind
+  claim result.strays == rebuild.strays
   claim every other in 0..rebuild.size() {
     other == link or result.quirks[other] == rebuild.quirks[other]
   }
 
   var quirks = rebuild.quirks
   quirks[link] = Quirk { ..quirks[link], first_slip: 0, second_slip: 0, eagerness: 0 }
-  Rebuild(rebuild.web, quirks, rebuild.mind)
+  Rebuild(rebuild.web, quirks, rebuild.mind, strays: rebuild.strays)
 }
 
 // How far `link` moved the player whose turn is `turn`. It's a whole number of square centimetres,

@@ -1,6 +1,6 @@
 import ../helpers { known_flight }
 import ../island/cast { name_of }
-import ./recall { Mind, perfect, place }
+import ./recall { Mind, Strays, perfect, place }
 import ./spot { Spot, metres }
 import ./web { Web }
 
@@ -42,7 +42,7 @@ fn places_if_perfect(rebuild: Rebuild, link: Size) -> List<Spot> {
   var spots = List<Spot>()
   for turn, memory in rebuild.web.memories {
     mind = if turn == link { perfect } else { rebuild.mind }
-    spots.push(place(memory, rebuild.quirks[turn], mind, spots).spot)
+    spots.push(place(memory, rebuild.quirks[turn], mind, rebuild.strays, spots).spot)
   }
 
   spots
@@ -51,8 +51,9 @@ fn places_if_perfect(rebuild: Rebuild, link: Size) -> List<Spot> {
 test "a move is the difference that one perfect mind would make" (
   crowd: List<(Spot, Quirk)>,
   mind: Mind,
+  strays: Strays,
 ) {
-  rebuild = Rebuild(Web(crowd.map(it => it.0)), crowd.map(it => it.1), mind)
+  rebuild = Rebuild(Web(crowd.map(it => it.0)), crowd.map(it => it.1), mind, strays: strays)
   for link in 0..crowd.size {
     spots = places_if_perfect(rebuild, link)
     for turn in [link, crowd.size / 2, crowd.size - 1] {

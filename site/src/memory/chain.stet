@@ -29,7 +29,8 @@ pub fn chain(web: Web, turn: Size) -> List<Size> {
 
 // The chain is the whole story: no slip or wish of anyone outside it can move the player.
 pub proof fn nobody_else_matters(one: Rebuild, another: Rebuild, turn: Size) {
-  require one.web == another.web, one.mind == another.mind, turn < one.size()
+  require one.web == another.web, one.mind == another.mind, one.strays == another.strays
+  require turn < one.size()
   require every link in chain(one.web, turn) { one.quirks[link] == another.quirks[link] }
   claim one.returned[turn] == another.returned[turn]
 
@@ -40,7 +41,8 @@ pub proof fn nobody_else_matters(one: Rebuild, another: Rebuild, turn: Size) {
 proof fn links_agree(one: Rebuild, another: Rebuild, turn: Size, count: Size) {
   spec links = chain(one.web, turn)
 
-  require one.web == another.web, one.mind == another.mind, turn < one.size(), count <= turn + 1
+  require one.web == another.web, one.mind == another.mind, one.strays == another.strays
+  require turn < one.size(), count <= turn + 1
   require every link in links { one.quirks[link] == another.quirks[link] }
 
   claim every link in 0..count {

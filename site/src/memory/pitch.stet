@@ -17,6 +17,13 @@ pub fn nearest(to: Spot) -> Spot {
   Spot { x: to.x.clamp(-half_length, half_length), y: to.y.clamp(-half_width, half_width) }
 }
 
+// How far off it a spot is, in square centimetres.
+pub fn squared_overstep(spot: Spot) -> Int {
+  claim result >= 0 and (result == 0) == has(spot)
+
+  spot.squared_distance(nearest(spot))
+}
+
 expect nearest(Spot { x: 3400, y: -1400 }) == Spot { x: 3400, y: -1400 }
 expect nearest(Spot { x: -3401, y: 20 }) == Spot { x: -3400, y: 20 }
 expect nearest(Spot { x: 3700, y: 1800 }) == Spot { x: 3400, y: 1400 }

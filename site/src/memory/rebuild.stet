@@ -1,6 +1,6 @@
 // Putting the match back together, one player at a time.
 import ./compass
-import ./recall { Mind, Placement, Quirk, perfect, place }
+import ./recall { Mind, Placement, Quirk, Strays, perfect, place }
 import ./spot { Spot }
 import ./web { Memory, Web }
 
@@ -9,60 +9,73 @@ pub type Rebuild {
   pub readonly web: Web,
   pub readonly quirks: List<Quirk>,
   pub readonly mind: Mind,
+  pub readonly strays: Strays,
   pub readonly returned: List<Spot>,
 }
   claim @returned.size == @web.stood.size and @quirks.size == @web.stood.size
   // Everyone is where their own memory puts them, measuring from where the others ended up.
-  claim follows(@returned, @web.memories, @quirks, @mind)
+  claim follows(@returned, @web.memories, @quirks, @mind, @strays)
   // With perfect memory and no wishing, everyone returns exactly.
   claim if @mind.sharpness == 100 and @mind.wishing == 0 { @returned == @web.stood }
 
-spec fn follows(returned: [Spot], memories: [Memory], quirks: [Quirk], mind: Mind) -> Bool {
+spec fn follows(
+  returned: [Spot],
+  memories: [Memory],
+  quirks: [Quirk],
+  mind: Mind,
+  strays: Strays,
+) -> Bool {
   every turn in 0..returned.size {
-    returned[turn] == place(memories[turn], quirks[turn], mind, returned).spot
+    returned[turn] == place(memories[turn], quirks[turn], mind, strays, returned).spot
   }
 }
 
-pub fn Rebuild.new(take web: Web, take quirks: List<Quirk>, mind: Mind) -> Rebuild {
+pub fn Rebuild.new(
+  take web: Web,
+  take quirks: List<Quirk>,
+  mind: Mind,
+  strays: Strays = :waved,
+) -> Rebuild {
   require quirks.size == web.stood.size
   claim result.web == web and result.quirks == quirks and result.mind == mind
+  claim result.strays == strays
 
-  returned = place_everyone(web.memories, quirks, mind)
+  returned = place_everyone(web.memories, quirks, mind, strays)
   if mind == perfect {
-    proof all_exact(web, quirks, returned, returned.size)
+    proof all_exact(web, quirks, strays, returned, returned.size)
   }
 
-  Rebuild { web, quirks, mind, returned }
+  Rebuild { web, quirks, mind, strays, returned }
 }
 
 // This isn't told where anyone stood, so it can't cheat.
-fn place_everyone(memories: [Memory], quirks: [Quirk], mind: Mind) -> List<Spot> {
+fn place_everyone(memories: [Memory], quirks: [Quirk], mind: Mind, strays: Strays) -> List<Spot> {
   proved require quirks.size == memories.size
   proved require every turn in 0..memories.size {
     memories[turn].first.is_before(turn) and memories[turn].second.is_before(turn)
   }
 
-  claim result.size == memories.size and follows(result, memories, quirks, mind)
+  claim result.size == memories.size and follows(result, memories, quirks, mind, strays)
 
   var returned = List<Spot>()
   for turn, memory in memories {
-    invariant returned.size == turn and follows(returned, memories, quirks, mind)
+    invariant returned.size == turn and follows(returned, memories, quirks, mind, strays)
 
-    returned.push(place(memory, quirks[turn], mind, returned).spot)
+    returned.push(place(memory, quirks[turn], mind, strays, returned).spot)
   }
 
   returned
 }
 
 // The first `count` players are exact, since each measures from things that are exact already.
-proof fn all_exact(web: Web, quirks: [Quirk], returned: [Spot], count: Size) {
+proof fn all_exact(web: Web, quirks: [Quirk], strays: Strays, returned: [Spot], count: Size) {
   require count <= returned.size, returned.size == web.stood.size, quirks.size == web.stood.size
-  require follows(returned, web.memories, quirks, perfect)
+  require follows(returned, web.memories, quirks, perfect, strays)
   claim every turn in 0..count { returned[turn] == web.stood[turn] }
 
   if count == 0 { return }
   last = count - 1
-  all_exact(web, quirks, returned, last)
+  all_exact(web, quirks, strays, returned, last)
   memory = web.memories[last]
   compass.leads_back(web.stood[last], memory.first.among(web.stood), memory.second.among(web.stood))
 }
@@ -81,13 +94,13 @@ pub fn Rebuild.placement(self, turn: Size) -> Placement {
   claim result.second == memory.second.among(@returned)
   claim result.recalled.is_clockwise == memory.sighting.is_clockwise
 
-  // They go where the arcs lead, as far as the ground allows, and only a wish moves them from
-  // there.
+  // They go where the arcs lead, as far as the ground allows, and only a wish or a wave moves them
+  // from there.
   spec led_to = compass.follow_arcs(result.first, result.second, result.recalled)
   claim result.crossed == Spot.nearest(led_to.x, led_to.y)
-  claim if @mind.wishing == 0 { result.spot == result.crossed }
+  claim if @mind.wishing == 0 { result.wished == result.crossed }
 
-  place(@web.memories[turn], @quirks[turn], @mind, @returned)
+  place(@web.memories[turn], @quirks[turn], @mind, @strays, @returned)
 }
 
 // How far a player is from where they were standing, in metres.

@@ -38,3 +38,24 @@ test "with perfect memory and no wishing, everyone returns exactly" (crowd: List
 test "any crowd can be rebuilt in any state of mind" (crowd: List<(Spot, Quirk)>, mind: Mind) {
   expect Rebuild(Web(crowd.map(it => it.0)), crowd.map(it => it.1), mind).size() == crowd.size
 }
+
+// Where someone ends up who stood at `from`, and wishes themselves all the way to `to`.
+fn after_straying(from: (Int, Int), to: (Int, Int)) -> (Int, Int) {
+  quirk = Quirk { ..steady, goal: Spot { x: to.0, y: to.1 }, eagerness: 100 }
+  web = Web([Spot { x: from.0, y: from.1 }])
+  spot = Rebuild(web, [quirk], Mind { sharpness: 100, wishing: 100 }).returned[0]
+  (spot.x, spot.y)
+}
+
+test "a stray is waved straight to the nearest line, or to a corner" {
+  expect after_straying((0, 450), (3400, -1400)) == (3400, -1400)
+  expect after_straying((0, 450), (-3401, 70)) == (-3400, 70)
+  expect after_straying((0, 1400), (70, 1401)) == (70, 1400)
+  expect after_straying((0, 450), (3900, -1900)) == (3400, -1400)
+}
+
+test "someone who stood over a line is waved only if they'd end further off" {
+  expect after_straying((0, 1600), (70, 1500)) == (70, 1500)
+  expect after_straying((0, 1600), (70, 1600)) == (70, 1600)
+  expect after_straying((0, 1600), (70, 1601)) == (70, 1400)
+}

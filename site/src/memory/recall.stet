@@ -1,6 +1,8 @@
-// How one player gets from a memory to a place, with a slip in each distance and a wish on top.
+// How one player gets from a memory to a place, with a slip in each distance, a wish on top,
+// and a wave from the others if they stray.
 import json { Json }
 import ./compass { Sighting, Squared, crossing, max_squared }
+import ./pitch
 import ./spot { Spot }
 import ./web { Memory }
 
@@ -19,20 +21,29 @@ pub type Slip = Int where -worst_slip <= it <= worst_slip
 // way to `goal`.
 pub data Quirk is Json { first_slip: Slip, second_slip: Slip, goal: Spot, eagerness: Percent }
 
+// What becomes of a player whom mistakes carry off the pitch. They're only left there in a flight
+// that was saved before there were waves.
+pub type Strays = waved | left
+pub Strays is Json
+
 // The steps by which a player was placed: the centres of their two arcs, the distances that they
-// recalled, where the arcs crossed, and where they stood once they had wished.
-pub data Placement { first: Spot, second: Spot, recalled: Sighting, crossed: Spot, spot: Spot }
+// recalled, where the arcs crossed, where their wish took them, and where they stood after any wave.
+pub data Placement { first: Spot, second: Spot, recalled: Sighting, crossed: Spot, wished: Spot, spot: Spot }
+
+pub fn Placement.is_waved(self) -> Bool { @spot != @wished }
 
 // `returned` is where the players before this one have gone, whether or not they were right.
-pub fn place(memory: Memory, quirk: Quirk, mind: Mind, returned: [Spot]) -> Placement {
-  // However they wish, they end up between the crossing and the goal.
-  claim is_between(result.crossed.x, result.spot.x, quirk.goal.x)
-  claim is_between(result.crossed.y, result.spot.y, quirk.goal.y)
+pub fn place(memory: Memory, quirk: Quirk, mind: Mind, strays: Strays, returned: [Spot]) -> Placement {
+  // However they wish, it leaves them between the crossing and the goal.
+  claim is_between(result.crossed.x, result.wished.x, quirk.goal.x)
+  claim is_between(result.crossed.y, result.wished.y, quirk.goal.y)
 
   (first, second) = (memory.first.among(returned), memory.second.among(returned))
   recalled = blur(memory.sighting, quirk, mind.sharpness)
   crossed = crossing(first, second, recalled)
-  Placement { first, second, recalled, crossed, spot: wish(crossed, quirk, mind.wishing) }
+  wished = wish(crossed, quirk, mind.wishing)
+  spot = if strays == :waved { wave(wished, memory) } else { wished }
+  Placement { first, second, recalled, crossed, wished, spot }
 }
 
 fn blur(sighting: Sighting, quirk: Quirk, sharpness: Percent) -> Sighting {
@@ -60,6 +71,12 @@ fn wish(from: Spot, quirk: Quirk, wishing: Percent) -> Spot {
 
   share = wishing * quirk.eagerness
   Spot.nearest(part_way(from.x, quirk.goal.x, share), part_way(from.y, quirk.goal.y, share))
+}
+
+// Someone who stood over a line has only strayed if they're further off than that. Otherwise a
+// perfect memory couldn't bring them back exactly.
+fn wave(from: Spot, memory: Memory) -> Spot {
+  if pitch.squared_overstep(from) > memory.squared_overstep { pitch.nearest(from) } else { from }
 }
 
 // `share` is in ten-thousandths.

@@ -1,10 +1,12 @@
 // What everyone notices as the siren goes.
 import ./anchor { Anchor, Landmark }
 import ./compass { Sighting, sight }
+import ./pitch
 import ./spot { Spot }
 
-// A memory has no position in it, only two things and how far away they were.
-pub data Memory { first: Anchor, second: Anchor, sighting: Sighting }
+// A memory has no position in it, only two things and how far away they were, and how far over a
+// line the player was, if at all.
+pub data Memory { first: Anchor, second: Anchor, sighting: Sighting, squared_overstep: Int }
 
 pub fn Memory.relies_on(self, turn: Size) -> Bool {
   claim result == any anchor in [@first, @second] { anchor is :player(other) and other == turn }
@@ -23,16 +25,16 @@ pub spec fn is_true(memory: Memory, turn: Int, stood: [Spot]) -> Bool {
     and memory.second.is_before(turn)
     and memory.first.among(stood) != memory.second.among(stood)
     and memory.sighting == sight(stood[turn], memory.first.among(stood), memory.second.among(stood))
+    and memory.squared_overstep == pitch.squared_overstep(stood[turn])
 }
 
 pub fn Web.new(take stood: List<Spot>) -> Web {
   claim result.stood == stood
 
   var memories = List<Memory>()
-  for turn, here in stood {
+  for turn in 0..stood.size {
     (first, second) = choose_anchors(turn, stood)
-    sighting = sight(here, first.among(stood), second.among(stood))
-    memories.push(Memory { first, second, sighting })
+    memories.push(remember(turn, first, second, stood))
   }
 
   Web { stood, memories }
@@ -51,11 +53,15 @@ pub fn Web.with_anchors(take stood: List<Spot>, anchors: [(Anchor, Anchor)]) -> 
   var memories = List<Memory>()
   for turn, (first, second) in anchors {
     if not could_remember(turn, (first, second), stood) { return none }
-    sighting = sight(stood[turn], first.among(stood), second.among(stood))
-    memories.push(Memory { first, second, sighting })
+    memories.push(remember(turn, first, second, stood))
   }
 
   Web { stood, memories }
+}
+
+fn remember(turn: Size, first: Anchor, second: Anchor, stood: [Spot]) -> Memory {
+  sighting = sight(stood[turn], first.among(stood), second.among(stood))
+  Memory { first, second, sighting, squared_overstep: pitch.squared_overstep(stood[turn]) }
 }
 
 fn could_remember(turn: Int, pair: (Anchor, Anchor), stood: [Spot]) -> Bool {
