@@ -6,7 +6,7 @@ import ./island/island { Island, Phase }
 import ./island/flight { Flight }
 import ./memory/rebuild { Rebuild }
 import ./memory/web { Web }
-import ./memory/recall { Mind, Quirk }
+import ./memory/recall { Mind, Placement, Quirk }
 import ./memory/spot { Point, Spot }
 import ./paint/camera { Camera }
 
@@ -71,6 +71,18 @@ pub fn wait_for_headline(tab: BrowserTab, headline: Str) {
 pub fn fly(tab: BrowserTab) {
   wait_for_headline(tab, "Where were we?")
   wait_for_headline(tab, "The match is on")
+}
+
+// Checks that a disc's path, a tick at a time, is to the crossing, then the wish and then the wave.
+pub fn expect_steps_in(path: [Point], placement: Placement) {
+  arrivals = [placement.crossed, placement.wished, placement.spot].filter_map(
+    spot => path.find_where(at => (at - spot.point()).length() < 0.05)
+  )
+
+  expect arrivals.size == 3 and arrivals[0] < arrivals[1]
+
+  // It lasts a quarter of a second, which is long enough to be seen.
+  expect arrivals[2] - arrivals[1] >= 15
 }
 
 // A plain model of the chain, which follows each memory back by recursion.

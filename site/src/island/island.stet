@@ -2,12 +2,13 @@
 import random { Rng }
 import vectors { vec2 }
 import ../easing { ease }
-import ../memory/recall { Mind, Placement }
+import ../memory/recall { Mind }
 import ../memory/spot { Point, Spot }
 import ./airfield { Airfield, Figure, has_same_figures, tick }
 import ./cast { Crowd, Team }
 import ./flight { Flight, is_one_turn_each }
 import ./football { Football, station }
+import ./pace { Pace }
 import ./plane
 import ./roadside
 import ./scatter
@@ -16,9 +17,6 @@ const seconds_to_first_siren = 6.0
 const seconds_of_play = 12.0
 pub const seconds_remembering = 4.0
 pub const seconds_admiring = 5.0
-
-// The share of a turn by which its player has reached the crossing. They wish for the rest of it.
-pub const crossing_reached = 0.8
 
 pub type Phase = playing | remembering | scattering | waiting | returning | rebuilding | admiring
 
@@ -246,26 +244,13 @@ fn stand_on(edit airfield: Airfield, order: [Size], spots: [Spot], turns: Size) 
 fn Island.move_runner_and_ball(edit self) {
   flight = @flight else return
   if @phase == :rebuilding {
-    id = flight.order[@placed]
-    @airfield.put(
-      id,
-      on_the_way(
-        scatter.waiting_place(id, @refuges),
-        flight.rebuild.placement(@placed),
-        @turn_progress(),
-      ),
-    )
+    (id, placement) = (flight.order[@placed], flight.rebuild.placement(@placed))
+    pace = Pace(placement, @turn_progress())
+    @airfield.put(id, pace.on_the_way(scatter.waiting_place(id, @refuges), placement))
   }
 
   rolled = @refuges[cast.ball].mix(flight.ball_returned(), ease(@turn_progress(), 0.3, 1.0))
   @airfield.put(cast.ball, if @placed == 0 { rolled } else { flight.ball_returned() })
-}
-
-// A player runs to where their arcs cross, and then sidles toward the goal.
-fn on_the_way(from: Point, placement: Placement, progress: F64) -> Point {
-  from
-    .mix(placement.crossed.point(), ease(progress, 0.15, crossing_reached))
-    .mix(placement.spot.point(), ease(progress, crossing_reached, 1.0))
 }
 
 fn Island.restart(edit self) {

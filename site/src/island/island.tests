@@ -1,4 +1,5 @@
 import math
+import ../helpers { expect_steps_in, malia, twin_at, waved_flight }
 import ../memory/recall { perfect }
 
 const hazy = Mind { sharpness: 0, wishing: 100 }
@@ -65,6 +66,18 @@ test "the players go back one at a time" {
     island.advance()
     expect island.players().count(at => not before.has(at)) <= 1
   }
+}
+
+test "a stray runs to the crossing, wishes and steps in, all in the time of any other turn" {
+  var island = twin_at(:rebuilding, seed: 15), path = List<Point>(), next_turn = 0
+  while island.phase == :rebuilding {
+    if island.placed == 9 { path.push(island.airfield.at(malia)) }
+    if island.placed == 10 { next_turn += 1 }
+    island.advance()
+  }
+
+  expect_steps_in(path, waved_flight().rebuild.placement(9))
+  expect path.size == next_turn and island.airfield.at(malia).y == 14.0
 }
 
 test "a memory that's made perfect at any point before the restart puts everyone right" {

@@ -27,13 +27,27 @@ pub type Strays = waved | left
 pub Strays is Json
 
 // The steps by which a player was placed: the centres of their two arcs, the distances that they
-// recalled, where the arcs crossed, where their wish took them, and where they stood after any wave.
-pub data Placement { first: Spot, second: Spot, recalled: Sighting, crossed: Spot, wished: Spot, spot: Spot }
+// recalled, where the arcs crossed, where their wish took them, and where they stood after any
+// wave.
+pub data Placement {
+  first: Spot,
+  second: Spot,
+  recalled: Sighting,
+  crossed: Spot,
+  wished: Spot,
+  spot: Spot,
+}
 
 pub fn Placement.is_waved(self) -> Bool { @spot != @wished }
 
 // `returned` is where the players before this one have gone, whether or not they were right.
-pub fn place(memory: Memory, quirk: Quirk, mind: Mind, strays: Strays, returned: [Spot]) -> Placement {
+pub fn place(
+  memory: Memory,
+  quirk: Quirk,
+  mind: Mind,
+  strays: Strays,
+  returned: [Spot],
+) -> Placement {
   // However they wish, it leaves them between the crossing and the goal.
   claim is_between(result.crossed.x, result.wished.x, quirk.goal.x)
   claim is_between(result.crossed.y, result.wished.y, quirk.goal.y)

@@ -2,7 +2,8 @@
 import ../easing { ease }
 import ../island/cast { team_of }
 import ../island/flight { Flight }
-import ../island/island { Island, crossing_reached }
+import ../island/island { Island }
+import ../island/pace { Pace, crossing_reached }
 import ../memory/recall { Placement }
 import ../memory/spot { Point, metres }
 import ./colours
@@ -78,18 +79,17 @@ pub fn draw_workings(pen: Pen, flight: Flight, turns: F64) {
 pub fn draw_working(pen: Pen, flight: Flight, turn: Size, progress: F64) {
   placement = flight.rebuild.placement(turn)
   (first, second) = (placement.first.point(), placement.second.point())
-  crossed = placement.crossed.point()
-  pen.faded(ease(progress, 0.6, crossing_reached), () => {
+  (crossed, pace) = (placement.crossed.point(), Pace(placement, progress))
+  pen.faded(ease(pace.working, 0.6, crossing_reached), () => {
     draw_triangle(pen, crossed, first, second, "#4f7dff", 0.35)
   })
 
   (to_first, to_second) =
     (metres(placement.recalled.to_first), metres(placement.recalled.to_second))
-  swing_compass(pen, first, to_first, crossed, 1.0, ease(progress, 0.0, 0.55), pen.ground.first)
-  swing_compass(pen, second, to_second, crossed, -1.0, ease(progress, 0.15, 0.7), pen.ground.second)
-  if progress >= crossing_reached {
-    draw_wish(pen, placement, ease(progress, crossing_reached, 1.0))
-  }
+  (first_swept, second_swept) = (ease(pace.working, 0.0, 0.55), ease(pace.working, 0.15, 0.7))
+  swing_compass(pen, first, to_first, crossed, 1.0, first_swept, pen.ground.first)
+  swing_compass(pen, second, to_second, crossed, -1.0, second_swept, pen.ground.second)
+  if pace.working >= crossing_reached { draw_wish(pen, placement, pace.wish) }
 }
 
 // `way` is 1 for clockwise, or -1. The compass's arm shows until the arc has been `swept`.
@@ -118,5 +118,5 @@ fn swing_compass(
 fn draw_wish(pen: Pen, placement: Placement, gone: F64) {
   crossed = placement.crossed.point()
   pen.dot(crossed, 0.3, pen.ground.plain)
-  pen.line([crossed, crossed.mix(placement.spot.point(), gone)], 0.2, pen.ground.plain)
+  pen.line([crossed, crossed.mix(placement.wished.point(), gone)], 0.2, pen.ground.plain)
 }

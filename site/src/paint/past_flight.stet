@@ -1,7 +1,7 @@
 // One flight of the print, alone on the paper.
 import ../easing { ease }
 import ../island/flight { Flight }
-import ../island/island { crossing_reached }
+import ../island/pace { Pace, crossing_reached }
 import ../memory/chain { chain }
 import ../memory/spot { Point }
 import ../picking { Disc }
@@ -65,15 +65,16 @@ fn draw_last_step(pen: Pen, viewing: Viewing) {
   })
 }
 
-// The disc appears where the arcs cross, and then sidles toward the goal.
+// The disc appears where the arcs cross, and takes any steps from there.
 fn draw_turn_under_way(pen: Pen, viewing: Viewing) {
   flight = viewing.flight else return
   (turn, progress) = (viewing.placed, viewing.progress)
   if progress == 0.0 { return }
   memories.draw_working(pen, flight, turn, progress)
   placement = flight.rebuild.placement(turn)
-  at = placement.crossed.point().mix(placement.spot.point(), ease(progress, crossing_reached, 1.0))
-  pen.faded(ease(progress, 0.6, crossing_reached), () => {
+  pace = Pace(placement, progress)
+  at = pace.on_the_way(placement.crossed.point(), placement)
+  pen.faded(ease(pace.working, 0.6, crossing_reached), () => {
     figures.draw_player(pen, flight.order[turn], at)
   })
 }

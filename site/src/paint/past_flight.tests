@@ -1,4 +1,5 @@
-import ../helpers { known_flight, leans_on, malia, tavita }
+import ../helpers { expect_steps_in, known_flight, leans_on, malia, tavita, waved_flight }
+import ../island/airfield { tick }
 import ../island/cast { name_of, shirt_of }
 import ../island/impression { Impression }
 import ../memory/recall { perfect }
@@ -127,4 +128,17 @@ test "a replay sweeps each player's arcs in turn, and ends on the picture that i
   }
 
   expect swept == List.filled_by(22, turn => Size(turn)) and traced(viewing) == opened
+}
+
+test "a replay shows Malia wish and then step in" {
+  var viewing = Viewing("a", Impression(waved_flight())), path = List<Point>()
+  viewing.slide_to(9)
+  viewing.pause_or_resume()
+  while viewing.placed == 9 {
+    shirt = traced(viewing).last_where(mark => mark.colour == colours.coral)
+    path.push(shirt?.middle() else panic("some of her team are back"))
+    viewing.advance(tick)
+  }
+
+  expect_steps_in(path, waved_flight().rebuild.placement(9))
 }
