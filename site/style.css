@@ -15,6 +15,7 @@
   --sky: #62e6ff;
   --lilac: #d7a6ff;
   --lime: #a8ff4d;
+  --orange: #ff7a00;
   --margin: clamp(1rem, 2vw, 1.5rem);
   --font-heading: "Iowan Old Style", "Palatino Linotype", Palatino, Georgia, "Liberation Serif", serif;
 }

@@ -18,6 +18,7 @@ pub data Link {
   first: Text,
   second: Text,
   notes: List<Text> = [],
+  waved: Text? = none,
   // What this link did to the chosen player, which isn't told until that player is back.
   moved: Text? = none,
   mattered_most: Bool = false,
@@ -64,6 +65,10 @@ fn once_back(flight: Flight, turn: Size) -> Link {
     link.notes.push(
       "Wished {length(placement.crossed.metres_to(placement.wished))} toward the goal"
     )
+  }
+
+  if placement.is_waved() {
+    link.waved = "Waved {length(placement.wished.metres_to(placement.spot))} onto the pitch"
   }
 
   link

@@ -1,5 +1,5 @@
 import random
-import ./helpers { known_flight, leans_on, malia, small_flight, tavita }
+import ./helpers { first_flight, known_flight, leans_on, malia, small_flight, tavita, waved_flight }
 import ./island/cast { name_of }
 import ./memory/rebuild { Rebuild }
 import ./memory/recall { Mind, Quirk }
@@ -55,6 +55,20 @@ test "no move is told until the chosen player is back" {
   told = links(known_flight(), 11, malia)
   expect told[0].moved == "Moved Malia 1.3 m" and told[1].moved == "Moved Malia 1.1 m"
   expect told.filter(link => link.mattered_most).map(link => link.id) == [malia]
+}
+
+test "a link gives the wish and the wave each alone, once its player is back" {
+  waiting = links(waved_flight(), 9, malia)[0]
+  expect waiting.outcome == "not back yet" and waiting.waved is none
+  back = links(waved_flight(), 10, malia)[0]
+  expect back.notes == ["Wished 2.7 m toward the goal"]
+  expect back.waved == "Waved 1.3 m onto the pitch"
+}
+
+test "a keeper who's waved out of the net has neither wished nor made do" {
+  losa = links(first_flight(49), 22, 1)[0]
+  expect losa.outcome == "2.7 m out" and losa.notes == []
+  expect losa.waved == "Waved 1.2 m onto the pitch"
 }
 
 type Arcs = cross | miss | cross_off_the_ground | too_close_to_call

@@ -20,6 +20,7 @@ pub const gold = "#ffd23f"
 pub const sky = "#62e6ff"
 pub const lilac = "#d7a6ff"
 pub const lime = "#a8ff4d"
+pub const orange = "#ff7a00"
 
 pub table shirt(team: Team) -> Str {
   :hibiscus   => coral

@@ -75,7 +75,7 @@ pub fn draw_workings(pen: Pen, flight: Flight, turns: F64) {
   }
 }
 
-// One player's two arcs, their triangle and their wish, which are finished when `progress` is 1.
+// One player's two arcs, triangle, wish and wave, which are finished when `progress` is 1.
 pub fn draw_working(pen: Pen, flight: Flight, turn: Size, progress: F64) {
   placement = flight.rebuild.placement(turn)
   (first, second) = (placement.first.point(), placement.second.point())
@@ -90,6 +90,7 @@ pub fn draw_working(pen: Pen, flight: Flight, turn: Size, progress: F64) {
   swing_compass(pen, first, to_first, crossed, 1.0, first_swept, pen.ground.first)
   swing_compass(pen, second, to_second, crossed, -1.0, second_swept, pen.ground.second)
   if pace.working >= crossing_reached { draw_wish(pen, placement, pace.wish) }
+  if pace.wave > 0.0 { draw_wave(pen, placement, pace.wave) }
 }
 
 // `way` is 1 for clockwise, or -1. The compass's arm shows until the arc has been `swept`.
@@ -115,8 +116,20 @@ fn swing_compass(
   })
 }
 
-fn draw_wish(pen: Pen, placement: Placement, gone: F64) {
+pub fn draw_wish(pen: Pen, placement: Placement, gone: F64) {
   crossed = placement.crossed.point()
   pen.dot(crossed, 0.3, pen.ground.plain)
   pen.line([crossed, crossed.mix(placement.wished.point(), gone)], 0.2, pen.ground.plain)
+}
+
+// The arrow's tip stops short of the player's centre, so that their number can still be read.
+pub fn draw_wave(pen: Pen, placement: Placement, gone: F64) {
+  (from, step) = (placement.wished.point(), placement.spot.point() - placement.wished.point())
+  (way, length) = (step.normalize_or_zero(), step.length() * gone - 0.6 * pen.nib)
+  pen.arrow(from + way * length, way, length, colours.orange)
+}
+
+// A chain draws these players' steps a second time, or its star and halo would hide them.
+pub fn strays_among(flight: Flight, turns: [Size]) -> List<Placement> {
+  turns.map(turn => flight.rebuild.placement(turn)).filter(placement => placement.is_waved())
 }

@@ -22,10 +22,15 @@ pub fn pen_for(camera: Camera) -> Pen {
 // The least and the greatest corner of a box that holds the chosen chain's lines, at every step.
 pub fn chain_bounds(viewing: Viewing) -> (Point, Point)? {
   flight = try viewing.flight
-  points = chain(flight.rebuild.web, try flight.order.find(try viewing.chosen))
+  links = chain(flight.rebuild.web, try flight.order.find(try viewing.chosen))
+  var points = links
     .map(link => viewing.impression.gaps[link])
     .flat_map(gap => [gap.player, gap.first, gap.second])
     .flat_map(shift => [shift.from.point(), shift.to.point()])
+  for stray in links.map(link => flight.rebuild.placement(link)).filter(it => it.is_waved()) {
+    points += [stray.crossed.point(), stray.wished.point()]
+  }
+
   var least = points[0], greatest = points[0]
   for point in points { (least, greatest) = (least.min(point), greatest.max(point)) }
   (least, greatest)
@@ -93,6 +98,8 @@ fn draw_chain(pen: Pen, viewing: Viewing, flight: Flight, turn: Size) {
   for link in links { spotlight.draw_threads(pen, flight, viewing.placed, link) }
   if turn < viewing.placed { spotlight.star_who_mattered_most(pen, flight, turn) }
   for link in links { draw_footprint(pen, viewing, link) }
+  strays = memories.strays_among(flight, back)
+  for stray in strays { memories.draw_wish(pen, stray, 1.0) }
   for link in reverse back { draw_disc(pen, viewing, link) }
   named = links.map(link => {
     shift = viewing.impression.gaps[link].player
@@ -103,6 +110,7 @@ fn draw_chain(pen: Pen, viewing: Viewing, flight: Flight, turn: Size) {
   })
 
   spotlight.draw_halo(pen, named[0].at)
+  for stray in strays { memories.draw_wave(pen, stray, 1.0) }
   spotlight.write_names(pen, flight, links, named)
 }
 

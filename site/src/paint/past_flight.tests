@@ -2,10 +2,10 @@ import ../helpers { expect_steps_in, known_flight, leans_on, malia, tavita, wave
 import ../island/airfield { tick }
 import ../island/cast { name_of, shirt_of }
 import ../island/impression { Impression }
-import ../memory/recall { perfect }
+import ../memory/recall { Mind, perfect }
 import ./colours { Ground }
 import ./surface { Surface }
-import ./tracing { Mark, Tracing, are_together }
+import ./tracing { Mark, Tracing, are_together, expect_two_steps }
 
 fn traced(viewing: Viewing) -> List<Mark> {
   var paper = Tracing()
@@ -141,4 +141,21 @@ test "a replay shows Malia wish and then step in" {
   }
 
   expect_steps_in(path, waved_flight().rebuild.placement(9))
+}
+
+test "her chain has the wish and the wave as two steps, once she's back" {
+  var viewing = Viewing("a", Impression(waved_flight()))
+  viewing.choose(malia)
+  viewing.slide_to(9)
+  expect traced(viewing).all(mark => mark.colour != colours.orange)
+  viewing.slide_to(each(10, 22))
+  expect_two_steps(traced(viewing), waved_flight().rebuild.placement(9))
+}
+
+test "a small screen keeps the whole of a long wave in view" {
+  var flight = waved_flight()
+  flight.rethink(Mind { sharpness: 0, wishing: 0 })
+  var viewing = Viewing("a", Impression(flight))
+  viewing.choose(malia)
+  expect chain_bounds(viewing).map(bounds => bounds.1.y) == 19.5
 }

@@ -62,6 +62,18 @@ pub fn Pen.line(self, points: [Point], width: F64, colour: Str) {
   Surface.stroke(:through(points), width * @nib, colour)
 }
 
+// An arrow that points along `way`, with an edge to stand out. However short, it has a whole head.
+pub fn Pen.arrow(self, tip: Point, way: Point, length: F64, colour: Str) {
+  (neck, tail) = (tip - way * @nib, tip - way * max(length, @nib))
+  half = [(tip, 0.0), (neck, 0.85), (neck, 0.26), (tail, 0.26)]
+  side = way.perpendicular() * @nib
+  corners =
+    half.map(((at, out)) => at + side * out) + half.reversed().map(((at, out)) => at - side * out)
+  @line(corners, 0.5, @ground.edge)
+  @shape(corners, colour)
+  @line(corners, 0.08, @ground.plain)
+}
+
 // Writes upright text, centred on `at`, whose letters are `height` metres tall.
 pub fn Pen.write(self, text: Str, at: Point, height: F64, colour: Str) {
   // Browsers lay out a very small font badly, so this scales down one of an ordinary size.

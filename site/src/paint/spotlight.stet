@@ -23,8 +23,9 @@ pub fn draw_chain(pen: Pen, island: Island, flight: Flight, turn: Size) {
   for link in links { draw_threads(pen, flight, island.placed, link) }
   discs = chain_discs(island, flight, turn)
   if turn < island.placed { star_who_mattered_most(pen, flight, turn) }
+  strays = memories.strays_among(flight, links.filter(link => link < island.placed))
+  for stray in strays { memories.draw_wish(pen, stray, 1.0) }
   for disc in reverse discs { figures.draw_player(pen, disc.id, disc.at) }
-  write_names(pen, flight, links, discs)
 
   // Once play has resumed, a faint line leads to wherever the player has run.
   (then, now) = (discs[0].at, island.airfield.at(discs[0].id))
@@ -33,6 +34,8 @@ pub fn draw_chain(pen: Pen, island: Island, flight: Flight, turn: Size) {
   }
 
   draw_halo(pen, then)
+  for stray in strays { memories.draw_wave(pen, stray, 1.0) }
+  write_names(pen, flight, links, discs)
 }
 
 // For a player whom no memory has placed yet.

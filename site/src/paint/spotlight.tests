@@ -1,14 +1,14 @@
 // The chain on the ground, for every player at every stage of a flight. Where things should be is
 // read off the discs, at the siren and once everyone is back.
 import vectors { vec2 }
-import ../helpers { leans_on }
+import ../helpers { leans_on, malia, twin_at, waved_flight }
 import ../island/airfield { Airfield }
 import ../memory/anchor { Anchor }
 import ../memory/recall { Mind }
 import ../memory/spot { metres }
 import ../testimony
 import ./camera { Camera }
-import ./tracing { Mark, are_together, picture }
+import ./tracing { Mark, are_together, expect_two_steps, picture }
 
 // One player's chain at one moment, with the turns that should be in it.
 data Shown {
@@ -205,6 +205,17 @@ test "the star is round whoever the words mark, so there's none until the chosen
   })
 
   expect seen.size == 2
+}
+
+test "Malia's wish and wave are two steps over her star, and aren't given away before her turn" {
+  rebuilt = twin_at(:admiring, seed: 15)
+  expect_two_steps(picture(rebuilt, malia), waved_flight().rebuild.placement(9))
+  for turn, id in waved_flight().order {
+    has_arrow = picture(rebuilt, id).any(mark => mark.colour == colours.orange)
+    expect has_arrow == leans_on(waved_flight(), turn, 9)
+  }
+
+  expect picture(twin_at(:rebuilding, seed: 15), malia).all(mark => mark.colour != colours.orange)
 }
 
 test "two of a chain who wait side by side can both be read" {

@@ -2,8 +2,10 @@
 import math { tau }
 import vectors { vec2 }
 import ../island/island { Island }
+import ../memory/recall { Placement }
 import ../memory/spot { Point }
 import ./camera { Camera }
+import ./colours
 import ./pen { Pen, direction }
 import ./scene
 import ./surface { Outline, Surface }
@@ -52,6 +54,21 @@ pub fn Mark.reach_from(self, centre: Point) -> F64 {
 }
 
 pub fn are_together(one: Point, other: Point) -> Bool { (one - other).length() < 1e-6 }
+
+// Checks that a stray's wish shows over the star, and an arrow goes on from it, under names alone.
+pub fn expect_two_steps(marks: [Mark], placement: Placement) {
+  (wished, spot) = (placement.wished.point(), placement.spot.point())
+  star = marks.find_where(mark => mark.colour == colours.lime) else panic("someone is marked")
+  above = marks[star..].filter(mark => mark.opacity == 1.0 and mark.form is not :text(_))
+  expect above.any(mark => mark.points == [placement.crossed.point(), wished])
+  arrow = above.first_where(mark => mark.colour == colours.orange) else panic("the wave is drawn")
+  expect above.last()?.points == arrow.points
+
+  // Its tip is on the way from the wish to the player, and its tail reaches back to the wish.
+  (tip, length) = (arrow.points[0], (spot - wished).length())
+  expect ((tip - wished).length() + (spot - tip).length()).is_near(length, 1e-6)
+  expect arrow.points.any(corner => (corner - wished).dot(spot - wished) < 1e-6)
+}
 
 // `unit` is where one metre along the x axis leads.
 data Axes { origin: Point, unit: Point }

@@ -14,7 +14,8 @@ li { margin: 0 }
   .footprint::after { border-radius: 50%; color: var(--coral) }
   .first::after { border-width: 2px 0 0 2px; border-radius: 100% 0 0; color: var(--sky) }
   .second::after { border-width: 2px 2px 0 0; border-radius: 0 100% 0 0; color: var(--lilac) }
-  .wish::after { top: 0.6em; border-width: 2px 0 0; color: white }
+  .wish::after { top: 0.6em; border-width: 2px 0 0; color: var(--plain, white) }
+  .wave::after { border: 0; background: var(--orange); clip-path: polygon(0 36%, 45% 36%, 45% 8%, 100% 50%, 45% 92%, 45% 64%, 0 64%) }
   .note { font-style: italic }
   .note::before, .note::after { content: none }
 }
@@ -23,6 +24,7 @@ li { margin: 0 }
   > li { position: relative; margin-left: 0.75rem; padding: 0 0 0.8rem 1.2rem; border-left: 2px solid #d8c48f }
   > li:last-child { border-color: transparent }
   .key { gap: 0.2rem; font-size: 0.78rem; text-wrap: balance }
+  .wave { font-style: italic }
 }
 
 .shirt {

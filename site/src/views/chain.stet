@@ -57,11 +57,20 @@ view Key() {
     <li class="footprint">"Where someone really stood"</li>
     <li class="first">"How far they recall being from one thing"</li>
     <li class="second">"How far from the other"</li>
-    <li class="wish">"A wishful step from where the arcs cross"</li>
+    <Steps/>
   </ul>
   <p class="muted">
     "Pause while the match is being rebuilt, and slide memory or wishing to watch the errors spread."
   </p>
+}
+
+pub view StepsKey() {
+  <ul class="key"><Steps/></ul>
+}
+
+view Steps() {
+  <li class="wish">"A wishful step from where the arcs cross"</li>
+  <li class="wave">"A stray's step, when waved onto the pitch"</li>
 }
 
 pub view Chain(flight: Flight?, placed: Size, id: Size, on.choose: Size) {
@@ -105,6 +114,7 @@ view LinkRow(link: Link, on.choose) {
       <li class="first">{link.first}</li>
       <li class="second">{link.second}</li>
       for note in link.notes { <li class="note">{note}</li> }
+      if link.waved is some(waved) { <li class="wave">{waved}</li> }
     </ul>
     if link.moved is some(moved) {
       <p class="blame">

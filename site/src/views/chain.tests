@@ -170,6 +170,29 @@ test "for the flight under way, the moves follow the sliders" {
   expect tab.count(css(".most")) == 0
 }
 
+test "a wave is in the key, is told under any wish, and follows the sliders" {
+  set_time_limit(120s)
+  tab = open_match(seed: 15)
+  expect text_of(tab, ".key .wave") == "A stray's step, when waved onto the pitch"
+  tab.type("Player", "6 Malia")
+  tab.click("10×")
+  wait_for_headline(tab, "Near enough")
+  tab.click("Pause")
+  at_first = "2.3 m out | Wished 2.7 m toward the goal | Waved 1.3 m onto the pitch"
+  for (sharpness, wishing, told) in [
+    (70, 30, at_first),
+    (90, 30, "2.5 m out | Wished 2.6 m toward the goal"),
+    (70, 30, at_first),
+    (0, 0, "Found no place on both arcs, and made do | Waved 5.5 m onto the pitch"),
+  ] {
+    tab.type("Sharpness of memory", "{sharpness}")
+    tab.type("Wishful thinking", "{wishing}")
+    expect text_of(tab, ".chain > li:first-child :is(.outcome, .note, .wave)").ends_with(told)
+  }
+
+  expect not text_of(tab, ".note").contains("Wished")
+}
+
 test "on a phone, the words are right under the island just while a player is chosen" {
   tab = open_match()
   tab.resize(390, 800)

@@ -75,6 +75,7 @@ header {
   grid-template: auto minmax(0, 1fr) / minmax(0, 1fr);
   background: var(--sand);
   --scrap: var(--sheet);
+  --plain: var(--night);
   --sky: #0873b8;
   --lilac: #8a2fd0;
 }

@@ -15,7 +15,7 @@ import ../paint/past_flight
 import ../paint/surface { Surface }
 import ../picking
 import ../viewing { Viewing }
-import ./chain { Chain, PlayerPicker }
+import ./chain { Chain, PlayerPicker, StepsKey }
 import ./flight_log { gain_text }
 import ./picture
 
@@ -132,6 +132,7 @@ view Words(viewing: Viewing) {
           <p>
             "Choose a disc or a name to trace the memories that placed them, and see whose mistake mattered most."
           </p>
+          <StepsKey/>
         }
       </div>
     } else {
