@@ -27,7 +27,7 @@ pub fn chain_bounds(viewing: Viewing) -> (Point, Point)? {
     .map(link => viewing.impression.gaps[link])
     .flat_map(gap => [gap.player, gap.first, gap.second])
     .flat_map(shift => [shift.from.point(), shift.to.point()])
-  for stray in links.map(link => flight.rebuild.placement(link)).filter(it => it.is_waved()) {
+  for stray in memories.strays_among(flight, links) {
     points += [stray.crossed.point(), stray.wished.point()]
   }
 
@@ -98,6 +98,7 @@ fn draw_chain(pen: Pen, viewing: Viewing, flight: Flight, turn: Size) {
   for link in links { spotlight.draw_threads(pen, flight, viewing.placed, link) }
   if turn < viewing.placed { spotlight.star_who_mattered_most(pen, flight, turn) }
   for link in links { draw_footprint(pen, viewing, link) }
+  draw_chosen_footprint(pen, viewing, turn)
   strays = memories.strays_among(flight, back)
   for stray in strays { memories.draw_wish(pen, stray, 1.0) }
   for link in reverse back { draw_disc(pen, viewing, link) }
@@ -109,7 +110,7 @@ fn draw_chain(pen: Pen, viewing: Viewing, flight: Flight, turn: Size) {
     }
   })
 
-  spotlight.draw_halo(pen, named[0].at)
+  if turn < viewing.placed { spotlight.draw_halo(pen, named[0].at) }
   for stray in strays { memories.draw_wave(pen, stray, 1.0) }
   spotlight.write_names(pen, flight, links, named)
 }
@@ -117,6 +118,17 @@ fn draw_chain(pen: Pen, viewing: Viewing, flight: Flight, turn: Size) {
 // The ring is wider than a disc, so that it shows however near the player came.
 fn draw_footprint(pen: Pen, viewing: Viewing, turn: Size) {
   pen.ring(viewing.impression.gaps[turn].player.from.point(), 1.15 * pen.nib, 0.1, colours.graphite)
+}
+
+// The chosen player's ring is bold, in their team's colour, and dots lead from it to their disc.
+fn draw_chosen_footprint(pen: Pen, viewing: Viewing, turn: Size) {
+  gap = viewing.impression.gaps[turn]
+  (stood, shirt) = (gap.player.from.point(), colours.shirt(gap.team))
+
+  // It's wider than the halo, which would hide it when the gap is small.
+  pen.ring(stood, 1.6 * pen.nib, 0.6, colours.night)
+  pen.ring(stood, 1.6 * pen.nib, 0.34, shirt)
+  if turn < viewing.placed { pen.dotted_line(stood, gap.player.to.point(), colours.night) }
 }
 
 // An old flight has each player's team, but not who they were.

@@ -1,6 +1,6 @@
 import ../helpers { expect_steps_in, known_flight, leans_on, malia, tavita, waved_flight }
 import ../island/airfield { tick }
-import ../island/cast { name_of, shirt_of }
+import ../island/cast { name_of, shirt_of, team_of }
 import ../island/impression { Impression }
 import ../memory/recall { Mind, perfect }
 import ./colours { Ground }
@@ -158,4 +158,28 @@ test "a small screen keeps the whole of a long wave in view" {
   var viewing = Viewing("a", Impression(flight))
   viewing.choose(malia)
   expect chain_bounds(viewing).map(bounds => bounds.1.y) == 19.5
+}
+
+test "only the chosen player's ring is bold, and dots join it to their disc once they're back" {
+  flight = waved_flight()
+  var viewing = Viewing("a", Impression(flight))
+  viewing.slide_to(each(0, 9, 10, 22))
+  for turn, id in flight.order {
+    viewing.choose(id)
+    (marks, shift) = (traced(viewing), viewing.impression.gaps[turn].player)
+    rings = marks.filter(it => it.form == :stroked and [colours.coral, colours.gold].has(it.colour))
+    expect rings.size == 1 and rings[0].colour == colours.shirt(team_of(id))
+    expect rings[0].width > 0.3 and rings[0].reach_from(shift.from.point()).is_near(1.77, 1e-6)
+
+    dots = marks.filter(
+      it => it.colour == colours.night and it.reach_from(it.middle()).is_near(0.2, 1e-6)
+    )
+    if turn < viewing.placed {
+      expect are_together(dots[0].middle(), shift.from.point())
+      expect are_together(dots[dots.size - 1].middle(), shift.to.point())
+      expect F64(dots.size) > flight.rebuild.gap(turn)
+    } else {
+      expect dots == []
+    }
+  }
 }

@@ -62,6 +62,16 @@ pub fn Pen.line(self, points: [Point], width: F64, colour: Str) {
   Surface.stroke(:through(points), width * @nib, colour)
 }
 
+// There's a dot at each end, and each has an edge to stand out.
+pub fn Pen.dotted_line(self, from: Point, to: Point, colour: Str) {
+  steps = ((to - from).length() / (0.7 * @nib)).to_int_clamped() + 1
+  for step in 0..=steps {
+    at = from.mix(to, F64(step) / F64(steps))
+    @dot(at, 0.3, @ground.edge)
+    @dot(at, 0.2, colour)
+  }
+}
+
 // An arrow that points along `way`, with an edge to stand out. However short, it has a whole head.
 pub fn Pen.arrow(self, tip: Point, way: Point, length: F64, colour: Str) {
   (neck, tail) = (tip - way * @nib, tip - way * max(length, @nib))

@@ -1,7 +1,8 @@
 import json
 import test_tabs { BrowserTab, becomes_true, css, wait }
 import ../helpers {
-  colour_of_pixel, fly, known_flight, old_record, open_match, text_of, wait_for_headline,
+  colour_of_pixel, fly, known_flight, old_record, open_match, record_with_a_stray, text_of,
+  wait_for_headline, waved_flight,
 }
 import ../island/cast { Crowd, name_of }
 import ../island/island { Island }
@@ -80,6 +81,37 @@ test "after a reload, a flight opens as it was, whatever the sliders say" {
     tab.type(picker, "2 Tavita")
     expect marked(tab) == ["Sina"]
   }
+}
+
+test "after a reload, a wave is told from the step at which its player is back" {
+  set_time_limit(120s)
+  tab = open_match(seed: 15)
+  tab.click("10×")
+  fly(tab)
+  tab.reload()
+  open_flight(tab, 1)
+  expect told(tab, ".wave") == ["A stray's step, when waved onto the pitch"]
+  tab.type(picker, "6 Malia")
+  rebuilt = told(tab, ".chain > li")
+  expect told(tab, ".outcome")[0] == "2.3 m out" and marked(tab) == ["Malia"]
+  expect told(tab, ":is(.note, .wave, .moved)")[..3]
+    == ["Wished 2.7 m toward the goal", "Waved 1.3 m onto the pitch", "Moved Malia 1.8 m"]
+
+  tab.type("Players back", "9")
+  expect told(tab, ".outcome")[0] == "not back yet" and told(tab, ".wave") == []
+  tab.type("Players back", "10")
+  expect told(tab, ".chain > li") == rebuilt
+  wait(250ms)
+  on_the_edge = waved_flight().rebuild.returned[9].point()
+  expect paper_colour(tab, on_the_edge + vec2(0.0, 1.2)) == colours.orange
+}
+
+test "a flight from before there were waves keeps its replay and chains, with nobody waved" {
+  tab = open_with([record_with_a_stray()])
+  open_flight(tab, 1)
+  tab.type(picker, "1 Katepu")
+  expect told(tab, ".outcome") == ["4.4 m out", "1.9 m out"] and told(tab, ".wave") == []
+  expect tab.is_visible("Replay")
 }
 
 test "a row opens by a click anywhere on it or by the keyboard, and gets the focus back" {
