@@ -31,6 +31,7 @@ pub fn Flight.at_siren(
   edit rng: Rng,
 ) -> Flight {
   claim is_one_turn_each(result.order, crowd) and result.rebuild.mind == mind
+  claim result.rebuild.strays == :waved
   claim result.rebuild.web.stood == result.order.map(id => Spot.under(airfield.at(id)))
 
   order = outward_from_ball(airfield, crowd)
@@ -57,6 +58,7 @@ fn draw_slip(edit rng: Rng) -> Slip {
 pub fn Flight.rethink(edit self, mind: Mind) {
   claim @rebuild.mind == mind and identical(self, Flight { ..old self, rebuild: @rebuild })
   claim @rebuild.web == old @rebuild.web and @rebuild.quirks == old @rebuild.quirks
+  claim @rebuild.strays == old @rebuild.strays
 
   @rebuild = Rebuild(@rebuild.web, @rebuild.quirks, mind, strays: @rebuild.strays)
 }

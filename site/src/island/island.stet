@@ -2,6 +2,8 @@
 import random { Rng }
 import vectors { vec2 }
 import ../easing { ease }
+import ../memory/pitch
+import ../memory/rebuild { nobody_is_carried_off }
 import ../memory/recall { Mind }
 import ../memory/spot { Point, Spot }
 import ./airfield { Airfield, Figure, has_same_figures, tick }
@@ -40,10 +42,11 @@ pub type Island {
 }
   // The plane is in just while everyone waits, so it never stops a player from going back.
   claim (@airfield.plane is not none) == (@phase == :waiting)
-  // The flight under way has the sliders' state of mind, and one turn for each player.
+  // The flight under way has the sliders' state of mind, waves, and one turn for each player.
   claim if @phase != :playing {
     @flight is some(flight)
       and flight.rebuild.mind == @mind
+      and flight.rebuild.strays == :waved
       and is_one_turn_each(flight.order, @crowd)
       and flight.rebuild.size() == @crowd
   }
@@ -105,6 +108,17 @@ pub proof fn everyone_returns_exactly(at_siren: Island, rebuilt: Island, id: Siz
   require is_same_flight(at_siren.flight, rebuilt.flight)
   require rebuilt.mind.sharpness == 100, rebuilt.mind.wishing == 0
   claim identical(rebuilt.airfield.figures[id].at, at_siren.airfield.figures[id].at)
+}
+
+// Whatever the sliders say, a disc that the siren stopped on the pitch is put back on the pitch.
+pub proof fn discs_stay_on_the_pitch(rebuilt: Island, flight: Flight, turn: Size) {
+  require rebuilt.phase == :admiring, identical(rebuilt.flight, some(flight)), turn < rebuilt.crowd
+  require pitch.has(flight.rebuild.web.stood[turn])
+
+  spec spot = flight.rebuild.returned[turn]
+  claim pitch.has(spot) and identical(rebuilt.airfield.figures[flight.order[turn]].at, spot.point())
+
+  nobody_is_carried_off(flight.rebuild, turn)
 }
 
 pub fn Island.new(seed: Int, crowd: Crowd, mind: Mind) -> Island {

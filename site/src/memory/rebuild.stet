@@ -1,5 +1,6 @@
 // Putting the match back together, one player at a time.
 import ./compass
+import ./pitch
 import ./recall { Mind, Placement, Quirk, Strays, perfect, place }
 import ./spot { Spot }
 import ./web { Memory, Web }
@@ -48,7 +49,7 @@ pub fn Rebuild.new(
   Rebuild { web, quirks, mind, strays, returned }
 }
 
-// This isn't told where anyone stood, so it can't cheat.
+// This isn't told where anyone stood, only how far over a line, so it can't cheat.
 fn place_everyone(memories: [Memory], quirks: [Quirk], mind: Mind, strays: Strays) -> List<Spot> {
   proved require quirks.size == memories.size
   proved require every turn in 0..memories.size {
@@ -101,6 +102,31 @@ pub fn Rebuild.placement(self, turn: Size) -> Placement {
   claim if @mind.wishing == 0 { result.wished == result.crossed }
 
   place(@web.memories[turn], @quirks[turn], @mind, @strays, @returned)
+}
+
+// No slip or wish carries a player off the pitch, or further off it than they stood.
+pub proof fn nobody_is_carried_off(rebuild: Rebuild, turn: Size) {
+  require turn < rebuild.size(), rebuild.strays == :waved
+
+  spec stood = rebuild.web.stood[turn]
+  spec returned = rebuild.returned[turn]
+  claim if pitch.has(stood) { pitch.has(returned) }
+  claim pitch.squared_overstep(returned) <= pitch.squared_overstep(stood)
+}
+
+// A wave never moves someone who's on the pitch, and takes anyone else to its nearest spot.
+pub proof fn a_wave_goes_no_further(rebuild: Rebuild, turn: Size) {
+  require turn < rebuild.size()
+
+  spec wished = rebuild.placement(turn).wished
+  spec returned = rebuild.returned[turn]
+  claim if pitch.has(wished) { returned == wished }
+  claim returned == wished or returned == pitch.nearest(wished)
+
+  // Nor does it move someone who's no further off than they stood.
+  claim if pitch.squared_overstep(wished) <= pitch.squared_overstep(rebuild.web.stood[turn]) {
+    returned == wished
+  }
 }
 
 // How far a player is from where they were standing, in metres.
