@@ -28,7 +28,7 @@ The pitch is the one that the ball keeps to, 68 m by 28 m. A player is on it if 
 
 - **A player whom anyone's mistakes would carry off the pitch is waved on** to its nearest spot. That comes last, after the arcs and the wish. Whoever relies on them measures from the new place, and the ink and all the figures go by it. For the flight under way, waves follow the sliders.
 - **They step in after any wishful step,** on the island and in a replay. The rest of their turn is quicker, so that it takes no longer.
-- **Once they're back, their link says how far they were waved,** under any wish. A chain's picture draws the wave as an orange arrow, where a wish is a plain line.
+- **Once they're back, their link says how far they were waved,** under any wish. A chain's picture draws the wave as an orange arrow, where a wish is a plain line. A short wave shows as just the arrow's head.
 - **Someone who was already over a line at the siren** is waved only if mistakes would carry them further off than they stood. So with perfect memory and no wishing they still return exactly, over the line. That's the builder's choice, for the owner to confirm. The siren finds someone there in about one flight in thirty, and whenever newcomers are still running on.
 - **A flight that was saved before there were waves** opens, replays and gives its chains and moves as it always did, with nobody waved.
 
@@ -63,7 +63,7 @@ The proofs are about the model, and stop short of anything that's drawn or writt
 - Only tested: that nothing but the plane is drawn on the runway while it's in, and that its wings keep between the edges wherever it passes anyone. Old ink stays on the tarmac, and so does a chosen chain's diagram with its names, though its players wait on the verge and their rings are hidden.
 
 **With perfect memory and no wishing, everyone returns exactly.**
-- Proved: once the match is rebuilt with those settings, every player's disc is exactly where the siren stopped it. The siren stops each on the nearest whole centimetre of the ground, so nothing is rounded afterward, and the code that works out the places isn't told where anyone was.
+- Proved: once the match is rebuilt with those settings, every player's disc is exactly where the siren stopped it. The siren stops each on the nearest whole centimetre of the ground, so nothing is rounded afterward, and the code that works out the places isn't told where anyone was, only how far over a line.
 - Proved, whatever the settings: every player takes exactly one turn, one at a time, before play resumes. The flight under way has the latest settings, and keeps its players and their memories. Each disc that's back is on the place that was worked out for it.
 - Only tested: that the sliders pass on their settings, that a rebuilding does come to an end, and that the ball and the goals return too.
 
@@ -76,8 +76,15 @@ The proofs are about the model, and stop short of anything that's drawn or writt
 | have one centre, since both things ended up on one spot | To the first arc, straight along the runway |
 | lead off the ground, which is 80 m by 39 m with its verges | To the nearest spot at its edge |
 
-- Proved: the arcs go round the two remembered things, where those now stand. They lead to within 3 cm of the first arc, and of the second too if they meet, on the remembered side. If they miss, they lead to a place in line with their centres. Without a wish, the player stands on the spot of the ground that's nearest to where they lead.
+- Proved: the arcs go round the two remembered things, where those now stand. They lead to within 3 cm of the first arc, and of the second too if they meet, on the remembered side. If they miss, they lead to a place in line with their centres. Without a wish or a wave, the player stands on the spot of the ground that's nearest to where they lead.
 - Only tested: how much haze stretches each distance, that the place after a miss is the nearest to the second arc, the direction for arcs with one centre, and when a link says "made do".
+
+**No slip or wish carries a player off the pitch.**
+- Proved, whatever the settings: once the match is rebuilt, every disc that the siren stopped on the pitch is back on it, and nobody's place is further off than they stood. Flights that were saved before there were waves are left out.
+
+**A wave goes no further than the pitch's nearest spot, and never moves someone who's on it.**
+- Proved: a player ends either where their wish left them, or on the pitch's nearest spot to that. They aren't moved if they're on the pitch, or no further off than they stood.
+- Only tested: the step in and its timing, the link's words, the arrow and the key.
 
 **Selecting any player shows the true chain of memories that placed them.**
 - Proved: a chain has the player, everyone they rely on at any remove, and nobody else. No slip or wish of anyone outside it can move that player. The working that's given for each link ends at the very place where that player was put. From the restart until the next siren, none of that changes.
@@ -88,18 +95,18 @@ The proofs are about the model, and stop short of anything that's drawn or writt
 - Only tested: that nothing else removes a flight, that each is on the paper, and that the print outlasts a reload, a closed tab and two tabs playing at once.
 
 **A flight that's opened shows the very places, chains and figures that it had when play resumed.**
-- Proved: a flight's record gives back the same number, players, settings, memories, slips and places, from which its chains and moves are worked out. Whatever a record holds, it gives no chain unless the memories lead to the very places in its ink. Choosing, sliding and replaying don't change the flight that's open.
-- Only tested: that the record is made as play resumes and is read back whole from the browser, its two averages, which flight a row or a click opens, and the picture and the words.
+- Proved: a flight's record gives back the same number, players, settings, memories, slips and places, and whether it had waves, from which its chains and moves are worked out. Whatever a record holds, it gives no chain unless the memories lead to the very places in its ink. Choosing, sliding and replaying don't change the flight that's open.
+- Only tested: that the record is made as play resumes and is read back whole from the browser, its two averages, that an older record is read as having no waves, which flight a row or a click opens, and the picture and the words.
 
 **Looking back changes nothing in the print or the match.**
 - Checked by the compiler: no control of an open flight can write to the saved print.
 - Only tested: that the match holds still and goes on as it was, with its own chosen player, and that opening a flight leaves the print alone.
 
 **The link marked "Mattered most" is in the true chain, and no other player moved the chosen one further.**
-- Proved: that holds against every player, in the chain or out of it. A tie goes to whoever went back first, and nobody is marked just when every move is zero. A move is measured against a rebuilding in which that one player recalls truly and doesn't wish, and nobody else's slips or wishes change. A player with no slip and no eagerness is never marked, and with perfect memory and no wishing, nobody is.
+- Proved: that holds against every player, in the chain or out of it. A tie goes to whoever went back first, and nobody is marked just when every move is zero. A move is measured against a rebuilding in which that one player recalls truly and doesn't wish, and nobody else's slips or wishes change. It has waves just if the flight did. A player with no slip and no eagerness is never marked, and with perfect memory and no wishing, nobody is.
 - Only tested: that the words give those moves, that the mark and the star go on that link, and that none of it shows until the chosen player is back.
 
-It's also proved that a wish never carries a player away from the goal, or past it. That it's the goal which they attack, and that wishing tends to leave strikers nearer to it, are only tested, as are the verdict, the football, the log and the controls. The ball goes back as far out as the first player does, but never over a line.
+It's also proved that a wish never carries a player away from the goal, or past it. That it's the goal which they attack, and that wishing tends to leave strikers nearer to it, are only tested, as are the verdict, the football, the log and the controls. The ball goes back as far out as the first player does after any wave, but never over a line.
 
 The proofs say nothing of a call that panics. Indexes, ranges and `require` lines that aren't proved are checked at run time, and tests on generated crowds look for one that fails. The sound is tested only for playing without an error, and nobody has listened to it.
 
@@ -109,7 +116,7 @@ It's all in site/src.
 
 | | |
 |-|-|
-| memory/ | Remembering, rebuilding, chains and blame, with their proofs. Start with compass.stet. arcs.stet and rounding.stet are only proofs. |
+| memory/ | Remembering, rebuilding, waving, chains and blame, with their proofs. Start with compass.stet. arcs.stet and rounding.stet are only proofs. |
 | island/ | The match, the scattering and the plane. airfield.stet has the runway's rule, and island.stet runs the day. |
 | paint/ | Drawing, through the port in surface.stet. canvas.stet answers it on the page, and tracing.tests in tests. |
 | commentary.stet, testimony.stet, picking.stet | The captions, a chain's words, and what a click is meant for. |
