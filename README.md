@@ -55,16 +55,17 @@ The pitch is the one that the ball keeps to, 68 m by 28 m. A player is on it if 
 
 ## The rules that it keeps
 
-The proofs are about the model, and stop short of anything that's drawn or written. The picture is tested on tracing paper, which takes the canvas's place and keeps every mark, and page tests compare that with the real canvas's pixels.
+The proofs cover the places and chains that the page works out. Everything that it draws or writes from them is only tested.
 
 **The plane never lands until the runway is entirely clear.**
-- Proved: from the start of its approach until it has gone, no person, ball, goal, dog or bicycle overlaps the runway, where each counts as a circle. Nothing in the day drops one of them or changes its size. The plane is refused only if one overlaps.
-- Only tested: that everyone does get off in the end, that each figure is drawn and fits its circle, and that the painted tarmac is that same runway.
+- Proved: from the start of its approach until it has gone, no person, ball, goal, dog or bicycle overlaps the runway, where each counts as a circle. None of them ever vanishes or shrinks to make way.
+- Only tested: that everyone does get off in the end, and that the plane then comes in.
+- Only tested: that each figure is drawn and fits its circle, and that the painted tarmac is that same runway.
 - Only tested: that nothing but the plane is drawn on the runway while it's in, and that its wings keep between the edges wherever it passes anyone. Old ink stays on the tarmac, and so does a chosen chain's diagram with its names, though its players wait on the verge and their rings are hidden.
 
 **With perfect memory and no wishing, everyone returns exactly.**
-- Proved: once the match is rebuilt with those settings, every player's disc is exactly where the siren stopped it. The siren stops each on the nearest whole centimetre of the ground, so nothing is rounded afterward, and the code that works out the places isn't told where anyone was, only how far over a line.
-- Proved, whatever the settings: every player takes exactly one turn, one at a time, before play resumes. The flight under way has the latest settings, and keeps its players and their memories. Each disc that's back is on the place that was worked out for it.
+- Proved: once the match is rebuilt with those settings, every player's disc is exactly where the siren stopped it. The siren stops each on the nearest whole centimetre of the ground.
+- Proved, whatever the settings: every player takes exactly one turn, one at a time, before play resumes. The flight under way uses the latest sharpness and wishing, and its players and their memories don't change. Each disc that's back is on the place that was worked out for it.
 - Only tested: that the sliders pass on their settings, that a rebuilding does come to an end, and that the ball and the goals return too.
 
 **A hazy memory puts a player where their two recalled arcs cross.** That isn't always possible. At the opening settings about one player in fifteen has to make do, and their link says so.
@@ -80,35 +81,38 @@ The proofs are about the model, and stop short of anything that's drawn or writt
 - Only tested: how much haze stretches each distance, that the place after a miss is the nearest to the second arc, the direction for arcs with one centre, and when a link says "made do".
 
 **No slip or wish carries a player off the pitch.**
-- Proved, whatever the settings: once the match is rebuilt, every disc that the siren stopped on the pitch is back on it, and nobody's place is further off than they stood. Flights that were saved before there were waves are left out.
+- Proved, whatever the settings: once the match is rebuilt, every disc that the siren stopped on the pitch is back on it. That doesn't cover flights that were saved before there were waves.
+- Someone who was already over a line at the siren may still be off the pitch at the restart. Only tested: that they end no further off than they stood, and are waved only if mistakes would take them further.
 
 **A wave goes no further than the pitch's nearest spot, and never moves someone who's on it.**
-- Proved: a player ends either where their wish left them, or on the pitch's nearest spot to that. They aren't moved if they're on the pitch, or no further off than they stood.
+- Proved: a player ends either where their wish left them, or on the pitch's nearest spot to that. If their wish left them on the pitch, they aren't moved.
 - Only tested: the step in and its timing, the link's words, the arrow and the key.
 
 **Selecting any player shows the true chain of memories that placed them.**
-- Proved: a chain has the player, everyone they rely on at any remove, and nobody else. No slip or wish of anyone outside it can move that player. The working that's given for each link ends at the very place where that player was put. From the restart until the next siren, none of that changes.
+- Proved: a chain has the player, everyone they rely on at any remove, and nobody else. No slip or wish of anyone outside it can move that player. Each link's arcs, wish and wave end at the very place where that player was put. From the restart until the next siren, none of that changes.
 - Only tested: finding the player under a click, and the words, figures, bold lines, arcs and names that show the chain. A link is drawn as it was remembered until its player is back, and then as it was rebuilt. A name goes below its player if another is in the way, and is left to the list if there's no room there either.
 
 **The print builds flight after flight.**
-- Proved: the step that erases the print is only taken after a yes in a dialog.
+- Proved: "New sheet" erases the print only after a yes in a dialog.
 - Only tested: that nothing else removes a flight, that each is on the paper, and that the print outlasts a reload, a closed tab and two tabs playing at once.
+- The newest flight doesn't always go on top. REVIEWS.md has that bug.
 
 **A flight that's opened shows the very places, chains and figures that it had when play resumed.**
-- Proved: a flight's record gives back the same number, players, settings, memories, slips and places, and whether it had waves, from which its chains and moves are worked out. Whatever a record holds, it gives no chain unless the memories lead to the very places in its ink. Choosing, sliding and replaying don't change the flight that's open.
-- Only tested: that the record is made as play resumes and is read back whole from the browser, its two averages, that an older record is read as having no waves, which flight a row or a click opens, and the picture and the words.
+- Proved: a flight's record gives back its number, players, settings, memories, slips and places, and whether it had waves. Its chains and moves are worked out from those. Even a damaged record gives no chain unless its memories lead to its players' saved places. Choosing, sliding and replaying don't change the flight that's open.
+- Only tested: that the record is made as play resumes and is read back whole from the browser, its two averages, the shape and colour of its ink, that an older record is read as having no waves, which flight a row or a click opens, and the picture and the words.
 
 **Looking back changes nothing in the print or the match.**
 - Checked by the compiler: no control of an open flight can write to the saved print.
 - Only tested: that the match holds still and goes on as it was, with its own chosen player, and that opening a flight leaves the print alone.
 
 **The link marked "Mattered most" is in the true chain, and no other player moved the chosen one further.**
-- Proved: that holds against every player, in the chain or out of it. A tie goes to whoever went back first, and nobody is marked just when every move is zero. A move is measured against a rebuilding in which that one player recalls truly and doesn't wish, and nobody else's slips or wishes change. It has waves just if the flight did. A player with no slip and no eagerness is never marked, and with perfect memory and no wishing, nobody is.
+- Proved: that holds against every player, in the chain or out of it. A tie goes to whoever went back first. Someone is always marked unless every move is zero, as it is with perfect memory and no wishing. A player who never slips or wishes is never marked.
+- Proved: a move is how far the chosen player is from where they'd have gone, had that one player recalled truly and not wished. Everyone else's slips and wishes, and the rule for waves, stay as they were.
 - Only tested: that the words give those moves, that the mark and the star go on that link, and that none of it shows until the chosen player is back.
 
 It's also proved that a wish never carries a player away from the goal, or past it. That it's the goal which they attack, and that wishing tends to leave strikers nearer to it, are only tested, as are the verdict, the football, the log and the controls. The ball goes back as far out as the first player does after any wave, but never over a line.
 
-The proofs say nothing of a call that panics. Indexes, ranges and `require` lines that aren't proved are checked at run time, and tests on generated crowds look for one that fails. The sound is tested only for playing without an error, and nobody has listened to it.
+The proofs don't rule out the page stopping with an error. Tests on generated crowds look for that. The sound is tested only for playing without an error, and nobody has listened to it.
 
 ## The code
 
@@ -118,7 +122,7 @@ It's all in site/src.
 |-|-|
 | memory/ | Remembering, rebuilding, waving, chains and blame, with their proofs. Start with compass.stet. arcs.stet and rounding.stet are only proofs. |
 | island/ | The match, the scattering and the plane. airfield.stet has the runway's rule, and island.stet runs the day. |
-| paint/ | Drawing, through the port in surface.stet. canvas.stet answers it on the page, and tracing.tests in tests. |
+| paint/ | Drawing, through the port in surface.stet. canvas.stet answers it on the page, and tracing.tests in tests, where it keeps every mark. Page tests compare those marks with the real canvas's pixels. |
 | commentary.stet, testimony.stet, picking.stet | The captions, a chain's words, and what a click is meant for. |
 | dry_ink.stet | The saved print. Its record is in island/impression.stet, and saved/ at the project's top has the layout that browsers hold. |
 | viewing.stet, lookback.stet | A flight that's open, with its replay, and the page's state for it. paint/past_flight.stet draws it. |
