@@ -30,3 +30,34 @@ I didn't listen to the sound.
    - The blame then looks absurd, though it follows its rule. Telava is "2 cm out", and Alopua's link says "Moved Telava 7.0 m".
 2. **Should the page say when a saved flight can't be read?** With one of six records cut short, it showed "5 flights" and a log without flight 2, and gave no notice.
 3. **Should "Save picture" show that it's working?** It froze the page for 4 s with 1,000 flights, and 15 s with 5,000, which is about a night at 10×.
+
+## 2027-01-08, second review, of 2edd3dd
+
+I looked where the review above didn't, and found one small bug, which loses no data. The code hasn't changed since that review, so its bug and questions still stand.
+
+**What I tried,** all in Chromium on the release build:
+- Prints made by real builds from before memories and before waves, with those old tabs still open. All 44 chains of the two flights with memories read just as the old build gave them.
+- Leaving and coming Back, a frozen tab, storage that's blocked or cleared mid-match, and a new sheet over 10,000 flights, which took a second.
+- 200 clicks and taps on seven flights' ink, at zooms from 1 to 8, against a model of my own. Each opened the right flight and player, or nothing on bare paper. Taps on a phone's island chose each of its 22 players.
+- A log of 600 flights, sorted, scrolled and walked by keyboard, and one of 300 on a phone. Double clicks on rows and ink changed nothing in the flight that they opened.
+- A phone on its side, a 320-pixel one, a tablet, a very short and a very wide window, all in dark mode.
+- A chain of 20 links, a replay of 40 players against the clock, and 45 openings of a flight for leaks.
+- Five minutes of random clicks, keys and resizing in two tabs at once, with no error.
+- The tones that one flight asks for: a siren, the right note for each of its 22 gaps, and a whistle. I didn't listen to them.
+
+### Bug: the island and the print vanish when the browser resets its graphics
+
+**Input.** Open `/?match=11` with five saved flights, in a Chromium that draws canvases on the GPU, and let its GPU process restart. A driver's reset can do that to a visitor. I forced it with DevTools' `Browser.crashGpuProcess`, on a software GPU (`--use-angle=swiftshader --ignore-gpu-blocklist --enable-gpu-rasterization`), so I can't say how often it happens in use.
+
+**Right answer.** The island and the print are drawn again once the browser gives the canvases back, as the players are. SPEC.md has the match on a runway among stripes of land, and README.md has each flight on the paper.
+
+**What it did.** The runway, verges, houses and landmarks went, and the match carried on over plain ocean blue. The print was an empty box headed "5 flights", with no notice.
+- Left playing at 1×, the print came back after about half a minute. The island came back after about a minute, when that flight finished.
+- Paused, both were still blank after 65 s. All five records were intact, and a reload brought the pictures back.
+
+### For the owner to decide
+
+1. **Should a new sheet begin at flight 1?** Start one over three flights, and the sheet's only flight is "Flight 4". Reload straight after starting it, and that flight is "Flight 1". README.md gives neither rule.
+2. **Should a phone show the island with the sliders while a player is chosen?** The page says to slide them and watch the errors spread, but the chain's words go in between, as the ticket on looking back asked. At `/?match=15` with Malia chosen, on a 390 by 760 screen, the first slider is about 920 pixels below the island.
+3. **Should the verdict go by the figure that's shown?** It follows its rule, but can read "Near enough" above "players are 3.0 m out", since the figure is rounded up.
+4. **Should holding P pause just once?** Each repeat of the key flips between pause and play, so a long press ends on either.
