@@ -3,9 +3,12 @@ import math
 import random
 import test_tabs { BrowserTab, becomes_true, css, wait }
 import vectors { vec2 }
+import ../commentary { length }
 import ../helpers {
-  colour_at, colour_of_pixel, fly, open_match, text_of, twin_at, wait_for_headline,
+  colour_at, colour_of_pixel, first_flight, fly, known_flight, old_record, open_match, text_of,
+  twin_at, wait_for_headline,
 }
+import ../island/flight { Flight }
 import ../island/impression { Gap, Impression, Shift }
 import ../memory/recall { perfect }
 import ../memory/spot { Point, Spot }
@@ -123,6 +126,94 @@ test "two tabs that play at once both add to the print, and a new sheet in one i
   tabs[0].reload()
   wait(1s)
   expect read_log(tabs[0]) == []
+}
+
+// The first word of each row is "Flight".
+fn logged_numbers(tab: BrowserTab) -> Text {
+  read_log(tab).map(row => Text(row.words().list()[1])).join(" ")
+}
+
+fn start_new_sheet(tab: BrowserTab) {
+  for button in ["Enlarge the print", "New sheet", "Start again", "Close"] { tab.click(button) }
+}
+
+// Nothing covers the last turn's drop, so it has its flight's own ink for that player's team.
+fn has_ink_of(tab: BrowserTab, flight: Flight, number: Int) -> Bool {
+  gap = Impression(flight).gaps.last() else panic("someone played")
+  pixel = ink.sheet_camera(tab.bounding_box(css("#print")).width).pixel_at(gap.player.to.point())
+  colour_of_pixel(tab, "#print", pixel) == ink.inks_of(number)[Int(gap.team)]
+}
+
+test "a flight that's paused while another tab plays on goes after that tab's flights" {
+  set_time_limit(180s)
+  tab = open_match(seed: 11)
+  tab.click("10×")
+  wait_for_headline(tab, "The plane lands")
+  tab.click("Pause")
+  tab.type("Player", "6 Malia")
+
+  other = open_match(seed: 15)
+  other.type("Sharpness of memory", "50")
+  other.click("10×")
+  for _ in 0..5 { fly(other) }
+  other.click("Pause")
+  wait(1s)
+  expect text_of(tab, ".detail") == "Flight 6 has the runway to itself."
+  expect text_of(tab, ".summary").starts_with("For flight 6, Malia")
+
+  tab.click("Play")
+  wait_for_headline(tab, "Near enough")
+  expect has_ink_of(tab, known_flight(), 6)
+  wait_for_headline(tab, "The match is on")
+  tab.click("Pause")
+  wait(1s)
+  expect has_ink_of(tab, known_flight(), 6)
+  expect [tab, other].all(it => logged_numbers(it) == "1 2 3 4 5 6")
+  expect read_log(tab)[5] == "Flight 6 22 70% 30% 1.1 m 51 cm nearer"
+}
+
+test "a new sheet begins at flight 1, even if that flight's plane is already in" {
+  set_time_limit(180s)
+  tab = open_match(seed: 11)
+  tab.click("10×")
+  for _ in 0..3 { fly(tab) }
+  if each(false, true) { wait_for_headline(tab, "The plane lands") }
+  start_new_sheet(tab)
+  fly(tab)
+  expect read_log(tab) == ["Flight 1 22 70% 30% 1.3 m 1.5 m nearer"]
+}
+
+test "wet ink changes its colours with its number, even while the match is paused" {
+  set_time_limit(120s)
+  tab = open_match(seed: 11)
+  tab.click("10×")
+  wait_for_headline(tab, "Near enough")
+  tab.click("Pause")
+  expect has_ink_of(tab, known_flight(), 1)
+  tab.store_file("print/a", old_record(3).bytes)
+  expect becomes_true(3s, () => has_ink_of(tab, known_flight(), 4))
+  start_new_sheet(tab)
+  expect has_ink_of(tab, known_flight(), 1)
+}
+
+test "flights that were saved with one number keep it, and their order and colours" {
+  set_time_limit(120s)
+  tab = open_match()
+  for id, number in [1, 1, 2, 3, 4, 5] {
+    flight = Impression { ..Impression(first_flight(id)), number }
+    tab.store_file("print/{9 - id}", json.encode(flight).bytes)
+  }
+
+  tab.reload()
+  expect becomes_true(3s, () => text_of(tab, ".flights") == "6 flights")
+  log = read_log(tab)
+  for row, seed in [1, 0, 2, 3, 4, 5] {
+    expect log[row].contains("% {length(first_flight(seed).average_gap())} ")
+  }
+
+  expect has_ink_of(tab, first_flight(5), 5)
+  fly_at(tab, 50)
+  expect logged_numbers(tab) == "1 1 2 3 4 5 6" and read_log(tab)[..6] == log
 }
 
 test "the print still builds if the browser won't save it, or what it saved is damaged" {

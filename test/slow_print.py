@@ -1,0 +1,122 @@
+#!/usr/bin/env python3
+"""A flight goes on top of the print, however slowly the browser gives up the saved ones."""
+
+import contextlib
+import sys
+import time
+
+sys.dont_write_bytecode = True
+from chromium import expect, new_browser
+
+
+def with_saved_files(tab, script):
+    """Runs a script that has the store in which the page keeps its flights as `files`."""
+    return tab.run(f"""(async () => {{
+        const answer = request => new Promise(done => request.onsuccess = () => done(request.result))
+        const [{{ name }}] = await indexedDB.databases()
+        const database = await answer(indexedDB.open(name))
+        const files = database.transaction("files", "readwrite").objectStore("files")
+        {script}
+    }})()""")
+
+
+def saved_flights(tab, value):
+    return with_saved_files(tab, f"""
+        return (await answer(files.getAll())).map(file => JSON.parse(file.body)).map({value})""")
+
+
+def expect_saved_numbers(tab, highest):
+    expect(lambda: len(saved_flights(tab, "it => it.number")), highest)
+    numbers = sorted(saved_flights(tab, "it => it.number"))
+    assert numbers == list(range(1, highest + 1)), f"the numbers begin {numbers[:5]}"
+
+
+def copy_first_flight(tab, highest):
+    with_saved_files(tab, f"""
+        const [first] = await answer(files.getAll())
+        for (let number = 2; number <= {highest}; number++) {{
+            const key = "print/" + number
+            const file = {{ ...first, key, body: JSON.stringify({{ ...JSON.parse(first.body), number }}) }}
+            files.keyPath ? files.put(file) : files.put(file, key)
+        }}""")
+
+
+@contextlib.contextmanager
+def storage_kept_busy(browser):
+    """No tab can read or save a flight until this ends."""
+    tab = browser.open("/licenses.txt")
+    with_saved_files(tab, """
+        const keep_busy = () => { if (!window.is_done) files.get("").onsuccess = keep_busy }
+        await answer(files.get(""))
+        keep_busy()""")
+    yield
+    tab.run("window.is_done = true")
+
+
+def play_on_from_the_verdict(tab):
+    tab.play_until("The match is on")
+    time.sleep(2)  # At 10×, a verdict lasts half a second.
+
+
+def click_ink(tab, spot):
+    """Clicks a spot on the enlarged print, and gives its colour. See sheet_camera in ink.stet."""
+    x, y = 0.5 + spot["x"] / 8400, 0.5 + (spot["y"] - 150) / 4600
+    colour, left, top = tab.run(f"""{{
+        const canvas = document.querySelector(".gallery canvas"), box = canvas.getBoundingClientRect()
+        const {{ data }} = canvas.getContext("2d").getImageData({x} * 2520, {y} * 1380, 1, 1)
+        ;[[...data], box.x + {x} * box.width, box.y + {y} * box.height]
+    }}""")
+    for step in ["mousePressed", "mouseReleased"]:
+        tab.call("Input.dispatchMouseEvent", type=step, x=left, y=top, button="left", clickCount=1)
+    return bytes(colour[:3]).hex()
+
+
+def a_flight_that_ends_before_the_print_has_loaded(browser):
+    tab = browser.open("/?match=11")
+    tab.fly_until("The match is on")
+    expect_saved_numbers(tab, 1)
+    [gap] = saved_flights(tab, "it => it.gaps.at(-1)")
+    copy_first_flight(tab, 1000)
+    expect_saved_numbers(tab, 1000)
+
+    # It's the same flight again, so all of them have ink in the same places.
+    with storage_kept_busy(browser):
+        tab.visit("/?match=11")
+        tab.fly_until("Near enough")
+        play_on_from_the_verdict(tab)
+
+    tab.expect_texts(".headline", "The match is on")
+    expect_saved_numbers(tab, 1001)
+    for _ in range(2):
+        tab.expect_texts(".flights", "1,001 flights")
+        tab.click("Enlarge the print")
+
+        # The print fills in at fifty flights a frame.
+        for _ in range(25):
+            tab.run("new Promise(requestAnimationFrame)")
+        assert click_ink(tab, gap["player"]["to"]) == "ffe45c"
+        tab.expect_texts(".open-flight h2", "Flight 1001")
+        tab.expect_texts(".open-flight header button:disabled", "Later")
+        tab.visit("/?match=11")
+
+
+def a_flight_that_ends_before_its_tab_has_caught_up(browser):
+    tab, other = browser.open("/?match=11"), browser.open("/?match=15")
+    tab.fly_until("Near enough")
+    tab.visit("/licenses.txt")
+    other.fly_until("The match is on")
+    expect_saved_numbers(other, 1)
+    with storage_kept_busy(browser):
+        tab.run("history.back()")
+        tab.expect_texts(".headline", "Near enough")
+        play_on_from_the_verdict(tab)
+
+    expect_saved_numbers(other, 2)
+
+
+for case in [
+    a_flight_that_ends_before_the_print_has_loaded,
+    a_flight_that_ends_before_its_tab_has_caught_up,
+]:
+    with new_browser() as browser:
+        case(browser)
