@@ -114,9 +114,36 @@ def a_flight_that_ends_before_its_tab_has_caught_up(browser):
     expect_saved_numbers(other, 2)
 
 
+def flights_that_end_before_their_tabs_can_hear_of_each_other(browser):
+    tabs = [browser.open(f"/?match={match}") for match in range(4)]
+    for tab in tabs:
+        tab.run("""{
+            const crowd = document.querySelector("[aria-label=Crowd]")
+            crowd.value = 6
+            crowd.dispatchEvent(new Event("input", { bubbles: true }))
+        }""")
+        tab.click("10×")
+        tab.play_until("All clear")
+    for tab in tabs:
+        tab.expect_texts(".headline", "All clear")
+
+    rows, row = [], ".log tbody tr:has(.row-link)"
+    with storage_kept_busy(browser):
+        for tab in tabs:
+            tab.play_until("The match is on")
+            tab.click("Enlarge the print")
+            expect(lambda: len(tab.texts(row)), 1)
+            rows += tab.texts(row)
+
+    assert len(set(rows)) == len(tabs)
+    for tab in tabs:
+        tab.expect_texts(row, *rows)
+
+
 for case in [
     a_flight_that_ends_before_the_print_has_loaded,
     a_flight_that_ends_before_its_tab_has_caught_up,
+    flights_that_end_before_their_tabs_can_hear_of_each_other,
 ]:
     with new_browser() as browser:
         case(browser)

@@ -1,7 +1,7 @@
 import json
 import math
 import random
-import test_tabs { BrowserTab, becomes_true, css, wait }
+import test_tabs { BrowserTab, becomes_true, css, role, wait }
 import vectors { vec2 }
 import ../commentary { length }
 import ../helpers {
@@ -214,6 +214,61 @@ test "flights that were saved with one number keep it, and their order and colou
   expect has_ink_of(tab, first_flight(5), 5)
   fly_at(tab, 50)
   expect logged_numbers(tab) == "1 1 2 3 4 5 6" and read_log(tab)[..6] == log
+}
+
+fn starts_of_rows(tab: BrowserTab) -> List<Text> {
+  read_log(tab).map(row => row.words().list()[..4].join(" "))
+}
+
+type Step = fly_to_the_plane | finish_flight | new_sheet | reload
+
+// The model is the start of each row in the log, in the order that the flights finished. Each step
+// has its own sharpness, by which its flight is known.
+test "whatever two tabs do in turn, their logs count up from 1 in the order that flights finished" {
+  set_time_limit(240s)
+  var rng = random.new(each(1, 2)), model = List<Text>(), has_plane = [false, false]
+  tabs = [open_match(), open_match()]
+  for tab in tabs { tab.click("Pause") }
+
+  // Each tab takes every kind of step, and most of the steps are flights.
+  kinds = Step.all[..] + [Step.fly_to_the_plane, :finish_flight, :finish_flight]
+  var steps = kinds.flat_map(kind => [(0, kind), (1, kind)])
+  rng.shuffle(edit steps)
+  for sharpness, (at, step) in steps {
+    tab = tabs[at]
+    take_off(tab, sharpness)
+    match step {
+      :fly_to_the_plane => if not has_plane[at] {
+        tab.click("Sound the siren")
+        wait_for_headline(tab, "The plane lands")
+        has_plane[at] = true
+      }
+      :finish_flight => {
+        tab.click("Play")
+        fly(tab)
+        has_plane[at] = false
+        model.push("Flight {model.size + 1} 6 {sharpness}%")
+      }
+      :new_sheet => if not model.is_empty() {
+        expect starts_of_rows(tab) == model
+        start_new_sheet(tab)
+        model = []
+      }
+      :reload => {
+        tab.reload()
+        has_plane[at] = false
+      }
+    }
+
+    if tab.is_visible(role(:button, "Pause")) { tab.click("Pause") }
+    wait(500ms)
+    for other in 0..2 {
+      if not has_plane[other] { continue }
+      expect text_of(tabs[other], ".detail") == "Flight {model.size + 1} has the runway to itself."
+    }
+  }
+
+  expect tabs.all(tab => starts_of_rows(tab) == model)
 }
 
 test "the print still builds if the browser won't save it, or what it saved is damaged" {
