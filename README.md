@@ -3,7 +3,7 @@
 A football match on Tuvalu's runway scatters for a plane, and then rebuilds itself from memory. Each player remembers how far they were from two things nearby, and goes back to where two compass arcs cross. Their slips and wishes are passed on to whoever relied on them, and the gaps fill with ink, building a print flight after flight. The match and its players are imagined.
 
     stet run --watch    # serves it at http://127.0.0.1:8080, with Node 22.15 or later
-    stet test           # the page's tests need Chromium
+    stet test --scripts # the page's tests need Chromium, and its scripts Python 3 too
     stet prove
     stet release        # writes the site to site/dist
 
@@ -21,6 +21,13 @@ It plays by itself. You can sound the siren early (S), pause (P), speed it up, o
 The print is saved in your browser, at about 8 KB for a flight of 22, and all your tabs add to the same one. A reload starts a new match, without the flight that was under way. With 1,000 flights, the print loads in a second or two, and the enlarged one takes several more to fill in. After that, opening a flight takes about a tenth of a second.
 
 An address such as `/?match=7` starts the same match each time. If your device asks for less motion, the page starts paused.
+
+## A flight's number
+
+- **A flight goes on top of the print as its ink dries,** and is numbered one more than the highest there, or 1 on a blank sheet. Until then, the caption, the chain's words and the wet ink's colours go by the number that it would get. So they change if the print loads, another tab finishes a flight, or you start a new sheet.
+- **Play doesn't resume until the print has loaded.** If that takes longer than the flight, the match waits at the verdict with the ink still wet. After the tab has been out of sight, it waits there once more, while it looks for flights that it missed.
+- **Tabs that finish at the same moment may share a number,** if neither has yet heard of the other's flight. Both flights are kept, in the order that they finished by the device's clock.
+- **A saved flight is never renumbered,** so it keeps its colours and its place, even in a print that has two of one number.
 
 ## Waving strays on
 
@@ -48,7 +55,6 @@ The pitch is the one that the ball keeps to, 68 m by 28 m. A player is on it if 
 
 - A chosen chain's lines and names stay while the plane is in.
 - When arcs miss, the player trusts the first distance.
-- A visit continues the last print.
 - The plane needn't finish circling. It comes in the moment that the runway is clear.
 - The verdict is "Exactly here" if nobody is out, "Near enough" below an average of 3 m, and "Somewhere about here" from 3 m up.
 - On a phone, the chain's words are right under the island while a player is chosen.
@@ -95,7 +101,10 @@ The proofs cover the places and chains that the page works out. Everything that 
 **The print builds flight after flight.**
 - Proved: "New sheet" erases the print only after a yes in a dialog.
 - Only tested: that nothing else removes a flight, that each is on the paper, and that the print outlasts a reload, a closed tab and two tabs playing at once.
-- The newest flight doesn't always go on top. REVIEWS.md has that bug.
+
+**A flight never goes underneath one that finished before it.**
+- Proved: the print's order has each flight once, from the lowest number to the highest. The next number is one more than the highest among the flights that it's worked out from, or 1 if there are none, and a flight with that number comes after them all. The flight under way has the latest number that it was given, and keeps it once play resumes.
+- Only tested: that the number is worked out from the whole print as the ink dries, even when storage is slow, fails to load once, or is shared with other tabs. So are the order of flights that share a number, and that the paper, the log and the words go by all this.
 
 **A flight that's opened shows the very places, chains and figures that it had when play resumed.**
 - Proved: a flight's record gives back its number, players, settings, memories, slips and places, and whether it had waves. Its chains and moves are worked out from those. Even a damaged record gives no chain unless its memories lead to its players' saved places. Choosing, sliding and replaying don't change the flight that's open.
@@ -116,7 +125,7 @@ The proofs don't rule out the page stopping with an error. Tests on generated cr
 
 ## The code
 
-It's all in site/src.
+It's all in site/src. The scripts in test/ drive the built page in Chromium, to do what a page test can't, such as slowing its storage.
 
 | | |
 |-|-|
@@ -124,7 +133,7 @@ It's all in site/src.
 | island/ | The match, the scattering and the plane. airfield.stet has the runway's rule, and island.stet runs the day. |
 | paint/ | Drawing, through the port in surface.stet. canvas.stet answers it on the page, and tracing.tests in tests, where it keeps every mark. Page tests compare those marks with the real canvas's pixels. |
 | commentary.stet, testimony.stet, picking.stet | The captions, a chain's words, and what a click is meant for. |
-| dry_ink.stet | The saved print. Its record is in island/impression.stet, and saved/ at the project's top has the layout that browsers hold. |
+| dry_ink.stet, layers.stet | The saved print, and its order and numbers. Its record is in island/impression.stet, and saved/ at the project's top has the layout that browsers hold. |
 | viewing.stet, lookback.stet | A flight that's open, with its replay, and the page's state for it. paint/past_flight.stet draws it. |
 | session.stet, keys.stet, views/, app.stet | The page's state, its keys and its markup. |
 

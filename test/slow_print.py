@@ -4,6 +4,7 @@
 import contextlib
 import sys
 import time
+from concurrent.futures import ThreadPoolExecutor
 
 sys.dont_write_bytecode = True
 from chromium import expect, new_browser
@@ -140,10 +141,34 @@ def flights_that_end_before_their_tabs_can_hear_of_each_other(browser):
         tab.expect_texts(row, *rows)
 
 
-for case in [
+def a_flight_that_ends_after_the_print_failed_to_load(browser):
+    tab = browser.open("/?match=11")
+    tab.fly_until("The match is on")
+    expect_saved_numbers(tab, 1)
+    tab.call("Page.enable")
+    tab.call("Page.addScriptToEvaluateOnNewDocument", source="""{
+        const files = IDBObjectStore.prototype, { getAll } = files
+        files.getAll = function (...range) {
+            files.getAll = getAll
+            queueMicrotask(() => this.transaction.abort())
+            return this.getAll(...range)
+        }
+    }""")
+    tab.visit("/?match=11")
+    tab.fly_until("The match is on")
+    expect_saved_numbers(tab, 2)
+
+
+def run(case):
+    with new_browser() as browser:
+        case(browser)
+
+
+cases = [
     a_flight_that_ends_before_the_print_has_loaded,
     a_flight_that_ends_before_its_tab_has_caught_up,
     flights_that_end_before_their_tabs_can_hear_of_each_other,
-]:
-    with new_browser() as browser:
-        case(browser)
+    a_flight_that_ends_after_the_print_failed_to_load,
+]
+with ThreadPoolExecutor(2) as pool:
+    list(pool.map(run, cases))

@@ -21,7 +21,7 @@ pub var chosen: Size? = none
 pub live choosable = picking.choosable_players(@island)
 
 // This changes whenever the ink of the flight under way does, and is much cheaper to compare.
-pub live wet_ink = (@island.wet_turns(), @island.mind)
+pub live wet_ink = (@island.wet_turns(), @island.mind, @island.flight?.number)
 
 pub live print_title = match (dry_ink.ids.size, @island.wet_turns()) {
   (0, 0) => "Blank until a plane has been"
@@ -59,9 +59,9 @@ task forget_player_who_has_left {
 }
 
 task count_on_from_the_print {
-  restart on dry_ink.ids
+  restart on dry_ink.next_number
 
-  if dry_ink.flights.last() is some(latest) { @island.count_on_from(latest.number) }
+  @island.renumber(dry_ink.next_number)
 }
 
 pub fn toggle_pause() { @is_paused = not @is_paused }
@@ -79,17 +79,16 @@ task keep_time {
 
     // Going to the nearest tick keeps the motion even when a frame is about one tick long.
     while owed > tick / 2.0 {
-      advance()
+      if @island.is_about_to_resume() { await resume_play() } else { @island.advance() }
       owed -= tick
     }
   }
 }
 
-// A flight's ink dries as play resumes.
-fn advance() {
-  was_interrupted = @island.phase != :playing
+// A flight's ink dries as play resumes, and both wait until it's known what it goes on top of.
+fn resume_play() {
+  number = await dry_ink.settled_number()
+  @island.renumber(number)
   @island.advance()
-  if was_interrupted and @island.phase == :playing and @island.flight is some(flight) {
-    dry_ink.add(Impression(flight))
-  }
+  dry_ink.add(Impression(@island.flight else panic("a plane has been")))
 }

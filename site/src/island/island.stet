@@ -36,15 +36,17 @@ pub type Island {
   // The latest flight, from its siren until the next one, and how many of its players are back.
   pub readonly flight: Flight? = none,
   pub readonly placed: Size = 0,
-  flights_so_far: Int = 0,
+  // The number of the flight that's under way, or else of the next.
+  number: Int = 1,
   refuges: List<Point> = [],
   rng: Rng,
 }
   // The plane is in just while everyone waits, so it never stops a player from going back.
   claim (@airfield.plane is not none) == (@phase == :waiting)
-  // The flight under way has the sliders' state of mind, waves, and one turn for each player.
+  // The flight under way has that number, the sliders' state of mind, waves, and a turn for each.
   claim if @phase != :playing {
     @flight is some(flight)
+      and flight.number == @number
       and flight.rebuild.mind == @mind
       and flight.rebuild.strays == :waved
       and is_one_turn_each(flight.order, @crowd)
@@ -80,7 +82,8 @@ pub type Island {
   }
   // The runway isn't cleared by swapping the airfield for one with fewer or smaller figures.
   claim every pub method { has_same_figures(@airfield, old @airfield) }
-  // Only the sliders change the state of mind.
+  // Only the print changes the number, and only the sliders change the state of mind.
+  claim every pub method except [renumber] { @number == old @number }
   claim every pub method except [change_mind] { @mind == old @mind }
 
 // They're one flight, though perhaps in two states of mind.
@@ -176,8 +179,7 @@ pub fn Island.sound_siren(edit self) {
 
   if @phase != :playing { return }
 
-  @flights_so_far += 1
-  flight = Flight.at_siren(@flights_so_far, @airfield, @crowd, @mind, edit @rng)
+  flight = Flight.at_siren(@number, @airfield, @crowd, @mind, edit @rng)
   stand_on(edit @airfield, flight.order, flight.rebuild.web.stood, @crowd)
   @refuges = scatter.choose_refuges(@airfield, @crowd)
   @football.stop_cheering()
@@ -190,8 +192,15 @@ pub fn Island.seconds_to_siren(self) -> F64 {
   (if @flight is none { seconds_to_first_siren } else { seconds_of_play }) - @seconds
 }
 
+// Whether the next tick ends the flight that's under way.
+pub fn Island.is_about_to_resume(self) -> Bool {
+  @phase == :admiring and @seconds + tick >= seconds_admiring
+}
+
 // Moves everything on by one tick.
 pub fn Island.advance(edit self) {
+  claim (old @phase != :playing and @phase == :playing) == old @is_about_to_resume()
+
   @clock += tick
   @seconds += tick
   roadside.seat_onlookers(edit @airfield, @crowd)
@@ -279,7 +288,10 @@ pub fn Island.wet_turns(self) -> Size {
   if @phase == :playing { 0 } else { @placed }
 }
 
-// The print may have flights from earlier visits, and the next one is numbered after them.
-pub fn Island.count_on_from(edit self, number: Int) {
-  @flights_so_far = max(@flights_so_far, number)
+// A flight's number comes from the print, and can change until play resumes.
+pub fn Island.renumber(edit self, number: Int) {
+  claim @number == number
+
+  @number = number
+  if @phase != :playing and edit @flight is some(flight) { flight.number = number }
 }

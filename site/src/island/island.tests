@@ -96,6 +96,7 @@ test "once play resumes, a flight can't be changed" {
   island.run_until(:playing)
   before = island.flight
   island.change_mind(perfect)
+  island.renumber(9)
   expect island.flight == before
 }
 

@@ -13,7 +13,7 @@ with test_tabs
 
 fn record_of(number: Int, crowd: Crowd) -> Text {
   var island = Island(number, crowd, Mind { sharpness: 50, wishing: 50 })
-  island.count_on_from(number - 1)
+  island.renumber(number)
   island.sound_siren()
   json.encode(Impression(island.flight else panic("the siren has gone")))
 }
