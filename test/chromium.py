@@ -115,6 +115,13 @@ class Tab:
         expect(lambda: self.run(f"!!{button}"), True)
         self.run(f"{button}.click()")
 
+    def set_field(self, label, value):
+        field = f"""document.querySelector('[aria-label="{label}"]')"""
+        expect(lambda: self.run(f"!!{field}"), True)
+        self.run(f"""{field}.value = {value}
+            for (const name of ["input", "change"])
+                {field}.dispatchEvent(new Event(name, {{ bubbles: true }}))""")
+
     def play_until(self, headline):
         """This doesn't wait. The page pauses itself, so a busy machine can't miss the moment."""
         self.run(f"""new MutationObserver((_, observer) => {{

@@ -118,11 +118,7 @@ def a_flight_that_ends_before_its_tab_has_caught_up(browser):
 def flights_that_end_before_their_tabs_can_hear_of_each_other(browser):
     tabs = [browser.open(f"/?match={match}") for match in range(4)]
     for tab in tabs:
-        tab.run("""{
-            const crowd = document.querySelector("[aria-label=Crowd]")
-            crowd.value = 6
-            crowd.dispatchEvent(new Event("input", { bubbles: true }))
-        }""")
+        tab.set_field("Crowd", 6)
         tab.click("10×")
         tab.play_until("All clear")
     for tab in tabs:
