@@ -5,6 +5,7 @@ import sys
 
 sys.dont_write_bytecode = True
 from chromium import expect, new_browser
+from saved import copy_first_flight, expect_saved_numbers
 
 # Canvases are drawn on a GPU, as they are for most visitors, though this one is made of software.
 ON_A_GPU = [
@@ -38,12 +39,34 @@ def expect_a_reset_to_change_nothing(tab):
     assert tab.texts("main") == words
 
 
-with new_browser(*ON_A_GPU) as browser:
-    tab = browser.open("/?match=11")
-    tab.fly_until("The match is on")
+def visit_every_screen(tab):
+    """Stops at each, with the match paused."""
+    yield
+    tab.fly_until("Near enough")
+    tab.set_field("Player", 10)
+    yield
     tab.click("Enlarge the print")
+    yield
+    tab.play_until("The match is on")
     tab.click("Flight 1")
     tab.set_field("Player in this flight", 10)
     tab.expect_texts("#testimony .chain > li:first-child button", "Malia")
     assert len(pictures(tab)) == 5
-    expect_a_reset_to_change_nothing(tab)
+    yield
+
+    # This print takes more than one frame to fill in.
+    expect_saved_numbers(tab, 1)
+    copy_first_flight(tab, 60)
+    tab.visit("/?match=11")
+    tab.click("Enlarge the print")
+    tab.expect_texts(".flights", "60 flights")
+    pictures(tab)
+    tab.click("Flight 1")
+    tab.set_field("Players back", 9)
+    yield
+
+
+with new_browser(*ON_A_GPU) as browser:
+    tab = browser.open("/?match=11")
+    for _ in visit_every_screen(tab):
+        expect_a_reset_to_change_nothing(tab)
