@@ -57,6 +57,7 @@ The pitch is the one that the ball keeps to, 68 m by 28 m. A player is on it if 
 - When arcs miss, the player trusts the first distance.
 - The plane needn't finish circling. It comes in the moment that the runway is clear.
 - The verdict is "Exactly here" if nobody is out, "Near enough" below an average of 3 m, and "Somewhere about here" from 3 m up.
+- If the browser resets its graphics, the island, the print and any open flight are drawn again as soon as it allows, even while paused.
 - On a phone, the chain's words are right under the island while a player is chosen.
 
 ## The rules that it keeps
@@ -119,13 +120,13 @@ The proofs cover the places and chains that the page works out. Everything that 
 - Proved: a move is how far the chosen player is from where they'd have gone, had that one player recalled truly and not wished. Everyone else's slips and wishes, and the rule for waves, stay as they were.
 - Only tested: that the words give those moves, that the mark and the star go on that link, and that none of it shows until the chosen player is back.
 
-It's also proved that a wish never carries a player away from the goal, or past it. That it's the goal which they attack, and that wishing tends to leave strikers nearer to it, are only tested, as are the verdict, the football, the log and the controls. The ball goes back as far out as the first player does after any wave, but never over a line.
+It's also proved that a wish never carries a player away from the goal, or past it. That it's the goal which they attack, and that wishing tends to leave strikers nearer to it, are only tested, as are the verdict, the pictures' return after a reset, the football, the log and the controls. The ball goes back as far out as the first player does after any wave, but never over a line.
 
 The proofs don't rule out the page stopping with an error. Tests on generated crowds look for that. The sound is tested only for playing without an error, and nobody has listened to it.
 
 ## The code
 
-It's all in site/src. The scripts in test/ drive the built page in Chromium, to do what a page test can't, such as slowing its storage.
+It's all in site/src. The scripts in test/ drive the built page in Chromium, to do what a page test can't, such as slowing its storage or resetting its graphics.
 
 | | |
 |-|-|
@@ -135,6 +136,6 @@ It's all in site/src. The scripts in test/ drive the built page in Chromium, to 
 | commentary.stet, testimony.stet, picking.stet | The captions, a chain's words, and what a click is meant for. |
 | dry_ink.stet, layers.stet | The saved print, and its order and numbers. Its record is in island/impression.stet, and saved/ at the project's top has the layout that browsers hold. |
 | viewing.stet, lookback.stet | A flight that's open, with its replay, and the page's state for it. paint/past_flight.stet draws it. |
-| session.stet, keys.stet, views/, app.stet | The page's state, its keys and its markup. |
+| session.stet, keys.stet, graphics.stet, views/, app.stet | The page's state, its keys, when to paint again after a reset, and its markup. |
 
 The page uses Stet's look, icons, dialog, toasts, shortcuts, zoomable and data_table. It leaves out tree_view, since two memories often share a source, so a chain isn't a tree. It leaves out combobox, since a plain select does for 40 names. The island isn't zoomable, since it's always fitted to the window, and a click there chooses a player.

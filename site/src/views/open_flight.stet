@@ -5,6 +5,7 @@ import vectors { vec2 }
 import extra/zoomable { Zoom, Zoomable }
 import widgets/dialog
 import ../commentary { length, replay_caption }
+import ../graphics
 import ../island/impression { Impression }
 import ../lookback
 import ../memory/spot { Point }
@@ -183,7 +184,7 @@ view Paper(viewing: Viewing) {
   }
 
   task paint {
-    restart on @camera, viewing
+    restart on @camera, viewing, graphics.resets
 
     await next_draw()
     canvas = document.element("canvas#flight")

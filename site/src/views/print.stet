@@ -5,6 +5,7 @@ import vectors { vec2 }
 import extra/zoomable { Zoomable }
 import widgets/dialog
 import ../dry_ink
+import ../graphics
 import ../lookback
 import ../paint/canvas { Canvas }
 import ../paint/ink
@@ -106,14 +107,15 @@ view Sheet(width: F64, edit painted: Size = 0, ...canvas) {
         with Surface = paper { ink.draw_dry(pen, dry_ink.flights[dried.size..end]) }
         dried = dry_ink.ids[..end]
         @painted = end
-        wet = session.wet_ink
+        (wet, resets) = (session.wet_ink, graphics.resets)
         shown = Canvas.wiped(canvas, pen.camera, 1.0) else return
         shown.cover_with(hidden)
         with Surface = shown { ink.draw_wet(pen, session.island) }
         if end < dry_ink.ids.size { _ = await Window.next_frame() }
 
         // An open flight hides the sheet, and shouldn't have to wait for the rest of it.
-        await until not lookback.is_open and (dry_ink.ids != dried or session.wet_ink != wet)
+        await until graphics.resets != resets
+          or (not lookback.is_open and (dry_ink.ids != dried or session.wet_ink != wet))
       }
     }
   }

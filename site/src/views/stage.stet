@@ -2,6 +2,7 @@
 import browser
 import vectors { vec2 }
 import ../dry_ink
+import ../graphics
 import ../memory/spot { Point }
 import ../paint/camera { Camera }
 import ../paint/canvas { Canvas, size_of }
@@ -34,7 +35,7 @@ pub view Stage() {
   }
 
   task paint_backdrop {
-    restart on @camera, dry_ink.ids
+    restart on @camera, dry_ink.ids, graphics.resets
 
     await next_draw()
     blank = wipe(document.element("canvas#backdrop")) else return
