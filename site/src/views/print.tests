@@ -288,6 +288,73 @@ test "the print still builds if the browser won't save it, or what it saved is d
   expect read_log(tab).map(row => row.first_bytes(14)) == ["Flight 1 6 10%", "Flight 2 6 20%"]
 }
 
+// What's said beside the small print, which has to be said beside the enlarged one too.
+fn notice(tab: BrowserTab) -> Text {
+  small = text_of(tab, "aside > section .unreadable")
+  tab.click("Enlarge the print")
+  expect text_of(tab, ".gallery .unreadable") == small
+  tab.click("Close")
+  small
+}
+
+test "a flight that's cut short is told of, and stays saved until a new sheet is agreed to" {
+  set_time_limit(120s)
+  (tab, torn) = (open_match(), old_record(2).first_bytes(300))
+  for number in 1..=6 { tab.store_file("print/{number}", old_record(number).bytes) }
+  tab.store_file("print/2", torn.bytes)
+  tab.reload()
+  expect becomes_true(3s, () => text_of(tab, ".flights") == "5 flights")
+  expect notice(tab) == "1 saved flight couldn't be read"
+  fly_at(tab, 50)
+  tab.click("Pause")
+  expect logged_numbers(tab) == "1 3 4 5 6 7"
+
+  for button in ["Enlarge the print", "New sheet", "Cancel", "Close"] { tab.click(button) }
+  expect notice(tab) == "1 saved flight couldn't be read"
+  expect tab.stored_file("print/2")?.text() == torn
+
+  start_new_sheet(tab)
+  expect notice(tab) == ""
+  tab.reload()
+  wait(1s)
+  expect notice(tab) == "" and tab.stored_file("print/2") is none
+}
+
+test "with only damaged flights the paper is blank, and a new sheet clears them in every tab" {
+  set_time_limit(120s)
+  tabs = [open_match(), open_match()]
+  for id in ["a", "b"] {
+    tabs[0].store_file("print/{id}", old_record(9).first_bytes(300).bytes)
+  }
+
+  tabs[0].reload()
+  wait(1s)
+  for tab in tabs {
+    expect text_of(tab, ".flights") == "Blank until a plane has been"
+    expect notice(tab) == "2 saved flights couldn't be read"
+  }
+
+  start_new_sheet(tabs[0])
+  wait(1s)
+  expect tabs.all(tab => notice(tab) == "")
+}
+
+test "a sound print is never said to be damaged, as it loads, grows or is erased" {
+  set_time_limit(120s)
+  tab = open_match()
+  always(
+    () => not tab.has_text(css("body"), "couldn't be read"),
+    () => {
+      for number in 1..=3 { tab.store_file("print/{number}", old_record(number).bytes) }
+      tab.reload()
+      fly_at(tab, 50)
+      expect logged_numbers(tab) == "1 2 3 4"
+      start_new_sheet(tab)
+      wait(500ms)
+    },
+  )
+}
+
 // Only the first of these flights has left any ink, and the page is set to leave none.
 fn open_with_print(flights: Int) -> BrowserTab {
   tab = open_match()
