@@ -339,6 +339,54 @@ test "with only damaged flights the paper is blank, and a new sheet clears them 
   expect tabs.all(tab => notice(tab) == "")
 }
 
+type Damage = spared | cut | emptied | overwritten | not_text | field_lost | out_of_range
+
+fn damaged(record: Str, damage: Damage, edit rng: random.Rng) -> List<u8> {
+  var bytes = Text(record).into_bytes()
+  at = rng.below(bytes.size)
+  match damage {
+    :spared => {}
+    :cut => bytes.truncate(at)
+    :emptied => bytes.clear()
+    :overwritten => bytes[at] = u8(32 + rng.below(95))
+    :not_text => bytes[at] = 0xff
+    :field_lost => return record.replace(`"gaps"`, `"gasp"`).into_bytes()
+    :out_of_range => return record.replace(`"number":`, `"number":-`).into_bytes()
+  }
+
+  bytes
+}
+
+// An overwritten byte may leave a flight readable.
+test "however flights are damaged, each is counted once, and only a new sheet touches any" {
+  set_time_limit(180s)
+  was_open = each(false, true)
+  var rng = random.new(if was_open { 1 } else { 2 }), saved = List<List<u8>>(), readable = 0
+  tab = open_match()
+  for at in 0..4 * Damage.all.size {
+    record = json.encode(Impression { ..Impression(known_flight()), number: at + 1 })
+    bytes = damaged(record, Damage.all[at % Damage.all.size], edit rng)
+    if bytes.utf8() is some(text) and json.try_decode<Impression>(text) is not none {
+      readable += 1
+    }
+
+    if was_open { tab.store_file("print/{at}", record.bytes) }
+    tab.store_file("print/{at}", bytes)
+    saved.push(bytes)
+  }
+
+  if not was_open { tab.reload() }
+  fly_at(tab, 50)
+  tab.click("Pause")
+  expect text_of(tab, ".flights") == "{readable + 1} flights"
+  expect notice(tab) == "{saved.size - readable} saved flights couldn't be read"
+  for at, bytes in saved { expect tab.stored_file("print/{at}")?.body == bytes }
+
+  start_new_sheet(tab)
+  wait(500ms)
+  for at in 0..saved.size { expect tab.stored_file("print/{at}") is none }
+}
+
 test "a sound print is never said to be damaged, as it loads, grows or is erased" {
   set_time_limit(120s)
   tab = open_match()
