@@ -20,6 +20,8 @@ It plays by itself. You can sound the siren early (S), pause (P), speed it up, o
 
 The print is saved in your browser, at about 8 KB for a flight of 22, and all your tabs add to the same one. A reload starts a new match, without the flight that was under way. With 1,000 flights, the print loads in a second or two, and the enlarged one takes several more to fill in. After that, opening a flight takes about a tenth of a second.
 
+A saved flight that's damaged is left off the print, and a notice beside both the small print and the enlarged one says how many couldn't be read. The count, the log and the numbering go by the readable flights. A damaged one stays saved until you start a new sheet, which you can do even if nothing else is saved.
+
 An address such as `/?match=7` starts the same match each time. If your device asks for less motion, the page starts paused.
 
 ## A flight's number
@@ -101,7 +103,7 @@ The proofs cover the places and chains that the page works out. Everything that 
 
 **The print builds flight after flight.**
 - Proved: "New sheet" erases the print only after a yes in a dialog.
-- Only tested: that nothing else removes a flight, that each is on the paper, and that the print outlasts a reload, a closed tab and two tabs playing at once.
+- Only tested: that nothing else changes or removes a flight, even a damaged one, that each is either on the paper or counted as unreadable once the print has loaded, and that the print outlasts a reload, a closed tab and two tabs playing at once.
 
 **A flight never goes underneath one that finished before it.**
 - Proved: the print's order has each flight once, from the lowest number to the highest. The next number is one more than the highest among the flights that it's worked out from, or 1 if there are none, and a flight with that number comes after them all. The flight under way has the latest number that it was given, and keeps it once play resumes.

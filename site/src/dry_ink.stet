@@ -11,6 +11,10 @@ live kept = storage.records<Impression>("print")
 pub live ids = layers.in_order(@kept.all)
 pub live flights = @ids.map(id => @kept.all[id])
 
+// The ids of those that are saved but damaged, which aren't among the above.
+pub live unreadable = @kept.unreadable
+pub live has_anything_saved = not @ids.is_empty() or not @unreadable.is_empty()
+
 // What the next flight would be numbered, going by as much of the print as this tab has.
 pub live next_number = layers.next_number(@kept.all)
 
@@ -61,5 +65,5 @@ pub fn add(take flight: Impression) {
 }
 
 pub fn erase() {
-  for id in copy @ids { @kept.remove(id) }
+  for id in @ids + @unreadable { @kept.remove(id) }
 }

@@ -22,3 +22,5 @@ canvas {
 .preview canvas { box-shadow: 0 1px 2px rgb(60 40 0 / 0.2), 0 6px 18px rgb(60 40 0 / 0.12) }
 
 .hint { margin-block: 0.5rem; font-size: 0.85rem }
+
+.gallery .unreadable { margin-block: 0.5rem }

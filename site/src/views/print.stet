@@ -40,6 +40,7 @@ pub view PrintCard() {
       <h2>"The print"</h2>
       <small class="flights">{session.print_title}</small>
     </header>
+    <Unreadable/>
     <button class="plain preview" aria-label="Enlarge the print" on.click={@is_enlarged = true}>
       <Sheet id="print" width={840.0}/>
       <span class="enlarge"><Icon name={icons.maximize_2}/>"Enlarge"</span>
@@ -50,6 +51,14 @@ pub view PrintCard() {
   </section>
   if @is_enlarged { <Gallery on.close={@is_enlarged = false}/> }
   if lookback.viewing is some(viewing) { <OpenFlight viewing={viewing}/> }
+}
+
+view Unreadable() {
+  count = dry_ink.unreadable.size
+
+  if count > 0 {
+    <p class="unreadable alert warning">"{count.with_noun("saved flight")} couldn't be read"</p>
+  }
 }
 
 view Gallery(on.close) {
@@ -67,7 +76,7 @@ view Gallery(on.close) {
         <button class="primary" on.click={picture.save()}>
           <Icon name={icons.download}/>"Save picture"
         </button>
-        <button disabled={dry_ink.ids.is_empty()} on.click={ask_for_new_sheet()}>
+        <button disabled={not dry_ink.has_anything_saved} on.click={ask_for_new_sheet()}>
           "New sheet"
         </button>
         <button class="ghost icon" aria-label="Close" on.click={on.close()}>
@@ -75,6 +84,7 @@ view Gallery(on.close) {
         </button>
       </div>
     </div>
+    <Unreadable/>
     <Zoomable label="The print, enlarged">
       // Without a pointer, a flight is opened from the log.
       <div role="presentation" on.click={open_ink(event)}>
