@@ -90,6 +90,21 @@ test "P pauses straight after a player is picked from the list" {
   expect tab.is_visible("Play")
 }
 
+test "a long press of P pauses once, and the next press plays" {
+  tab = open_match()
+  tab.key_down("p")
+  for _ in 0..5 {
+    tab.key_repeat("p")
+    expect tab.is_visible("Play")
+  }
+
+  tab.key_up("p")
+  wait(10s)
+  expect text_of(tab, ".detail") == "The siren goes in 6 s."
+  tab.press("p")
+  wait_for_headline(tab, "The siren!")
+}
+
 test "a key is heard wherever Tab can put the focus" {
   tab = open_match()
   var has_met_list = false
