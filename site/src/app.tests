@@ -1,5 +1,5 @@
 import test_tabs { css, open_blank_tab, wait }
-import ./helpers { open_match, pause_level_with, text_of, twin_at, wait_for_headline }
+import ./helpers { fly, open_match, pause_level_with, text_of, twin_at, wait_for_headline }
 import ./island/cast
 
 with test_tabs
@@ -103,6 +103,24 @@ test "a long press of P pauses once, and the next press plays" {
   expect text_of(tab, ".detail") == "The siren goes in 6 s."
   tab.press("p")
   wait_for_headline(tab, "The siren!")
+}
+
+// By the time of the repeat, a fresh press of any of these would have something to do.
+test "a shortcut acts once, however long it's held" {
+  set_time_limit(120s)
+  (tab, key) = (open_match(), each("s", "p", "escape"))
+  tab.key_down(key)
+  if key == "p" { tab.click("Play") }
+  tab.click("10×")
+  fly(tab)
+  tab.type("Player", "3 Sina")
+  before = tab.screen()
+  tab.key_repeat(key)
+  expect tab.screen() == before
+
+  tab.key_up(key)
+  tab.press(key)
+  expect tab.screen() != before
 }
 
 test "a key is heard wherever Tab can put the focus" {
