@@ -11,7 +11,7 @@ It's written in Stet, whose pages are experimental. It has only been tried in Ch
 
 ## Using it
 
-It plays by itself. You can sound the siren early (S), pause (P), speed it up, or turn on the sound.
+It plays by itself. You can sound the siren early (S), pause (P), speed it up, or turn on the sound. A key acts once for each press, however long it's held.
 
 - **Crowd** is how many play, from 6 to 40. Once the siren has gone, a change waits for play to resume.
 - **Sharpness of memory** and **wishful thinking** apply to the flight that's under way, even to players who are back already. So pause during a rebuilding and slide them, and the whole match flexes. Once play resumes, that flight's ink is dry.

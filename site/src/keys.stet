@@ -20,6 +20,9 @@ pub fn press(event: KeyEvent) {
   // The list of players counts as a text field, and is the only one. It's searched by shirt number,
   // so it can spare these letters.
   shortcut = @listener.press(KeyEvent { ..event, in_text_field: false }, @commands) else return
+
+  // The listener hears a held key's repeats too, so that the browser doesn't act on them.
+  if event.repeat { return }
   match shortcut {
     :siren => session.sound_siren()
     :pause => session.toggle_pause()
