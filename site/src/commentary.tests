@@ -1,6 +1,6 @@
 import math
 import vectors { vec2 }
-import ./helpers { small_flight }
+import ./helpers { small_flight, twin_at }
 import ./island/cast { Crowd, Team }
 import ./memory/rebuild { Rebuild }
 import ./memory/recall { Mind, Quirk, Slip }
@@ -42,6 +42,15 @@ test "from an average of 3 m up, it's only somewhere about here" {
   var island = Island(7, 22, Mind { sharpness: 0, wishing: 100 })
   while island.phase != :admiring { island.advance() }
   expect headline(island) == "Somewhere about here"
+}
+
+test "an average that's rounded up to 3.0 m is only somewhere about here" {
+  (rounded_up, nearer) = (twin_at(:admiring, seed: 94), twin_at(:admiring, seed: 45))
+  expect detail(rounded_up)
+    == "On average, players are 3.0 m out, and strikers 84 cm nearer the goal."
+  expect headline(rounded_up) == "Somewhere about here"
+  expect detail(nearer).starts_with("On average, players are 2.9 m out")
+  expect headline(nearer) == "Near enough"
 }
 
 test "in real matches, the verdict agrees with a tape measure from each striker to the goal" {
