@@ -53,6 +53,17 @@ test "an average that's rounded up to 3.0 m is only somewhere about here" {
   expect headline(nearer) == "Near enough"
 }
 
+test "whatever the average, the verdict is what a reader would make of its figure" {
+  for millimetres in 1..=11_000 {
+    // An average may fall a hair to either side of where the figure changes.
+    for hair in [-1e-15, 0.0, 1e-15] {
+      average = F64(millimetres) / 1000.0 + hair
+      is_far = length(average).strip_suffix(" m")?.to_float() is some(shown) and shown >= 3.0
+      expect nearness(average) == if is_far { "Somewhere about here" } else { "Near enough" }
+    }
+  }
+}
+
 test "in real matches, the verdict agrees with a tape measure from each striker to the goal" {
   var ways = Set<Text>()
   for seed in 0..8 {
