@@ -58,7 +58,7 @@ The pitch is the one that the ball keeps to, 68 m by 28 m. A player is on it if 
 - A chosen chain's lines and names stay while the plane is in.
 - When arcs miss, the player trusts the first distance.
 - The plane needn't finish circling. It comes in the moment that the runway is clear.
-- The verdict is "Exactly here" if nobody is out, "Near enough" below an average of 3 m, and "Somewhere about here" from 3 m up.
+- The verdict is "Exactly here" if nobody is out, and otherwise goes by the average as it's shown: "Near enough" up to "2.9 m", and "Somewhere about here" from "3.0 m" up.
 - If the browser resets its graphics, the island, the print and any open flight are drawn again as soon as it allows, even while paused.
 - On a phone, the chain's words are right under the island while a player is chosen.
 

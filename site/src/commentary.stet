@@ -8,6 +8,9 @@ import ./memory/anchor { Anchor }
 
 const remembering = "Each player remembers their place by two things nearby."
 
+// From this average gap up, in metres, the match isn't near enough.
+const far_out = 3.0
+
 pub fn headline(island: Island) -> Text {
   match island.phase {
     :playing => if island.football.scorers is some(team) {
@@ -30,7 +33,13 @@ pub fn headline(island: Island) -> Text {
 
 fn nearness(average_gap: F64) -> Text {
   if average_gap == 0.0 { return "Exactly here" }
-  if average_gap < 3.0 { "Near enough" } else { "Somewhere about here" }
+
+  // It goes by the figure that's shown, which may have been rounded up.
+  if average_gap < far_out and length(average_gap) != length(far_out) {
+    "Near enough"
+  } else {
+    "Somewhere about here"
+  }
 }
 
 pub fn detail(island: Island) -> Text {

@@ -35,9 +35,14 @@ test "the verdict tells a striker who has lost ground from one who has gained it
     == "On average, players are 3.0 m out, and strikers 3.0 m nearer the goal."
 }
 
-test "from an average of 3 m up, it's only somewhere about here" {
-  expect [0.0, 0.01, 2.99, 3.0].map(it => nearness(it))
-    == ["Exactly here", "Near enough", "Near enough", "Somewhere about here"]
+test "from an average that shows as 3.0 m up, it's only somewhere about here" {
+  expect [0.0, 0.01, 2.94, 2.99, 3.0].map(it => nearness(it)) == [
+    "Exactly here",
+    "Near enough",
+    "Near enough",
+    "Somewhere about here",
+    "Somewhere about here",
+  ]
 
   var island = Island(7, 22, Mind { sharpness: 0, wishing: 100 })
   while island.phase != :admiring { island.advance() }
