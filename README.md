@@ -18,7 +18,7 @@ It plays by itself. You can sound the siren early (S), pause (P), speed it up, o
 - **Click a player,** or pick one from the list, to see the chain of memories that placed them after the latest siren. Escape goes back to the whole match.
 - **Enlarge the print** to zoom in, save it as a picture, look back at any flight or start a new sheet. It keeps every finished flight until you start a new sheet. The ground is stained by the latest 40.
 
-The print is saved in your browser, at about 8 KB for a flight of 22, and all your tabs add to the same one. A reload starts a new match, without the flight that was under way. With 1,000 flights, the print loads in a second or two, and the enlarged one takes several more to fill in. After that, opening a flight takes about a tenth of a second.
+The print is saved in your browser, at about 8 KB for a flight of 22, and all your tabs add to the same one. A reload starts a new match, without the flight that was under way. With 1,000 flights, the print loads in a second or two, and the enlarged one takes several more to fill in. After that, opening a flight takes about a tenth of a second. "Save picture" holds the page for about 4 s with 1,000 flights.
 
 A saved flight that's damaged is left off the print, and a notice beside both the small print and the enlarged one says how many couldn't be read. The count, the log and the numbering go by the readable flights. A damaged one stays saved until you start a new sheet, which you can do even if nothing else is saved.
 
@@ -38,7 +38,7 @@ The pitch is the one that the ball keeps to, 68 m by 28 m. A player is on it if 
 - **A player whom anyone's mistakes would carry off the pitch is waved on** to its nearest spot. That comes last, after the arcs and the wish. Whoever relies on them measures from the new place, and the ink and all the figures go by it. For the flight under way, waves follow the sliders.
 - **They step in after any wishful step,** on the island and in a replay. The rest of their turn is quicker, so that it takes no longer.
 - **Once they're back, their link says how far they were waved,** under any wish. A chain's picture draws the wave as an orange arrow, where a wish is a plain line. A short wave shows as just the arrow's head.
-- **Someone who was already over a line at the siren** is waved only if mistakes would carry them further off than they stood. So with perfect memory and no wishing they still return exactly, over the line. That's the builder's choice, for the owner to confirm. The siren finds someone there in about one flight in thirty, and whenever newcomers are still running on.
+- **Someone who was already over a line at the siren** is waved only if mistakes would carry them further off than they stood. So with perfect memory and no wishing they still return exactly, over the line. For them a tiny slip can decide a long wave, and so a large "Moved" figure. The siren finds someone there in about one flight in thirty, and whenever newcomers are still running on.
 - **A flight that was saved before there were waves** opens, replays and gives its chains and moves as it always did, with nobody waved.
 
 ## Looking back
