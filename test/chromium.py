@@ -132,7 +132,8 @@ class Tab:
         self.click("Play")
 
     def fly_until(self, headline):
+        """Plays on to a headline that comes after the next rebuilding."""
         self.click("10×")
-        self.play_until(headline)
-        expect(lambda: self.texts(".headline") != ["The match is on"], True)
-        self.expect_texts(".headline", headline)
+        for stop in ["Where were we?", headline]:
+            self.play_until(stop)
+            self.expect_texts(".headline", stop)
