@@ -27,7 +27,7 @@ An address such as `/?match=7` starts the same match each time. If your device a
 ## A flight's number
 
 - **A flight goes on top of the print as its ink dries,** and is numbered one more than the highest there, or 1 on a blank sheet. Until then, the caption, the chain's words and the wet ink's colours go by the number that it would get. So they change if the print loads, another tab finishes a flight, or you start a new sheet.
-- **Play doesn't resume until the print has loaded.** If that takes longer than the flight, the match waits at the verdict with the ink still wet. After the tab has been out of sight, it waits there once more, while it looks for flights that it missed.
+- **Play doesn't resume until the print has loaded.** If that takes longer than the flight, the match waits at the verdict with the ink still wet. A tab that was frozen or left, and hasn't yet caught up with the others, waits there too while it reads the latest flight.
 - **Tabs that finish at the same moment may share a number,** if neither has yet heard of the other's flight. Both flights are kept, in the order that they finished by the device's clock.
 - **A saved flight is never renumbered,** so it keeps its colours and its place, even in a print that has two of one number.
 
@@ -136,7 +136,7 @@ It's all in site/src. The scripts in test/ drive the built page in Chromium, to 
 | island/ | The match, the scattering and the plane. airfield.stet has the runway's rule, and island.stet runs the day. |
 | paint/ | Drawing, through the port in surface.stet. canvas.stet answers it on the page, and tracing.tests in tests, where it keeps every mark. Page tests compare those marks with the real canvas's pixels. |
 | commentary.stet, testimony.stet, picking.stet | The captions, a chain's words, and what a click is meant for. |
-| dry_ink.stet, layers.stet | The saved print, and its order and numbers. Its record is in island/impression.stet, and saved/ at the project's top has the layout that browsers hold. |
+| dry_ink.stet, layers.stet | The saved print with the id of its latest flight, and its order and numbers. Its record is in island/impression.stet, and saved/ at the project's top has the layout that browsers hold. |
 | viewing.stet, lookback.stet | A flight that's open, with its replay, and the page's state for it. paint/past_flight.stet draws it. |
 | session.stet, keys.stet, graphics.stet, views/, app.stet | The page's state, its keys, when to paint again after a reset, and its markup. |
 

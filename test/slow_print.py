@@ -76,13 +76,15 @@ def flights_that_end_before_their_tabs_can_hear_of_each_other(browser):
     for tab in tabs:
         tab.set_field("Crowd", 6)
         tab.click("10×")
-        tab.play_until("All clear")
+        tab.play_until("Where were we?")
     for tab in tabs:
-        tab.expect_texts(".headline", "All clear")
+        tab.expect_texts(".headline", "Where were we?")
 
     rows, row = [], ".log tbody tr:has(.row-link)"
     with storage_kept_busy(browser):
         for tab in tabs:
+            # At the very same moment, it wouldn't even find the latest flight's id.
+            tab.run("localStorage.clear()")
             tab.play_until("The match is on")
             tab.click("Enlarge the print")
             expect(lambda: len(tab.texts(row)), 1)

@@ -5,6 +5,8 @@ import uuid
 import ./island/impression { FlightNumber, Impression }
 import ./layers
 
+const latest_key = "latest-flight"
+
 live kept = storage.records<Impression>("print")
 
 // These are oldest first. Two tabs that finish at once may each have a flight of the same number.
@@ -18,52 +20,36 @@ pub live has_anything_saved = not @ids.is_empty() or not @unreadable.is_empty()
 // What the next flight would be numbered, going by as much of the print as this tab has.
 pub live next_number = layers.next_number(@kept.all)
 
-// A browser may freeze a tab that's out of sight, which then takes a while to hear of what other
-// tabs saved. These count its comings and goings, and those that have been made up for.
-var absences = 0
-var absences_made_up = 0
-
-task count_absences {
-  loop {
-    await Window.wait_for(["visibilitychange"])
-    @absences += 1
-  }
-}
-
-// Waits until the whole print is known, and gives the number for a flight that's added at once.
+// Waits until it's known what's on top, and gives the number for a flight that's added at once.
 pub fn settled_number() -> FlightNumber {
   await until not @kept.is_loading
-  var unheard = Map<Text, Impression>()
-  if @kept.is_unavailable { unheard = await read_unheard() }
-  while @absences_made_up < @absences {
-    so_far = @absences
-    unheard = await read_unheard()
-    @absences_made_up = so_far
-  }
+  loop {
+    id = latest_id() else return @next_number
+    if @kept.all.has(id) { return @next_number }
 
-  max(@next_number, layers.next_number(unheard))
+    unheard = await read_saved(id)
+    if latest_id() == id { return max(@next_number, (unheard?.number else 0) + 1) }
+  }
 }
 
-// The readable flights that the browser has and this tab hasn't.
-fn read_unheard() -> Map<Text, Impression> {
-  var unheard = Map<Text, Impression>()
-  for (path, file) in await Storage.files("print/") else [] {
-    id = path.strip_prefix("print/") else panic("only the print's files were asked for")
-    if @kept.all.has(id) { continue }
-    text = await Files.read_text(file) else continue
-    unheard[id] = json.try_decode<Impression>(text) else continue
-  }
+// A tab that was frozen takes a while to hear of other tabs' flights, but can read this at once.
+fn latest_id() -> Text? { Storage.get(:local, latest_key) }
 
-  unheard
+fn read_saved(id: Str) -> Impression? {
+  :found(file) = await Storage.get_file("print/{id}") else return none
+  json.try_decode<Impression>(try await Files.read_text(file))
 }
 
 pub fn flight(id: Str) -> Impression? { @kept.all.get(id) }
 
 // An id begins with the time, so that flights of one number are still in the order they finished.
 pub fn add(take flight: Impression) {
-  @kept.set("{uuid.v7(Clock.now(), Random.bytes(16))}", flight)
+  id = "{uuid.v7(Clock.now(), Random.bytes(16))}"
+  @kept.set(id, flight)
+  _ = Storage.set(:local, latest_key, id)
 }
 
 pub fn erase() {
   for id in @ids + @unreadable { @kept.remove(id) }
+  _ = Storage.set(:local, latest_key, none)
 }

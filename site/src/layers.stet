@@ -8,7 +8,9 @@ pub fn in_order(print: Map<Text, Impression>) -> List<Text> {
     every lower in 0..upper { print[result[lower]].number <= print[result[upper]].number }
   }
 
-  print.keys().sorted_by(id => (print[id].number, Text(id)))
+  numbered = print.map((id, flight) => (flight.number, id))
+  prove numbered.map(it => it.1) == print.keys()
+  numbered.sorted().map(it => it.1)
 }
 
 // It's one more than the highest, or 1 on a blank sheet.
