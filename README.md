@@ -27,7 +27,7 @@ An address such as `/?match=7` starts the same match each time. If your device a
 ## A flight's number
 
 - **A flight goes on top of the print as its ink dries,** and is numbered one more than the highest there, or 1 on a blank sheet. Until then, the caption, the chain's words and the wet ink's colours go by the number that it would get. So they change if the print loads, another tab finishes a flight, or you start a new sheet.
-- **Play doesn't resume until the print has loaded.** If that takes longer than the flight, the match waits at the verdict with the ink still wet. A tab that was frozen or left, and hasn't yet caught up with the others, waits there too while it reads the latest flight.
+- **Play doesn't resume until the print has loaded.** If that takes longer than the flight, the match waits at the verdict with the ink still wet. A tab that was frozen or left, and hasn't yet caught up with the others, waits there too while it reads the latest flight. If it finishes before it has heard of a new sheet, it carries on the old sheet's numbers.
 - **Tabs that finish at the same moment may share a number,** if neither has yet heard of the other's flight. Both flights are kept, in the order that they finished by the device's clock.
 - **A saved flight is never renumbered,** so it keeps its colours and its place, even in a print that has two of one number.
 
@@ -107,7 +107,8 @@ The proofs cover the places and chains that the page works out. Everything that 
 
 **A flight never goes underneath one that finished before it.**
 - Proved: the print's order has each flight once, from the lowest number to the highest. The next number is one more than the highest among the flights that it's worked out from, or 1 if there are none, and a flight with that number comes after them all. The flight under way has the latest number that it was given, and keeps it once play resumes.
-- Only tested: that the number is worked out from the whole print as the ink dries, even when storage is slow, fails to load once, or is shared with other tabs. So are the order of flights that share a number, and that the paper, the log and the words go by all this.
+- Only tested: that the number is worked out from the whole print as the ink dries, even when storage is slow, fails to load once, or is shared with other tabs. Also only tested are the order of flights that share a number, and that the paper, the log and the words go by all this.
+- If the print fails to load altogether, a flight is numbered after the latest one alone. The browser has no note of which that is for a print that only earlier versions of the page added to, so there it's numbered 1.
 
 **A flight that's opened shows the very places, chains and figures that it had when play resumed.**
 - Proved: a flight's record gives back its number, players, settings, memories, slips and places, and whether it had waves. Its chains and moves are worked out from those. Even a damaged record gives no chain unless its memories lead to its players' saved places. Choosing, sliding and replaying don't change the flight that's open.

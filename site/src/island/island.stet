@@ -43,7 +43,7 @@ pub type Island {
 }
   // The plane is in just while everyone waits, so it never stops a player from going back.
   claim (@airfield.plane is not none) == (@phase == :waiting)
-  // The flight under way has that number, the sliders' state of mind, waves, and a turn for each.
+  // The flight under way has the latest number and state of mind, waves, and one turn per player.
   claim if @phase != :playing {
     @flight is some(flight)
       and flight.number == @number
