@@ -50,6 +50,32 @@ test "the crowd changes at once in play, and otherwise waits for the restart" {
   expect tab.is_visible("20 against 20")
 }
 
+test "each slider's hint changes at its own steps" {
+  tab = open_match()
+  for (slider, percents, hint) in [
+    ("Sharpness of memory", (100, 100), "Perfect, to the centimetre"),
+    ("Sharpness of memory", (99, 85), "Sharp as coral"),
+    ("Sharpness of memory", (84, 55), "Give or take a stride"),
+    ("Sharpness of memory", (54, 25), "Somewhere around here"),
+    ("Sharpness of memory", (24, 0), "Was there a match?"),
+    ("Wishful thinking", (0, 0), "Honest to a fault"),
+    ("Wishful thinking", (1, 39), "A hopeful shuffle"),
+    ("Wishful thinking", (40, 74), "Surely I was further up"),
+    ("Wishful thinking", (75, 100), "I was through on goal"),
+  ] {
+    for percent in [percents.0, percents.1] {
+      tab.type(slider, "{percent}")
+      expect text_of(tab, "[aria-label='{slider}'] + small") == hint
+    }
+  }
+}
+
+test "an address whose match isn't a number starts one as usual" {
+  tab = open_blank_tab()
+  tab.visit("/?match={each("abc", "", "99999999999999999999")}")
+  expect text_of(tab, ".headline, .detail") == "The match is on | The siren goes in 6 s."
+}
+
 test "a pause stops the clock, and the siren starts it again but can't be sounded twice" {
   tab = open_match()
   tab.click("Pause")

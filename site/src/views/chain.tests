@@ -157,6 +157,21 @@ test "the island says whose mistake it was, until the next siren, whatever the s
     == "Sina's mistake made the most difference. The moves needn't add up, since errors can cancel."
 }
 
+test "at the first verdict of match 11, Tavita's chain reads as README.md says" {
+  tab = open_match(seed: 11)
+  tab.type("Player", "2 Tavita")
+  tab.click("10×")
+  wait_for_headline(tab, "Near enough")
+  tab.click("Pause")
+  expect text_of(tab, ".detail")
+    == "On average, players are 1.1 m out, and strikers 51 cm nearer the goal."
+  expect text_of(tab, ".summary")
+    == "For flight 1, Tavita's place hangs on 6 players' memories, latest first."
+  expect tab.texts(css(".outcome"))
+    == ["1.4 m", "1.7 m", "52 cm", "1.0 m", "71 cm", "61 cm"].map(it => "{it} out")
+  expect text_of(tab, ".caveat b") == "Sina's mistake made the most difference."
+}
+
 test "for the flight under way, the moves follow the sliders" {
   tab = open_match(seed: 11)
   tab.type("Player", "2 Tavita")

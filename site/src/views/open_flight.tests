@@ -146,6 +146,27 @@ test "Earlier and Later stop at the ends, and tell two flights of one number apa
   expect figures(tab).starts_with("Flight 2 | 7 |")
 }
 
+test "Later follows the print's order however the log is sorted, and the log stays sorted" {
+  set_time_limit(180s)
+  tab = open_match(seed: 11)
+  tab.click("10×")
+  for _ in 0..3 { fly(tab) }
+  for button in ["Pause", "Enlarge the print", "Average gap"] { tab.click(button) }
+  expect text_of(tab, ".row-link") == "Flight 1 | Flight 3 | Flight 2"
+  tab.click("Average gap")
+  expect text_of(tab, ".row-link") == "Flight 2 | Flight 3 | Flight 1"
+
+  tab.click("Flight 1")
+  for number in [2, 3] {
+    tab.click("Later")
+    expect figures(tab).starts_with("Flight {number} |")
+  }
+
+  expect tab.is_disabled("Later")
+  tab.click("Whole print")
+  expect text_of(tab, ".row-link") == "Flight 2 | Flight 3 | Flight 1"
+}
+
 test "a new sheet in another tab closes the flight" {
   set_time_limit(120s)
   tab = open_with([record_of(1, 6)])
@@ -174,6 +195,18 @@ test "flights from before memories were kept open with their ink and figures" {
   }
 
   expect figures(tab).starts_with("Flight 3 | 22 |") and tab.count(css(".not-kept")) == 0
+}
+
+test "a flight whose memories don't lead to its ink is still readable, and opens with its figures" {
+  flight = Impression(known_flight())
+  var memories = flight.memories else panic("they're kept")
+  memories[3].quirk.first_slip = 500
+  tab = open_with([json.encode(Impression { ..flight, memories })])
+  expect tab.count(css(".unreadable")) == 0
+  open_flight(tab, 1)
+  expect figures(tab) == "Flight 1 | 22 | 70% | 30% | 1.1 m | 51 cm nearer"
+  expect text_of(tab, ".not-kept")
+    == "This flight's memories weren't kept, so it has no replay or chains."
 }
 
 test "the match holds still, and goes on afterwards with its own player, paused only if it was" {
@@ -267,6 +300,23 @@ test "the slider takes the players back one at a time, and the words follow" {
   expect told(tab, ".chain > li") == rebuilt
   tab.type("Players back", "0")
   expect text_of(tab, ".step").starts_with("Nobody is back yet.")
+}
+
+test "letting the chosen player go leaves the slider where it is" {
+  tab = open_with([known_record()])
+  open_flight(tab, 1)
+  tab.type(picker, "6 Malia")
+  tab.type("Players back", "12")
+  tab.type(picker, "Nobody chosen")
+  expect told(tab, ".chain") == []
+  expect told(tab, "p")[0]
+    == "Each ring is where a player stood, and their disc is where they went back."
+  expect tab.value("Players back") == "12"
+  expect text_of(tab, ".step") == "12 of 22: Fetu measures from Sione and Moana."
+
+  tab.type("Players back", "22")
+  expect text_of(tab, ".step")
+    == "22 of 22: Losa measures from Eseta and the tyre marks. Everyone is back."
 }
 
 test "a replay can be paused, and ends where the slider does" {

@@ -427,6 +427,33 @@ test "the forty-first flight doesn't rub out the first" {
   expect inked_gaps(tab) == wide_gaps().size and text_of(tab, ".flights") == "41 flights"
 }
 
+fn ground_at_gaps(tab: BrowserTab) -> List<Text> {
+  wide_gaps().map(gap => colour_at(tab, "#backdrop", gap))
+}
+
+test "ink wears off the ground after forty more flights, though the print still has it" {
+  set_time_limit(120s)
+  tab = open_with_print(40)
+  tab.click("Pause")
+  expect becomes_true(3s, () => text_of(tab, ".flights") == "40 flights")
+  stained = ground_at_gaps(tab)
+
+  var inkless = first_flight(7)
+  inkless.rethink(perfect)
+  inkless.number = 41
+  tab.store_file("print/41", json.encode(Impression(inkless)).bytes)
+  expect becomes_true(3s, () => text_of(tab, ".flights") == "41 flights")
+  worn = ground_at_gaps(tab)
+  expect inked_gaps(tab) == wide_gaps().size
+
+  inkless.number = 1
+  tab.store_file("print/1", json.encode(Impression(inkless)).bytes)
+  tab.reload()
+  expect becomes_true(3s, () => text_of(tab, ".flights") == "41 flights")
+  expect inked_gaps(tab) == 0 and ground_at_gaps(tab) == worn
+  expect worn.size.all_below(at => stained[at] != worn[at])
+}
+
 fn dot_of(number: Int) -> Spot {
   Spot { x: number % 25 * 300 - 3600, y: number / 25 * 200 - 1300 }
 }
@@ -520,6 +547,17 @@ test "a new sheet is asked about first, and is then blank" {
   expect tab.is_visible("Each flight is listed here once play resumes.")
   tab.click("Close")
   expect inked_gaps(tab) == 0 and stained_gaps(tab) == stained_at_first
+}
+
+test "the print's title counts a flight whose ink is wet, but the log doesn't" {
+  set_time_limit(120s)
+  tab = open_match(seed: 11)
+  tab.click("10×")
+  for _ in 0..2 { fly(tab) }
+  expect text_of(tab, ".flights") == "2 flights"
+  wait_for_headline(tab, "Near enough")
+  tab.click("Pause")
+  expect text_of(tab, ".flights") == "3 flights" and logged_numbers(tab) == "1 2"
 }
 
 test "the print is saved as a large picture" {
