@@ -1,31 +1,18 @@
-// Where the players of a chain are shown, and which player a click is meant for.
-import ./island/flight { Flight }
+// Which player, or whose ink, a click is meant for.
 import ./island/impression { Impression }
 import ./island/island { Island }
-import ./memory/chain { chain }
 import ./memory/spot { Point }
 import ./paint/streak { Streak }
+import ./shown_chain { ShownChain }
 import ./viewing { Viewing }
 
-pub data Disc { id: Size, at: Point }
-
-// A chain's players are shown where their memories placed them, even once play has moved on.
-pub fn chain_discs(island: Island, flight: Flight, turn: Size) -> List<Disc> {
-  chain(flight.rebuild.web, turn).map(link => {
-    id = flight.order[link]
-    is_back = link < island.placed
-    Disc {
-      id,
-      at: if is_back { flight.rebuild.returned[link].point() } else { island.airfield.at(id) },
-    }
-  })
-}
+data Disc { id: Size, at: Point }
 
 // The player whose disc is nearest, if there's one within `reach` metres.
 pub fn player_near(island: Island, chosen: Size?, point: Point, reach: F64) -> Size? {
   var discs = List.filled_by(island.crowd, id => Disc { id, at: island.airfield.at(id) })
-  if chosen is some(id) and island.flight is some(flight) and flight.order.find(id) is some(turn) {
-    discs += chain_discs(island, flight, turn)
+  if ShownChain.on_island(island, chosen) is some(chain) {
+    discs += chain.links.map(link => Disc { id: link.id, at: link.at })
   }
 
   nearest_of(discs, point, reach)

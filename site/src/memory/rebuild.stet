@@ -104,6 +104,11 @@ pub fn Rebuild.placement(self, turn: Size) -> Placement {
   place(@web.memories[turn], @quirks[turn], @mind, @strays, @returned)
 }
 
+// The placements of those who were waved, among the players who have these turns.
+pub fn Rebuild.strays_among(self, turns: [Size]) -> List<Placement> {
+  turns.map(turn => @placement(turn)).filter(placement => placement.is_waved())
+}
+
 // No slip or wish carries a player off the pitch, or further off it than they stood.
 pub proof fn nobody_is_carried_off(rebuild: Rebuild, turn: Size) {
   require turn < rebuild.size(), rebuild.strays == :waved

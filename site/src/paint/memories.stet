@@ -128,8 +128,3 @@ pub fn draw_wave(pen: Pen, placement: Placement, gone: F64) {
   (way, length) = (step.normalize_or_zero(), step.length() * gone - 0.6 * pen.nib)
   pen.arrow(from + way * length, way, length, colours.orange)
 }
-
-// A chain draws these players' steps a second time, or its star and halo would hide them.
-pub fn strays_among(flight: Flight, turns: [Size]) -> List<Placement> {
-  turns.map(turn => flight.rebuild.placement(turn)).filter(placement => placement.is_waved())
-}

@@ -1,10 +1,8 @@
 // One flight of the print, alone on the paper.
 import ../easing { ease }
-import ../island/flight { Flight }
 import ../island/pace { Pace, crossing_reached }
-import ../memory/chain { chain }
 import ../memory/spot { Point }
-import ../picking { Disc }
+import ../shown_chain { ShownChain }
 import ../viewing { Viewing }
 import ./camera { Camera }
 import ./colours
@@ -21,13 +19,13 @@ pub fn pen_for(camera: Camera) -> Pen {
 
 // The least and the greatest corner of a box that holds the chosen chain's lines, at every step.
 pub fn chain_bounds(viewing: Viewing) -> (Point, Point)? {
-  flight = try viewing.flight
-  links = chain(flight.rebuild.web, try flight.order.find(try viewing.chosen))
-  var points = links
-    .map(link => viewing.impression.gaps[link])
+  chain = try ShownChain.on_paper(viewing)
+  turns = chain.links.map(link => link.turn)
+  var points = turns
+    .map(turn => viewing.impression.gaps[turn])
     .flat_map(gap => [gap.player, gap.first, gap.second])
     .flat_map(shift => [shift.from.point(), shift.to.point()])
-  for stray in memories.strays_among(flight, links) {
+  for stray in chain.flight.rebuild.strays_among(turns) {
     points += [stray.crossed.point(), stray.wished.point()]
   }
 
@@ -42,18 +40,7 @@ pub fn draw(pen: Pen, viewing: Viewing) {
   draw_last_step(pen, viewing)
   for turn in 0..viewing.impression.gaps.size { draw_footprint(pen, viewing, turn) }
   for turn in 0..viewing.placed { draw_disc(pen, viewing, turn) }
-  if viewing.chosen is some(id)
-      and viewing.flight is some(flight)
-      and flight.order.find(id) is some(turn) {
-    // A thin coat of paper over the rest keeps the chain easy to follow.
-    pen.faded(0.68, () => ink.draw_paper(pen))
-    if turn < viewing.placed {
-      pen.faded(0.5, () => ink.draw_turn(pen, viewing.impression, turn))
-    }
-
-    draw_chain(pen, viewing, flight, turn)
-  }
-
+  if ShownChain.on_paper(viewing) is some(chain) { draw_chosen(pen, viewing, chain) }
   draw_turn_under_way(pen, viewing)
 }
 
@@ -84,35 +71,31 @@ fn draw_turn_under_way(pen: Pen, viewing: Viewing) {
   })
 }
 
-// As on the island, a link is drawn as it was remembered until its player is back.
-fn draw_chain(pen: Pen, viewing: Viewing, flight: Flight, turn: Size) {
-  links = chain(flight.rebuild.web, turn)
-  back = links.filter(link => link < viewing.placed)
-  for link in reverse back {
-    pen.faded(
-      if link == turn { 0.6 } else { 0.15 },
-      () => memories.draw_working(pen, flight, link, 1.0),
-    )
+// A thin coat of paper over the rest keeps the chain easy to follow. The chosen player's ink, the
+// workings of those who are back and the links' rings are drawn again over that.
+fn draw_chosen(pen: Pen, viewing: Viewing, chain: ShownChain) {
+  chosen = chain.chosen()
+  pen.faded(0.68, () => ink.draw_paper(pen))
+  if chosen.is_back {
+    pen.faded(0.5, () => ink.draw_turn(pen, viewing.impression, chosen.turn))
   }
 
-  for link in links { spotlight.draw_threads(pen, flight, viewing.placed, link) }
-  if turn < viewing.placed { spotlight.star_who_mattered_most(pen, flight, turn) }
-  for link in links { draw_footprint(pen, viewing, link) }
-  draw_chosen_footprint(pen, viewing, turn)
-  strays = memories.strays_among(flight, back)
-  for stray in strays { memories.draw_wish(pen, stray, 1.0) }
-  for link in reverse back { draw_disc(pen, viewing, link) }
-  named = links.map(link => {
-    shift = viewing.impression.gaps[link].player
-    Disc {
-      id: flight.order[link],
-      at: (if back.has(link) { shift.to } else { shift.from }).point(),
+  for link in reverse chain.links {
+    opacity = if link.turn == chosen.turn { 0.6 } else { 0.15 }
+    if link.is_back {
+      pen.faded(opacity, () => memories.draw_working(pen, chain.flight, link.turn, 1.0))
     }
-  })
+  }
 
-  if turn < viewing.placed { spotlight.draw_halo(pen, named[0].at) }
-  for stray in strays { memories.draw_wave(pen, stray, 1.0) }
-  spotlight.write_names(pen, flight, links, named)
+  spotlight.draw_chain(
+    pen,
+    chain,
+    under_discs: () => {
+      for link in chain.links { draw_footprint(pen, viewing, link.turn) }
+      draw_chosen_footprint(pen, viewing, chosen.turn)
+    },
+    over_discs: () => {},
+  )
 }
 
 // The ring is wider than a disc, so that it shows however near the player came.

@@ -1,6 +1,7 @@
 import ../helpers { expect_steps_in, known_flight, leans_on, malia, tavita, waved_flight }
 import ../island/airfield { tick }
 import ../island/cast { name_of, shirt_of, team_of }
+import ../island/flight { Flight }
 import ../island/impression { Impression }
 import ../memory/recall { Mind, perfect }
 import ./colours { Ground }

@@ -4,6 +4,8 @@ import ../easing { ease }
 import ../island/flight { Flight }
 import ../island/impression { Impression }
 import ../island/plane
+import ../memory/spot { Point }
+import ../shown_chain { ShownChain, ShownLink }
 import ./aircraft
 import ./figures
 import ./ink
@@ -27,16 +29,50 @@ pub fn draw_backdrop(pen: Pen, print: [Impression]) {
 
 pub fn draw_action(pen: Pen, island: Island, chosen: Size?) {
   scenery.draw_surf(pen, island.clock)
-  if chosen is some(id) and island.flight is some(flight) and flight.order.find(id) is some(turn) {
-    spotlight.draw_chain(pen, island, flight, turn)
+  if ShownChain.on_island(island, chosen) is some(chain) {
+    draw_chosen(pen, island, chain)
   } else {
     draw_everyone(pen, island)
-    if chosen is some(id) { spotlight.draw_alone(pen, island, id) }
+    if chosen is some(id) { spotlight.draw_alone(pen, id, island.airfield.at(id)) }
   }
 
   if island.phase == :scattering { aircraft.draw_circling(pen, island.seconds) }
   if island.airfield.plane is some(seconds) {
     aircraft.draw(pen, plane.pose(seconds), island.clock)
+  }
+}
+
+// The rest of the match goes on, faintly, between the links' workings and the chain.
+fn draw_chosen(pen: Pen, island: Island, chain: ShownChain) {
+  chosen = chain.chosen()
+  for link in reverse chain.links {
+    opacity = if link.turn == chosen.turn { 1.0 } else { 0.3 }
+    pen.faded(opacity, () => draw_link(pen, island, chain.flight, link))
+  }
+
+  pen.faded(0.4, () => figures.draw(pen, island))
+  spotlight.draw_chain(pen, chain, under_discs: () => {}, over_discs: () => {
+    draw_trail(pen, chosen.at, island.airfield.at(chosen.id))
+  })
+}
+
+// Until a player's turn comes, there's only the memory to show.
+fn draw_link(pen: Pen, island: Island, flight: Flight, link: ShownLink) {
+  if link.is_back {
+    memories.draw_working(pen, flight, link.turn, 1.0)
+  } else if link.turn == island.placed and island.phase == :rebuilding {
+    memories.draw_working(pen, flight, link.turn, island.turn_progress())
+  } else {
+    memories.draw_memory(pen, flight, link.turn, 1.0)
+  }
+
+  memories.draw_footprint(pen, island, flight, link.turn)
+}
+
+// Once play has resumed, a faint line leads to wherever the chosen player has run.
+fn draw_trail(pen: Pen, then: Point, now: Point) {
+  if then != now {
+    pen.faded(0.4, () => pen.line([then, now], 0.08, pen.ground.plain))
   }
 }
 

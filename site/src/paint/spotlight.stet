@@ -1,96 +1,80 @@
-// The chosen player's chain of memories, drawn on the ground where it happened.
+// The chosen player's chain of memories, drawn the same way on the island and on the paper.
+//
+// The two are meant to differ only in these things:
+// - What's under the chain, which scene.stet and past_flight.stet each draw first.
+// - Where a player is shown until they're back, which is in shown_chain.stet.
+// - The marks that each adds among the chain's own, by `under_discs` and `over_discs`.
 import math { tau }
 import ../island/cast { name_of }
-import ../island/flight { Flight }
-import ../island/island { Island }
 import ../memory/anchor { Landmark }
 import ../memory/blame { mattered_most }
-import ../memory/chain { chain }
 import ../memory/spot { Point }
-import ../picking { Disc, chain_discs }
+import ../shown_chain { ShownChain, ShownLink }
 import ./colours
 import ./figures
 import ./memories
 import ./pen { Label, Pen, direction }
 
-pub fn draw_chain(pen: Pen, island: Island, flight: Flight, turn: Size) {
-  links = chain(flight.rebuild.web, turn)
-  for link in reverse links {
-    pen.faded(if link == turn { 1.0 } else { 0.3 }, () => draw_link(pen, island, flight, link))
-  }
+// Each thing here has to show over those before it. A stray's steps are in the workings underneath
+// too, but are drawn again since the star would hide a wish, and the halo a wave.
+pub fn draw_chain(pen: Pen, chain: ShownChain, under_discs: fn(), over_discs: fn()) {
+  chosen = chain.chosen()
+  back = chain.links.filter(link => link.is_back).map(link => link.turn)
+  strays = chain.flight.rebuild.strays_among(back)
 
-  pen.faded(0.4, () => figures.draw(pen, island))
-  for link in links { draw_threads(pen, flight, island.placed, link) }
-  discs = chain_discs(island, flight, turn)
-  if turn < island.placed { star_who_mattered_most(pen, flight, turn) }
-  strays = memories.strays_among(flight, links.filter(link => link < island.placed))
+  for link in chain.links { draw_threads(pen, chain, link) }
+  if chosen.is_back { star_who_mattered_most(pen, chain) }
+  under_discs()
   for stray in strays { memories.draw_wish(pen, stray, 1.0) }
-  for disc in reverse discs { figures.draw_player(pen, disc.id, disc.at) }
-
-  // Once play has resumed, a faint line leads to wherever the player has run.
-  (then, now) = (discs[0].at, island.airfield.at(discs[0].id))
-  if then != now {
-    pen.faded(0.4, () => pen.line([then, now], 0.08, pen.ground.plain))
+  for link in reverse chain.links {
+    if link.has_disc { figures.draw_player(pen, link.id, link.at) }
   }
 
-  draw_halo(pen, then)
+  over_discs()
+  if chosen.has_disc { draw_halo(pen, chosen.at) }
   for stray in strays { memories.draw_wave(pen, stray, 1.0) }
-  write_names(pen, flight, links, discs)
+  players = chain.links.map(link => name_player(pen, link.id, link.at))
+  pen.labels(players + name_landmarks(pen, chain))
 }
 
 // For a player whom no memory has placed yet.
-pub fn draw_alone(pen: Pen, island: Island, id: Size) {
-  draw_halo(pen, island.airfield.at(id))
-  pen.labels([name_player(pen, id, island.airfield.at(id))])
+pub fn draw_alone(pen: Pen, id: Size, at: Point) {
+  draw_halo(pen, at)
+  pen.labels([name_player(pen, id, at)])
 }
 
-pub fn draw_halo(pen: Pen, at: Point) { pen.ring(at, 1.3 * pen.nib, 0.3, pen.ground.plain) }
+// Bold lines from a player to the two things that they rely on make the chain easy to follow.
+fn draw_threads(pen: Pen, chain: ShownChain, link: ShownLink) {
+  rebuild = chain.flight.rebuild
+  spots = if link.is_back { rebuild.returned } else { rebuild.web.stood }
+  memory = rebuild.web.memories[link.turn]
+  for (anchor, colour) in [(memory.first, pen.ground.first), (memory.second, pen.ground.second)] {
+    pen.line([spots[link.turn].point(), anchor.among(spots).point()], 0.26, colour)
+    pen.dot(anchor.among(spots).point(), 0.45, colour)
+  }
+}
 
 // The star goes under their disc, and its points show all round.
-pub fn star_who_mattered_most(pen: Pen, flight: Flight, turn: Size) {
-  centre = flight.rebuild.returned[mattered_most(flight.rebuild, turn) else return].point()
+fn star_who_mattered_most(pen: Pen, chain: ShownChain) {
+  rebuild = chain.flight.rebuild
+  centre = rebuild.returned[mattered_most(rebuild, chain.chosen().turn) else return].point()
   reaches = [2.5 * pen.nib, 1.6 * pen.nib]
   corners = List.filled_by(17, at => centre + direction(F64(at) * tau / 16.0) * reaches[at % 2])
   pen.shape(corners, colours.lime)
   pen.line(corners, 0.12, colours.night)
 }
 
-// Until a player's turn comes, there's only the memory to show.
-fn draw_link(pen: Pen, island: Island, flight: Flight, turn: Size) {
-  if turn < island.placed {
-    memories.draw_working(pen, flight, turn, 1.0)
-  } else if turn == island.placed and island.phase == :rebuilding {
-    memories.draw_working(pen, flight, turn, island.turn_progress())
-  } else {
-    memories.draw_memory(pen, flight, turn, 1.0)
-  }
-
-  memories.draw_footprint(pen, island, flight, turn)
-}
-
-// Bold lines from a player to the two things that they rely on make the chain easy to follow.
-pub fn draw_threads(pen: Pen, flight: Flight, placed: Size, turn: Size) {
-  spots = if turn < placed { flight.rebuild.returned } else { flight.rebuild.web.stood }
-  memory = flight.rebuild.web.memories[turn]
-  for (anchor, colour) in [(memory.first, pen.ground.first), (memory.second, pen.ground.second)] {
-    pen.line([spots[turn].point(), anchor.among(spots).point()], 0.26, colour)
-    pen.dot(anchor.among(spots).point(), 0.45, colour)
-  }
-}
-
-pub fn write_names(pen: Pen, flight: Flight, links: [Size], discs: [Disc]) {
-  players = discs.map(disc => name_player(pen, disc.id, disc.at))
-  pen.labels(players + name_landmarks(pen, flight, links, discs))
-}
+fn draw_halo(pen: Pen, at: Point) { pen.ring(at, 1.3 * pen.nib, 0.3, pen.ground.plain) }
 
 fn name_player(pen: Pen, id: Size, at: Point) -> Label {
   Label { text: name_of(id), at, colour: pen.ground.plain }
 }
 
 // A landmark goes unnamed if a player would be in the way.
-fn name_landmarks(pen: Pen, flight: Flight, links: [Size], discs: [Disc]) -> List<Label> {
-  anchors =
-    links.map(link => flight.rebuild.web.memories[link]).flat_map(it => [it.first, it.second])
+fn name_landmarks(pen: Pen, chain: ShownChain) -> List<Label> {
+  anchors = chain.links
+    .map(link => chain.flight.rebuild.web.memories[link.turn])
+    .flat_map(it => [it.first, it.second])
   Landmark.all
     .filter(it => anchors.has(:landmark(it)))
     .map(it => Label {
@@ -98,5 +82,5 @@ fn name_landmarks(pen: Pen, flight: Flight, links: [Size], discs: [Disc]) -> Lis
       at: it.spot().point(),
       colour: pen.ground.landmark,
     })
-    .filter(label => discs.all(disc => (disc.at - label.at).length() > 4.5))
+    .filter(label => chain.links.all(link => (link.at - label.at).length() > 4.5))
 }

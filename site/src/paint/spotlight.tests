@@ -3,6 +3,8 @@
 import vectors { vec2 }
 import ../helpers { leans_on, malia, twin_at, waved_flight }
 import ../island/airfield { Airfield }
+import ../island/flight { Flight }
+import ../island/island { Island }
 import ../memory/anchor { Anchor }
 import ../memory/recall { Mind }
 import ../memory/spot { metres }
