@@ -1,6 +1,7 @@
 import test_tabs { css, open_blank_tab, wait }
-import ./helpers { fly, open_match, pause_level_with, text_of, twin_at, wait_for_headline }
 import ./island/cast
+import ./testing/driving { fly, open_match, pause_level_with, text_of, wait_for_headline }
+import ./testing/matches { twin_at }
 
 with test_tabs
 

@@ -1,11 +1,12 @@
 import math
 import vectors { vec2 }
-import ./helpers { small_flight, twin_at }
 import ./island/cast { Crowd, Team }
 import ./memory/rebuild { Rebuild }
 import ./memory/recall { Mind, Quirk, Slip }
 import ./memory/spot { Spot }
 import ./memory/web { Web }
+import ./testing/by_hand { small_flight }
+import ./testing/matches { run_until, twin_at }
 
 test "the verdict averages the gaps over everyone, and the gain over the strikers alone" {
   expect small_flight().average_gap() == 3.25
@@ -45,7 +46,7 @@ test "from an average that shows as 3.0 m up, it's only somewhere about here" {
   ]
 
   var island = Island(7, 22, Mind { sharpness: 0, wishing: 100 })
-  while island.phase != :admiring { island.advance() }
+  run_until(edit island, :admiring)
   expect headline(island) == "Somewhere about here"
 }
 
@@ -75,7 +76,7 @@ test "in real matches, the verdict agrees with a tape measure from each striker 
     var island = Island(seed, 6, Mind { sharpness: 30, wishing: 0 })
     island.sound_siren()
     before = island.airfield
-    while island.phase != :admiring { island.advance() }
+    run_until(edit island, :admiring)
 
     // Three a side has one striker each, who attacks the other team's goal.
     strikers: List<(Size, Size)> = [(4, 42), (5, 41)]
@@ -93,10 +94,10 @@ test "in real matches, the verdict agrees with a tape measure from each striker 
 }
 
 test "a goal from just before the siren isn't announced again after the plane" {
-  var island = Island(7, 22, Mind { sharpness: 70, wishing: 30 })
+  var island = twin_at(:playing)
   while headline(island) != "Goal for Hibiscus!" { island.advance() }
   island.sound_siren()
-  while island.phase != :playing { island.advance() }
+  run_until(edit island, :playing)
   expect headline(island) == "The match is on"
 }
 

@@ -1,10 +1,12 @@
 import random
-import ./helpers { first_flight, known_flight, leans_on, malia, small_flight, tavita, waved_flight }
 import ./island/cast { name_of }
 import ./memory/rebuild { Rebuild }
 import ./memory/recall { Mind, Quirk }
 import ./memory/spot { Spot }
 import ./memory/web { Web }
+import ./testing/by_hand { small_flight }
+import ./testing/matches { first_flight, known_flight, malia, tavita, waved_flight }
+import ./testing/models { leaned_on }
 
 test "a link tells the true distances, the recalled ones and the gap" {
   expect links(small_flight(), 2, 3) == [
@@ -37,7 +39,6 @@ test "a link says so when its arcs are too short to meet" {
   expect link.notes == ["Found no place on both arcs, and made do"]
 }
 
-// The owner gives 6 cm for Lagi, to within 5 cm. Here every place is in whole centimetres.
 test "each link says how far it moved the chosen player, and only the largest is marked" {
   told = links(known_flight(), 22, tavita)
   expect told.map(link => (name_of(link.id), link.moved else "", link.mattered_most)) == [
@@ -129,7 +130,7 @@ test "every link of every chain names what it relies on, at distances that can b
   flight = strewn_flight(each(1, 2), Mind { sharpness: 0, wishing: 30 })
   (stood, returned) = (flight.rebuild.web.stood, flight.rebuild.returned)
   for turn, id in flight.order {
-    turns = List.filled_by(40, at => Size(39 - at)).filter(other => leans_on(flight, turn, other))
+    turns = leaned_on(flight, turn)
     told = links(flight, 20, id)
     expect told.map(link => link.id) == turns.map(other => flight.order[other])
     for at, other in turns {

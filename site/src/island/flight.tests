@@ -1,8 +1,9 @@
-// The owner's cases for waving, whose lengths may differ by 5 cm.
-import ../helpers { first_flight, known_flight, waved_flight }
+// Waves in some known matches. A length may be 5 cm out, since places are in whole centimetres and
+// that rounding is passed down a chain.
 import ../memory/blame { mattered_most, squared_move }
 import ../memory/recall { Placement, perfect }
 import ../memory/spot { metres }
+import ../testing/matches { first_flight, known_flight, waved_flight }
 import ./cast { name_of }
 
 fn is_about(length: F64, given: F64) -> Bool { length.is_near(given, 0.05) }

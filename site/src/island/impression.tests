@@ -1,5 +1,6 @@
-import ../helpers { known_flight, old_record, record_with_a_stray }
 import ../testimony
+import ../testing/matches { known_flight }
+import ../testing/old_records { old_record, record_with_a_stray }
 import ./cast { Crowd }
 import ./island { Island }
 

@@ -1,16 +1,9 @@
 import math
-import ../helpers { expect_steps_in, malia, twin_at, waved_flight }
 import ../memory/recall { perfect }
+import ../testing/matches { malia, run_until, twin_at, waved_flight }
+import ./pace { expect_steps_in }
 
 const hazy = Mind { sharpness: 0, wishing: 100 }
-
-fn Island.run_until(edit self, phase: Phase) {
-  deadline = @clock + 90.0
-  while @phase != phase {
-    @advance()
-    expect @clock < deadline
-  }
-}
 
 fn Island.players(self) -> List<Point> { @airfield.figures[..@crowd].map(figure => figure.at) }
 
@@ -28,7 +21,7 @@ test "a perfect memory restores the players, the ball and the goals, even as new
   island.sound_siren()
   props = [cast.ball, Team.hibiscus.goal, Team.frangipani.goal]
   before = island.players() + props.map(id => island.airfield.at(id))
-  island.run_until(:admiring)
+  run_until(edit island, :admiring)
   expect island.players() + props.map(id => island.airfield.at(id)) == before
 }
 
@@ -38,7 +31,7 @@ test "the runway always clears, however the crowd changes and however wrongly it
   for crowd in [40, 6, 31] {
     island.invite(crowd)
     island.sound_siren()
-    island.run_until(:waiting)
+    run_until(edit island, :waiting)
     while island.phase == :waiting {
       expect island.airfield.plane is not none
       expect island.airfield.figures.all(it => it.at.y.abs() - it.kind.radius > 15.0)
@@ -46,13 +39,13 @@ test "the runway always clears, however the crowd changes and however wrongly it
     }
 
     expect island.airfield.figures.map(figure => figure.at) == island.refuges
-    island.run_until(:playing)
+    run_until(edit island, :playing)
   }
 }
 
 test "the plane waits for the old dog" {
   var island = Island(1, 22, perfect)
-  island.run_until(:scattering)
+  run_until(edit island, :scattering)
   for _ in 0..330 { island.advance() }
   expect island.airfield.figures.filter(it => not it.is_clear()).map(it => it.kind) == [:dog]
   expect island.airfield.plane is none
@@ -60,7 +53,7 @@ test "the plane waits for the old dog" {
 
 test "the players go back one at a time" {
   var island = Island(2, 14, hazy)
-  island.run_until(:rebuilding)
+  run_until(edit island, :rebuilding)
   while island.phase == :rebuilding {
     before = island.players()
     island.advance()
@@ -82,18 +75,18 @@ test "a stray runs to the crossing, wishes and steps in, all in the time of any 
 
 test "a memory that's made perfect at any point before the restart puts everyone right" {
   var island = Island(4, 10, hazy)
-  island.run_until(:remembering)
+  run_until(edit island, :remembering)
   before = island.players()
-  island.run_until(each(Phase.remembering, :waiting, :rebuilding, :admiring))
+  run_until(edit island, each(Phase.remembering, :waiting, :rebuilding, :admiring))
   island.change_mind(perfect)
-  island.run_until(:admiring)
+  run_until(edit island, :admiring)
   expect island.players() == before
 }
 
 test "once play resumes, a flight can't be changed" {
   var island = Island(4, 10, hazy)
-  island.run_until(:admiring)
-  island.run_until(:playing)
+  run_until(edit island, :admiring)
+  run_until(edit island, :playing)
   before = island.flight
   island.change_mind(perfect)
   island.renumber(9)
@@ -101,23 +94,22 @@ test "once play resumes, a flight can't be changed" {
 }
 
 test "the restart gives nobody a goal, though the ball was stopped in the goalmouth" {
-  var island = Island(226, 22, Mind { sharpness: 70, wishing: 30 })
-  island.run_until(:remembering)
+  var island = twin_at(:remembering, seed: 226)
   expect (island.airfield.at(cast.ball) - Team.hibiscus.own_goal()).length() < 3.0
   score = island.football.score
-  island.run_until(:playing)
+  run_until(edit island, :playing)
   island.advance()
   expect island.football.score == score
 }
 
 test "a second siren is ignored, and newcomers wait for the restart" {
   var island = Island(5, 10, hazy)
-  island.run_until(:scattering)
+  run_until(edit island, :scattering)
   island.sound_siren()
   island.invite(30)
-  island.run_until(:admiring)
+  run_until(edit island, :admiring)
   expect island.flight?.number == 1 and island.placed == 10
-  island.run_until(:playing)
+  run_until(edit island, :playing)
   expect island.crowd == 30 and island.flight?.number == 1
 }
 
@@ -125,7 +117,7 @@ test "wishful thinking tends to leave strikers nearer the goal, and haziness alo
   gains = [0, 30, 100].map(
     wishing => math.sum(List.filled_by(20, seed => {
       var island = Island(seed, 22, Mind { sharpness: 70, wishing })
-      island.run_until(:remembering)
+      run_until(edit island, :remembering)
       island.flight?.strikers_gain() else 0.0
     })) / 20.0
   )
@@ -150,12 +142,12 @@ test "however it's meddled with, the day goes on and a perfect memory is exact" 
     }
   }
 
-  island.run_until(:playing)
+  run_until(edit island, :playing)
   island.change_mind(perfect)
   running = island.players()
   island.sound_siren()
   frozen = island.players()
   expect running.size.all_below(id => (running[id] - frozen[id]).length() < 0.01)
-  island.run_until(:admiring)
+  run_until(edit island, :admiring)
   expect island.players() == frozen
 }

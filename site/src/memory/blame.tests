@@ -1,19 +1,14 @@
-import ../helpers { known_flight }
 import ../island/cast { name_of }
+import ../testing/by_hand { steady, two_cousins }
+import ../testing/matches { known_flight }
 import ./recall { Mind, Strays, perfect, place }
 import ./spot { Spot, metres }
 import ./web { Web }
 
-const steady = Quirk { first_slip: 0, second_slip: 0, goal: Spot { x: 3000, y: 450 }, eagerness: 0 }
 const wildest = Mind { sharpness: 0, wishing: 100 }
 
-// The first is 7.5 m from the third and fourth stripes, and the second measures from the first.
-fn two_cousins(first: Quirk, second: Quirk) -> Rebuild {
-  Rebuild(Web([Spot { x: 0, y: 450 }, Spot { x: 600, y: 450 }]), [first, second], wildest)
-}
-
 test "the blame goes to whoever wished, and not to the cousin who trusted them" {
-  rebuild = two_cousins(Quirk { ..steady, eagerness: 10 }, steady)
+  rebuild = two_cousins(Quirk { ..steady, eagerness: 10 }, steady, wildest)
   expect squared_move(rebuild, 0, 0) == 300 * 300
   expect squared_move(rebuild, 1, 0) == rebuild.returned[1].squared_distance(rebuild.web.stood[1])
   expect squared_move(rebuild, 1, 1) == 0 and mattered_most(rebuild, 1) == 0
@@ -22,7 +17,7 @@ test "the blame goes to whoever wished, and not to the cousin who trusted them" 
 test "errors can cancel, so a player who is exactly right may still have been moved" {
   // The second wishes themselves all the way to where they really stood.
   homing = Quirk { ..steady, goal: Spot { x: 600, y: 450 }, eagerness: 100 }
-  rebuild = two_cousins(Quirk { ..steady, eagerness: 10 }, homing)
+  rebuild = two_cousins(Quirk { ..steady, eagerness: 10 }, homing, wildest)
   expect rebuild.gap(1) == 0.0 and mattered_most(rebuild, 1) == 1
 }
 
@@ -30,12 +25,12 @@ test "a tie goes to whoever went back first" {
   // The second wishes away half of the error that they inherit, so each accounts for half of it.
   homing = Quirk { ..steady, goal: Spot { x: 600, y: 450 }, eagerness: 50 }
   ties = List
-    .filled_by(20, at => two_cousins(Quirk { ..steady, eagerness: at + 1 }, homing))
+    .filled_by(20, at => two_cousins(Quirk { ..steady, eagerness: at + 1 }, homing, wildest))
     .filter(it => squared_move(it, 1, 0) == squared_move(it, 1, 1) and it.gap(1) > 0.0)
   expect not ties.is_empty() and ties.all(it => mattered_most(it, 1) == 0)
 }
 
-expect mattered_most(two_cousins(steady, steady), 1) is none
+expect mattered_most(two_cousins(steady, steady, wildest), 1) is none
 
 // A plain model, in which one player keeps their quirk but has a perfect mind.
 fn places_if_perfect(rebuild: Rebuild, link: Size) -> List<Spot> {
@@ -64,7 +59,7 @@ test "a move is the difference that one perfect mind would make" (
 }
 
 // Each place is in whole centimetres, and that rounding is passed down a chain.
-test "the moves are the owner's figures, to the 5 cm that they allow" {
+test "in match 11, the moves are within 5 cm of their known lengths" {
   flight = known_flight()
   names = flight.order.map(id => name_of(id))
   for (player, link, given) in [

@@ -1,14 +1,8 @@
-const steady = Quirk { first_slip: 0, second_slip: 0, goal: Spot { x: 3000, y: 450 }, eagerness: 0 }
-
-// The first is 7.5 m from the third and fourth stripes. The second, who makes no mistakes, is 6 m
-// from the first and 4.5 m from the fourth stripe.
-fn two_cousins(first: Quirk, mind: Mind) -> Rebuild {
-  Rebuild(Web([Spot { x: 0, y: 450 }, Spot { x: 600, y: 450 }]), [first, steady], mind)
-}
+import ../testing/by_hand { steady, two_cousins }
 
 test "a slip is passed on to whoever relies on it" {
   vague = Quirk { ..steady, first_slip: 500, second_slip: 500 }
-  rebuild = two_cousins(vague, Mind { sharpness: 28, wishing: 0 })
+  rebuild = two_cousins(vague, steady, Mind { sharpness: 28, wishing: 0 })
 
   // Both distances seem 36% longer, at 10.2 m, and 10.2² - 6² is about 8.24².
   expect rebuild.returned[0] == Spot { x: 0, y: 824 }
@@ -20,14 +14,14 @@ test "a slip is passed on to whoever relies on it" {
 
 test "each slip belongs to its own arc" {
   lopsided = Quirk { ..steady, first_slip: 200, second_slip: -400 }
-  recalled = two_cousins(lopsided, Mind { sharpness: 50, wishing: 0 }).placement(0).recalled
+  recalled = two_cousins(lopsided, steady, Mind { sharpness: 50, wishing: 0 }).placement(0).recalled
   expect (recalled.to_first, recalled.to_second) == (825 * 825, 600 * 600)
 }
 
 test "half the wishing takes an eager player half as far toward the goal" {
   eager = Quirk { ..steady, eagerness: 20 }
-  expect two_cousins(eager, Mind { sharpness: 100, wishing: 100 }).gain(0) == 6.0
-  expect two_cousins(eager, Mind { sharpness: 100, wishing: 50 }).gain(0) == 3.0
+  expect two_cousins(eager, steady, Mind { sharpness: 100, wishing: 100 }).gain(0) == 6.0
+  expect two_cousins(eager, steady, Mind { sharpness: 100, wishing: 50 }).gain(0) == 3.0
 }
 
 test "with perfect memory and no wishing, everyone returns exactly" (crowd: List<(Spot, Quirk)>) {

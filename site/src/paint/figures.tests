@@ -1,5 +1,5 @@
-import ../helpers { has_restarted }
 import ../memory/recall { Mind }
+import ../testing/matches { has_restarted }
 import ./surface { Surface }
 import ./tracing { Tracing, desk_pen }
 

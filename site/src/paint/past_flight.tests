@@ -1,10 +1,12 @@
-import ../helpers { expect_steps_in, known_flight, leans_on, malia, tavita, waved_flight }
 import ../island/airfield { tick }
 import ../island/cast { name_of, shirt_of, team_of }
 import ../island/flight { Flight }
 import ../island/impression { Impression }
+import ../island/pace { expect_steps_in }
 import ../memory/recall { Mind, perfect }
-import ./colours { Ground }
+import ../testing/matches { known_flight, malia, tavita, waved_flight }
+import ../testing/models { leaned_on }
+import ./colours
 import ./surface { Surface }
 import ./tracing { Mark, Tracing, are_together, expect_two_steps }
 
@@ -58,7 +60,7 @@ test "every chain has its own bold lines and names, and no others" {
   for turn, id in flight.order {
     viewing.choose(id)
     marks = traced(viewing)
-    links = List.filled_by(22, at => Size(21 - at)).filter(link => leans_on(flight, turn, link))
+    links = leaned_on(flight, turn)
     bold = marks.filter(it => it.points.size == 2 and it.width > 0.2 and it.opacity == 1.0)
     expect bold.map(line => (line.points[0], line.points[1])) == links.flat_map(link => {
       gap = viewing.impression.gaps[link]

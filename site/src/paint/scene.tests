@@ -1,7 +1,7 @@
 // The runway's rule, as it's seen in the picture.
-import ../helpers { has_restarted }
 import ../island/cast { Crowd }
 import ../memory/recall { Mind }
+import ../testing/matches { has_restarted, run_until }
 import ./colours
 import ./surface { Surface }
 import ./tracing { Mark, Tracing, are_together, desk_pen, picture }
@@ -27,7 +27,7 @@ fn is_shadow(mark: Mark) -> Bool { mark.colour.has('/') }
 fn watch_plane(crowd: Crowd, ticks: Int, look: fn(Island)) {
   var island = Island(crowd, crowd, hazy)
   for _ in 0..2 {
-    while island.airfield.plane is none { island.advance() }
+    run_until(edit island, :waiting)
     while island.airfield.plane is not none {
       look(island)
       for _ in 0..ticks { island.advance() }
@@ -60,9 +60,9 @@ test "while the plane is in, it's the only thing that's drawn on the runway" {
 
 test "choosing a player doesn't put their ring back under the plane" {
   var island = Island(7, 22, hazy)
-  while island.phase != :remembering { island.advance() }
+  run_until(edit island, :remembering)
   stood = island.airfield.at(0)
-  while island.airfield.plane is none { island.advance() }
+  run_until(edit island, :waiting)
   expect not picture(island, 0).any(it => it.colour == colours.coral and it.reach_from(stood) < 1.0)
 }
 

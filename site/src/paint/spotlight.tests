@@ -1,7 +1,6 @@
 // The chain on the ground, for every player at every stage of a flight. Where things should be is
 // read off the discs, at the siren and once everyone is back.
 import vectors { vec2 }
-import ../helpers { leans_on, malia, twin_at, waved_flight }
 import ../island/airfield { Airfield }
 import ../island/flight { Flight }
 import ../island/island { Island }
@@ -9,6 +8,8 @@ import ../memory/anchor { Anchor }
 import ../memory/recall { Mind }
 import ../memory/spot { metres }
 import ../testimony
+import ../testing/matches { malia, twin_at, waved_flight }
+import ../testing/models { leaned_on, leans_on }
 import ./camera { Camera }
 import ./tracing { Mark, are_together, expect_two_steps, picture }
 
@@ -41,7 +42,7 @@ fn for_each_chain(look: fn(Shown)) {
   flight = island.flight else panic("a plane has been")
   for moment in moments {
     for turn, id in flight.order {
-      links = List.filled_by(14, at => Size(13 - at)).filter(link => leans_on(flight, turn, link))
+      links = leaned_on(flight, turn)
       look(Shown { island: moment, flight, at_siren, rebuilt, links, marks: picture(moment, id) })
     }
   }
@@ -221,8 +222,7 @@ test "Malia's wish and wave are two steps over her star, and aren't given away b
 }
 
 test "two of a chain who wait side by side can both be read" {
-  var island = Island(7, 22, Mind { sharpness: 70, wishing: 30 })
-  while island.phase != :returning { island.advance() }
+  island = twin_at(:returning)
   names = picture(island, 0).filter(it => it.form == :text("Sosene") or it.form == :text("Fetu"))
   expect names.size == 2 and not names[0].meets(names[1])
 }

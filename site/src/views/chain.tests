@@ -1,10 +1,11 @@
 import test_tabs { BrowserTab, css, wait }
 import vectors { vec2 }
 import ../commentary { length }
-import ../helpers {
-  colour_at, leans_on, open_match, pause_level_with, pixel_at, text_of, twin_at, wait_for_headline,
-}
 import ../memory/spot { Point }
+import ../testing/driving { open_match, pause_level_with, text_of, wait_for_headline }
+import ../testing/matches { run_until, twin_at }
+import ../testing/models { leaned_on, leans_on }
+import ../testing/pixels { pixel_at }
 
 with test_tabs
 
@@ -34,7 +35,7 @@ test "clicking each player lists exactly those whose memories placed them, on a 
   flight = twin.flight else panic("a plane has been")
   for turn, id in flight.order {
     click_ground(tab, twin.airfield.at(id))
-    expected = List.filled_by(22, i => Size(21 - i)).filter(other => leans_on(flight, turn, other))
+    expected = leaned_on(flight, turn)
     expect tab.texts(css(".chain button")) == expected.map(link => name_of(flight.order[link]))
     expect tab.value("Player") == "{id}"
 
@@ -98,7 +99,8 @@ test "a newcomer has no chain, and someone who leaves is no longer chosen" {
 
 test "once play has moved on, a chain's discs can still be clicked, even for those who have left" {
   var twin = twin_at(:admiring)
-  while twin.phase != :playing or twin.seconds < 6.0 { twin.advance() }
+  run_until(edit twin, :playing)
+  while twin.seconds < 6.0 { twin.advance() }
   tab = open_match()
   pause_level_with(tab, edit twin)
   tab.type("Crowd", "6")

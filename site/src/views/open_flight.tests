@@ -1,13 +1,13 @@
 import json
 import test_tabs { BrowserTab, becomes_true, css, wait }
-import ../helpers {
-  colour_of_pixel, fly, known_flight, old_record, open_match, record_with_a_stray, text_of,
-  wait_for_headline, waved_flight,
-}
 import ../island/cast { Crowd, name_of }
 import ../island/island { Island }
 import ../memory/recall { Mind }
 import ../paint/colours
+import ../testing/driving { fly, open_match, text_of, wait_for_headline }
+import ../testing/matches { known_flight, waved_flight }
+import ../testing/old_records { old_record, record_with_a_stray }
+import ../testing/pixels { colour_of_pixel }
 
 with test_tabs
 

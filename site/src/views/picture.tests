@@ -1,6 +1,6 @@
-import ../helpers { known_flight, malia }
 import ../island/impression { Impression }
 import ../paint/tracing { Tracing }
+import ../testing/matches { known_flight, malia }
 
 test "a flight's picture is what's shown, signed with its number" {
   var viewing = Viewing("a", Impression { ..Impression(known_flight()), number: 12 })

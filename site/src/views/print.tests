@@ -4,15 +4,15 @@ import random
 import test_tabs { BrowserTab, becomes_true, css, role, wait }
 import vectors { vec2 }
 import ../commentary { length }
-import ../helpers {
-  colour_at, colour_of_pixel, first_flight, fly, known_flight, old_record, open_match, text_of,
-  twin_at, wait_for_headline,
-}
 import ../island/flight { Flight }
 import ../island/impression { Gap, Impression, Shift }
 import ../memory/recall { perfect }
 import ../memory/spot { Point, Spot }
 import ../paint/colours
+import ../testing/driving { fly, open_match, text_of, wait_for_headline }
+import ../testing/matches { first_flight, known_flight, twin_at }
+import ../testing/old_records { old_record }
+import ../testing/pixels { colour_at, colour_of_pixel }
 
 with test_tabs
 
@@ -20,7 +20,7 @@ const bare_paper = "#fffdf7"
 
 // The middle of each gap of over two metres that the first flight leaves, off the painted stripes.
 fn wide_gaps() -> List<Point> {
-  rebuild = (twin_at(:remembering).flight else panic("the siren has gone")).rebuild
+  rebuild = first_flight(7).rebuild
   List
     .filled_by(rebuild.size(), turn => Size(turn))
     .filter(turn => rebuild.gap(turn) > 2.0)
@@ -406,7 +406,7 @@ test "a sound print is never said to be damaged, as it loads, grows or is erased
 // Only the first of these flights has left any ink, and the page is set to leave none.
 fn open_with_print(flights: Int) -> BrowserTab {
   tab = open_match()
-  var flight = twin_at(:remembering).flight else panic("the siren has gone")
+  var flight = first_flight(7)
   for number in 1..=flights {
     flight.number = number
     tab.store_file("print/{number}", json.encode(Impression(flight)).bytes)

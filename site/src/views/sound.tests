@@ -1,5 +1,5 @@
 import test_tabs
-import ../helpers { open_match, wait_for_headline }
+import ../testing/driving { open_match, wait_for_headline }
 
 test "sound starts off, plays through a flight and can be turned off again" with test_tabs {
   tab = open_match()

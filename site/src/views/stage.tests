@@ -1,10 +1,12 @@
 import test_tabs { BrowserTab, css, wait }
-import ../memory/spot { Point, metres }
-import ../helpers { colour_at, colour_of_pixel, open_match, pause_level_with, text_of, twin_at }
 import ../island/island { Island }
+import ../memory/spot { Point, metres }
 import ../paint/colours
-import ../paint/tracing { picture }
 import ../paint/pen
+import ../paint/tracing { picture }
+import ../testing/driving { open_match, pause_level_with, text_of }
+import ../testing/matches { twin_at }
+import ../testing/pixels { colour_at, colour_of_pixel }
 
 with test_tabs
 

@@ -1,112 +1,4 @@
-// The page plays the same match for the same seed, so a test can run an island of its own beside
-// it, to know where things should be.
-import test_tabs { BrowserTab, becomes_true, css, open_blank_tab, wait }
-import vectors { vec2 }
-import ./island/island { Island, Phase }
-import ./island/flight { Flight }
-import ./memory/rebuild { Rebuild }
-import ./memory/web { Web }
-import ./memory/recall { Mind, Placement, Quirk }
-import ./memory/spot { Point, Spot }
-import ./paint/camera { Camera }
-
-pub fn open_match(seed: Int = 7) -> BrowserTab {
-  tab = open_blank_tab()
-  tab.set_frame_rate(4)
-  tab.visit("/?match={seed}")
-  tab
-}
-
-pub fn twin_at(phase: Phase, seed: Int = 7) -> Island {
-  var island = Island(seed, 22, Mind { sharpness: 70, wishing: 30 })
-  while island.phase != phase { island.advance() }
-  island
-}
-
-pub fn first_flight(seed: Int) -> Flight {
-  twin_at(:remembering, seed: seed).flight else panic("the siren has gone")
-}
-
-// The owner has given the figures for these two. In the second, Malia wishes and then is waved.
-pub fn known_flight() -> Flight { first_flight(11) }
-
-pub fn waved_flight() -> Flight { first_flight(15) }
-
-pub const tavita: Size = 2
-pub const malia: Size = 10
-
-pub fn has_restarted(island: Island) -> Bool {
-  island.phase == :playing and island.flight is not none
-}
-
-// Lets the page run as long as its twin has, or up to a frame longer, and has the twin catch up.
-pub fn pause_level_with(tab: BrowserTab, edit twin: Island) {
-  frames = (twin.clock * 4.0).ceil().to_int_clamped()
-  while twin.clock < F64(frames) / 4.0 - 0.001 { twin.advance() }
-  wait(250ms * frames)
-  tab.click("Pause")
-}
-
-pub fn pixel_at(tab: BrowserTab, point: Point) -> Point {
-  box = tab.bounding_box(css("#action"))
-  Camera.over_island(vec2(box.width, box.height)).pixel_at(point)
-}
-
-// The colour of one of the island's canvases at a point of the island, or "clear".
-pub fn colour_at(tab: BrowserTab, canvas: Str, point: Point) -> Text {
-  colour_of_pixel(tab, canvas, pixel_at(tab, point))
-}
-
-pub fn colour_of_pixel(tab: BrowserTab, canvas: Str, pixel: Point) -> Text {
-  colour = tab.color_at(css(canvas), pixel.x, pixel.y)
-  if colour.a == 0 { "clear" } else { "#{colour.r.hex(2)}{colour.g.hex(2)}{colour.b.hex(2)}" }
-}
-
-pub fn text_of(tab: BrowserTab, selector: Str) -> Text { tab.texts(css(selector)).join(" | ") }
-
-pub fn wait_for_headline(tab: BrowserTab, headline: Str) {
-  expect becomes_true(90s, () => text_of(tab, ".headline") == headline)
-}
-
-pub fn fly(tab: BrowserTab) {
-  wait_for_headline(tab, "Where were we?")
-  wait_for_headline(tab, "The match is on")
-}
-
-// Checks that a disc's path, a tick at a time, is to the crossing, then the wish and then the wave.
-pub fn expect_steps_in(path: [Point], placement: Placement) {
-  arrivals = [placement.crossed, placement.wished, placement.spot].filter_map(
-    spot => path.find_where(at => (at - spot.point()).length() < 0.05)
-  )
-
-  expect arrivals.size == 3 and arrivals[0] < arrivals[1]
-
-  // It lasts a quarter of a second, which is long enough to be seen.
-  expect arrivals[2] - arrivals[1] >= 15
-}
-
-// A plain model of the chain, which follows each memory back by recursion.
-pub fn leans_on(flight: Flight, turn: Size, other: Size) -> Bool {
-  memory = flight.rebuild.web.memories[turn]
-  turn == other
-    or [memory.first, memory.second].any(
-      it => it is :player(next) and leans_on(flight, next, other)
-    )
-}
-
-// A flight that's small enough to work out by hand.
-// - Alopua, a striker, stood 7.5 m from the third and fourth stripes, and wishes himself 3 m on.
-// - Mele stood 10 m from the first and second stripes, and recalls 7.5, which leaves her 3.5 m out.
-pub fn small_flight() -> Flight {
-  steady = Quirk { first_slip: 0, second_slip: 0, goal: Spot { x: 3000, y: 450 }, eagerness: 0 }
-  quirks = [
-    Quirk { ..steady, eagerness: 10 },
-    Quirk { ..steady, first_slip: -250, second_slip: -250 },
-  ]
-  web = Web([Spot { x: 0, y: 450 }, Spot { x: -2400, y: 800 }])
-  rebuild = Rebuild(web, quirks, Mind { sharpness: 0, wishing: 100 })
-  Flight { number: 1, order: [4, 3], rebuild, ball: vec2(0.0, 0.0) }
-}
+// Flights just as earlier versions of the page saved them, which browsers may still hold.
 
 // A flight of six, as the page saved it before it kept any memories.
 pub fn old_record(number: Int) -> Text {
