@@ -8,25 +8,21 @@ import ../testing/matches { known_flight, malia, tavita, waved_flight }
 import ../testing/models { leaned_on }
 import ./colours
 import ./surface { Surface }
-import ./tracing { Mark, Tracing, are_together, expect_two_steps }
+import ./tracing { Mark, Tracing, are_together, expect_two_steps, traced }
 
-fn traced(viewing: Viewing) -> List<Mark> {
-  var paper = Tracing()
-  with Surface = edit paper { draw(pen_for(ink.sheet_camera(900.0)), viewing) }
-  paper.marks
+with Surface = Tracing()
+
+fn marks_of(viewing: Viewing) -> List<Mark> {
+  traced(() => draw(pen_for(ink.sheet_camera(900.0)), viewing))
 }
 
 fn ink_among(marks: [Mark]) -> List<Mark> { marks.filter(it => ink.inks_of(1).has(it.colour)) }
 
 // The ink that the first few players left in the print.
 fn printed(flight: Flight, turns: Size) -> List<Mark> {
-  var paper = Tracing(), impression = Impression(flight)
+  var impression = Impression(flight)
   impression.gaps.truncate(turns)
-  with Surface = edit paper {
-    ink.draw_dry(Pen { camera: ink.sheet_camera(900.0) }, [impression])
-  }
-
-  paper.marks
+  traced(() => ink.draw_dry(Pen { camera: ink.sheet_camera(900.0) }, [impression]))
 }
 
 // The players whose number is written where they went back.
@@ -45,7 +41,7 @@ fn numbered(marks: [Mark], flight: Flight) -> List<Size> {
 
 test "the paper has the flight's ink, a ring where each stood, and their disc where they went" {
   flight = known_flight()
-  marks = traced(Viewing("a", Impression(flight)))
+  marks = marks_of(Viewing("a", Impression(flight)))
   expect ink_among(marks) == printed(flight, 22) and numbered(marks, flight) == flight.order
   rings = marks.filter(mark => mark.form == :stroked)
   expect rings.size == 22
@@ -59,7 +55,7 @@ test "every chain has its own bold lines and names, and no others" {
   var viewing = Viewing("a", Impression(flight))
   for turn, id in flight.order {
     viewing.choose(id)
-    marks = traced(viewing)
+    marks = marks_of(viewing)
     links = leaned_on(flight, turn)
     bold = marks.filter(it => it.points.size == 2 and it.width > 0.2 and it.opacity == 1.0)
     expect bold.map(line => (line.points[0], line.points[1])) == links.flat_map(link => {
@@ -77,13 +73,14 @@ test "Sina has the star in Tavita's chain, and a perfect flight has no star or i
   var flight = known_flight(), viewing = Viewing("a", Impression(known_flight()))
   viewing.choose(tavita)
   sina = flight.rebuild.returned[flight.order.find(5) else panic("she played")].point()
-  stars = traced(viewing).filter(mark => mark.colour == colours.lime)
+  stars = marks_of(viewing).filter(mark => mark.colour == colours.lime)
   expect stars.size == 1 and stars[0].reach_from(sina).is_near(2.5, 1e-6)
 
   flight.rethink(perfect)
   viewing = Viewing("b", Impression(flight))
   viewing.choose(tavita)
-  expect ink_among(traced(viewing)) == [] and traced(viewing).all(it => it.colour != colours.lime)
+  expect ink_among(marks_of(viewing)) == []
+    and marks_of(viewing).all(it => it.colour != colours.lime)
 }
 
 test "at each step, just those who are back have discs and ink" {
@@ -92,11 +89,11 @@ test "at each step, just those who are back have discs and ink" {
   for placed in 0..=22 {
     viewing.slide_to(placed)
     viewing.choose(none)
-    expect ink_among(traced(viewing)) == printed(flight, placed)
-    expect numbered(traced(viewing), flight) == flight.order[..placed]
+    expect ink_among(marks_of(viewing)) == printed(flight, placed)
+    expect numbered(marks_of(viewing), flight) == flight.order[..placed]
 
     viewing.choose(malia)
-    (marks, due) = (traced(viewing), printed(flight, placed))
+    (marks, due) = (marks_of(viewing), printed(flight, placed))
     expect ink_among(marks).all(mark => due.any(it => it.points == mark.points))
     expect numbered(marks, flight) == flight.order[..placed]
     expect marks.any(mark => mark.colour == colours.lime) == (placed >= 11)
@@ -108,11 +105,11 @@ test "at each step, just those who are back have discs and ink" {
 test "with nobody back, each player's memory is a triangle" {
   var viewing = Viewing("a", Impression(known_flight()))
   viewing.slide_to(0)
-  triangles = traced(viewing).filter(mark => mark.points.size == 3)
+  triangles = marks_of(viewing).filter(mark => mark.points.size == 3)
   expect triangles.size == 22
   for turn, gap in viewing.impression.gaps {
     for corner, thing in [gap.player, gap.first, gap.second] {
-      expect tracing.are_together(triangles[turn].points[corner], thing.from.point())
+      expect are_together(triangles[turn].points[corner], thing.from.point())
     }
   }
 }
@@ -120,17 +117,17 @@ test "with nobody back, each player's memory is a triangle" {
 test "a replay sweeps each player's arcs in turn, and ends on the picture that it opened with" {
   var viewing = Viewing("a", Impression(known_flight()))
   viewing.choose(each(none, some(10)))
-  opened = traced(viewing)
+  opened = marks_of(viewing)
   var swept = List<Size>()
   viewing.replay()
   while viewing.is_replaying {
     // A compass shades a wedge only while it's swinging.
-    is_sweeping = traced(viewing).any(mark => mark.form == :filled and mark.points.size == 34)
+    is_sweeping = marks_of(viewing).any(mark => mark.form == :filled and mark.points.size == 34)
     if is_sweeping and swept.last() != viewing.placed { swept.push(viewing.placed) }
     viewing.advance(0.25)
   }
 
-  expect swept == List.filled_by(22, turn => Size(turn)) and traced(viewing) == opened
+  expect swept == List.filled_by(22, turn => Size(turn)) and marks_of(viewing) == opened
 }
 
 test "a replay shows Malia wish and then step in" {
@@ -138,7 +135,7 @@ test "a replay shows Malia wish and then step in" {
   viewing.slide_to(9)
   viewing.pause_or_resume()
   while viewing.placed == 9 {
-    shirt = traced(viewing).last_where(mark => mark.colour == colours.coral)
+    shirt = marks_of(viewing).last_where(mark => mark.colour == colours.coral)
     path.push(shirt?.middle() else panic("some of her team are back"))
     viewing.advance(tick)
   }
@@ -150,9 +147,9 @@ test "her chain has the wish and the wave as two steps, once she's back" {
   var viewing = Viewing("a", Impression(waved_flight()))
   viewing.choose(malia)
   viewing.slide_to(9)
-  expect traced(viewing).all(mark => mark.colour != colours.orange)
+  expect marks_of(viewing).all(mark => mark.colour != colours.orange)
   viewing.slide_to(each(10, 22))
-  expect_two_steps(traced(viewing), waved_flight().rebuild.placement(9))
+  expect_two_steps(marks_of(viewing), waved_flight().rebuild.placement(9))
 }
 
 test "a small screen keeps the whole of a long wave in view" {
@@ -169,7 +166,7 @@ test "only the chosen player's ring is bold, and dots join it to their disc once
   viewing.slide_to(each(0, 9, 10, 22))
   for turn, id in flight.order {
     viewing.choose(id)
-    (marks, shift) = (traced(viewing), viewing.impression.gaps[turn].player)
+    (marks, shift) = (marks_of(viewing), viewing.impression.gaps[turn].player)
     rings = marks.filter(it => it.form == :stroked and [colours.coral, colours.gold].has(it.colour))
     expect rings.size == 1 and rings[0].colour == colours.shirt(team_of(id))
     expect rings[0].width > 0.3 and rings[0].reach_from(shift.from.point()).is_near(1.77, 1e-6)

@@ -4,15 +4,15 @@ import ../memory/recall { Mind }
 import ../testing/matches { has_restarted, run_until }
 import ./colours
 import ./surface { Surface }
-import ./tracing { Mark, Tracing, are_together, desk_pen, picture }
+import ./tracing { Mark, Tracing, are_together, desk_pen, picture, traced }
+
+with Surface = Tracing()
 
 const hazy = Mind { sharpness: 0, wishing: 100 }
 
 fn plane_alone(island: Island) -> List<Mark> {
   pose = plane.pose(island.airfield.plane else panic("the plane is in"))
-  var paper = Tracing()
-  with Surface = edit paper { aircraft.draw(desk_pen, pose, island.clock) }
-  paper.marks
+  traced(() => aircraft.draw(desk_pen, pose, island.clock))
 }
 
 fn touches_runway(mark: Mark) -> Bool {
@@ -36,13 +36,12 @@ fn watch_plane(crowd: Crowd, ticks: Int, look: fn(Island)) {
 }
 
 test "the tarmac that's painted is the runway that's kept clear" {
-  var paper = Tracing()
-  with Surface = edit paper { draw_backdrop(desk_pen, []) }
+  marks = traced(() => draw_backdrop(desk_pen, []))
   for step in -400..400 {
     y = F64(step) / 10.0 + 0.05
 
     // This looks past the village, and the thin line that's painted along each edge.
-    stripe = paper.marks.last_where(mark => {
+    stripe = marks.last_where(mark => {
       (least, greatest) = mark.bounds()
       greatest.x - least.x > 200.0 and greatest.y - least.y > 0.5 and least.y < y < greatest.y
     })

@@ -10,6 +10,8 @@ import ./pen { Pen, direction }
 import ./scene
 import ./surface { Outline, Surface }
 
+with Surface = Tracing()
+
 pub type Form = filled | stroked | text(Text)
 
 // `points` go round a filled shape or some text, or along the middle of a stroke.
@@ -17,11 +19,19 @@ pub data Mark { form: Form, points: List<Point>, width: F64, colour: Text, opaci
 
 pub const desk_pen = Pen { camera: Camera.over_island(vec2(922.0, 640.0)) }
 
-// Every mark of one frame of the action.
+// Every mark that `draw` makes. A closure draws on the surface of the file that it's written in, so
+// that file has to say `with Surface = Tracing()` too.
+pub fn traced(draw: fn()) -> List<Mark> {
+  earlier = Surface.count()
+  draw()
+  Surface.marks_after(earlier)
+}
+
+// Every mark of one frame of the action. It has its own tracing, so that a page test can use it.
 pub fn picture(island: Island, chosen: Size?, camera: Camera = desk_pen.camera) -> List<Mark> {
-  var paper = Tracing()
-  with Surface = edit paper { scene.draw_action(Pen { camera }, island, chosen) }
-  paper.marks
+  var tracing = Tracing()
+  with Surface = edit tracing { scene.draw_action(Pen { camera }, island, chosen) }
+  tracing.marks
 }
 
 // The average of its points, which is the centre of a disc or a box.
@@ -74,7 +84,7 @@ pub fn expect_two_steps(marks: [Mark], placement: Placement) {
 data Axes { origin: Point, unit: Point }
 
 pub type Tracing {
-  pub readonly marks: List<Mark> = [],
+  marks: List<Mark> = [],
   axes: Axes = Axes { origin: vec2(0.0, 0.0), unit: vec2(1.0, 0.0) },
   outer_axes: List<Axes> = [],
   alpha: F64 = 1.0,
@@ -113,6 +123,11 @@ pub Tracing is Surface {
     @add(:text(text), corners(vec2(0.0, baseline - size.y / 2.0), size), 0.0, colour)
   }
 }
+
+// Reading `Surface.marks` would copy them all, so `traced` asks these instead.
+fn Tracing.count(self) -> Size { @marks.size }
+
+fn Tracing.marks_after(self, count: Size) -> List<Mark> { @marks[count..] }
 
 fn Tracing.on_island(self, point: Point) -> Point { @axes.origin + point.rotate(@axes.unit) }
 
