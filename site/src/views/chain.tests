@@ -5,21 +5,14 @@ import ../memory/spot { Point }
 import ../testing/driving { open_match, pause_level_with, text_of, wait_for_headline }
 import ../testing/matches { run_until, twin_at }
 import ../testing/models { leaned_on, leans_on }
-import ../testing/pixels { pixel_at }
+import ../testing/pixels { click_at, pixel_at }
 
 with test_tabs
-
-fn click_ground(tab: BrowserTab, point: Point) {
-  pixel = pixel_at(tab, point)
-  tab.point_at(css("#action"), pixel.x, pixel.y)
-  tab.pointer_down()
-  tab.pointer_up()
-}
 
 // A lit disc shows a solid shirt. A name may be written over part of it, so this tries two places.
 fn is_lit(tab: BrowserTab, point: Point) -> Bool {
   [-0.65, 0.65].any(y => {
-    pixel = pixel_at(tab, point + vec2(0.0, y))
+    pixel = pixel_at(tab, :players, point + vec2(0.0, y))
     colour = tab.color_at(css("#action"), pixel.x, pixel.y)
     (colour.r, colour.g, colour.b, colour.a) is (255, 93, 108, 255) | (255, 210, 63, 255)
   })
@@ -34,7 +27,7 @@ test "clicking each player lists exactly those whose memories placed them, on a 
 
   flight = twin.flight else panic("a plane has been")
   for turn, id in flight.order {
-    click_ground(tab, twin.airfield.at(id))
+    click_at(tab, :players, twin.airfield.at(id))
     expected = leaned_on(flight, turn)
     expect tab.texts(css(".chain button")) == expected.map(link => name_of(flight.order[link]))
     expect tab.value("Player") == "{id}"
@@ -52,13 +45,13 @@ test "on the ground, the chain is lit and everyone else is dimmed" {
   pause_level_with(tab, edit twin)
 
   flight = twin.flight else panic("a plane has been")
-  click_ground(tab, twin.airfield.at(flight.order[16]))
+  click_at(tab, :players, twin.airfield.at(flight.order[16]))
   wait(500ms)
   for turn, id in flight.order {
     expect is_lit(tab, twin.airfield.at(id)) == leans_on(flight, 16, turn)
   }
 
-  click_ground(tab, vec2(0.0, 26.0))
+  click_at(tab, :players, vec2(0.0, 26.0))
   wait(500ms)
   expect tab.count(css(".chain")) == 0 and flight.order.all(id => is_lit(tab, twin.airfield.at(id)))
 }
@@ -109,7 +102,7 @@ test "once play has moved on, a chain's discs can still be clicked, even for tho
   flight = twin.flight else panic("a plane has been")
   sosene = flight.order.find(20) else panic("Sosene was playing")
   expect tab.texts(css(".chain button")).has("Sosene")
-  click_ground(tab, flight.rebuild.returned[sosene].point())
+  click_at(tab, :players, flight.rebuild.returned[sosene].point())
   expect tab.texts(css(".chain button"))[0] == "Sosene"
 }
 
@@ -132,7 +125,7 @@ test "a link's figures can be measured on the ground, and the caption names the 
 
   tab.click("Play")
   wait(2s)
-  click_ground(tab, after.at(id))
+  click_at(tab, :players, after.at(id))
   expect tab.texts(css(".outcome"))[0] == "{length((after.at(id) - before.at(id)).length())} out"
   for at, (name, place) in anchors {
     line = tab.texts(css(".chain .key li"))[at]

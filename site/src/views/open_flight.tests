@@ -1,39 +1,16 @@
 import json
 import test_tabs { BrowserTab, becomes_true, css, wait }
-import ../island/cast { Crowd, name_of }
-import ../island/island { Island }
-import ../memory/recall { Mind }
+import ../island/cast { name_of }
 import ../paint/colours
-import ../testing/driving { fly, open_match, text_of, wait_for_headline }
+import ../testing/driving {
+  fly, open_flight, open_match, open_with_print, save_picture, text_of, wait_for_headline,
+}
 import ../testing/matches { known_flight, waved_flight }
 import ../testing/old_records { old_record, record_with_a_stray }
-import ../testing/pixels { colour_of_pixel }
+import ../testing/pixels { camera_of, click_at, colour_at, pixel_at }
+import ../testing/records { known_record, record_of, record_with_crowd }
 
 with test_tabs
-
-fn record_of(number: Int, crowd: Crowd) -> Text {
-  var island = Island(number, crowd, Mind { sharpness: 50, wishing: 50 })
-  island.renumber(number)
-  island.sound_siren()
-  json.encode(Impression(island.flight else panic("the siren has gone")))
-}
-
-fn known_record() -> Text { json.encode(Impression(known_flight())) }
-
-// Opens the page on a print that was saved earlier.
-fn open_with(records: [Text]) -> BrowserTab {
-  tab = open_match()
-  for at, record in records { tab.store_file("print/{at}", record.bytes) }
-  tab.reload()
-  expect becomes_true(3s, () => text_of(tab, ".flights") == records.size.with_noun("flight"))
-  tab
-}
-
-fn open_flight(tab: BrowserTab, number: Int) {
-  tab.click("Enlarge the print")
-  tab.click("Flight {number}")
-  wait(500ms)
-}
 
 fn figures(tab: BrowserTab) -> Text { text_of(tab, ".layout > header h2, .figures dd") }
 
@@ -42,23 +19,6 @@ const picker = "Player in this flight"
 fn told(tab: BrowserTab, selector: Str) -> List<Text> { tab.texts(css("#testimony {selector}")) }
 
 fn marked(tab: BrowserTab) -> List<Text> { told(tab, "li:has(.most) button") }
-
-// Clicks a point of the ground on one of the sheets, however that's zoomed.
-fn click_paper(tab: BrowserTab, canvas: Str, point: Point) {
-  pixel = pixel_on_paper(tab, canvas, point)
-  tab.point_at(css(canvas), pixel.x, pixel.y)
-  tab.pointer_down()
-  tab.pointer_up()
-}
-
-fn pixel_on_paper(tab: BrowserTab, canvas: Str, point: Point) -> Point {
-  box = tab.bounding_box(css(canvas))
-  ink.camera_over_sheet(vec2(box.width, box.height)).pixel_at(point)
-}
-
-fn paper_colour(tab: BrowserTab, point: Point) -> Text {
-  colour_of_pixel(tab, "#flight", pixel_on_paper(tab, "#flight", point))
-}
 
 test "after a reload, a flight opens as it was, whatever the sliders say" {
   set_time_limit(180s)
@@ -103,11 +63,11 @@ test "after a reload, a wave is told from the step at which its player is back" 
   expect told(tab, ".chain > li") == rebuilt
   wait(250ms)
   on_the_edge = waved_flight().rebuild.returned[9].point()
-  expect paper_colour(tab, on_the_edge + vec2(0.0, 1.2)) == colours.orange
+  expect colour_at(tab, :open_flight, on_the_edge + vec2(0.0, 1.2)) == colours.orange
 }
 
 test "a flight from before there were waves keeps its replay and chains, with nobody waved" {
-  tab = open_with([record_with_a_stray()])
+  tab = open_with_print([record_with_a_stray()])
   open_flight(tab, 1)
   tab.type(picker, "1 Katepu")
   expect told(tab, ".outcome") == ["4.4 m out", "1.9 m out"] and told(tab, ".wave") == []
@@ -115,7 +75,7 @@ test "a flight from before there were waves keeps its replay and chains, with no
 }
 
 test "a row opens by a click anywhere on it or by the keyboard, and gets the focus back" {
-  tab = open_with([record_of(1, 6), record_of(2, 8)])
+  tab = open_with_print([record_with_crowd(1, 6), record_with_crowd(2, 8)])
   tab.resize(each(1280, 390), 900)
   tab.click("Enlarge the print")
   tab.point_at(css("tbody tr", showing: "Flight 1"), 290.0, 30.0)
@@ -131,7 +91,7 @@ test "a row opens by a click anywhere on it or by the keyboard, and gets the foc
 }
 
 test "Earlier and Later stop at the ends, and tell two flights of one number apart" {
-  tab = open_with([record_of(1, 6), record_of(2, 7), record_of(2, 8)])
+  tab = open_with_print([record_with_crowd(1, 6), record_with_crowd(2, 7), record_with_crowd(2, 8)])
   open_flight(tab, 1)
   expect tab.is_disabled("Earlier")
   for shown in ["Flight 2 | 7 |", "Flight 2 | 8 |"] {
@@ -140,7 +100,7 @@ test "Earlier and Later stop at the ends, and tell two flights of one number apa
   }
 
   expect tab.is_disabled("Later")
-  tab.store_file("print/3", record_of(3, 9).bytes)
+  tab.store_file("print/3", record_with_crowd(3, 9).bytes)
   expect becomes_true(3s, () => tab.is_enabled("Later"))
   tab.click("Earlier")
   expect figures(tab).starts_with("Flight 2 | 7 |")
@@ -169,7 +129,7 @@ test "Later follows the print's order however the log is sorted, and the log sta
 
 test "a new sheet in another tab closes the flight" {
   set_time_limit(120s)
-  tab = open_with([record_of(1, 6)])
+  tab = open_with_print([record_with_crowd(1, 6)])
   open_flight(tab, 1)
   other = open_match()
   for button in ["Enlarge the print", "New sheet", "Start again"] { other.click(button) }
@@ -179,7 +139,7 @@ test "a new sheet in another tab closes the flight" {
 
 test "flights from before memories were kept open with their ink and figures" {
   set_time_limit(120s)
-  tab = open_with([old_record(1), old_record(2)])
+  tab = open_with_print([old_record(1), old_record(2)])
   tab.click("10×")
   fly(tab)
   open_flight(tab, 1)
@@ -189,7 +149,7 @@ test "flights from before memories were kept open with their ink and figures" {
     expect text_of(tab, ".not-kept").contains("memories weren't kept")
       and not tab.is_visible(picker)
     expect not tab.is_visible("Replay") and not tab.is_visible("Players back")
-    expect paper_colour(tab, vec2(15.0, -4.0)) == ink.inks_of(number)[0]
+    expect colour_at(tab, :open_flight, vec2(15.0, -4.0)) == ink.inks_of(number)[0]
     tab.click("Later")
     wait(500ms)
   }
@@ -201,7 +161,7 @@ test "a flight whose memories don't lead to its ink is still readable, and opens
   flight = Impression(known_flight())
   var memories = flight.memories else panic("they're kept")
   memories[3].quirk.first_slip = 500
-  tab = open_with([json.encode(Impression { ..flight, memories })])
+  tab = open_with_print([json.encode(Impression { ..flight, memories })])
   expect tab.count(css(".unreadable")) == 0
   open_flight(tab, 1)
   expect figures(tab) == "Flight 1 | 22 | 70% | 30% | 1.1 m | 51 cm nearer"
@@ -212,7 +172,7 @@ test "a flight whose memories don't lead to its ink is still readable, and opens
 test "the match holds still, and goes on afterwards with its own player, paused only if it was" {
   set_time_limit(180s)
   was_paused = each(false, true)
-  tab = open_with([known_record(), record_of(2, 6)])
+  tab = open_with_print([known_record(), record_with_crowd(2, 6)])
   tab.type("Player", "3 Sina")
   tab.click("3×")
   wait_for_headline(tab, "The plane lands")
@@ -237,16 +197,16 @@ test "the match holds still, and goes on afterwards with its own player, paused 
 
 test "each disc chooses its player, and the match's own choice is left alone" {
   set_time_limit(120s)
-  (flight, tab) = (known_flight(), open_with([known_record()]))
+  (flight, tab) = (known_flight(), open_with_print([known_record()]))
   open_flight(tab, 1)
   for turn, id in flight.order {
-    click_paper(tab, "#flight", flight.rebuild.returned[turn].point())
+    click_at(tab, :open_flight, flight.rebuild.returned[turn].point())
     expect tab.value(picker) == "{id}"
   }
 
   tab.click("Zoom in")
   wait(1s)
-  click_paper(tab, "#flight", flight.rebuild.returned[2].point())
+  click_at(tab, :open_flight, flight.rebuild.returned[2].point())
   expect told(tab, ".chain button") == ["Tala", "Lupe"]
   tab.click("Lupe")
   expect told(tab, ".chain button") == ["Lupe"]
@@ -270,7 +230,7 @@ test "a perfect flight is exactly right in every link, and nobody is marked" {
 }
 
 test "Later keeps the chosen player just if they played" {
-  tab = open_with([record_of(1, 40), record_of(2, 6)])
+  tab = open_with_print([record_with_crowd(1, 40), record_with_crowd(2, 6)])
   open_flight(tab, 1)
   tab.type(picker, "20 Timo")
   tab.click("Later")
@@ -285,7 +245,7 @@ test "Later keeps the chosen player just if they played" {
 }
 
 test "the slider takes the players back one at a time, and the words follow" {
-  tab = open_with([known_record()])
+  tab = open_with_print([known_record()])
   open_flight(tab, 1)
   tab.type(picker, "6 Malia")
   rebuilt = told(tab, ".chain > li")
@@ -303,7 +263,7 @@ test "the slider takes the players back one at a time, and the words follow" {
 }
 
 test "letting the chosen player go leaves the slider where it is" {
-  tab = open_with([known_record()])
+  tab = open_with_print([known_record()])
   open_flight(tab, 1)
   tab.type(picker, "6 Malia")
   tab.type("Players back", "12")
@@ -321,7 +281,7 @@ test "letting the chosen player go leaves the slider where it is" {
 
 test "a replay can be paused, and ends where the slider does" {
   set_time_limit(120s)
-  (flight, tab) = (known_flight(), open_with([known_record()]))
+  (flight, tab) = (known_flight(), open_with_print([known_record()]))
   open_flight(tab, 1)
   (opened, losa) = (tab.screen(), flight.rebuild.returned[21].point() + vec2(0.0, 0.65))
   tab.click("Replay")
@@ -330,44 +290,42 @@ test "a replay can be paused, and ends where the slider does" {
   tab.click("Pause the replay")
   wait(5s)
   expect tab.value("Players back") == "1" and text_of(tab, ".step").starts_with("2 of 22: Iakopo")
-  expect paper_colour(tab, losa) != colours.gold
+  expect colour_at(tab, :open_flight, losa) != colours.gold
 
   tab.click("Resume the replay")
   expect becomes_true(40s, () => tab.value("Players back") == "22")
   wait(250ms)
-  expect tab.screen() == opened and paper_colour(tab, losa) == colours.gold
+  expect tab.screen() == opened and colour_at(tab, :open_flight, losa) == colours.gold
 }
-
-const whole_print = ".gallery canvas"
 
 test "at any zoom, ink opens its flight with its player, and Escape goes back to the same view" {
   set_time_limit(120s)
-  (flight, tab) = (known_flight(), open_with([known_record()]))
+  (flight, tab) = (known_flight(), open_with_print([known_record()]))
   tab.click("Enlarge the print")
   for _ in 0..each(0, 2) { tab.click("Zoom in") }
   for _ in 0..20 { tab.press_in(css(".gallery .zoomable-frame"), "right") }
   wait(1s)
-  view = tab.bounding_box(css(whole_print))
-  click_paper(tab, whole_print, flight.rebuild.returned[21].point())
+  view = tab.bounding_box(css(".gallery canvas"))
+  click_at(tab, :enlarged_print, flight.rebuild.returned[21].point())
   expect figures(tab).starts_with("Flight 1 |") and told(tab, ".chain button")[0] == "Losa"
   expect told(tab, ".outcome")[0] == "56 cm out" and marked(tab) == ["Okilani"]
   expect told(tab, ".blame:has(.most) .moved") == ["Moved Losa 1.5 m"]
 
   tab.press("escape")
-  expect figures(tab) == "" and tab.bounding_box(css(whole_print)) == view
+  expect figures(tab) == "" and tab.bounding_box(css(".gallery canvas")) == view
 }
 
 test "bare paper opens nothing, and nor does a drag, even one that ends where it began" {
   set_time_limit(120s)
-  (flight, tab) = (known_flight(), open_with([known_record()]))
+  (flight, tab) = (known_flight(), open_with_print([known_record()]))
   tab.click("Enlarge the print")
-  click_paper(tab, whole_print, vec2(-40.0, -20.0))
+  click_at(tab, :enlarged_print, vec2(-40.0, -20.0))
   expect figures(tab) == ""
 
   if each(false, true) { tab.click("Zoom in") }
   wait(1s)
   tala = flight.rebuild.returned[2].point()
-  (start, sheet) = (pixel_on_paper(tab, whole_print, tala), tab.bounding_box(css(whole_print)))
+  (start, sheet) = (pixel_at(tab, :enlarged_print, tala), tab.bounding_box(css(".gallery canvas")))
   window = tab.bounding_box(css(".gallery"))
   for step, away in [0.0, 20.0, 40.0, 20.0, 0.0] {
     tab.point_at(css(".gallery"), sheet.x - window.x + start.x + away, sheet.y - window.y + start.y)
@@ -377,13 +335,13 @@ test "bare paper opens nothing, and nor does a drag, even one that ends where it
   tab.pointer_up()
   expect figures(tab) == ""
   wait(2s)
-  click_paper(tab, whole_print, tala)
+  click_at(tab, :enlarged_print, tala)
   expect told(tab, ".chain button")[0] == "Tala"
 }
 
 test "a click finds ink just where the canvas has some" {
   set_time_limit(120s)
-  (print, tab) = ([Impression(known_flight())], open_with([known_record()]))
+  (print, tab) = ([Impression(known_flight())], open_with_print([known_record()]))
   for button in ["Pause", "Enlarge the print"] { tab.click(button) }
   var inked = 0
   for step in 0..240 {
@@ -393,7 +351,7 @@ test "a click finds ink just where the canvas has some" {
 
     // A pixel on the ink's edge could go either way.
     if 0 < hits < 5 { continue }
-    colour = colour_of_pixel(tab, whole_print, pixel_on_paper(tab, whole_print, point))
+    colour = colour_at(tab, :enlarged_print, point)
     expect (colour == colours.sheet) == (hits == 0)
     inked += hits / 5
   }
@@ -402,11 +360,11 @@ test "a click finds ink just where the canvas has some" {
 }
 
 test "a tap opens ink too, even an old flight's, which has nobody to choose" {
-  tab = open_with([known_record(), old_record(2)])
+  tab = open_with_print([known_record(), old_record(2)])
   tab.resize(390, 800)
   tab.click("Enlarge the print")
-  pixel = pixel_on_paper(tab, whole_print, vec2(17.05, -3.16))
-  tab.finger_down(css(whole_print), pixel.x, pixel.y)
+  pixel = pixel_at(tab, :enlarged_print, vec2(17.05, -3.16))
+  tab.finger_down(css(".gallery canvas"), pixel.x, pixel.y)
   tab.finger_up()
   expect figures(tab).starts_with("Flight 2 | 6 |") and tab.count(css(".not-kept")) == 1
 }
@@ -414,7 +372,7 @@ test "a tap opens ink too, even an old flight's, which has nobody to choose" {
 test "on any screen, a chain's lines are in view with its words, however far those are scrolled" {
   set_time_limit(120s)
   flight = known_flight()
-  tab = open_with([json.encode(Impression { ..Impression(flight), number: 1000 })])
+  tab = open_with_print([record_of(flight, 1000)])
   open_flight(tab, 1000)
   tab.type(picker, "2 Tavita")
   names = told(tab, ".chain button")
@@ -429,56 +387,51 @@ test "on any screen, a chain's lines are in view with its words, however far tho
 
     // It's no smaller than the island is on a phone, at six pixels to the metre.
     sheet = tab.bounding_box(css("#flight"))
-    expect ink.camera_over_sheet(vec2(sheet.width, sheet.height)).scale >= 6.0
+    expect camera_of(tab, :open_flight).scale >= 6.0
     for turn, id in flight.order {
       if not names.has(name_of(id)) { continue }
-      at = pixel_on_paper(tab, "#flight", flight.rebuild.returned[turn].point())
+      at = pixel_at(tab, :open_flight, flight.rebuild.returned[turn].point())
         + vec2(sheet.x - paper.x, sheet.y - paper.y)
       expect 20.0 < at.x < paper.width - 20.0 and 20.0 < at.y < paper.height - 50.0
     }
   }
 }
 
-fn saved_flight(tab: BrowserTab) -> List<u8> {
-  earlier = tab.downloads().size
-  tab.click(css(".layout .primary"))
-  expect becomes_true(10s, () => tab.downloads().size > earlier)
-  expect tab.downloads()[earlier].name == "where-we-were-standing-flight-1.png"
-  tab.downloads()[earlier].body
-}
-
 test "the saved picture follows the slider, and has no ink of any other flight" {
   set_time_limit(120s)
-  tab = open_with([known_record()])
+  tab = open_with_print([known_record()])
   open_flight(tab, 1)
-  alone = saved_flight(tab)
+  alone = save_picture(tab, ".open-flight")
   tab.type("Players back", "3")
-  expect saved_flight(tab) != alone
+  early = save_picture(tab, ".open-flight")
+  expect early.body != alone.body
 
   tab.click("Whole print")
-  tab.store_file("print/1", record_of(2, 40).bytes)
+  tab.store_file("print/1", record_with_crowd(2, 40).bytes)
   expect becomes_true(3s, () => tab.is_visible("Flight 2"))
   tab.click("Flight 1")
-  expect saved_flight(tab) == alone
+  again = save_picture(tab, ".open-flight")
+  expect again.body == alone.body
+  expect [alone, early, again].all(it => it.name == "where-we-were-standing-flight-1.png")
 }
 
 test "another tab's flight that comes while one is open is on the paper afterward, and opens" {
-  tab = open_with([known_record()])
+  tab = open_with_print([known_record()])
   open_flight(tab, 1)
   tab.store_file("print/1", old_record(1).bytes)
   expect becomes_true(3s, () => tab.is_enabled("Later"))
   (drop, its_ink) = (vec2(15.0, -4.0), ink.inks_of(1)[0])
-  expect paper_colour(tab, drop) == colours.sheet
+  expect colour_at(tab, :open_flight, drop) == colours.sheet
 
   tab.click("Whole print")
-  expect colour_of_pixel(tab, whole_print, pixel_on_paper(tab, whole_print, drop)) == its_ink
-  click_paper(tab, whole_print, drop)
+  expect colour_at(tab, :enlarged_print, drop) == its_ink
+  click_at(tab, :enlarged_print, drop)
   expect figures(tab).starts_with("Flight 1 | 6 |")
 }
 
 test "an open flight survives being used at random" {
   set_time_limit(120s)
-  tab = open_with([record_of(1, 40), old_record(2), record_of(3, 6)])
+  tab = open_with_print([record_with_crowd(1, 40), old_record(2), record_with_crowd(3, 6)])
   open_flight(tab, 1)
   tab.run_random_steps(40)
 }

@@ -9,10 +9,14 @@ import ../island/impression { Gap, Impression, Shift }
 import ../memory/recall { perfect }
 import ../memory/spot { Point, Spot }
 import ../paint/colours
-import ../testing/driving { fly, open_match, text_of, wait_for_headline }
+import ../testing/driving {
+  fly, fly_at, logged_numbers, open_match, open_with_print, read_log, save_picture,
+  set_quick_controls, start_new_sheet, text_of, wait_for_flights, wait_for_headline,
+}
 import ../testing/matches { first_flight, known_flight, twin_at }
 import ../testing/old_records { old_record }
-import ../testing/pixels { colour_at, colour_of_pixel }
+import ../testing/pixels { PageCanvas, colour_at }
+import ../testing/records { record_of }
 
 with test_tabs
 
@@ -29,12 +33,11 @@ fn wide_gaps() -> List<Point> {
 }
 
 fn inked_gaps(tab: BrowserTab) -> Int {
-  camera = ink.sheet_camera(tab.bounding_box(css("#print")).width)
-  wide_gaps().count(gap => colour_of_pixel(tab, "#print", camera.pixel_at(gap)) != bare_paper)
+  wide_gaps().count(gap => colour_at(tab, :small_print, gap) != bare_paper)
 }
 
 fn stained_gaps(tab: BrowserTab) -> Int {
-  wide_gaps().count(gap => colour_at(tab, "#backdrop", gap) != colours.tarmac)
+  wide_gaps().count(gap => colour_at(tab, :backdrop, gap) != colours.tarmac)
 }
 
 test "the gaps fill with colour, which stays for the next flight" {
@@ -53,27 +56,8 @@ test "a reload keeps the print" {
   tab.click("10×")
   fly(tab)
   tab.reload()
-  expect becomes_true(3s, () => text_of(tab, ".flights") == "1 flight")
+  wait_for_flights(tab, 1)
   expect inked_gaps(tab) == wide_gaps().size
-}
-
-// Flies once more, at a sharpness by which the flight can be known in the log.
-fn fly_at(tab: BrowserTab, sharpness: Int) {
-  take_off(tab, sharpness)
-  fly(tab)
-}
-
-fn take_off(tab: BrowserTab, sharpness: Int) {
-  tab.type("Crowd", "6")
-  tab.type("Sharpness of memory", "{sharpness}")
-  tab.click("10×")
-}
-
-fn read_log(tab: BrowserTab) -> List<Text> {
-  tab.click("Enlarge the print")
-  rows = tab.texts(css("tbody tr", showing: "%"))
-  tab.click("Close")
-  rows
 }
 
 type Leaving = reload | close | go_back | reload_in_flight
@@ -112,12 +96,12 @@ test "however the page is left, its log is the same afterward, and the next flig
 test "two tabs that play at once both add to the print, and a new sheet in one is new in both" {
   set_time_limit(120s)
   tabs = [open_match(), open_match()]
-  for at, tab in tabs { take_off(tab, 10 * at) }
+  for at, tab in tabs { set_quick_controls(tab, 10 * at) }
   fly(tabs[0])
   wait_for_headline(tabs[1], "The match is on")
   for tab in tabs { tab.click("Pause") }
   for tab in tabs {
-    expect becomes_true(3s, () => text_of(tab, ".flights") == "2 flights")
+    wait_for_flights(tab, 2)
     expect [" 6 0% ", " 6 10% "].all(flown => read_log(tab).any(row => row.contains(flown)))
   }
 
@@ -128,20 +112,10 @@ test "two tabs that play at once both add to the print, and a new sheet in one i
   expect read_log(tabs[0]) == []
 }
 
-// The first word of each row is "Flight".
-fn logged_numbers(tab: BrowserTab) -> Text {
-  read_log(tab).map(row => Text(row.words().list()[1])).join(" ")
-}
-
-fn start_new_sheet(tab: BrowserTab) {
-  for button in ["Enlarge the print", "New sheet", "Start again", "Close"] { tab.click(button) }
-}
-
 // Nothing covers the last turn's drop, so it has its flight's own ink for that player's team.
 fn has_ink_of(tab: BrowserTab, flight: Flight, number: Int) -> Bool {
   gap = Impression(flight).gaps.last() else panic("someone played")
-  pixel = ink.sheet_camera(tab.bounding_box(css("#print")).width).pixel_at(gap.player.to.point())
-  colour_of_pixel(tab, "#print", pixel) == ink.inks_of(number)[Int(gap.team)]
+  colour_at(tab, :small_print, gap.player.to.point()) == ink.inks_of(number)[Int(gap.team)]
 }
 
 test "a flight that's paused while another tab plays on goes after that tab's flights" {
@@ -200,12 +174,11 @@ test "flights that were saved with one number keep it, and their order and colou
   set_time_limit(120s)
   tab = open_match()
   for id, number in [1, 1, 2, 3, 4, 5] {
-    flight = Impression { ..Impression(first_flight(id)), number }
-    tab.store_file("print/{9 - id}", json.encode(flight).bytes)
+    tab.store_file("print/{9 - id}", record_of(first_flight(id), number).bytes)
   }
 
   tab.reload()
-  expect becomes_true(3s, () => text_of(tab, ".flights") == "6 flights")
+  wait_for_flights(tab, 6)
   log = read_log(tab)
   for row, seed in [1, 0, 2, 3, 4, 5] {
     expect log[row].contains("% {length(first_flight(seed).average_gap())} ")
@@ -236,7 +209,7 @@ test "whatever two tabs do in turn, their logs count up from 1 in the order that
   rng.shuffle(edit steps)
   for sharpness, (at, step) in steps {
     tab = tabs[at]
-    take_off(tab, sharpness)
+    set_quick_controls(tab, sharpness)
     match step {
       :fly_to_the_plane => if not has_plane[at] {
         tab.click("Sound the siren")
@@ -303,7 +276,7 @@ test "a flight that's cut short is told of, and stays saved until a new sheet is
   for number in 1..=6 { tab.store_file("print/{number}", old_record(number).bytes) }
   tab.store_file("print/2", torn.bytes)
   tab.reload()
-  expect becomes_true(3s, () => text_of(tab, ".flights") == "5 flights")
+  wait_for_flights(tab, 5)
   expect notice(tab) == "1 saved flight couldn't be read"
   fly_at(tab, 50)
   tab.click("Pause")
@@ -364,7 +337,7 @@ test "however flights are damaged, each is counted once, and only a new sheet to
   var rng = random.new(if was_open { 1 } else { 2 }), saved = List<List<u8>>(), readable = 0
   tab = open_match()
   for at in 0..4 * Damage.all.size {
-    record = json.encode(Impression { ..Impression(known_flight()), number: at + 1 })
+    record = record_of(known_flight(), at + 1)
     bytes = damaged(record, Damage.all[at % Damage.all.size], edit rng)
     if bytes.utf8() is some(text) and json.try_decode<Impression>(text) is not none {
       readable += 1
@@ -403,53 +376,48 @@ test "a sound print is never said to be damaged, as it loads, grows or is erased
   )
 }
 
-// Only the first of these flights has left any ink, and the page is set to leave none.
-fn open_with_print(flights: Int) -> BrowserTab {
-  tab = open_match()
+// The flight that has the wide gaps, as a perfect memory would have left it.
+fn inkless_record(number: Int) -> Text {
   var flight = first_flight(7)
-  for number in 1..=flights {
-    flight.number = number
-    tab.store_file("print/{number}", json.encode(Impression(flight)).bytes)
-    flight.rethink(perfect)
-  }
+  flight.rethink(perfect)
+  record_of(flight, number)
+}
 
-  tab.reload()
+// Only the first of them has left any ink.
+fn forty_records() -> List<Text> {
+  [record_of(first_flight(7), 1)] + List.filled_by(39, at => inkless_record(at + 2))
+}
+
+fn fly_without_ink(tab: BrowserTab) {
   tab.type("Wishful thinking", "0")
-  take_off(tab, 100)
-  tab
+  fly_at(tab, 100)
 }
 
 test "the forty-first flight doesn't rub out the first" {
   set_time_limit(120s)
-  tab = open_with_print(40)
+  tab = open_with_print(forty_records())
   expect becomes_true(3s, () => inked_gaps(tab) == wide_gaps().size)
-  fly(tab)
+  fly_without_ink(tab)
   expect inked_gaps(tab) == wide_gaps().size and text_of(tab, ".flights") == "41 flights"
 }
 
 fn ground_at_gaps(tab: BrowserTab) -> List<Text> {
-  wide_gaps().map(gap => colour_at(tab, "#backdrop", gap))
+  wide_gaps().map(gap => colour_at(tab, :backdrop, gap))
 }
 
 test "ink wears off the ground after forty more flights, though the print still has it" {
   set_time_limit(120s)
-  tab = open_with_print(40)
+  tab = open_with_print(forty_records())
   tab.click("Pause")
-  expect becomes_true(3s, () => text_of(tab, ".flights") == "40 flights")
   stained = ground_at_gaps(tab)
-
-  var inkless = first_flight(7)
-  inkless.rethink(perfect)
-  inkless.number = 41
-  tab.store_file("print/41", json.encode(Impression(inkless)).bytes)
-  expect becomes_true(3s, () => text_of(tab, ".flights") == "41 flights")
+  tab.store_file("print/40", inkless_record(41).bytes)
+  wait_for_flights(tab, 41)
   worn = ground_at_gaps(tab)
   expect inked_gaps(tab) == wide_gaps().size
 
-  inkless.number = 1
-  tab.store_file("print/1", json.encode(Impression(inkless)).bytes)
+  tab.store_file("print/0", inkless_record(1).bytes)
   tab.reload()
-  expect becomes_true(3s, () => text_of(tab, ".flights") == "41 flights")
+  wait_for_flights(tab, 41)
   expect inked_gaps(tab) == 0 and ground_at_gaps(tab) == worn
   expect worn.size.all_below(at => stained[at] != worn[at])
 }
@@ -467,11 +435,8 @@ fn store_dot(tab: BrowserTab, number: Int) {
   tab.store_file("print/{number}", json.encode(flight).bytes)
 }
 
-fn missing_dots(tab: BrowserTab, canvas: Str, numbers: [Int]) -> List<Int> {
-  camera = ink.sheet_camera(tab.bounding_box(css(canvas)).width)
-  numbers.filter(number => {
-    colour_of_pixel(tab, canvas, camera.pixel_at(dot_of(number).point())) != ink.inks_of(number)[0]
-  })
+fn missing_dots(tab: BrowserTab, canvas: PageCanvas, numbers: [Int]) -> List<Int> {
+  numbers.filter(number => colour_at(tab, canvas, dot_of(number).point()) != ink.inks_of(number)[0])
 }
 
 test "however long the print is, and in whatever order its flights come, each is on the paper" {
@@ -479,17 +444,17 @@ test "however long the print is, and in whatever order its flights come, each is
   flights = each(3, 150)
   var numbers = List.filled_by(flights, at => at + 1), rng = random.new(flights)
   rng.shuffle(edit numbers)
-  tab = open_with_print(0)
+  tab = open_match()
   for number in numbers { store_dot(tab, number) }
-  fly(tab)
+  fly_without_ink(tab)
   tab.click("Pause")
   expect text_of(tab, ".flights") == "{flights + 1} flights"
-  expect missing_dots(tab, "#print", numbers) == []
+  expect missing_dots(tab, :small_print, numbers) == []
 
   tab.reload()
   tab.click("Enlarge the print")
   wait(1s)
-  expect missing_dots(tab, ".gallery canvas", numbers) == []
+  expect missing_dots(tab, :enlarged_print, numbers) == []
 }
 
 test "until play resumes the ink follows the sliders, and a perfect memory leaves none" {
@@ -563,40 +528,36 @@ test "the print's title counts a flight whose ink is wet, but the log doesn't" {
 test "the print is saved as a large picture" {
   tab = open_match()
   tab.click("Enlarge the print")
-  tab.click("Save picture")
-  expect becomes_true(10s, () => tab.downloads().size == 1)
-  picture = tab.downloads()[0]
+  picture = save_picture(tab, ".gallery")
   expect picture.name == "where-we-were-standing.png" and picture.body[1..4] == "PNG".bytes
   expect picture.body.be32(16) == 3360 and picture.body.be32(20) == 1840
-}
-
-fn saved_picture(tab: BrowserTab) -> List<u8> {
-  earlier = tab.downloads().size
-  tab.click("Enlarge the print")
-  tab.click("Save picture")
-  expect becomes_true(10s, () => tab.downloads().size > earlier)
-  tab.click("Close")
-  tab.downloads()[earlier].body
 }
 
 test "the saved picture has a flight's ink, which looks the same wet or dry" {
   set_time_limit(120s)
   tab = open_match()
   tab.type("Wishful thinking", "0")
-  take_off(tab, 100)
+  set_quick_controls(tab, 100)
   wait_for_headline(tab, "Exactly here")
   tab.click("Pause")
-  bare = saved_picture(tab)
+  tab.click("Enlarge the print")
+  bare = save_picture(tab, ".gallery").body
+  tab.click("Close")
+
   tab.type("Sharpness of memory", "0")
-  wet = saved_picture(tab)
+  tab.click("Enlarge the print")
+  wet = save_picture(tab, ".gallery").body
+  tab.click("Close")
+
   tab.click("Play")
   wait_for_headline(tab, "The match is on")
   tab.click("Pause")
-  expect wet != bare and saved_picture(tab) == wet
+  tab.click("Enlarge the print")
+  expect wet != bare and save_picture(tab, ".gallery").body == wet
 }
 
 test "the log's last column stands clear of the table's edge" {
-  tab = open_with_print(1)
+  tab = open_with_print([record_of(first_flight(7), 1)])
   tab.click("Enlarge the print")
   (row, label) = (tab.bounding_box(css("thead tr")), tab.bounding_box(css("th:last-child button")))
   expect row.x + row.width - (label.x + label.width) >= 8.0

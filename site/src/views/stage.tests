@@ -1,4 +1,4 @@
-import test_tabs { BrowserTab, css, wait }
+import test_tabs { BrowserTab, wait }
 import ../island/island { Island }
 import ../memory/spot { Point, metres }
 import ../paint/colours
@@ -6,7 +6,7 @@ import ../paint/pen
 import ../paint/tracing { picture }
 import ../testing/driving { open_match, pause_level_with, text_of }
 import ../testing/matches { twin_at }
-import ../testing/pixels { colour_at, colour_of_pixel }
+import ../testing/pixels { camera_of, colour_at, colour_of_pixel }
 
 with test_tabs
 
@@ -15,7 +15,7 @@ fn shows_players_of(tab: BrowserTab, twin: Island) -> Bool {
   twin.crowd.all_below(id => {
     point = twin.airfield.at(id) + vec2(0.0, -0.65)
     id.any_below(other => (twin.airfield.at(other) - point).length() < 1.3)
-      or colour_at(tab, "#action", point) == [colours.coral, colours.gold][id % 2]
+      or colour_at(tab, :players, point) == [colours.coral, colours.gold][id % 2]
   })
 }
 
@@ -23,7 +23,7 @@ test "the island is stripes of ocean, runway and lagoon, on a phone too" {
   tab = open_match()
   tab.resize(each(1280, 390), 800)
   wait(1s)
-  stripes = [-23.9, -5.0, 17.0, 31.5].map(y => colour_at(tab, "#backdrop", vec2(0.0, y)))
+  stripes = [-23.9, -5.0, 17.0, 31.5].map(y => colour_at(tab, :backdrop, vec2(0.0, y)))
   expect stripes == [colours.ocean, colours.tarmac, colours.grass, colours.lagoon]
 }
 
@@ -33,7 +33,7 @@ test "the players freeze at the siren, and the plane then has the runway to itse
   expect shows_players_of(tab, twin_at(:remembering))
   wait(16s)
   expect shows_players_of(tab, twin_at(:returning))
-  expect colour_at(tab, "#action", vec2(25.5, -1.0)) is "#ffffff" | "#e3e1dd"
+  expect colour_at(tab, :players, vec2(25.5, -1.0)) is "#ffffff" | "#e3e1dd"
 }
 
 fn is_in_the_open(twin: Island, point: Point) -> Bool {
@@ -49,10 +49,10 @@ test "at the siren, every player's triangle is filled in" {
   web = (twin.flight else panic("the siren has gone")).rebuild.web
   for turn, memory in web.memories {
     anchors = memory.first.among(web.stood).point() + memory.second.among(web.stood).point()
-    expect colour_at(tab, "#action", (web.stood[turn].point() + anchors) / 3.0) != "clear"
+    expect colour_at(tab, :players, (web.stood[turn].point() + anchors) / 3.0) != "clear"
   }
 
-  expect colour_at(tab, "#action", vec2(-38.0, -17.0)) == "clear"
+  expect colour_at(tab, :players, vec2(-38.0, -17.0)) == "clear"
 }
 
 test "a player's arcs have the recalled radii, around where their anchors now stand" {
@@ -74,7 +74,7 @@ test "a player's arcs have the recalled radii, around where their anchors now st
     radius = (placement.crossed.point() - centre).normalize_or_zero() * metres(squared)
     points = [1.5, 2.0, 2.5].map(angle => centre + radius.rotate(pen.direction(angle * way)))
     point = points.first_where(it => is_in_the_open(twin, it)) else panic("the arc is hidden")
-    expect colour_at(tab, "#action", point) == colour
+    expect colour_at(tab, :players, point) == colour
   }
 }
 
@@ -92,7 +92,7 @@ test "before anyone is back, a ring marks where each player really stood" {
   pause_level_with(tab, edit twin)
   for player in twin_at(:remembering).airfield.figures[..22] {
     rim = [0.75, 0.85].map(radius => player.at + vec2(radius, 0.0))
-    expect rim.any(point => colour_at(tab, "#action", point) != "clear")
+    expect rim.any(point => colour_at(tab, :players, point) != "clear")
   }
 }
 
@@ -108,8 +108,7 @@ test "with the plane in, the canvas has paint just where the tracing has, with a
   if chosen is not none { tab.type("Player", "1 Katepu") }
   wait(500ms)
 
-  box = tab.bounding_box(css("#action"))
-  camera = Camera.over_island(vec2(box.width, box.height))
+  camera = camera_of(tab, :players)
   marks = picture(twin, chosen, camera: camera)
 
   // Text, hairlines and the faintest paint can fall between pixels.
@@ -123,7 +122,7 @@ test "with the plane in, the canvas has paint just where the tracing has, with a
     if point.x.abs() < 40.0
         and point.y.abs() < 22.0
         and (mark.form == :filled or mark.width > 0.1) {
-      expect colour_at(tab, "#action", point) != "clear"
+      expect colour_at(tab, :players, point) != "clear"
     }
   }
 
@@ -132,7 +131,7 @@ test "with the plane in, the canvas has paint just where the tracing has, with a
     for y in -21..=21 by 3 {
       point = vec2(F64(x), F64(y))
       if boxes.all(((least, greatest)) => (point.max(least).min(greatest) - point).length() > 0.8) {
-        expect colour_of_pixel(tab, "#action", camera.pixel_at(point)) == "clear"
+        expect colour_of_pixel(tab, :players, camera.pixel_at(point)) == "clear"
       }
     }
   }
