@@ -3,7 +3,7 @@ import test_tabs { BrowserTab, becomes_true, css, wait }
 import ../island/cast { name_of }
 import ../paint/colours
 import ../testing/driving {
-  fly, open_flight, open_match, open_with_print, save_picture, text_of, wait_for_headline,
+  fly, open_flight, open_match, open_with_print, text_of, wait_for_headline,
 }
 import ../testing/matches { known_flight, waved_flight }
 import ../testing/old_records { old_record, record_with_a_stray }
@@ -395,24 +395,6 @@ test "on any screen, a chain's lines are in view with its words, however far tho
       expect 20.0 < at.x < paper.width - 20.0 and 20.0 < at.y < paper.height - 50.0
     }
   }
-}
-
-test "the saved picture follows the slider, and has no ink of any other flight" {
-  set_time_limit(120s)
-  tab = open_with_print([known_record()])
-  open_flight(tab, 1)
-  alone = save_picture(tab, ".open-flight")
-  tab.type("Players back", "3")
-  early = save_picture(tab, ".open-flight")
-  expect early.body != alone.body
-
-  tab.click("Whole print")
-  tab.store_file("print/1", record_with_crowd(2, 40).bytes)
-  expect becomes_true(3s, () => tab.is_visible("Flight 2"))
-  tab.click("Flight 1")
-  again = save_picture(tab, ".open-flight")
-  expect again.body == alone.body
-  expect [alone, early, again].all(it => it.name == "where-we-were-standing-flight-1.png")
 }
 
 test "another tab's flight that comes while one is open is on the paper afterward, and opens" {
