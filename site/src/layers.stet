@@ -1,6 +1,9 @@
 // The order of a print's flights, from the one that's underneath to the one on top.
 import ./island/impression { FlightNumber, Impression }
 
+// A flight of the print, with the id that it's saved under, since two flights may have one number.
+pub data Layer { id: Text, flight: Impression }
+
 // Gives their ids. Flights that share a number go by those.
 pub fn in_order(print: Map<Text, Impression>) -> List<Text> {
   claim is_permutation(result, print.keys())

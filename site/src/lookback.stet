@@ -8,12 +8,12 @@ pub var viewing: Viewing? = none
 pub live is_open = @viewing is not none
 
 live id = @viewing?.id
-live position = @id.map(id => dry_ink.ids.find(id)) else none
+live position = @id.map(id => dry_ink.layers.find_where(layer => layer.id == id)) else none
 
 pub live earlier = neighbour(-1)
 pub live later = neighbour(1)
 
-fn neighbour(step: Int) -> Text? { dry_ink.ids.get((try @position) + step) }
+fn neighbour(step: Int) -> Text? { dry_ink.layers.get((try @position) + step)?.id }
 
 // If another flight is open, its chosen player stays chosen.
 pub fn open(id: Str) {
@@ -24,8 +24,8 @@ pub fn open(id: Str) {
 
 // A long print takes a while to fill in, and only the flights that are `painted` can be clicked.
 pub fn open_ink_at(point: Point, painted: Size) {
-  (on_top, turn) = picking.ink_at(dry_ink.flights[..painted], point) else return
-  open(dry_ink.ids[on_top])
+  (on_top, turn) = picking.ink_at(dry_ink.layers[..painted], point) else return
+  open(on_top)
   choose(@viewing?.flight?.order.get(turn))
 }
 

@@ -1,6 +1,6 @@
 // Which player, or whose ink, a click is meant for.
-import ./island/impression { Impression }
 import ./island/island { Island }
+import ./layers { Layer }
 import ./memory/spot { Point }
 import ./paint/streak { Streak }
 import ./shown_chain { ShownChain }
@@ -38,11 +38,12 @@ pub fn choosable_players(island: Island) -> Int {
   max(island.crowd, island.flight?.order.size else 0)
 }
 
-// The position in `print` of the flight whose ink is on top here, and the turn that left it.
-pub fn ink_at(print: [Impression], point: Point) -> (Size, Size)? {
-  for position, flight in reverse print {
-    turn = flight.gaps.find_last_where(gap => Streak.of(gap, 1.0) is some(it) and it.covers(point))
-    return (position, turn else continue)
+// The id of the flight whose ink is on top here, and the turn that left it.
+pub fn ink_at(print: [Layer], point: Point) -> (Text, Size)? {
+  for layer in reverse print {
+    gaps = layer.flight.gaps
+    turn = gaps.find_last_where(gap => Streak.of(gap, 1.0) is some(it) and it.covers(point))
+    return (layer.id, turn else continue)
   }
 
   none

@@ -1,5 +1,5 @@
 import vectors { vec2 }
-import ./island/impression { Gap, Shift }
+import ./island/impression { Gap, Impression, Shift }
 import ./memory/recall { perfect }
 import ./memory/spot { Spot }
 
@@ -10,12 +10,13 @@ fn crossed_over() -> Gap {
   Gap { team: :hibiscus, player, first: cousin, second: player }
 }
 
-fn flight_of(gaps: [Gap]) -> Impression {
-  Impression { number: 1, mind: perfect, gaps, average_gap: 4.0, strikers_gain: 0.0 }
+fn layer(id: Str, gaps: [Gap]) -> Layer {
+  flight = Impression { number: 1, mind: perfect, gaps, average_gap: 4.0, strikers_gain: 0.0 }
+  Layer { id, flight }
 }
 
 test "a line that swung across itself inks both halves, and not the paper beside its waist" {
-  print = [flight_of([crossed_over()])]
+  print = [layer("a", [crossed_over()])]
   for inked in [vec2(2.0, 2.0), vec2(2.0, 8.0), vec2(4.7, 0.0), vec2(2.0, -0.3)] {
     expect ink_at(print, inked) is not none
   }
@@ -28,7 +29,7 @@ test "a line that swung across itself inks both halves, and not the paper beside
 test "the latest flight and then the latest turn is on top, if it left any ink" {
   gap = crossed_over()
   exact = Gap { ..gap, player: Shift { ..gap.player, to: gap.player.from } }
-  print = [flight_of([gap]), flight_of([gap, gap, gap, exact]), flight_of([exact])]
-  expect ink_at(print, vec2(2.0, 8.0)) is some((1, 2))
+  print = [layer("a", [gap]), layer("b", [gap, gap, gap, exact]), layer("c", [exact])]
+  expect ink_at(print, vec2(2.0, 8.0)) is some(("b", 2))
   expect ink_at([], vec2(2.0, 8.0)) is none
 }

@@ -23,7 +23,7 @@ pub live choosable = picking.choosable_players(@island)
 // This changes whenever the ink of the flight under way does, and is much cheaper to compare.
 pub live wet_ink = (@island.wet_turns(), @island.mind, @island.flight?.number)
 
-pub live print_title = match (dry_ink.ids.size, @island.wet_turns()) {
+pub live print_title = match (dry_ink.layers.size, @island.wet_turns()) {
   (0, 0) => "Blank until a plane has been"
   (flights, 0) => flights.with_noun("flight")
   (flights, _) => (flights + 1).with_noun("flight")
@@ -58,7 +58,7 @@ task forget_player_who_has_left {
   choose(@chosen)
 }
 
-task count_on_from_the_print {
+task take_number_from_the_print {
   restart on dry_ink.next_number
 
   @island.renumber(dry_ink.next_number)

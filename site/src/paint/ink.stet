@@ -4,6 +4,7 @@ import ../easing { ease }
 import ../island/airfield { runway_edge }
 import ../island/impression { Gap, Impression }
 import ../island/island { Island }
+import ../layers { Layer }
 import ../memory/spot { Point }
 import ./camera { Camera }
 import ./colours
@@ -41,8 +42,8 @@ pub fn draw_paper(pen: Pen) {
   for x in -30..=30 by 12 { pen.box(vec2(F64(x), 0.0), vec2(6.0, 0.8), "#e9e3d2") }
 }
 
-pub fn draw_dry(pen: Pen, flights: [Impression]) {
-  for flight in flights { draw_flight(pen, flight) }
+pub fn draw_dry(pen: Pen, print: [Layer]) {
+  for layer in print { draw_flight(pen, layer.flight) }
 }
 
 pub fn draw_wet(pen: Pen, island: Island) {

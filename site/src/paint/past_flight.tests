@@ -3,6 +3,7 @@ import ../island/cast { name_of, shirt_of, team_of }
 import ../island/flight { Flight }
 import ../island/impression { Impression }
 import ../island/pace { expect_steps_in }
+import ../layers { Layer }
 import ../memory/recall { Mind, perfect }
 import ../testing/matches { known_flight, malia, tavita, waved_flight }
 import ../testing/models { leaned_on }
@@ -22,7 +23,9 @@ fn ink_among(marks: [Mark]) -> List<Mark> { marks.filter(it => ink.inks_of(1).ha
 fn printed(flight: Flight, turns: Size) -> List<Mark> {
   var impression = Impression(flight)
   impression.gaps.truncate(turns)
-  traced(() => ink.draw_dry(Pen { camera: ink.sheet_camera(900.0) }, [impression]))
+  traced(() => ink.draw_dry(Pen { camera: ink.sheet_camera(900.0) }, [
+    Layer { id: "a", flight: impression },
+  ]))
 }
 
 // The players whose number is written where they went back.

@@ -4,6 +4,7 @@ import ../easing { ease }
 import ../island/flight { Flight }
 import ../island/impression { Impression }
 import ../island/plane
+import ../layers { Layer }
 import ../memory/spot { Point }
 import ../shown_chain { ShownChain, ShownLink }
 import ./aircraft
@@ -17,7 +18,7 @@ import ./spotlight
 // Older ink has worn off the ground, though the print still has it.
 const flights_on_ground = 40
 
-pub fn draw_backdrop(pen: Pen, print: [Impression]) {
+pub fn draw_backdrop(pen: Pen, print: [Layer]) {
   scenery.draw_stripes(pen)
   ink.draw_dry(pen, print[max(0, print.size - flights_on_ground)..])
 

@@ -27,7 +27,7 @@ pub fn gain_text(metres: F64) -> Text {
 }
 
 pub view FlightLog() {
-  live rows = List.filled_by(dry_ink.ids.size, at => row_of(dry_ink.ids[at], dry_ink.flights[at]))
+  live rows = dry_ink.layers.map(layer => row_of(layer.id, layer.flight))
   live columns = [
     column("number", "Flight"),
     column("players", "Players", numeric: true),

@@ -1,6 +1,7 @@
 import json
 import test_tabs { BrowserTab, becomes_true, css, wait }
 import ../island/cast { name_of }
+import ../layers { Layer }
 import ../paint/colours
 import ../testing/driving {
   fly, open_flight, open_match, open_with_print, text_of, wait_for_headline,
@@ -341,7 +342,8 @@ test "bare paper opens nothing, and nor does a drag, even one that ends where it
 
 test "a click finds ink just where the canvas has some" {
   set_time_limit(120s)
-  (print, tab) = ([Impression(known_flight())], open_with_print([known_record()]))
+  print = [Layer { id: "0", flight: Impression(known_flight()) }]
+  tab = open_with_print([known_record()])
   for button in ["Pause", "Enlarge the print"] { tab.click(button) }
   var inked = 0
   for step in 0..240 {

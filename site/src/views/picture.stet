@@ -43,7 +43,7 @@ pub action save() {
 
 fn draw_print(pen: Pen) {
   ink.draw_paper(pen)
-  ink.draw_dry(pen, dry_ink.flights)
+  ink.draw_dry(pen, dry_ink.layers)
   ink.draw_wet(pen, session.island)
   ink.sign_sheet(pen, "{title}  ·  {session.print_title}")
 }

@@ -91,7 +91,7 @@ view Gallery(on.close) {
         <Sheet width={2520.0} painted={edit @painted}/>
       </div>
     </Zoomable>
-    if not dry_ink.ids.is_empty() {
+    if not dry_ink.layers.is_empty() {
       <p class="muted hint">"Click any ink, or a row below, to look back at that flight."</p>
     }
     <FlightLog/>
@@ -114,7 +114,7 @@ view Sheet(width: F64, edit painted: Size = 0, ...canvas) {
       var dried = List<Text>()
       while dry_ink.ids.starts_with(dried) {
         end = min(dried.size + flights_per_frame, dry_ink.ids.size)
-        with Surface = paper { ink.draw_dry(pen, dry_ink.flights[dried.size..end]) }
+        with Surface = paper { ink.draw_dry(pen, dry_ink.layers[dried.size..end]) }
         dried = dry_ink.ids[..end]
         @painted = end
         (wet, resets) = (session.wet_ink, graphics.resets)

@@ -39,7 +39,7 @@ pub view Stage() {
 
     await next_draw()
     blank = wipe(document.element("canvas#backdrop")) else return
-    with Surface = blank { scene.draw_backdrop(@pen, dry_ink.flights) }
+    with Surface = blank { scene.draw_backdrop(@pen, dry_ink.layers) }
   }
 
   fn animate(canvas: HTMLCanvasElement) {
