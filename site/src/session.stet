@@ -20,9 +20,6 @@ pub var speed = 1
 pub var chosen: Size? = none
 pub live choosable = picking.choosable_players(@island)
 
-// This changes whenever the ink of the flight under way does, and is much cheaper to compare.
-pub live wet_ink = (@island.wet_turns(), @island.mind, @island.flight?.number)
-
 pub live print_title = match (dry_ink.layers.size, @island.wet_turns()) {
   (0, 0) => "Blank until a plane has been"
   (flights, 0) => flights.with_noun("flight")

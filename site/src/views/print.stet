@@ -7,7 +7,9 @@ import widgets/dialog
 import ../dry_ink
 import ../graphics
 import ../lookback
+import ../memory/recall { Mind }
 import ../paint/canvas { Canvas }
+import ../paint/dry_canvas { DryCanvas }
 import ../paint/ink
 import ../paint/pen { Pen }
 import ../paint/surface { Surface }
@@ -16,7 +18,14 @@ import ./flight_log { FlightLog }
 import ./open_flight { OpenFlight }
 import ./picture
 
-const flights_per_frame = 50
+// This changes whenever the ink of the flight under way does, and is much cheaper to compare.
+data WetInkVersion { turns: Size, mind: Mind, flight_number: Int? }
+
+live wet_ink_version = WetInkVersion {
+  turns: session.island.wet_turns(),
+  mind: session.island.mind,
+  flight_number: session.island.flight?.number,
+}
 
 action ask_for_new_sheet() {
   skip if running
@@ -101,34 +110,30 @@ view Gallery(on.close) {
 // `width` is in the canvas's own pixels, which CSS then fits to the page. `painted` is how many of
 // the print's flights are on it so far.
 view Sheet(width: F64, edit painted: Size = 0, ...canvas) {
-  // A long print is slow to paint, so the dry ink builds up out of sight, and is copied from there.
   fn keep_painted(canvas: HTMLCanvasElement) {
     pen = Pen { camera: ink.sheet_camera(width) }
-    hidden = document.create_element("canvas")
-
-    // This keeps it off the GPU, where a browser may drop what's been painted.
-    _ = hidden.get_context("2d", will_read_frequently: true)
+    var dry = DryCanvas.blank(pen) else return
     loop {
-      paper = Canvas.wiped(hidden, pen.camera, 1.0) else return
-      with Surface = paper { ink.draw_paper(pen) }
-      var dried = List<Text>()
-      while dry_ink.ids.starts_with(dried) {
-        end = min(dried.size + flights_per_frame, dry_ink.ids.size)
-        with Surface = paper { ink.draw_dry(pen, dry_ink.layers[dried.size..end]) }
-        dried = dry_ink.ids[..end]
-        @painted = end
-        (wet, resets) = (session.wet_ink, graphics.resets)
-        shown = Canvas.wiped(canvas, pen.camera, 1.0) else return
-        shown.cover_with(hidden)
-        with Surface = shown { ink.draw_wet(pen, session.island) }
-        if end < dry_ink.ids.size { _ = await Window.next_frame() }
-
-        // An open flight hides the sheet, and shouldn't have to wait for the rest of it.
-        await until graphics.resets != resets
-          or (not lookback.is_open and (dry_ink.ids != dried or session.wet_ink != wet))
-      }
+      dry.paint_next_batch(dry_ink.layers)
+      @painted = dry.ids.size
+      shown = Canvas.wiped(canvas, pen.camera, 1.0) else return
+      shown.cover_with(dry.element)
+      with Surface = shown { ink.draw_wet(pen, session.island) }
+      await wait_for_more_to_paint(dry.ids)
     }
   }
 
   <canvas role="img" aria-label="The print" on.mount={await keep_painted(element)} ...></canvas>
+}
+
+// `painted` has the ids of the flights that have just been shown, under the wet ink as it is now.
+fn wait_for_more_to_paint(painted: [Text]) {
+  (wet, resets) = (@wet_ink_version, graphics.resets)
+
+  // A long print fills in at one batch a frame.
+  if painted.size < dry_ink.layers.size { _ = await Window.next_frame() }
+
+  // An open flight hides the print, and shouldn't have to wait for the rest of it.
+  await until graphics.resets != resets
+    or (not lookback.is_open and (dry_ink.ids != painted or @wet_ink_version != wet))
 }
