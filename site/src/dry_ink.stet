@@ -2,7 +2,8 @@
 import json
 import storage
 import uuid
-import ./island/impression { FlightNumber, Impression }
+import ./island/flight { FlightNumber }
+import ./island/impression { Impression }
 import ./layers { Layer }
 
 const store_name = "print"

@@ -1,5 +1,6 @@
 // The order of a print's flights, from the one that's underneath to the one on top.
-import ./island/impression { FlightNumber, Impression }
+import ./island/flight { FlightNumber }
+import ./island/impression { Impression }
 
 // A flight of the print, with the id that it's saved under, since two flights may have one number.
 pub data Layer { id: Text, flight: Impression }

@@ -1,7 +1,7 @@
 // A finished flight that someone is looking back at.
 import ./island/flight { Flight }
 import ./island/impression { Impression }
-import ./island/island { seconds_for_turn }
+import ./island/pace { seconds_for_turn }
 
 // `id` is the flight's key in the print, since two flights may have one number.
 pub type Viewing {

@@ -9,8 +9,10 @@ import ./airfield { Airfield }
 import ./cast { Crowd, role_of, team_of }
 import ./football { nearest_on_pitch, outward_from_ball }
 
+pub type FlightNumber = Int where it >= 1
+
 // `order` has the id of the player who takes each turn, and `ball` is where the ball was.
-pub data Flight { number: Int, order: List<Size>, rebuild: Rebuild, ball: Point }
+pub data Flight { number: FlightNumber, order: List<Size>, rebuild: Rebuild, ball: Point }
 
 // Each of the crowd has exactly one turn, and nobody else has any.
 pub spec fn is_one_turn_each(order: [Size], crowd: Int) -> Bool {
@@ -24,7 +26,7 @@ pub spec fn is_one_turn_each(order: [Size], crowd: Int) -> Bool {
 
 // Whoever is nearest the ball goes back first, and the match grows outward from them.
 pub fn Flight.at_siren(
-  number: Int,
+  number: FlightNumber,
   airfield: Airfield,
   crowd: Crowd,
   mind: Mind,

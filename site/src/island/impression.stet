@@ -8,7 +8,7 @@ import ../memory/recall { Mind, Quirk, Strays }
 import ../memory/spot { Spot }
 import ../memory/web { Web, anchors_are_enough }
 import ./cast { Team, team_of, villagers }
-import ./flight { Flight }
+import ./flight { Flight, FlightNumber }
 
 // Where something was at the siren, and where it was once the match had been rebuilt.
 pub data Shift is Json { from: Spot, to: Spot }
@@ -18,8 +18,6 @@ pub data Gap is Json { team: Team, player: Shift, first: Shift, second: Shift }
 
 // Who took a turn, the two things that they remembered, and how they were inclined to go wrong.
 pub data Recollection is Json { id: Size, first: Anchor, second: Anchor, quirk: Quirk }
-
-pub type FlightNumber = Int where it >= 1
 
 // There's a gap for each player, in the order of their turns.
 pub data Impression is Json {

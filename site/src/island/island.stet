@@ -1,24 +1,26 @@
 // The whole day: the match, the siren, the plane and the rebuilding, over and over.
 import random { Rng }
-import vectors { vec2 }
 import ../easing { ease }
 import ../memory/pitch
 import ../memory/rebuild { nobody_is_carried_off }
 import ../memory/recall { Mind }
 import ../memory/spot { Point, Spot }
-import ./airfield { Airfield, Figure, has_same_figures, tick }
-import ./cast { Crowd, Team }
-import ./flight { Flight, is_one_turn_each }
-import ./football { Football, station }
-import ./pace { Pace }
+import ./airfield { Airfield, has_same_figures, tick }
+import ./cast { Crowd }
+import ./flight { Flight, FlightNumber, is_one_turn_each }
+import ./football { Football }
+import ./kickoff
+import ./pace { Pace, seconds_for_turn }
 import ./plane
 import ./roadside
 import ./scatter
 
+part theorems
+
 const seconds_to_first_siren = 6.0
 const seconds_of_play = 12.0
 pub const seconds_remembering = 4.0
-pub const seconds_admiring = 5.0
+const seconds_admiring = 5.0
 
 pub type Phase = playing | remembering | scattering | waiting | returning | rebuilding | admiring
 
@@ -37,7 +39,7 @@ pub type Island {
   pub readonly flight: Flight? = none,
   pub readonly placed: Size = 0,
   // The number of the flight that's under way, or else of the next.
-  number: Int = 1,
+  number: FlightNumber = 1,
   refuges: List<Point> = [],
   rng: Rng,
 }
@@ -103,48 +105,13 @@ spec fn are_on(airfield: Airfield, order: [Size], spots: [Spot], turns: Int) -> 
   }
 }
 
-// The whole rule, said of the discs. If the sliders say perfect memory and no wishing, each player
-// of the rebuilt match is just where the siren stopped them. That it's the same flight from
-// one of these moments to the other is claimed above.
-pub proof fn everyone_returns_exactly(at_siren: Island, rebuilt: Island, id: Size) {
-  require at_siren.phase == :remembering, rebuilt.phase == :admiring, id < at_siren.crowd
-  require is_same_flight(at_siren.flight, rebuilt.flight)
-  require rebuilt.mind.sharpness == 100, rebuilt.mind.wishing == 0
-  claim identical(rebuilt.airfield.figures[id].at, at_siren.airfield.figures[id].at)
-}
-
-// Whatever the sliders say, a disc that the siren stopped on the pitch is put back on the pitch.
-pub proof fn discs_stay_on_the_pitch(rebuilt: Island, flight: Flight, turn: Size) {
-  require rebuilt.phase == :admiring, identical(rebuilt.flight, some(flight)), turn < rebuilt.crowd
-  require pitch.has(flight.rebuild.web.stood[turn])
-
-  spec spot = flight.rebuild.returned[turn]
-  claim pitch.has(spot) and identical(rebuilt.airfield.figures[flight.order[turn]].at, spot.point())
-
-  nobody_is_carried_off(flight.rebuild, turn)
-}
-
 pub fn Island.new(seed: Int, crowd: Crowd, mind: Mind) -> Island {
   var rng = random.new(seed)
 
   // Everyone wanders with time, so joining at a random moment gives each visit its own first print.
   joined_at = rng.float() * 600.0
-  airfield = Airfield(kickoff(crowd, joined_at))
+  airfield = Airfield(kickoff.figures(crowd, joined_at))
   Island { airfield, football: Football(seconds: joined_at), crowd, invited: crowd, mind, rng }
-}
-
-// The figures are in the order of their ids in the cast.
-fn kickoff(crowd: Crowd, seconds: F64) -> List<Figure> {
-  centre = vec2(0.0, 0.0)
-  people = List.filled_by(cast.villagers, id => {
-    Figure {
-      kind: :person,
-      at: if id < crowd { station(id, centre, seconds) } else { cast.seat_of(id) },
-    }
-  })
-
-  goals = Team.all.map(team => Figure { kind: :goal, at: team.own_goal() })
-  people + [Figure { kind: :ball, at: centre }] + goals + roadside.figures(seconds)
 }
 
 // Nobody joins or leaves between the siren and the restart, since others may be relying on them.
@@ -167,6 +134,14 @@ pub fn Island.change_mind(edit self, mind: Mind) {
   }
 
   if @phase is :rebuilding | :admiring { @move_runner_and_ball() }
+}
+
+// A flight's number comes from the print, and can change until play resumes.
+pub fn Island.renumber(edit self, number: FlightNumber) {
+  claim @number == number
+
+  @number = number
+  if @phase != :playing and edit @flight is some(flight) { flight.number = number }
 }
 
 pub fn Island.sound_siren(edit self) {
@@ -192,6 +167,14 @@ pub fn Island.seconds_to_siren(self) -> F64 {
   (if @flight is none { seconds_to_first_siren } else { seconds_of_play }) - @seconds
 }
 
+// How much of the present turn is done, from 0 to 1.
+pub fn Island.turn_progress(self) -> F64 { @seconds / seconds_for_turn(@placed, @crowd) }
+
+// How many players of the flight that's under way have left their ink so far.
+pub fn Island.wet_turns(self) -> Size {
+  if @phase == :playing { 0 } else { @placed }
+}
+
 // Whether the next tick ends the flight that's under way.
 pub fn Island.is_about_to_resume(self) -> Bool {
   @phase == :admiring and @seconds + tick >= seconds_admiring
@@ -201,6 +184,7 @@ pub fn Island.is_about_to_resume(self) -> Bool {
 pub fn Island.advance(edit self) {
   claim (old @phase != :playing and @phase == :playing) == old @is_about_to_resume()
 
+  is_resuming = @is_about_to_resume()
   @clock += tick
   @seconds += tick
   roadside.seat_onlookers(edit @airfield, @crowd)
@@ -221,7 +205,7 @@ pub fn Island.advance(edit self) {
       (@phase, @seconds) = (:rebuilding, 0.0)
     }
     :rebuilding => @rebuild()
-    :admiring => if @seconds >= seconds_admiring { @restart() }
+    :admiring => if is_resuming { @restart() }
   }
 }
 
@@ -231,15 +215,6 @@ fn Island.play(edit self) {
   @football.play(edit @airfield, @crowd, edit @rng)
   roadside.roam(edit @airfield, @football.seconds)
   if @seconds_to_siren() <= 0.0 { @sound_siren() }
-}
-
-// How much of the present turn is done, from 0 to 1.
-pub fn Island.turn_progress(self) -> F64 { @seconds / seconds_for_turn(@placed, @crowd) }
-
-// The first turns are slow, to show the method.
-pub fn seconds_for_turn(turn: Size, crowd: Int) -> F64 {
-  brisk = min(22.0 / F64(crowd), 1.4)
-  max(brisk, 3.0 * (0.78).powi(turn))
 }
 
 fn Island.rebuild(edit self) {
@@ -281,17 +256,4 @@ fn Island.restart(edit self) {
 
   @crowd = @invited
   (@phase, @seconds) = (:playing, 0.0)
-}
-
-// How many players of the flight that's under way have left their ink so far.
-pub fn Island.wet_turns(self) -> Size {
-  if @phase == :playing { 0 } else { @placed }
-}
-
-// A flight's number comes from the print, and can change until play resumes.
-pub fn Island.renumber(edit self, number: Int) {
-  claim @number == number
-
-  @number = number
-  if @phase != :playing and edit @flight is some(flight) { flight.number = number }
 }

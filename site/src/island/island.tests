@@ -1,18 +1,12 @@
 import math
 import ../memory/recall { perfect }
 import ../testing/matches { malia, run_until, twin_at, waved_flight }
+import ./cast { Team }
 import ./pace { expect_steps_in }
 
 const hazy = Mind { sharpness: 0, wishing: 100 }
 
 fn Island.players(self) -> List<Point> { @airfield.figures[..@crowd].map(figure => figure.at) }
-
-test "each id in the cast is a figure of the right kind" {
-  kinds = kickoff(22, 0.0).map(figure => figure.kind)
-  expect kinds.size == 49 and kinds[cast.ball] == :ball
-  expect Team.all.all(team => kinds[team.goal] == :goal)
-  expect cast.dogs.all(id => kinds[id] == :dog) and cast.bicycles.all(id => kinds[id] == :bicycle)
-}
 
 test "a perfect memory restores the players, the ball and the goals, even as newcomers run on" {
   var island = Island(3, 12, perfect)

@@ -1,4 +1,4 @@
-// How a turn's time is shared out between the arcs, the wish and any wave.
+// How long a turn takes, and how that's shared out between the arcs, the wish and any wave.
 import ../easing { ease }
 import ../memory/recall { Placement }
 import ../memory/spot { Point }
@@ -8,6 +8,12 @@ pub const crossing_reached = 0.8
 
 // A player who's waved hurries through their working in this share of the turn, and then steps in.
 const wave_begun = 0.65
+
+// The first turns are slow, to show the method.
+pub fn seconds_for_turn(turn: Size, crowd: Int) -> F64 {
+  brisk = min(22.0 / F64(crowd), 1.4)
+  max(brisk, 3.0 * (0.78).powi(turn))
+}
 
 // How far along each part of a turn is. A part begins at 0, and is done at 1.
 pub data Pace { working: F64, wish: F64, wave: F64 }

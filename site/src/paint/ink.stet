@@ -2,6 +2,7 @@
 import vectors { vec2 }
 import ../easing { ease }
 import ../island/airfield { runway_edge }
+import ../island/flight { FlightNumber }
 import ../island/impression { Gap, Impression }
 import ../island/island { Island }
 import ../layers { Layer }
@@ -25,7 +26,7 @@ const inks = [
 // The paper's size, in the island's metres.
 const sheet = vec2(84.0, 46.0)
 
-pub fn inks_of(flight_number: Int) -> List<Text> {
+pub fn inks_of(flight_number: FlightNumber) -> List<Text> {
   inks[(flight_number - 1) % inks.size].map(it => Text(it))
 }
 

@@ -6,6 +6,7 @@ import extra/zoomable { Zoomable }
 import widgets/dialog
 import ../dry_ink
 import ../graphics
+import ../island/flight { FlightNumber }
 import ../lookback
 import ../memory/recall { Mind }
 import ../paint/canvas { Canvas }
@@ -19,7 +20,7 @@ import ./open_flight { OpenFlight }
 import ./picture
 
 // This changes whenever the ink of the flight under way does, and is much cheaper to compare.
-data WetInkVersion { turns: Size, mind: Mind, flight_number: Int? }
+data WetInkVersion { turns: Size, mind: Mind, flight_number: FlightNumber? }
 
 live wet_ink_version = WetInkVersion {
   turns: session.island.wet_turns(),
