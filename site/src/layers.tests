@@ -1,7 +1,6 @@
 // A flight's number and its place in the print, as the page shows them.
 import random
 import test_tabs { BrowserTab, becomes_true, role, wait }
-import ./commentary { length }
 import ./island/flight { Flight }
 import ./island/impression { Impression }
 import ./paint/ink
@@ -13,6 +12,7 @@ import ./testing/matches { first_flight, known_flight }
 import ./testing/old_records { old_record }
 import ./testing/pixels { colour_at }
 import ./testing/records { record_of }
+import ./words/phrases { length }
 
 with test_tabs
 

@@ -1,6 +1,6 @@
-import ../testimony
 import ../testing/matches { known_flight }
 import ../testing/old_records { old_record, record_with_a_stray }
+import ../words/testimony
 import ./cast { Crowd }
 import ./island { Island }
 

@@ -7,9 +7,9 @@ import ../island/island { Island }
 import ../memory/anchor { Anchor }
 import ../memory/recall { Mind }
 import ../memory/spot { metres }
-import ../testimony
 import ../testing/matches { malia, twin_at, waved_flight }
 import ../testing/models { leaned_on, leans_on }
+import ../words/testimony
 import ./camera { Camera }
 import ./tracing { Mark, are_together, expect_two_steps, picture }
 

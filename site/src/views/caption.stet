@@ -1,5 +1,5 @@
 // The commentary and the score, which are written across the lagoon.
-import ../commentary
+import ../words/commentary
 import ../island/cast { Team }
 import ../session
 

@@ -3,7 +3,7 @@ import icons { Icon }
 import ../island/cast { Team, name_of, role_of, shirt_of, team_of }
 import ../island/flight { Flight }
 import ../session
-import ../testimony { Link }
+import ../words/testimony { Link }
 
 pub view ChainCard() {
   // On a phone, a choice moves the card, so the window follows it.

@@ -1,11 +1,11 @@
 import test_tabs { BrowserTab, css, wait }
 import vectors { vec2 }
-import ../commentary { length }
 import ../memory/spot { Point }
 import ../testing/driving { open_match, pause_level_with, text_of, wait_for_headline }
 import ../testing/matches { run_until, twin_at }
 import ../testing/models { leaned_on, leans_on }
 import ../testing/pixels { click_at, pixel_at }
+import ../words/phrases { length }
 
 with test_tabs
 

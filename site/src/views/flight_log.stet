@@ -1,11 +1,12 @@
 // The figures for each finished flight in the print.
 import fields
 import extra/data_table { column }
-import ../commentary { length }
 import ../dry_ink
 import ../island/impression { Impression }
 import ../lookback
+import ../words/statistics { Statistic }
 
+// The table sorts by these. Each field after `number` has the name of its Statistic.
 data Row { id: Text, number: Int, players: Int, sharpness: Int, wishing: Int, gap: F64, gain: F64 }
 Row is fields.Fields
 
@@ -21,21 +22,10 @@ fn row_of(id: Str, flight: Impression) -> Row {
   }
 }
 
-pub fn gain_text(metres: F64) -> Text {
-  if metres == 0.0 { return "no nearer" }
-  if metres > 0.0 { "{length(metres)} nearer" } else { "{length(-metres)} further" }
-}
-
 pub view FlightLog() {
   live rows = dry_ink.layers.map(layer => row_of(layer.id, layer.flight))
-  live columns = [
-    column("number", "Flight"),
-    column("players", "Players", numeric: true),
-    column("sharpness", "Memory", numeric: true),
-    column("wishing", "Wishing", numeric: true),
-    column("gap", "Average gap", numeric: true),
-    column("gain", "Strikers to goal", numeric: true),
-  ]
+  live columns = [column("number", "Flight")]
+    + Statistic.all.map(statistic => column(statistic.name, statistic.label, numeric: true))
   live log = data_table.table(@rows, row => row.id, @columns, is_paged: false)
 
   <data_table.Table
@@ -46,18 +36,12 @@ pub view FlightLog() {
     style.max-height="20rem"
   >
     view cell(row, field) {
-      match field {
-        "number" => <button class="link row-link" on.click={lookback.open(row.id)}>
+      match Statistic.from_name(field) {
+        some(statistic) => if dry_ink.flight(row.id) is some(flight) { "{statistic.text(flight)}" }
+        none => <button class="link row-link" on.click={lookback.open(row.id)}>
           "Flight {row.number}"
         </button>
-        "sharpness" => "{row.sharpness}%"
-        "wishing" => "{row.wishing}%"
-        "gap" => "{length(row.gap)}"
-        "gain" => "{gain_text(row.gain)}"
-        else => "{@log.cell_text(row, field)}"
       }
     }
   </data_table.Table>
 }
-
-expect [2.0, 0.0, -0.5].map(it => gain_text(it)) == ["2.0 m nearer", "no nearer", "50 cm further"]

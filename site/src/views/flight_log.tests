@@ -1,7 +1,7 @@
 import math
 import test_tabs { css }
 import vectors { vec2 }
-import ../testing/driving { fly, open_match, open_with_print }
+import ../testing/driving { fly, open_match, open_with_print, text_of }
 import ../testing/matches { first_flight, twin_at }
 import ../testing/records { record_of }
 
@@ -28,6 +28,8 @@ test "the log has each flight's settings and figures" {
     (before.at(id) - vec2(x, 0.0)).length() - (after.at(id) - vec2(x, 0.0)).length()
   }) / 6.0
 
+  expect text_of(tab, "thead button")
+    == "Flight | Players | Memory | Wishing | Average gap | Strikers to goal"
   expect tab.texts(css("tbody tr", showing: "%")) == [
     "Flight 1 22 70% 30% {gap.to_fixed(1)} m {gain.to_fixed(1)} m nearer",
     "Flight 2 8 100% 0% 0 cm no nearer",

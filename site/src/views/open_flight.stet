@@ -4,7 +4,6 @@ import icons { Icon }
 import vectors { vec2 }
 import extra/zoomable { Zoom, Zoomable }
 import widgets/dialog
-import ../commentary { length, replay_caption }
 import ../graphics
 import ../island/impression { Impression }
 import ../lookback
@@ -16,8 +15,9 @@ import ../paint/past_flight
 import ../paint/surface { Surface }
 import ../picking
 import ../viewing { Viewing }
+import ../words/commentary { replay_caption }
+import ../words/statistics { Statistic }
 import ./chain { Chain, PlayerPicker, StepsKey }
-import ./flight_log { gain_text }
 import ./picture
 
 // However far the paper is zoomed, its canvas has no more pixels across than this.
@@ -53,7 +53,7 @@ pub view OpenFlight(viewing: Viewing) {
           <Icon name={icons.download}/><span class="wide-only">"Save picture"</span>
         </button>
       </header>
-      <Figures flight={viewing.impression}/>
+      <Statistics flight={viewing.impression}/>
       <Paper viewing={viewing}/>
       <Replay viewing={viewing}/>
       <Words viewing={viewing}/>
@@ -65,13 +65,11 @@ view Neighbour(id: Text?, label: Str) {
   <button disabled={id is none} on.click={lookback.open(id else return)}>{label}</button>
 }
 
-view Figures(flight: Impression) {
+view Statistics(flight: Impression) {
   <dl class="figures">
-    <div><dt>"Players"</dt><dd>{flight.gaps.size}</dd></div>
-    <div><dt>"Memory"</dt><dd>"{flight.mind.sharpness}%"</dd></div>
-    <div><dt>"Wishing"</dt><dd>"{flight.mind.wishing}%"</dd></div>
-    <div><dt>"Average gap"</dt><dd>{length(flight.average_gap)}</dd></div>
-    <div><dt>"Strikers to goal"</dt><dd>{gain_text(flight.strikers_gain)}</dd></div>
+    for statistic in Statistic.all {
+      <div><dt>{statistic.label}</dt><dd>{statistic.text(flight)}</dd></div>
+    }
   </dl>
 }
 

@@ -32,6 +32,8 @@ test "after a reload, a flight opens as it was, whatever the sliders say" {
     tab.type("Wishful thinking", "100")
     open_flight(tab, 1)
     expect figures(tab) == "Flight 1 | 22 | 70% | 30% | 1.1 m | 51 cm nearer"
+    expect text_of(tab, ".figures dt")
+      == "Players | Memory | Wishing | Average gap | Strikers to goal"
     expect tab.count(css(".not-kept")) == 0
     tab.type(picker, "6 Malia")
     expect told(tab, ".chain button") == ["Malia", "Kelese", "Alopua", "Sione", "Tala", "Lupe"]

@@ -1,12 +1,12 @@
 import math
 import vectors { vec2 }
-import ./island/cast { Crowd, Team }
-import ./memory/rebuild { Rebuild }
-import ./memory/recall { Mind, Quirk, Slip }
-import ./memory/spot { Spot }
-import ./memory/web { Web }
-import ./testing/by_hand { small_flight }
-import ./testing/matches { run_until, twin_at }
+import ../island/cast { Crowd, Team }
+import ../memory/rebuild { Rebuild }
+import ../memory/recall { Mind, Quirk, Slip }
+import ../memory/spot { Spot }
+import ../memory/web { Web }
+import ../testing/by_hand { small_flight }
+import ../testing/matches { run_until, twin_at }
 
 test "the verdict averages the gaps over everyone, and the gain over the strikers alone" {
   expect small_flight().average_gap() == 3.25

@@ -1,13 +1,13 @@
 // A player's chain of memories, in words.
-import ./commentary { anchor_name, length }
-import ./island/cast { name_of }
-import ./island/flight { Flight }
-import ./memory/anchor { Anchor }
-import ./memory/blame
-import ./memory/chain { chain }
-import ./memory/compass { Squared }
-import ./memory/recall { Placement }
-import ./memory/spot { metres }
+import ../island/cast { name_of }
+import ../island/flight { Flight }
+import ../memory/anchor { Anchor }
+import ../memory/blame
+import ../memory/chain { chain }
+import ../memory/compass { Squared }
+import ../memory/recall { Placement }
+import ../memory/spot { metres }
+import ./phrases { anchor_name, length }
 
 const ties = ["cousin", "neighbour", "cousin", "friend", "in-law"]
 

@@ -1,12 +1,12 @@
 import random
-import ./island/cast { name_of }
-import ./memory/rebuild { Rebuild }
-import ./memory/recall { Mind, Quirk }
-import ./memory/spot { Spot }
-import ./memory/web { Web }
-import ./testing/by_hand { small_flight }
-import ./testing/matches { first_flight, known_flight, malia, tavita, waved_flight }
-import ./testing/models { leaned_on }
+import ../island/cast { name_of }
+import ../memory/rebuild { Rebuild }
+import ../memory/recall { Mind, Quirk }
+import ../memory/spot { Spot }
+import ../memory/web { Web }
+import ../testing/by_hand { small_flight }
+import ../testing/matches { first_flight, known_flight, malia, tavita, waved_flight }
+import ../testing/models { leaned_on }
 
 test "a link tells the true distances, the recalled ones and the gap" {
   expect links(small_flight(), 2, 3) == [

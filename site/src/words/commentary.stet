@@ -1,10 +1,10 @@
 // What the caption says is going on.
-import ./island/airfield { Airfield, Kind }
-import ./island/cast { name_of }
-import ./island/flight { Flight }
-import ./island/island { Island }
-import ./island/plane
-import ./memory/anchor { Anchor }
+import ../island/airfield { Airfield, Kind }
+import ../island/cast { name_of }
+import ../island/flight { Flight }
+import ../island/island { Island }
+import ../island/plane
+import ./phrases { anchor_name, length }
 
 const remembering = "Each player remembers their place by two things nearby."
 
@@ -95,17 +95,3 @@ fn verdict(flight: Flight) -> Text {
   way = if gain >= 0.0 { "nearer" } else { "further from" }
   "On average, players are {length(flight.average_gap())} out, and strikers {length(gain.abs())} {way} the goal."
 }
-
-pub fn anchor_name(flight: Flight, anchor: Anchor) -> Text {
-  match anchor {
-    :landmark(landmark) => landmark.label
-    :player(turn) => name_of(flight.order[turn])
-  }
-}
-
-// Short lengths are in centimetres, so that a small error isn't rounded away.
-pub fn length(metres: F64) -> Text {
-  if metres < 0.995 { "{(metres * 100.0).to_fixed(0)} cm" } else { "{metres.to_fixed(1)} m" }
-}
-
-expect [0.01, 0.99, 0.996, 12.34].map(it => length(it)) == ["1 cm", "99 cm", "1.0 m", "12.3 m"]
