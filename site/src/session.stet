@@ -4,10 +4,11 @@ import ./dry_ink
 import ./lookback
 import ./picking
 import ./island/airfield { tick }
+import ./island/cast { Crowd }
 import ./island/impression { Impression }
 import ./island/island { Island }
 import ./memory/recall { Mind, Percent }
-import ./island/cast { Crowd }
+import ./words/titles
 
 // A hidden tab gets no frames, and the island waits for it instead of leaping ahead.
 const longest_frame_ms = 250.0
@@ -20,11 +21,7 @@ pub var speed = 1
 pub var chosen: Size? = none
 pub live choosable = picking.choosable_players(@island)
 
-pub live print_title = match (dry_ink.layers.size, @island.wet_turns()) {
-  (0, 0) => "Blank until a plane has been"
-  (flights, 0) => flights.with_noun("flight")
-  (flights, _) => (flights + 1).with_noun("flight")
-}
+pub live print_title = titles.of_print(dry_ink.layers.size, @island)
 
 // An address such as /?match=7 plays the same match every time.
 fn seed() -> Int { router.query("match")?.to_int() else Random.below(1_000_000) }

@@ -76,18 +76,7 @@ view Steps() {
 pub view Chain(flight: Flight?, placed: Size, id: Size, on.choose: Size) {
   live links = flight.map(it => testimony.links(it, placed, id)) else []
 
-  <p class="summary">
-    match flight?.number {
-      none => "{name_of(id)} has nothing to remember until the siren goes."
-      some(number)
-        if @links.is_empty() => "{name_of(id)} joined after flight {number}, and wasn't placed from memory."
-      some(number)
-        if @links.size == 1 => "For flight {number}, {name_of(id)} relies on landmarks alone."
-      some(
-        number
-      ) => "For flight {number}, {name_of(id)}'s place hangs on {@links.size} players' memories, latest first."
-    }
-  </p>
+  <p class="summary">{testimony.summary(flight, id, @links.size)}</p>
   if @links.any(link => link.moved is not none) {
     <p class="caveat">
       // In a long chain, the mark itself may be far out of sight.
@@ -113,8 +102,11 @@ view LinkRow(link: Link, on.choose) {
     <ul class="key">
       <li class="first">{link.first}</li>
       <li class="second">{link.second}</li>
-      for note in link.notes { <li class="note">{note}</li> }
-      if link.waved is some(waved) { <li class="wave">{waved}</li> }
+      for note in link.notes {
+        <li class={if note.kind == :wave { "wave" } else { "note" }}>
+          {note.text}
+        </li>
+      }
     </ul>
     if link.moved is some(moved) {
       <p class="blame">

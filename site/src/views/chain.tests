@@ -35,7 +35,7 @@ test "clicking each player lists exactly those whose memories placed them, on a 
     told = testimony.links(flight, 22, id)
     expect tab.texts(css(".outcome")) == told.map(link => link.outcome)
     expect tab.texts(css(".chain .key li"))
-      == told.flat_map(link => [link.first, link.second] + link.notes)
+      == told.flat_map(link => [link.first, link.second] + link.notes.map(note => note.text))
   }
 }
 

@@ -2,33 +2,14 @@
 import icons { Icon }
 import ../island/cast { smallest_crowd, villagers }
 import ../session
+import ../words/hints { crowd_hint, sharpness_hint, wishing_hint }
 import ./sound { SoundButton }
 
 const speeds = [1, 3, 10]
 
-table sharpness_hint(percent: Int) -> Str {
-  100     => "Perfect, to the centimetre"
-  85..=99 => "Sharp as coral"
-  55..=84 => "Give or take a stride"
-  25..=54 => "Somewhere around here"
-  else    => "Was there a match?"
-}
-
-table wishing_hint(percent: Int) -> Str {
-  0       => "Honest to a fault"
-  1..=39  => "A hopeful shuffle"
-  40..=74 => "Surely I was further up"
-  else    => "I was through on goal"
-}
-
 pub view Controls() {
   live mind = session.island.mind
   live invited = session.island.invited
-  live sides = if @invited == session.island.crowd {
-    "{(@invited + 1) / 2} against {@invited / 2}"
-  } else {
-    "Once play resumes"
-  }
 
   <div class="controls">
     <Slider
@@ -37,7 +18,7 @@ pub view Controls() {
       least={smallest_crowd}
       most={villagers}
       unit=" players"
-      hint={@sides}
+      hint={crowd_hint(@invited, session.island.crowd)}
       on.slide={session.invite(value)}
     />
     <Slider

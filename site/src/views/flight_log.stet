@@ -2,12 +2,23 @@
 import fields
 import extra/data_table { column }
 import ../dry_ink
+import ../island/flight { FlightNumber }
 import ../island/impression { Impression }
 import ../lookback
 import ../words/statistics { Statistic }
+import ../words/titles
 
 // The table sorts by these. Each field after `number` has the name of its Statistic.
-data Row { id: Text, number: Int, players: Int, sharpness: Int, wishing: Int, gap: F64, gain: F64 }
+data Row {
+  id: Text,
+  number: FlightNumber,
+  players: Int,
+  sharpness: Int,
+  wishing: Int,
+  gap: F64,
+  gain: F64,
+}
+
 Row is fields.Fields
 
 fn row_of(id: Str, flight: Impression) -> Row {
@@ -39,7 +50,7 @@ pub view FlightLog() {
       match Statistic.from_name(field) {
         some(statistic) => if dry_ink.flight(row.id) is some(flight) { "{statistic.text(flight)}" }
         none => <button class="link row-link" on.click={lookback.open(row.id)}>
-          "Flight {row.number}"
+          {titles.of_flight(row.number)}
         </button>
       }
     }

@@ -17,6 +17,7 @@ import ../picking
 import ../viewing { Viewing }
 import ../words/commentary { replay_caption }
 import ../words/statistics { Statistic }
+import ../words/titles
 import ./chain { Chain, PlayerPicker, StepsKey }
 import ./picture
 
@@ -38,7 +39,7 @@ pub view OpenFlight(viewing: Viewing) {
   // Nothing that's done here changes the print.
   claim never uses Storage
 
-  live title = "Flight {viewing.impression.number}"
+  live title = titles.of_flight(viewing.impression.number)
 
   <dialog.Dialog class="open-flight" aria-label={@title} on.close={lookback.close()}>
     <div class="layout">

@@ -3,9 +3,7 @@ import test_tabs { BrowserTab, becomes_true, css, wait }
 import ../island/cast { name_of }
 import ../layers { Layer }
 import ../paint/colours
-import ../testing/driving {
-  fly, open_flight, open_match, open_with_print, text_of, wait_for_headline,
-}
+import ../testing/driving { fly, open_flight, open_match, open_with_print, text_of, wait_for_headline }
 import ../testing/matches { known_flight, waved_flight }
 import ../testing/old_records { old_record, record_with_a_stray }
 import ../testing/pixels { camera_of, click_at, colour_at, pixel_at }

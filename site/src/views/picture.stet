@@ -2,6 +2,8 @@
 import browser
 import widgets/toasts
 import ../dry_ink
+import ../island/island { Island }
+import ../layers { Layer }
 import ../lookback
 import ../paint/camera { Camera }
 import ../paint/canvas { Canvas }
@@ -11,12 +13,11 @@ import ../paint/pen { Pen }
 import ../paint/surface { Surface }
 import ../session
 import ../viewing { Viewing }
+import ../words/titles
 
 // It's laid out as on a screen this wide, which sets the size of the names, but has more pixels.
 const width = 1120.0
 const density = 3.0
-
-const title = "Where We Were Standing  ·  Funafuti"
 
 pub action save() {
   skip if running
@@ -29,7 +30,7 @@ pub action save() {
       with Surface = blank { draw_flight(camera, viewing) }
       name += "-flight-{viewing.impression.number}"
     } else {
-      with Surface = blank { draw_print(Pen { camera }) }
+      with Surface = blank { draw_print(camera, dry_ink.layers, session.island) }
     }
 
     if await canvas.blob("image/png") is some(picture) {
@@ -41,15 +42,16 @@ pub action save() {
   toasts.show("This browser couldn't make the picture.", kind: :error)
 }
 
-fn draw_print(pen: Pen) {
+fn draw_print(camera: Camera, print: [Layer], island: Island) {
+  pen = Pen { camera }
   ink.draw_paper(pen)
-  ink.draw_dry(pen, dry_ink.layers)
-  ink.draw_wet(pen, session.island)
-  ink.sign_sheet(pen, "{title}  ·  {session.print_title}")
+  ink.draw_dry(pen, print)
+  ink.draw_wet(pen, island)
+  ink.sign_sheet(pen, titles.signature(titles.of_print(print.size, island)))
 }
 
 fn draw_flight(camera: Camera, viewing: Viewing) {
   pen = past_flight.pen_for(camera)
   past_flight.draw(pen, viewing)
-  ink.sign_sheet(pen, "{title}  ·  Flight {viewing.impression.number}")
+  ink.sign_sheet(pen, titles.signature(titles.of_flight(viewing.impression.number)))
 }

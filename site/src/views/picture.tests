@@ -1,10 +1,11 @@
 import test_tabs { becomes_true }
 import ../island/impression { Impression }
+import ../island/island { Phase }
 import ../paint/tracing { Tracing, traced }
 import ../testing/driving {
   open_flight, open_match, open_with_print, save_picture, set_quick_controls, wait_for_headline,
 }
-import ../testing/matches { known_flight, malia }
+import ../testing/matches { known_flight, malia, run_until, twin_at }
 import ../testing/records { known_record, record_with_crowd }
 
 test "a flight's picture is what's shown, signed with its number" with Surface = Tracing() {
@@ -17,6 +18,26 @@ test "a flight's picture is what's shown, signed with its number" with Surface =
   expect saved[..shown.size] == shown
   expect saved[shown.size..].map(mark => mark.form)
     == [:text("Where We Were Standing  ·  Funafuti  ·  Flight 12")]
+}
+
+test "the print's picture is signed with its flights, wet ink included" with Surface = Tracing() {
+  var island = twin_at(:playing, seed: 11), print = List<Layer>()
+  for (phase, ending) in [
+    (Phase.playing, "Blank until a plane has been"),
+    (:admiring, "1 flight"),
+    (:playing, "1 flight"),
+    (:admiring, "2 flights"),
+    (:playing, "2 flights"),
+    (:admiring, "3 flights"),
+  ] {
+    run_until(edit island, phase)
+    if phase == :playing and island.flight is some(flight) {
+      print.push(Layer { id: "{print.size}", flight: Impression(flight) })
+    }
+
+    marks = traced(() => draw_print(ink.sheet_camera(width), print, island))
+    expect marks.last()?.form == :text("Where We Were Standing  ·  Funafuti  ·  {ending}")
+  }
 }
 
 test "the print is saved as a large picture" with test_tabs {

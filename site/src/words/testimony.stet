@@ -11,14 +11,17 @@ import ./phrases { anchor_name, length }
 
 const ties = ["cousin", "neighbour", "cousin", "friend", "in-law"]
 
+// What happened to a player besides their two slips. A link has its notes in this order.
+pub type NoteKind = made_do | wish | wave
+pub data Note { key kind: NoteKind, text: Text }
+
 // One player's part in a chain. `first` and `second` tell of the two things that they remember.
 pub data Link {
   key id: Size,
   outcome: Text,
   first: Text,
   second: Text,
-  notes: List<Text> = [],
-  waved: Text? = none,
+  notes: List<Note> = [],
   // What this link did to the chosen player, which isn't told until that player is back.
   moved: Text? = none,
   mattered_most: Bool = false,
@@ -44,6 +47,18 @@ pub fn links(flight: Flight, placed: Size, id: Size) -> List<Link> {
   })
 }
 
+// The line above a player's chain, which has this many links.
+pub fn summary(flight: Flight?, id: Size, link_count: Size) -> Text {
+  name = name_of(id)
+  number = flight?.number else return "{name} has nothing to remember until the siren goes."
+  match link_count {
+    0 => "{name} joined after flight {number}, and wasn't placed from memory."
+    1 => "For flight {number}, {name} relies on landmarks alone."
+    else =>
+      "For flight {number}, {name}'s place hangs on {link_count} players' memories, latest first."
+  }
+}
+
 fn while_waiting(flight: Flight, turn: Size) -> Link {
   (id, memory) = (flight.order[turn], flight.rebuild.web.memories[turn])
   Link {
@@ -60,18 +75,27 @@ fn once_back(flight: Flight, turn: Size) -> Link {
   link.outcome = if gap == 0.0 { "exactly right" } else { "{length(gap)} out" }
   link.first += ", recalls {length(metres(placement.recalled.to_first))}"
   link.second += ", recalls {length(metres(placement.recalled.to_second))}"
-  if not is_on_both_arcs(placement) { link.notes.push("Found no place on both arcs, and made do") }
+  link.notes = notes_on(placement)
+  link
+}
+
+fn notes_on(placement: Placement) -> List<Note> {
+  var notes = List<Note>()
+  if not is_on_both_arcs(placement) {
+    notes.push(Note { kind: :made_do, text: "Found no place on both arcs, and made do" })
+  }
+
   if placement.wished != placement.crossed {
-    link.notes.push(
-      "Wished {length(placement.crossed.metres_to(placement.wished))} toward the goal"
-    )
+    step = length(placement.crossed.metres_to(placement.wished))
+    notes.push(Note { kind: :wish, text: "Wished {step} toward the goal" })
   }
 
   if placement.is_waved() {
-    link.waved = "Waved {length(placement.wished.metres_to(placement.spot))} onto the pitch"
+    step = length(placement.wished.metres_to(placement.spot))
+    notes.push(Note { kind: :wave, text: "Waved {step} onto the pitch" })
   }
 
-  link
+  notes
 }
 
 fn bearing(flight: Flight, id: Size, anchor: Anchor, distance: Squared) -> Text {

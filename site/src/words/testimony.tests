@@ -8,6 +8,8 @@ import ../testing/by_hand { small_flight }
 import ../testing/matches { first_flight, known_flight, malia, tavita, waved_flight }
 import ../testing/models { leaned_on }
 
+const made_do = Note { kind: :made_do, text: "Found no place on both arcs, and made do" }
+
 test "a link tells the true distances, the recalled ones and the gap" {
   expect links(small_flight(), 2, 3) == [
     Link {
@@ -22,7 +24,8 @@ test "a link tells the true distances, the recalled ones and the gap" {
 }
 
 test "a link owns up to a wish" {
-  expect links(small_flight(), 1, 4)[0].notes == ["Wished 3.0 m toward the goal"]
+  expect links(small_flight(), 1, 4)[0].notes
+    == [Note { kind: :wish, text: "Wished 3.0 m toward the goal" }]
 }
 
 test "nothing is given away before a player's turn" {
@@ -36,7 +39,7 @@ test "a link says so when its arcs are too short to meet" {
   flight.rebuild = Rebuild(flight.rebuild.web, quirks, flight.rebuild.mind)
   link = links(flight, 2, 3)[0]
   expect link.first.ends_with("recalls 5.0 m") and link.second.ends_with("recalls 6.0 m")
-  expect link.notes == ["Found no place on both arcs, and made do"]
+  expect link.notes == [made_do]
 }
 
 test "each link says how far it moved the chosen player, and only the largest is marked" {
@@ -60,16 +63,18 @@ test "no move is told until the chosen player is back" {
 
 test "a link gives the wish and the wave each alone, once its player is back" {
   waiting = links(waved_flight(), 9, malia)[0]
-  expect waiting.outcome == "not back yet" and waiting.waved is none
+  expect waiting.outcome == "not back yet" and waiting.notes == []
   back = links(waved_flight(), 10, malia)[0]
-  expect back.notes == ["Wished 2.7 m toward the goal"]
-  expect back.waved == "Waved 1.3 m onto the pitch"
+  expect back.notes == [
+    Note { kind: :wish, text: "Wished 2.7 m toward the goal" },
+    Note { kind: :wave, text: "Waved 1.3 m onto the pitch" },
+  ]
 }
 
 test "a keeper who's waved out of the net has neither wished nor made do" {
   losa = links(first_flight(49), 22, 1)[0]
-  expect losa.outcome == "2.7 m out" and losa.notes == []
-  expect losa.waved == "Waved 1.2 m onto the pitch"
+  expect losa.outcome == "2.7 m out"
+  expect losa.notes == [Note { kind: :wave, text: "Waved 1.2 m onto the pitch" }]
 }
 
 type Arcs = cross | miss | cross_off_the_ground | too_close_to_call
@@ -116,8 +121,8 @@ test "a player makes do just when their arcs miss, or cross off the ground" {
     flight = strewn_flight(seed, Mind { sharpness: seed * 5, wishing: 30 })
     for turn, id in flight.order {
       arcs = judge(flight.rebuild.placement(turn))
-      made_do = links(flight, 40, id)[0].notes.has("Found no place on both arcs, and made do")
-      expect arcs == :too_close_to_call or made_do == (arcs != :cross)
+      has_made_do = links(flight, 40, id)[0].notes.has(made_do)
+      expect arcs == :too_close_to_call or has_made_do == (arcs != :cross)
       seen.push(arcs)
     }
   }
