@@ -7,8 +7,8 @@
   --ocean: #123f8c;
   --lagoon: #5fd6c8;
   --sand: #f6e7c1;
-  --paper: #fbf5e6;
-  --sheet: #fffdf7;
+  --cream: #fbf5e6;
+  --paper: #fffdf7;
   --night: #14162a;
   --coral: #ff5d6c;
   --gold: #ffd23f;
@@ -26,7 +26,7 @@ main {
   display: grid;
   grid-template: minmax(0, 1fr) / minmax(0, 1fr) clamp(19rem, 28vw, 30rem);
   height: max(100dvh, 36rem);
-  background: var(--paper);
+  background: var(--cream);
   color: var(--night);
 }
 
@@ -58,7 +58,7 @@ h2 { font: italic 400 1.45rem / 1.2 var(--font-heading) }
   gap: 0.25rem 1.5rem;
   padding: 0.9rem var(--margin) 0.5rem;
   background: var(--ocean);
-  color: var(--paper);
+  color: var(--cream);
 
   h1 { font: italic 400 clamp(1.7rem, 3vw, 2.8rem) / 1.1 var(--font-heading) }
   p { max-width: 24rem; font-size: 0.8rem; line-height: 1.35; color: #cfe0ff }

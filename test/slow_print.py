@@ -16,7 +16,7 @@ def play_on_from_the_verdict(tab):
 
 
 def click_ink(tab, spot):
-    """Clicks a spot on the enlarged print, and gives its colour. See sheet_camera in ink.stet."""
+    """Clicks a spot on the enlarged print, and gives its colour. See camera_for_width in ink.stet."""
     x, y = 0.5 + spot["x"] / 8400, 0.5 + (spot["y"] - 150) / 4600
     colour, left, top = tab.run(f"""{{
         const canvas = document.querySelector(".gallery canvas"), box = canvas.getBoundingClientRect()

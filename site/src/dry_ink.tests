@@ -2,7 +2,10 @@
 import random
 import test_tabs { BrowserTab, becomes_true, css, wait }
 import ./island/impression { Impression }
-import ./testing/driving { fly, fly_at, logged_numbers, open_match, read_log, set_quick_controls, start_new_sheet, text_of, wait_for_flights, wait_for_headline }
+import ./testing/driving {
+  fly, fly_at, logged_numbers, open_match, read_log, set_quick_controls, start_new_sheet, text_of,
+  wait_for_flights, wait_for_headline,
+}
 import ./testing/matches { known_flight }
 import ./testing/old_records { old_record }
 import ./testing/records { record_of }

@@ -4,7 +4,10 @@ import test_tabs { BrowserTab, becomes_true, role, wait }
 import ./island/flight { Flight }
 import ./island/impression { Impression }
 import ./paint/ink
-import ./testing/driving { fly, fly_at, logged_numbers, open_match, read_log, set_quick_controls, start_new_sheet, text_of, wait_for_flights, wait_for_headline }
+import ./testing/driving {
+  fly, fly_at, logged_numbers, open_match, read_log, set_quick_controls, start_new_sheet, text_of,
+  wait_for_flights, wait_for_headline,
+}
 import ./testing/matches { first_flight, known_flight }
 import ./testing/old_records { old_record }
 import ./testing/pixels { colour_at }

@@ -18,12 +18,14 @@ pub fn sight(from: Spot, first: Spot, second: Spot) -> Sighting {
   Sighting {
     to_first: first.squared_distance(from),
     to_second: second.squared_distance(from),
-    is_clockwise: turn(first, second, from) >= 0,
+    is_clockwise: doubled_area(first, second, from) >= 0,
   }
 }
 
 // Twice the area of the triangle, which is negative if its corners go anticlockwise.
-fn turn(a: Spot, b: Spot, c: Spot) -> Int { (b.x - a.x) * (c.y - a.y) - (b.y - a.y) * (c.x - a.x) }
+fn doubled_area(a: Spot, b: Spot, c: Spot) -> Int {
+  (b.x - a.x) * (c.y - a.y) - (b.y - a.y) * (c.x - a.x)
+}
 
 // How far a place is along the line from one thing to another, and how far across it. Both are
 // multiplied by twice that line's length, which keeps them whole.

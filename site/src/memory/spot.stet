@@ -4,11 +4,11 @@ import json { Json }
 import vectors { Vec2, vec2 }
 
 // x runs along the runway, and y across it toward the lagoon. The ground takes in both verges.
-const half_length = 4000
-const half_width = 1950
+const ground_half_length = 4000
+const ground_half_width = 1950
 
-pub type Along = Int where -half_length <= it <= half_length
-pub type Across = Int where -half_width <= it <= half_width
+pub type Along = Int where -ground_half_length <= it <= ground_half_length
+pub type Across = Int where -ground_half_width <= it <= ground_half_width
 pub data Spot is Json { x: Along, y: Across }
 
 // A position in metres, for things that move smoothly.
@@ -20,7 +20,10 @@ pub fn Spot.nearest(x: Int, y: Int) -> Spot {
     (result.x - x).abs() <= (other.x - x).abs() and (result.y - y).abs() <= (other.y - y).abs()
   }
 
-  Spot { x: x.clamp(-half_length, half_length), y: y.clamp(-half_width, half_width) }
+  Spot {
+    x: x.clamp(-ground_half_length, ground_half_length),
+    y: y.clamp(-ground_half_width, ground_half_width),
+  }
 }
 
 pub fn Spot.under(point: Point) -> Spot {

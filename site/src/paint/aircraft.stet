@@ -52,7 +52,7 @@ fn draw_body(pen: Pen, clock: F64) {
     pen.shape(wingtip.map(corner => corner * mirror), colours.coral)
     pen.shape(tailplane.map(corner => corner * mirror), colours.lagoon)
     blade = 1.2 + 0.6 * (clock * 47.0).sin()
-    pen.faded(0.7, () => pen.oval(vec2(4.4, 3.8) * mirror, vec2(0.14, blade), colours.paper))
+    pen.faded(0.7, () => pen.oval(vec2(4.4, 3.8) * mirror, vec2(0.14, blade), colours.cream))
   }
 
   pen.line([vec2(-0.1, 0.0), vec2(2.5, 0.0)], 0.2, "white")

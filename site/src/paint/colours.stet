@@ -10,8 +10,8 @@ pub const tarmac = "#25283d"
 pub const road = "#c9bc9d"
 pub const shallows = "#a5efdc"
 pub const lagoon = "#5fd6c8"
-pub const paper = "#fbf5e6"
-pub const sheet = "#fffdf7"
+pub const cream = "#fbf5e6"
+pub const paper = "#fffdf7"
 pub const night = "#14162a"
 pub const graphite = "#5d6078"
 pub const shadow = "rgb(8 10 30 / 0.3)"
@@ -31,5 +31,5 @@ pub table shirt(team: Team) -> Str {
 // name.
 pub table Ground | first: Str | second: Str | plain: Str | landmark: Str | edge: Str {
   island         | sky        | lilac       | "white"    | shallows      | night
-  print          | "#0873b8"  | "#8a2fd0"   | night      | leaf          | sheet
+  print          | "#0873b8"  | "#8a2fd0"   | night      | leaf          | paper
 }

@@ -36,7 +36,7 @@ fn draw_snore(pen: Pen, clock: F64) {
   for lag in [0.0, 0.5] {
     age = (clock * 0.4 + lag).floor_mod(1.0)
     at = napping_place + vec2(0.8 + age, -0.8 - age * 1.6)
-    pen.faded(1.0 - age, () => pen.write("z", at, 0.8 + age * 0.7, colours.paper))
+    pen.faded(1.0 - age, () => pen.write("z", at, 0.8 + age * 0.7, colours.cream))
   }
 }
 
@@ -52,7 +52,7 @@ pub fn draw_shirt(pen: Pen, team: Team, at: Point) {
 
 fn draw_onlooker(pen: Pen, id: Size, at: Point) {
   pen.disc(at + vec2(0.12, 0.16), 0.65, colours.shadow)
-  pen.disc(at, 0.65, [colours.paper, colours.shallows, colours.sand][id % 3])
+  pen.disc(at, 0.65, [colours.cream, colours.shallows, colours.sand][id % 3])
 }
 
 fn draw_ball(pen: Pen, ball: Figure) {
@@ -64,15 +64,15 @@ fn draw_goal(pen: Pen) {
   (half, back) = (goal_half_width, -1.2)
   for strand in -4..=4 {
     y = F64(strand) * half / 5.0
-    pen.line([vec2(0.0, y), vec2(back, y)], 0.05, colours.paper)
+    pen.line([vec2(0.0, y), vec2(back, y)], 0.05, colours.cream)
   }
 
   pen.line(
     [vec2(0.0, -half), vec2(back, -half), vec2(back, half), vec2(0.0, half)],
     0.1,
-    colours.paper,
+    colours.cream,
   )
-  pen.line([vec2(0.0, -half), vec2(0.0, half)], 0.32, colours.paper)
+  pen.line([vec2(0.0, -half), vec2(0.0, half)], 0.32, colours.cream)
 }
 
 fn draw_dog(pen: Pen, coat: Str, clock: F64) {
@@ -86,7 +86,7 @@ fn draw_dog(pen: Pen, coat: Str, clock: F64) {
 
 fn draw_bicycle(pen: Pen, colour: Str) {
   pen.line([vec2(-1.4, 0.0), vec2(1.4, 0.0)], 0.3, colours.night)
-  pen.line([vec2(-1.4, 0.0), vec2(1.4, 0.0)], 0.14, colours.paper)
+  pen.line([vec2(-1.4, 0.0), vec2(1.4, 0.0)], 0.14, colours.cream)
   pen.line([vec2(0.0, -0.5), vec2(0.7, -0.5), vec2(0.7, 0.5), vec2(0.0, 0.5)], 0.16, colour)
   pen.oval(vec2(-0.15, 0.0), vec2(0.42, 0.65), colour)
   pen.disc(vec2(0.0, 0.0), 0.3, colours.night)

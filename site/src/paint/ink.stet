@@ -23,22 +23,23 @@ const inks = [
   ["#00a184", "#ffe45c"],
 ]
 
-// The paper's size, in the island's metres.
-const sheet = vec2(84.0, 46.0)
+// In the island's metres.
+const paper_size = vec2(84.0, 46.0)
 
 pub fn inks_of(flight_number: FlightNumber) -> List<Text> {
   inks[(flight_number - 1) % inks.size].map(it => Text(it))
 }
 
-pub fn sheet_camera(width: F64) -> Camera { camera_over_sheet(sheet * (width / sheet.x)) }
-
-// Shows the whole sheet on a canvas of any shape.
-pub fn camera_over_sheet(size: Point) -> Camera {
-  Camera { size, focus: vec2(0.0, 1.5), scale: min(size.x / sheet.x, size.y / sheet.y) }
+// Shows the whole paper on a canvas of any shape.
+pub fn camera_to_fit(size: Point) -> Camera {
+  Camera { size, focus: vec2(0.0, 1.5), scale: min(size.x / paper_size.x, size.y / paper_size.y) }
 }
 
+// Shows it on a canvas that's this wide, and has the paper's own shape.
+pub fn camera_for_width(width: F64) -> Camera { camera_to_fit(paper_size * (width / paper_size.x)) }
+
 pub fn draw_paper(pen: Pen) {
-  pen.box(vec2(0.0, 0.0), sheet * 2.0, colours.sheet)
+  pen.box(vec2(0.0, 0.0), paper_size * 2.0, colours.paper)
   for y in [-runway_edge, runway_edge] { pen.box(vec2(0.0, y), vec2(76.0, 0.12), "#d9d2bf") }
   for x in -30..=30 by 12 { pen.box(vec2(F64(x), 0.0), vec2(6.0, 0.8), "#e9e3d2") }
 }
@@ -51,7 +52,7 @@ pub fn draw_wet(pen: Pen, island: Island) {
   if island.flight is some(flight) { draw_gaps(pen, Impression(flight), F64(island.wet_turns())) }
 }
 
-pub fn sign_sheet(pen: Pen, title: Str) { pen.write(title, vec2(0.0, 22.4), 0.7, colours.tarmac) }
+pub fn sign_paper(pen: Pen, title: Str) { pen.write(title, vec2(0.0, 22.4), 0.7, colours.tarmac) }
 
 pub fn draw_flight(pen: Pen, flight: Impression) { draw_gaps(pen, flight, F64(flight.gaps.size)) }
 

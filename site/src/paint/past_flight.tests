@@ -14,7 +14,7 @@ import ./tracing { Mark, Tracing, are_together, expect_two_steps, traced }
 with Surface = Tracing()
 
 fn marks_of(viewing: Viewing) -> List<Mark> {
-  traced(() => draw(pen_for(ink.sheet_camera(900.0)), viewing))
+  traced(() => draw(pen_for(ink.camera_for_width(900.0)), viewing))
 }
 
 fn ink_among(marks: [Mark]) -> List<Mark> { marks.filter(it => ink.inks_of(1).has(it.colour)) }
@@ -23,7 +23,7 @@ fn ink_among(marks: [Mark]) -> List<Mark> { marks.filter(it => ink.inks_of(1).ha
 fn printed(flight: Flight, turns: Size) -> List<Mark> {
   var impression = Impression(flight)
   impression.gaps.truncate(turns)
-  traced(() => ink.draw_dry(Pen { camera: ink.sheet_camera(900.0) }, [
+  traced(() => ink.draw_dry(Pen { camera: ink.camera_for_width(900.0) }, [
     Layer { id: "a", flight: impression },
   ]))
 }

@@ -67,7 +67,7 @@ fn draw_landmark(pen: Pen, landmark: Landmark) {
     }
     :ocean_lamp | :lagoon_lamp => {
       pen.disc(centre, 0.65, colours.night)
-      pen.disc(centre, 0.38, colours.paper)
+      pen.disc(centre, 0.38, colours.cream)
     }
   }
 }
@@ -124,7 +124,7 @@ pub fn draw_surf(pen: Pen, clock: F64) {
     age = (clock * 0.16 + F64(wave) * 0.382).floor_mod(1.0)
     at = vec2(F64(wave) * 5.0, -24.0 + age * 1.8)
     pen.faded(3.0 * age * (1.0 - age), () => {
-      pen.line([at - vec2(age * 2.0, 0.0), at + vec2(1.0 + age * 2.0, 0.0)], 0.22, colours.paper)
+      pen.line([at - vec2(age * 2.0, 0.0), at + vec2(1.0 + age * 2.0, 0.0)], 0.22, colours.cream)
     })
   }
 }

@@ -17,7 +17,7 @@ pub table PageCanvas | selector: Str     | is_paper: Bool {
 pub fn camera_of(tab: BrowserTab, canvas: PageCanvas) -> Camera {
   box = tab.bounding_box(css(canvas.selector))
   size = vec2(box.width, box.height)
-  if canvas.is_paper { ink.camera_over_sheet(size) } else { Camera.over_island(size) }
+  if canvas.is_paper { ink.camera_to_fit(size) } else { Camera.over_island(size) }
 }
 
 pub fn pixel_at(tab: BrowserTab, canvas: PageCanvas, point: Point) -> Point {

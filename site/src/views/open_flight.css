@@ -8,8 +8,8 @@
   padding: 0;
   border: 0;
   border-radius: 0;
-  background: var(--paper);
-  --background: var(--paper);
+  background: var(--cream);
+  --background: var(--cream);
 }
 
 .layout {
@@ -51,7 +51,7 @@ header {
 .paper {
   grid-area: paper;
   container-type: size;
-  background: var(--sheet);
+  background: var(--paper);
 
   canvas { display: block; width: 100cqw; height: 100cqh }
   .over-player { cursor: pointer }
@@ -74,7 +74,7 @@ header {
   display: grid;
   grid-template: auto minmax(0, 1fr) / minmax(0, 1fr);
   background: var(--sand);
-  --scrap: var(--sheet);
+  --scrap: var(--paper);
   --plain: var(--night);
   --sky: #0873b8;
   --lilac: #8a2fd0;

@@ -155,14 +155,14 @@ view Paper(viewing: Viewing) {
   var is_over_player = false
 
   // It's painted afresh for each zoom, so that the lines stay fine and the names stay one size.
-  live camera = ink.camera_over_sheet(@size * @zoom.scale)
+  live camera = ink.camera_to_fit(@size * @zoom.scale)
 
   live chain_bounds = past_flight.chain_bounds(viewing)
 
   task close_in_on_the_chain {
     restart on @size, @chain_bounds
 
-    whole = ink.camera_over_sheet(@size)
+    whole = ink.camera_to_fit(@size)
     if 0.0 < whole.scale < smallest_readable {
       @zoom = @chain_bounds.map(bounds => zoom_to_fit(bounds, whole)) else Zoom.new()
     }

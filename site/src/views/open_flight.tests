@@ -3,7 +3,9 @@ import test_tabs { BrowserTab, becomes_true, css, wait }
 import ../island/cast { name_of }
 import ../layers { Layer }
 import ../paint/colours
-import ../testing/driving { fly, open_flight, open_match, open_with_print, text_of, wait_for_headline }
+import ../testing/driving {
+  fly, open_flight, open_match, open_with_print, text_of, wait_for_headline,
+}
 import ../testing/matches { known_flight, waved_flight }
 import ../testing/old_records { old_record, record_with_a_stray }
 import ../testing/pixels { camera_of, click_at, colour_at, pixel_at }
@@ -354,7 +356,7 @@ test "a click finds ink just where the canvas has some" {
     // A pixel on the ink's edge could go either way.
     if 0 < hits < 5 { continue }
     colour = colour_at(tab, :enlarged_print, point)
-    expect (colour == colours.sheet) == (hits == 0)
+    expect (colour == colours.paper) == (hits == 0)
     inked += hits / 5
   }
 
@@ -405,7 +407,7 @@ test "another tab's flight that comes while one is open is on the paper afterwar
   tab.store_file("print/1", old_record(1).bytes)
   expect becomes_true(3s, () => tab.is_enabled("Later"))
   (drop, its_ink) = (vec2(15.0, -4.0), ink.inks_of(1)[0])
-  expect colour_at(tab, :open_flight, drop) == colours.sheet
+  expect colour_at(tab, :open_flight, drop) == colours.paper
 
   tab.click("Whole print")
   expect colour_at(tab, :enlarged_print, drop) == its_ink

@@ -23,7 +23,7 @@ pub action save() {
   skip if running
 
   canvas = document.create_element("canvas")
-  camera = ink.sheet_camera(width)
+  camera = ink.camera_for_width(width)
   if Canvas.wiped(canvas, camera, density) is some(blank) {
     var name = "where-we-were-standing"
     if lookback.viewing is some(viewing) {
@@ -47,11 +47,11 @@ fn draw_print(camera: Camera, print: [Layer], island: Island) {
   ink.draw_paper(pen)
   ink.draw_dry(pen, print)
   ink.draw_wet(pen, island)
-  ink.sign_sheet(pen, titles.signature(titles.of_print(print.size, island)))
+  ink.sign_paper(pen, titles.signature(titles.of_print(print.size, island)))
 }
 
 fn draw_flight(camera: Camera, viewing: Viewing) {
   pen = past_flight.pen_for(camera)
   past_flight.draw(pen, viewing)
-  ink.sign_sheet(pen, titles.signature(titles.of_flight(viewing.impression.number)))
+  ink.sign_paper(pen, titles.signature(titles.of_flight(viewing.impression.number)))
 }

@@ -12,7 +12,7 @@ test "a flight's picture is what's shown, signed with its number" with Surface =
   var viewing = Viewing("a", Impression { ..Impression(known_flight()), number: 12 })
   viewing.choose(malia)
   viewing.slide_to(3)
-  camera = ink.sheet_camera(width)
+  camera = ink.camera_for_width(width)
   shown = traced(() => past_flight.draw(past_flight.pen_for(camera), viewing))
   saved = traced(() => draw_flight(camera, viewing))
   expect saved[..shown.size] == shown
@@ -35,7 +35,7 @@ test "the print's picture is signed with its flights, wet ink included" with Sur
       print.push(Layer { id: "{print.size}", flight: Impression(flight) })
     }
 
-    marks = traced(() => draw_print(ink.sheet_camera(width), print, island))
+    marks = traced(() => draw_print(ink.camera_for_width(width), print, island))
     expect marks.last()?.form == :text("Where We Were Standing  ·  Funafuti  ·  {ending}")
   }
 }

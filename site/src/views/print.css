@@ -4,7 +4,7 @@ canvas {
   aspect-ratio: 84 / 46;
 }
 
-.gallery { width: min(64rem, 100vw - 1.5rem); max-width: none; background: var(--paper); --background: var(--paper) }
+.gallery { width: min(64rem, 100vw - 1.5rem); max-width: none; background: var(--cream); --background: var(--cream) }
 
 .preview { position: relative; display: block; width: 100%; padding: 0; cursor: zoom-in }
 

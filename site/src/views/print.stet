@@ -52,7 +52,7 @@ pub view PrintCard() {
     </header>
     <Unreadable/>
     <button class="plain preview" aria-label="Enlarge the print" on.click={@is_enlarged = true}>
-      <Sheet id="print" width={840.0}/>
+      <PrintCanvas id="print" width={840.0}/>
       <span class="enlarge"><Icon name={icons.maximize_2}/>"Enlarge"</span>
     </button>
     <p class="muted">
@@ -75,7 +75,10 @@ view Gallery(on.close) {
   var painted: Size = 0
 
   fn open_ink(click: PointerEvent) {
-    lookback.open_ink_at(ink.sheet_camera(click.width).point_at(vec2(click.x, click.y)), @painted)
+    lookback.open_ink_at(
+      ink.camera_for_width(click.width).point_at(vec2(click.x, click.y)),
+      @painted,
+    )
   }
 
   <dialog.Dialog class="gallery" aria-label="The print" on.close={on.close()}>
@@ -98,7 +101,7 @@ view Gallery(on.close) {
     <Zoomable label="The print, enlarged">
       // Without a pointer, a flight is opened from the log.
       <div role="presentation" on.click={open_ink(event)}>
-        <Sheet width={2520.0} painted={edit @painted}/>
+        <PrintCanvas width={2520.0} painted={edit @painted}/>
       </div>
     </Zoomable>
     if not dry_ink.layers.is_empty() {
@@ -110,9 +113,9 @@ view Gallery(on.close) {
 
 // `width` is in the canvas's own pixels, which CSS then fits to the page. `painted` is how many of
 // the print's flights are on it so far.
-view Sheet(width: F64, edit painted: Size = 0, ...canvas) {
+view PrintCanvas(width: F64, edit painted: Size = 0, ...canvas) {
   fn keep_painted(canvas: HTMLCanvasElement) {
-    pen = Pen { camera: ink.sheet_camera(width) }
+    pen = Pen { camera: ink.camera_for_width(width) }
     var dry = DryCanvas.blank(pen) else return
     loop {
       dry.paint_next_batch(dry_ink.layers)

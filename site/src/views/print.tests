@@ -6,7 +6,10 @@ import ../island/impression { Gap, Impression, Shift }
 import ../memory/recall { perfect }
 import ../memory/spot { Point, Spot }
 import ../paint/colours
-import ../testing/driving { fly, fly_at, logged_numbers, open_match, open_with_print, text_of, wait_for_flights, wait_for_headline }
+import ../testing/driving {
+  fly, fly_at, logged_numbers, open_match, open_with_print, text_of, wait_for_flights,
+  wait_for_headline,
+}
 import ../testing/matches { first_flight }
 import ../testing/pixels { PageCanvas, colour_at }
 import ../testing/records { record_of }
