@@ -1,6 +1,6 @@
 // The keyboard's shortcuts.
 import widgets/shortcuts { Command }
-import ./lookback
+import ./lookback/state as lookback
 import ./session
 
 pub type Shortcut = siren | pause | let_go

@@ -1,10 +1,10 @@
 // Which player, or whose ink, a click is meant for.
 import ./island/island { Island }
 import ./layers { Layer }
+import ./lookback/open_flight { OpenFlight }
 import ./memory/spot { Point }
 import ./paint/streak { Streak }
 import ./shown_chain { ShownChain }
-import ./viewing { Viewing }
 
 data Disc { id: Size, at: Point }
 
@@ -19,9 +19,9 @@ pub fn player_near(island: Island, chosen: Size?, point: Point, reach: F64) -> S
 }
 
 // In a flight that's open, only those who are back have a disc.
-pub fn player_on_paper(viewing: Viewing, point: Point, reach: F64) -> Size? {
-  flight = try viewing.flight
-  discs = List.filled_by(viewing.placed, turn => {
+pub fn player_on_paper(opened: OpenFlight, point: Point, reach: F64) -> Size? {
+  flight = try opened.flight
+  discs = List.filled_by(opened.placed, turn => {
     Disc { id: flight.order[turn], at: flight.rebuild.returned[turn].point() }
   })
 

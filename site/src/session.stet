@@ -1,13 +1,13 @@
 // The page's state, and the clock that drives it.
 import router
 import ./dry_ink
-import ./lookback
-import ./picking
 import ./island/airfield { tick }
 import ./island/cast { Crowd }
 import ./island/impression { Impression }
 import ./island/island { Island }
+import ./lookback/state as lookback
 import ./memory/recall { Mind, Percent }
+import ./picking
 import ./words/titles
 
 // A hidden tab gets no frames, and the island waits for it instead of leaping ahead.

@@ -1,9 +1,9 @@
 // Where the links of the chosen player's chain are shown, both to draw them and to click on them.
 import ./island/flight { Flight }
 import ./island/island { Island }
+import ./lookback/open_flight { OpenFlight }
 import ./memory/chain { chain }
 import ./memory/spot { Point }
-import ./viewing { Viewing }
 
 // `at` is where the player's name goes, and their disc if they have one.
 pub data ShownLink { turn: Size, id: Size, at: Point, is_back: Bool, has_disc: Bool }
@@ -18,8 +18,8 @@ pub fn ShownChain.on_island(island: Island, chosen: Size?) -> ShownChain? {
 }
 
 // A player who isn't back yet has no disc, and is named where they stood.
-pub fn ShownChain.on_paper(viewing: Viewing) -> ShownChain? {
-  lay_out(try viewing.flight, viewing.placed, viewing.chosen, _ => none)
+pub fn ShownChain.on_paper(opened: OpenFlight) -> ShownChain? {
+  lay_out(try opened.flight, opened.placed, opened.chosen, _ => none)
 }
 
 // Those who are back are shown where their memories placed them, even once play has moved on.

@@ -1,7 +1,7 @@
 // The chosen player's chain of memories, drawn the same way on the island and on the paper.
 //
 // The two are meant to differ only in these things:
-// - What's under the chain, which scene.stet and past_flight.stet each draw first.
+// - What's under the chain, which scene.stet and lookback/flight_picture.stet each draw first.
 // - Where a player is shown until they're back, which is in shown_chain.stet.
 // - The marks that each adds among the chain's own, by `under_discs` and `over_discs`.
 import math { tau }

@@ -4,7 +4,7 @@ import extra/data_table { column }
 import ../dry_ink
 import ../island/flight { FlightNumber }
 import ../island/impression { Impression }
-import ../lookback
+import ../lookback/state as lookback
 import ../words/statistics { Statistic }
 import ../words/titles
 

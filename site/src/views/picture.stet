@@ -4,15 +4,15 @@ import widgets/toasts
 import ../dry_ink
 import ../island/island { Island }
 import ../layers { Layer }
-import ../lookback
+import ../lookback/flight_picture
+import ../lookback/open_flight { OpenFlight }
+import ../lookback/state as lookback
 import ../paint/camera { Camera }
 import ../paint/canvas { Canvas }
 import ../paint/ink
-import ../paint/past_flight
 import ../paint/pen { Pen }
 import ../paint/surface { Surface }
 import ../session
-import ../viewing { Viewing }
 import ../words/titles
 
 // It's laid out as on a screen this wide, which sets the size of the names, but has more pixels.
@@ -26,9 +26,9 @@ pub action save() {
   camera = ink.camera_for_width(width)
   if Canvas.wiped(canvas, camera, density) is some(blank) {
     var name = "where-we-were-standing"
-    if lookback.viewing is some(viewing) {
-      with Surface = blank { draw_flight(camera, viewing) }
-      name += "-flight-{viewing.impression.number}"
+    if lookback.opened is some(opened) {
+      with Surface = blank { draw_flight(camera, opened) }
+      name += "-flight-{opened.impression.number}"
     } else {
       with Surface = blank { draw_print(camera, dry_ink.layers, session.island) }
     }
@@ -50,8 +50,8 @@ fn draw_print(camera: Camera, print: [Layer], island: Island) {
   ink.sign_paper(pen, titles.signature(titles.of_print(print.size, island)))
 }
 
-fn draw_flight(camera: Camera, viewing: Viewing) {
-  pen = past_flight.pen_for(camera)
-  past_flight.draw(pen, viewing)
-  ink.sign_paper(pen, titles.signature(titles.of_flight(viewing.impression.number)))
+fn draw_flight(camera: Camera, opened: OpenFlight) {
+  pen = flight_picture.pen_for(camera)
+  flight_picture.draw(pen, opened)
+  ink.sign_paper(pen, titles.signature(titles.of_flight(opened.impression.number)))
 }

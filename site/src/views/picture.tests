@@ -9,12 +9,12 @@ import ../testing/matches { known_flight, malia, run_until, twin_at }
 import ../testing/records { known_record, record_with_crowd }
 
 test "a flight's picture is what's shown, signed with its number" with Surface = Tracing() {
-  var viewing = Viewing("a", Impression { ..Impression(known_flight()), number: 12 })
-  viewing.choose(malia)
-  viewing.slide_to(3)
+  var opened = OpenFlight("a", Impression { ..Impression(known_flight()), number: 12 })
+  opened.choose(malia)
+  opened.slide_to(3)
   camera = ink.camera_for_width(width)
-  shown = traced(() => past_flight.draw(past_flight.pen_for(camera), viewing))
-  saved = traced(() => draw_flight(camera, viewing))
+  shown = traced(() => flight_picture.draw(flight_picture.pen_for(camera), opened))
+  saved = traced(() => draw_flight(camera, opened))
   expect saved[..shown.size] == shown
   expect saved[shown.size..].map(mark => mark.form)
     == [:text("Where We Were Standing  ·  Funafuti  ·  Flight 12")]

@@ -7,7 +7,8 @@ import widgets/dialog
 import ../dry_ink
 import ../graphics
 import ../island/flight { FlightNumber }
-import ../lookback
+import ../lookback/flight_dialog { FlightDialog }
+import ../lookback/state as lookback
 import ../memory/recall { Mind }
 import ../paint/canvas { Canvas }
 import ../paint/dry_canvas { DryCanvas }
@@ -16,7 +17,6 @@ import ../paint/pen { Pen }
 import ../paint/surface { Surface }
 import ../session
 import ./flight_log { FlightLog }
-import ./open_flight { OpenFlight }
 import ./picture
 
 // This changes whenever the ink of the flight under way does, and is much cheaper to compare.
@@ -60,7 +60,7 @@ pub view PrintCard() {
     </p>
   </section>
   if @is_enlarged { <Gallery on.close={@is_enlarged = false}/> }
-  if lookback.viewing is some(viewing) { <OpenFlight viewing={viewing}/> }
+  if lookback.opened is some(opened) { <FlightDialog opened={opened}/> }
 }
 
 view Unreadable() {

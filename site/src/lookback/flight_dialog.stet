@@ -1,4 +1,4 @@
-// A flight that has been opened, in a dialog over the whole print.
+// The dialog that shows an open flight, over the whole print.
 import browser
 import icons { Icon }
 import vectors { vec2 }
@@ -6,20 +6,20 @@ import extra/zoomable { Zoom, Zoomable }
 import widgets/dialog
 import ../graphics
 import ../island/impression { Impression }
-import ../lookback
 import ../memory/spot { Point }
 import ../paint/camera { Camera }
 import ../paint/canvas { Canvas, size_of }
 import ../paint/ink
-import ../paint/past_flight
 import ../paint/surface { Surface }
 import ../picking
-import ../viewing { Viewing }
+import ../views/chain { Chain, PlayerPicker, StepsKey }
+import ../views/picture
 import ../words/commentary { replay_caption }
 import ../words/statistics { Statistic }
 import ../words/titles
-import ./chain { Chain, PlayerPicker, StepsKey }
-import ./picture
+import ./flight_picture
+import ./open_flight { OpenFlight }
+import ./state as lookback
 
 // However far the paper is zoomed, its canvas has no more pixels across than this.
 const most_pixels = 3360.0
@@ -35,11 +35,11 @@ const closest = 13.0
 const top_left_margin = vec2(40.0, 30.0)
 const bottom_right_margin = vec2(40.0, 54.0)
 
-pub view OpenFlight(viewing: Viewing) {
+pub view FlightDialog(opened: OpenFlight) {
   // Nothing that's done here changes the print.
   claim never uses Storage
 
-  live title = titles.of_flight(viewing.impression.number)
+  live title = titles.of_flight(opened.impression.number)
 
   <dialog.Dialog class="open-flight" aria-label={@title} on.close={lookback.close()}>
     <div class="layout">
@@ -54,10 +54,10 @@ pub view OpenFlight(viewing: Viewing) {
           <Icon name={icons.download}/><span class="wide-only">"Save picture"</span>
         </button>
       </header>
-      <Statistics flight={viewing.impression}/>
-      <Paper viewing={viewing}/>
-      <Replay viewing={viewing}/>
-      <Words viewing={viewing}/>
+      <Statistics flight={opened.impression}/>
+      <Paper opened={opened}/>
+      <Replay opened={opened}/>
+      <Words opened={opened}/>
     </div>
   </dialog.Dialog>
 }
@@ -74,56 +74,56 @@ view Statistics(flight: Impression) {
   </dl>
 }
 
-view Replay(viewing: Viewing) {
-  flight = viewing.flight else return
+view Replay(opened: OpenFlight) {
+  flight = opened.flight else return
 
   <div class="replay">
     <button on.click={lookback.replay()}><Icon name={icons.rotate_ccw}/>"Replay"</button>
     <button
       class="icon"
-      aria-label={if viewing.is_replaying { "Pause the replay" } else { "Resume the replay" }}
-      disabled={viewing.is_rebuilt()}
+      aria-label={if opened.is_replaying { "Pause the replay" } else { "Resume the replay" }}
+      disabled={opened.is_rebuilt()}
       on.click={lookback.pause_or_resume()}
     >
-      <Icon name={if viewing.is_replaying { icons.pause } else { icons.play }}/>
+      <Icon name={if opened.is_replaying { icons.pause } else { icons.play }}/>
     </button>
     // A browser holds a slider's value within its old range, so each flight gets a new slider.
     <input
-      key={viewing.id}
+      key={opened.id}
       type="range"
       aria-label="Players back"
       min={0}
-      max={viewing.players()}
-      value={viewing.placed}
+      max={opened.players()}
+      value={opened.placed}
       on.input={lookback.slide_to(value)}
     />
-    <p class="step">{replay_caption(flight, viewing.placed, viewing.progress)}</p>
+    <p class="step">{replay_caption(flight, opened.placed, opened.progress)}</p>
   </div>
 }
 
-view Words(viewing: Viewing) {
+view Words(opened: OpenFlight) {
   task start_each_chain_at_its_top {
-    restart on viewing.id, viewing.chosen
+    restart on opened.id, opened.chosen
 
     Window.scroll("testimony", 0, 0)
   }
 
   <section class="words">
-    if viewing.flight is some(flight) {
+    if opened.flight is some(flight) {
       <div class="picker">
         <h3>"Says who?"</h3>
         <PlayerPicker
           aria-label="Player in this flight"
           players={flight.order.size}
-          chosen={viewing.chosen}
+          chosen={opened.chosen}
           on.choose={lookback.choose(value)}
         />
       </div>
       <div id="testimony" tabindex="-1">
-        if viewing.chosen is some(id) {
+        if opened.chosen is some(id) {
           <Chain
-            flight={viewing.flight}
-            placed={viewing.placed}
+            flight={opened.flight}
+            placed={opened.placed}
             id={id}
             on.choose={lookback.choose(value)}
           />
@@ -149,7 +149,7 @@ fn zoom_to_fit(bounds: (Point, Point), whole: Camera) -> Zoom {
   Zoom.new(scale: scale / whole.scale, x: middle.x / whole.size.x, y: middle.y / whole.size.y)
 }
 
-view Paper(viewing: Viewing) {
+view Paper(opened: OpenFlight) {
   var size: Point = vec2(0.0, 0.0)
   var zoom = Zoom.new()
   var is_over_player = false
@@ -157,7 +157,7 @@ view Paper(viewing: Viewing) {
   // It's painted afresh for each zoom, so that the lines stay fine and the names stay one size.
   live camera = ink.camera_to_fit(@size * @zoom.scale)
 
-  live chain_bounds = past_flight.chain_bounds(viewing)
+  live chain_bounds = flight_picture.chain_bounds(opened)
 
   task close_in_on_the_chain {
     restart on @size, @chain_bounds
@@ -174,7 +174,7 @@ view Paper(viewing: Viewing) {
 
   fn player_under(event: PointerEvent) -> Size? {
     pixel = vec2(event.x / event.width, event.y / event.height) * @camera.size
-    picking.player_on_paper(viewing, @camera.point_at(pixel), reach / @camera.scale)
+    picking.player_on_paper(opened, @camera.point_at(pixel), reach / @camera.scale)
   }
 
   // A double click on the print's ink ends here, and mustn't undo the choice that it began with.
@@ -183,13 +183,13 @@ view Paper(viewing: Viewing) {
   }
 
   task paint {
-    restart on @camera, viewing, graphics.resets
+    restart on @camera, opened, graphics.resets
 
     await next_draw()
     canvas = document.element("canvas#flight")
     density = min(window.device_pixel_ratio, most_pixels / max(@camera.size.x, @camera.size.y))
     blank = Canvas.wiped(canvas, @camera, density) else return
-    with Surface = blank { past_flight.draw(past_flight.pen_for(@camera), viewing) }
+    with Surface = blank { flight_picture.draw(flight_picture.pen_for(@camera), opened) }
   }
 
   <div class="paper">

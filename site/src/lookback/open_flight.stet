@@ -1,10 +1,10 @@
-// A finished flight that someone is looking back at.
-import ./island/flight { Flight }
-import ./island/impression { Impression }
-import ./island/pace { seconds_for_turn }
+// A finished flight that someone is looking back at: how far it's replayed, and who's chosen in it.
+import ../island/flight { Flight }
+import ../island/impression { Impression }
+import ../island/pace { seconds_for_turn }
 
 // `id` is the flight's key in the print, since two flights may have one number.
-pub type Viewing {
+pub type OpenFlight {
   pub readonly id: Text,
   pub readonly impression: Impression,
   // This is none if its memories weren't kept.
@@ -23,39 +23,39 @@ pub type Viewing {
     identical(@impression, old @impression) and identical(@flight, old @flight)
   }
 
-pub fn Viewing.new(id: Str, take impression: Impression) -> Viewing {
+pub fn OpenFlight.new(id: Str, take impression: Impression) -> OpenFlight {
   claim identical(result.impression, impression) and result.placed == impression.gaps.size
   claim identical(result.flight, impression.flight())
 
-  Viewing { id, flight: impression.flight(), placed: impression.gaps.size, impression }
+  OpenFlight { id, flight: impression.flight(), placed: impression.gaps.size, impression }
 }
 
 // Choosing someone who didn't play leaves nobody chosen.
-pub fn Viewing.choose(edit self, id: Int?) {
+pub fn OpenFlight.choose(edit self, id: Int?) {
   @chosen = @flight?.order.first_where(player => id == Int(player))
 }
 
-pub fn Viewing.players(self) -> Size { @impression.gaps.size }
+pub fn OpenFlight.players(self) -> Size { @impression.gaps.size }
 
-pub fn Viewing.is_rebuilt(self) -> Bool { @placed == @players() }
+pub fn OpenFlight.is_rebuilt(self) -> Bool { @placed == @players() }
 
-pub fn Viewing.slide_to(edit self, placed: Size) {
+pub fn OpenFlight.slide_to(edit self, placed: Size) {
   require placed <= @players()
 
   (@placed, @progress, @is_replaying) = (placed, 0.0, false)
 }
 
-pub fn Viewing.replay(edit self) {
+pub fn OpenFlight.replay(edit self) {
   @slide_to(0)
   @pause_or_resume()
 }
 
-pub fn Viewing.pause_or_resume(edit self) {
+pub fn OpenFlight.pause_or_resume(edit self) {
   @is_replaying = not @is_replaying and not @is_rebuilt()
 }
 
 // Time that's left over from one turn isn't carried into the next, so a slow screen skips nobody.
-pub fn Viewing.advance(edit self, seconds: F64) {
+pub fn OpenFlight.advance(edit self, seconds: F64) {
   if not @is_replaying { return }
   @progress += seconds / seconds_for_turn(@placed, @players())
   if @progress >= 1.0 {
